@@ -1,0 +1,15 @@
+# Notes
+
+## Open questions about the spec
+- **How do rights of the same date share?** For now, the one that's listed first is the senior. Some districts share pro rata.
+- **Can a right be older than a minimum flow?** The spec calls minimum flows "required" and gives them no date, so for now they come before every right.
+- **Does stored water in passing count toward a minimum flow?** For now it doesn't, since that would let other users divert more on the strength of the owner's water.
+- **Can a channel split, or a reach lose a fixed amount?** For now branches only join, and a loss is a percentage of what enters the reach.
+
+## Rules that must always hold
+1. Water balances exactly at every junction, in whole units.
+2. Nobody is permitted more than their right, or water that isn't there.
+3. No right or minimum flow goes short for the sake of a junior.
+4. Nobody is cut for a senior who couldn't receive any of that water.
+5. Every cut names the senior right or minimum flow behind it, or else says that the river has no more to give.
+6. Released storage reaches its owner, less the stated losses, whatever anyone else draws.
