@@ -1,0 +1,36 @@
+// Amounts of water, and the one rule by which a part of an amount is rounded.
+
+// A basin's water has to add up to no more than this, so that every total fits in an Int.
+pub const max_units = 1_000_000_000_000_000_000
+
+pub type Units = Int where 0 <= it <= max_units
+pub type Percent = Decimal(2) where 0 <= it <= 100
+
+// A Percent counts in hundredths, so this is 100%.
+const whole = 10_000
+
+// That percentage of an amount, to the nearest unit. A half rounds up.
+pub spec fn rounded_share(amount: Int, percent: Percent) -> Int {
+  (amount * percent.units + 5_000) / 10_000
+}
+
+pub fn share(amount: Int, percent: Percent) -> Int {
+  require amount >= 0
+  claim result == rounded_share(amount, percent)
+  claim 0 <= result <= amount
+
+  // Dividing first keeps the product from overflowing.
+  amount / whole * percent.units + (amount % whole * percent.units + whole / 2) / whole
+}
+
+test "a share is rounded to the nearest unit" {
+  expect share(100, 12.49) == 12
+  expect share(100, 12.5) == 13
+  expect share(1, 49.99) == 0
+  expect share(max_units, 99.99) == 999_900_000_000_000_000
+}
+
+test "none and all are exact" (amount: Units) {
+  expect share(amount, 0) == 0
+  expect share(amount, 100) == amount
+}
