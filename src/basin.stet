@@ -1,0 +1,43 @@
+// What the commissioner supplies for one day, and what can be wrong with it.
+import time
+import ./units { Percent, Units, max_units }
+
+pub type Name = Text where not it.is_blank(), "can't be blank"
+
+pub data Basin { junctions: List<Junction>, rights: List<Right> = [], releases: List<Release> = [] }
+
+// A place on the river, and the reach below it. One that flows nowhere is an outlet.
+pub data Junction {
+  name: Name,
+  inflow: Units = 0,        // Natural water that joins the river here.
+  minimum_flow: Units = 0,  // Natural water that has to pass this junction's headgates.
+  flows_to: Name? = none,
+  loss_percent: Percent = 0,  // The part of the flow that the reach loses.
+}
+
+pub data Right { name: Name, date: time.Date, at: Name, amount: Units, returns: Return? = none }
+
+// The part of a diversion that comes back to the river, farther downstream.
+pub data Return { at: Name, percent: Percent }
+
+// Stored water that the river carries to its owner.
+pub data Release { owner: Name, from: Name, to: Name, amount: Units }
+
+pub type Problem =
+  | repeated_junction(Text)
+  | unknown_junction(Text)
+  | no_outlet(Text)
+  | loss_at_outlet(Text)
+  | too_much_water
+
+Problem is Shown {
+  fn text(self) -> Text {
+    match self {
+      :repeated_junction(name) => "two junctions are named \"{name}\""
+      :unknown_junction(name) => "no junction is named \"{name}\""
+      :no_outlet(name) => "the river runs in a circle below \"{name}\""
+      :loss_at_outlet(name) => "\"{name}\" has a loss, but doesn't flow anywhere"
+      :too_much_water => "inflows and releases add up to more than {max_units.with_commas()} units"
+    }
+  }
+}
