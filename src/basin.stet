@@ -28,6 +28,8 @@ pub type Problem =
   | unknown_junction(Text)
   | no_outlet(Text)
   | loss_at_outlet(Text)
+  | repeated_right(Text)
+  | return_not_downstream(Text)
   | too_much_water
 
 Problem is Shown {
@@ -37,6 +39,9 @@ Problem is Shown {
       :unknown_junction(name) => "no junction is named \"{name}\""
       :no_outlet(name) => "the river runs in a circle below \"{name}\""
       :loss_at_outlet(name) => "\"{name}\" has a loss, but doesn't flow anywhere"
+      :repeated_right(name) => "two rights are named \"{name}\""
+      :return_not_downstream(name) =>
+        "\"{name}\" has to return its water downstream of its headgate"
       :too_much_water => "inflows and releases add up to more than {max_units.with_commas()} units"
     }
   }

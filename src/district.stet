@@ -1,0 +1,81 @@
+// A river, and everything that has a call on its natural flow, in order of priority.
+import ./basin { Basin, Problem, Right }
+import ./river { River }
+import ./units { Percent, Units, max_units, share }
+
+pub type Purpose = minimum_flow | diversion(Right)
+pub data ReturnFlow { place: Size, percent: Percent }
+
+pub data Demand { purpose: Purpose, place: Size, amount: Units, returns: ReturnFlow? = none }
+
+// A demand's rank is its index, so a lower rank is senior.
+pub type District {
+  pub readonly river: River,
+  pub readonly demands: List<Demand>,
+  pub readonly headgates: List<List<Size>>,  // The ranks that divert at each place, oldest first.
+}
+  where headgates.size == river.junctions.size,
+    every demand in demands { demand.is_within(river.junctions.size) },
+    every place, ranks in headgates {
+      every rank in ranks { rank < demands.size and demands[rank].diverts_at(place) }
+    }
+
+pub fn District.new(basin: Basin) -> District {
+  natural = basin.junctions.sum(junction => i128(junction.inflow))
+  stored = basin.releases.sum(release => i128(release.amount))
+  if natural + stored > max_units { fail Problem.too_much_water }
+
+  river = River(basin.junctions)
+  var demands = List<Demand>(), names = Set<Text>()
+  for place, junction in river.junctions {
+    if junction.minimum_flow > 0 {
+      demands.push(Demand { purpose: :minimum_flow, place, amount: junction.minimum_flow })
+    }
+  }
+
+  // The sort is stable, so rights of one date stay in the order that they were listed in.
+  for right in basin.rights.sorted_by(right => right.date) {
+    if not names.add(right.name) { fail Problem.repeated_right(right.name) }
+    demands.push(demand_of(river, right))
+  }
+
+  headgates = headgates_by_place(demands, river.junctions.size)
+  District { river, demands, headgates }
+}
+
+fn demand_of(river: River, right: Right) -> Demand {
+  place = river.place_of(right.at)
+  var demand = Demand { purpose: :diversion(right), place, amount: right.amount }
+  if right.returns is some(returns) {
+    to = river.place_of(returns.at)
+    if to == place or not river.leads(place, to) { fail Problem.return_not_downstream(right.name) }
+    demand.returns = ReturnFlow { place: to, percent: returns.percent }
+  }
+
+  demand
+}
+
+fn headgates_by_place(demands: [Demand], place_count: Size) -> List<List<Size>> {
+  var headgates = List.filled(place_count, List<Size>())
+  for rank, demand in demands {
+    if demand.diverts() { headgates[demand.place].push(rank) }
+  }
+
+  headgates
+}
+
+pub fn Demand.diverts(self) -> Bool { @purpose is :diversion(_) }
+pub fn Demand.diverts_at(self, place: Int) -> Bool { @diverts() and @place == place }
+
+// How much comes back to the river, if it diverts this amount.
+pub fn Demand.returned(self, diverted: Int) -> Int {
+  if @returns is some(returns) { share(diverted, returns.percent) } else { 0 }
+}
+
+fn Demand.is_within(self, place_count: Size) -> Bool {
+  if @returns is some(returns) {
+    @place < returns.place < place_count
+  } else {
+    @place < place_count
+  }
+}

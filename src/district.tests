@@ -1,0 +1,50 @@
+import ./basin { Release }
+import ./helpers { outlet, reach, right }
+
+fn forked(rights: List<Right>) -> Basin {
+  Basin {
+    junctions: [reach("east", "mouth"), reach("west", "mouth"), outlet("mouth", minimum: 5)],
+    rights,
+  }
+}
+
+test "minimum flows come first, then rights by date, and then as they were listed" {
+  district = District(forked([
+    right("c", 1900, "east", 1),
+    right("b", 1880, "east", 1),
+    right("a", 1900, "mouth", 1),
+  ]))
+  names = district.demands.map(demand => if demand.purpose is :diversion(held) {
+    held.name
+  } else {
+    "minimum"
+  })
+
+  expect names == ["minimum", "b", "c", "a"]
+  expect district.headgates == [[1, 2], [], [3]]
+}
+
+test "a right needs a name of its own, and junctions that exist" {
+  expect District(forked([
+    right("a", 1900, "east", 1),
+    right("a", 1901, "west", 1),
+  ])) fails :repeated_right("a")
+  expect District(forked([right("a", 1900, "north", 1)])) fails :unknown_junction("north")
+  expect District(forked([right("a", 1900, "east", 1, (50, "sea"))])) fails :unknown_junction("sea")
+}
+
+test "water can't return upstream, on another branch or where it was taken" {
+  (at, to) = each(("mouth", "east"), ("east", "west"), ("east", "east"))
+  expect District(forked([right("a", 1900, at, 1, (50, to))])) fails :return_not_downstream("a")
+}
+
+test "a basin's water has to fit in the totals" {
+  full = Basin { junctions: [outlet("a", max_units - 1), outlet("b", 1)] }
+  expect District(full).demands.is_empty()
+
+  release = Release { owner: "town", from: "a", to: "a", amount: 1 }
+  expect District(Basin { ..full, releases: [release] }) fails :too_much_water
+  expect District(Basin {
+    junctions: List.filled_by(20, i => outlet("{i}", max_units)),
+  }) fails :too_much_water
+}
