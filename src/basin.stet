@@ -30,6 +30,7 @@ pub type Problem =
   | loss_at_outlet(Text)
   | repeated_right(Text)
   | return_not_downstream(Text)
+  | owner_not_downstream(Text)
   | too_much_water
 
 Problem is Shown {
@@ -42,6 +43,8 @@ Problem is Shown {
       :repeated_right(name) => "two rights are named \"{name}\""
       :return_not_downstream(name) =>
         "\"{name}\" has to return its water downstream of its headgate"
+      :owner_not_downstream(name) =>
+        "the river can't carry a release to \"{name}\", who isn't downstream"
       :too_much_water => "inflows and releases add up to more than {max_units.with_commas()} units"
     }
   }
