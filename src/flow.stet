@@ -23,6 +23,7 @@ pub data Flow {
 pub data ExtraInflow { place: Size = 0, amount: Int = 0 } where amount >= 0
 
 pub fn Flow.received(self, rank: Size) -> Int { min(@permits[rank], @supply[rank]) }
+pub fn Flow.is_short(self, rank: Size) -> Bool { @supply[rank] < @permits[rank] }
 
 pub fn route(
   district: District,

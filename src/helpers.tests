@@ -1,6 +1,7 @@
 // Basins for tests.
+import random
 import time
-import ./basin { Junction, Return, Right }
+import ./basin { Basin, Junction, Return, Right }
 import ./units { Percent, Units }
 
 pub fn reach(name: Str, flows_to: Str, inflow: Units = 0, loss: Percent = 0) -> Junction {
@@ -26,4 +27,41 @@ pub fn right(
     amount,
     returns: returns.map(((percent, to)) => Return { at: to, percent }),
   }
+}
+
+// These often cancel out, as a loss of 10% does with a return of 90%, which leaves rounding to
+// decide.
+const percents: List<Percent> = [0, 0, 10, 25, 33.33, 50, 50, 75, 90, 100]
+
+// Each junction flows to a later one, and the last is the outlet. No amount is over `scale`.
+pub fn random_basin(seed: u64, scale: Int, junctions: Int = 6, rights: Int = 7) -> Basin {
+  var rng = random.new(seed), basin = Basin { junctions: [] }, next = List<Int>()
+  last = 1 + rng.below(junctions - 1)
+  for index in 0..=last {
+    var junction = outlet("j{index}")
+    if index == 0 or rng.below(3) == 0 { junction.inflow = rng.below(scale + 1) }
+    if rng.below(6) == 0 { junction.minimum_flow = rng.below(scale / 3) }
+    if index < last {
+      next.push(index + 1 + rng.below(min(2, last - index)))
+      junction.flows_to = "j{next[index]}"
+      junction.loss_percent = percents[rng.below(percents.size)]
+    }
+
+    basin.junctions.push(junction)
+  }
+
+  for index in 0..=rng.below(rights) {
+    at = rng.below(last + 1)
+    most = scale / (1 + rng.below(4))
+    var held = right("r{index}", 1880 + rng.below(12), "j{at}", rng.below(most + 1))
+    if at < last and rng.below(4) > 0 {
+      var to = next[at]
+      while to < last and rng.below(2) == 0 { to = next[to] }
+      held.returns = Return { at: "j{to}", percent: percents[rng.below(percents.size)] }
+    }
+
+    basin.rights.push(held)
+  }
+
+  basin
 }

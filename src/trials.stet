@@ -1,0 +1,51 @@
+// Asks what would happen if one permit were changed.
+import ./district { District }
+import ./flow { ExtraInflow, Flow, route }
+
+pub fn with_permit(
+  district: District,
+  flow: Flow,
+  rank: Size,
+  permit: Int,
+  extra: ExtraInflow = ExtraInflow {},
+) -> Flow {
+  var permits = copy flow.permits
+  permits[rank] = permit
+  route(district, permits, extra)
+}
+
+// The oldest demand, of this rank or senior to it, that doesn't get all of its permit.
+pub fn first_short(flow: Flow, rank: Size) -> Size? {
+  for other in 0..=rank {
+    if flow.is_short(other) { return other }
+  }
+
+  none
+}
+
+// The largest permit above its present one that a demand can have at no senior's expense.
+pub fn largest_raise(district: District, flow: Flow, rank: Size) -> Int? {
+  most = min(district.demands[rank].amount, flow.supply[rank])
+  largest_harmless(district, flow, rank, flow.permits[rank] + 1, most)
+}
+
+// A plain bisection won't do. Losses and returns are rounded separately, so 49 units can cost a
+// senior a unit where 98 cost nothing. A range is ruled out only if it harms a senior even at its
+// best, which is to divert as little as `low`, and yet return as much as `high` would.
+fn largest_harmless(district: District, flow: Flow, rank: Size, low: Int, high: Int) -> Int? {
+  if low > high { return none }
+
+  demand = district.demands[rank]
+  var extra = ExtraInflow {}
+  if demand.returns is some(returns) {
+    amount = demand.returned(high) - demand.returned(low)
+    extra = ExtraInflow { place: returns.place, amount }
+  }
+
+  if first_short(with_permit(district, flow, rank, low, extra), rank) is not none { return none }
+  if first_short(with_permit(district, flow, rank, high), rank) is none { return high }
+
+  middle = low + (high - low) / 2
+  largest_harmless(district, flow, rank, middle + 1, high - 1)
+    else largest_harmless(district, flow, rank, low, middle)
+}
