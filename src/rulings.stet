@@ -1,0 +1,65 @@
+// Hears one demand that's short of water, and either finds it more or says why there's none.
+import ./district { District }
+import ./flow { Flow }
+import ./trials { first_short, largest_raise, with_permit }
+
+// Why a demand can't have one more unit. Each number is a senior's rank.
+pub type Refusal = left_for(Size) | carried_past_for(Size) | taken_by(Size) | no_water
+
+// A grant holds the flow under the new permits, where the demand has more and no senior has less.
+pub type Ruling = granted(Flow) | refused(Refusal)
+
+pub fn Refusal.senior(self) -> Size? {
+  match self {
+    :left_for(senior) | :carried_past_for(senior) | :taken_by(senior) => senior
+    :no_water => none
+  }
+}
+
+pub fn hear(district: District, flow: Flow, rank: Size) -> Ruling {
+  if largest_raise(district, flow, rank) is some(permit) {
+    return :granted(with_permit(district, flow, rank, permit))
+  }
+
+  asked = with_permit(district, flow, rank, flow.permits[rank] + 1)
+  short = first_short(asked, rank) else panic("the search finds any raise that harms nobody")
+  if short < rank { :refused(:left_for(short)) } else { trace_shortage(district, asked, rank) }
+}
+
+// Finds who has the water that doesn't reach a dry headgate, by shutting those above it in turn.
+fn trace_shortage(district: District, asked: Flow, rank: Size) -> Ruling {
+  suspects = drawing_above(district, asked, rank)
+  for other in suspects {
+    trial = with_permit(district, asked, other, 0)
+    if not trial.is_short(rank) { return after_shutdown(trial, rank, other) }
+  }
+
+  // Above a heavy loss, it can take several shutdowns to deliver one unit.
+  var together = copy asked
+  for other in suspects {
+    together = with_permit(district, together, other, 0)
+    if not together.is_short(rank) { return after_shutdown(together, rank, other) }
+  }
+
+  :refused(:no_water)
+}
+
+// Rules on a trial in which shutting `other` has brought the demand its water. A junior keeps that
+// water only if a senior lives on its return flow.
+fn after_shutdown(take trial: Flow, rank: Size, other: Size) -> Ruling {
+  if other < rank { return :refused(:taken_by(other)) }
+  senior = first_short(trial, rank) else return :granted(trial)
+  :refused(:carried_past_for(senior))
+}
+
+// The other rights that divert at a demand's junction or upstream of it, youngest first.
+fn drawing_above(district: District, flow: Flow, rank: Size) -> List<Size> {
+  place = district.demands[rank].place
+  var ranks = List<Size>()
+  for other, demand in reverse district.demands {
+    is_drawing = other != rank and demand.diverts() and flow.permits[other] > 0
+    if is_drawing and district.river.leads(demand.place, place) { ranks.push(other) }
+  }
+
+  ranks
+}
