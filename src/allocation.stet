@@ -1,0 +1,106 @@
+// The library's entry point: `allocate` works out who may draw how much today.
+import time
+import ./basin { Basin, Release, Right }
+import ./district { District }
+import ./flow
+import ./rulings { Refusal }
+import ./settlement { Settlement, settle }
+import ./storage
+
+pub data Allocation {
+  permits: List<Permit>,  // Oldest first.
+  minimum_flows: List<MinimumFlow>,
+  deliveries: List<Delivery>,  // In the order of the releases.
+  balances: List<Balance>,     // Headwaters first.
+}
+
+pub data Permit {
+  right: Text,
+  date: time.Date,
+  at: Text,
+  wanted: Int,
+  permitted: Int,
+  returned: Int,
+  cut: Cut?,  // None if the right gets all that it wants.
+}
+
+// Why a right can't have one more unit than it's permitted.
+pub type Cut =
+  | left_for(Senior)          // The water is there, but this senior would go without it.
+  | carried_past_for(Senior)  // It goes by in a junior's ditch, whose return this senior needs.
+  | taken_by(Senior)          // This senior diverts it first.
+  | no_water                  // It wouldn't arrive even with every other headgate shut.
+
+// A minimum flow goes by the name of its junction.
+pub type Senior = right(Text) | minimum_flow(Text)
+
+pub data MinimumFlow { at: Text, required: Int, flowing: Int }
+pub data Delivery { release: Release, delivered: Int }
+pub data Balance { junction: Text, natural: flow.Account, stored: storage.Account }
+
+// Fails with a `basin.Problem` if the basin makes no sense. A shortage is never a failure.
+pub fn allocate(basin: Basin) -> Allocation uses nothing {
+  district = District(basin)
+  var ledger = storage.Ledger(district.river), deliveries = List<Delivery>()
+  for release in basin.releases {
+    deliveries.push(Delivery { release, delivered: ledger.carry(district.river, release) })
+  }
+
+  settlement = settle(district)
+  var permits = List<Permit>(), minimum_flows = List<MinimumFlow>()
+  for rank, demand in district.demands {
+    match demand.purpose {
+      :diversion(right) => permits.push(permit_of(district, settlement, rank, right))
+      :minimum_flow => minimum_flows.push(MinimumFlow {
+        at: district.river.junctions[demand.place].name,
+        required: demand.amount,
+        flowing: settlement.flow.supply[rank],
+      })
+    }
+  }
+
+  var balances = List<Balance>()
+  for place, natural in settlement.flow.accounts {
+    junction = district.river.junctions[place].name
+    balances.push(Balance { junction, natural, stored: ledger.accounts[place] })
+  }
+
+  Allocation { permits, minimum_flows, deliveries, balances }
+}
+
+fn permit_of(district: District, settlement: Settlement, rank: Size, right: Right) -> Permit {
+  permitted = settlement.flow.permits[rank]
+  returned = district.demands[rank].returned(permitted)
+  cut: Cut? = match settlement.standings[rank] {
+    :served => none
+    :refused(refusal) => cut_of(district, refusal)
+    :unheard => panic("a settlement hears every demand")
+  }
+
+  Permit {
+    right: right.name,
+    date: right.date,
+    at: right.at,
+    wanted: right.amount,
+    permitted,
+    returned,
+    cut,
+  }
+}
+
+fn cut_of(district: District, refusal: Refusal) -> Cut {
+  match refusal {
+    :left_for(senior) => :left_for(senior_of(district, senior))
+    :carried_past_for(senior) => :carried_past_for(senior_of(district, senior))
+    :taken_by(senior) => :taken_by(senior_of(district, senior))
+    :no_water => :no_water
+  }
+}
+
+fn senior_of(district: District, rank: Size) -> Senior {
+  demand = district.demands[rank]
+  match demand.purpose {
+    :diversion(right) => :right(right.name)
+    :minimum_flow => :minimum_flow(district.river.junctions[demand.place].name)
+  }
+}

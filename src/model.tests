@@ -1,0 +1,183 @@
+// Holds `allocate` to the rules in NOTES.md, by a slow river that shares none of its code.
+import ./allocation { Allocation, Senior, allocate }
+import ./basin { Basin, Junction, Release }
+import ./helpers { random_basin }
+import ./units { Percent }
+
+// An amount for each right and minimum flow.
+type Amounts = Map<Senior, Int>
+
+fn part(amount: Int, percent: Percent) -> Int {
+  amount.mul_div(percent.units, 10_000, :half_up) else panic("test amounts are small")
+}
+
+// What each holder gets if the headgates are set like this, in order of priority. The junctions of
+// a random basin are listed headwaters first.
+fn run(basin: Basin, gates: Amounts) -> Amounts {
+  rights = basin.rights.sorted_by(right => right.date)
+  var got = Amounts()
+  var water = Map.of(basin.junctions, junction => (junction.name, Int(junction.inflow)))
+  for junction in basin.junctions { got[:minimum_flow(junction.name)] = 0 }
+  for right in rights { got[:right(right.name)] = 0 }
+
+  for junction in basin.junctions {
+    var here = water[junction.name]
+    for right in rights.filter(each => each.at == junction.name) {
+      taken = min(here, gates[:right(right.name)])
+      got[:right(right.name)] = taken
+      here -= taken
+      if right.returns is some(back) { water[back.at] += part(taken, back.percent) }
+    }
+
+    got[:minimum_flow(junction.name)] = min(here, junction.minimum_flow)
+    if junction.flows_to is some(below) { water[below] += here - part(here, junction.loss_percent) }
+  }
+
+  got
+}
+
+// `got` is what the slow river gives each holder under the allocation's permits.
+data Day { basin: Basin, allocation: Allocation, got: Amounts }
+
+fn Day.new(take basin: Basin) -> Day {
+  allocation = allocate(Basin { ..basin, junctions: basin.junctions.reversed() })
+  gates = Map.of(allocation.permits, permit => (Senior.right(permit.right), permit.permitted))
+  got = run(basin, gates)
+  Day { basin, allocation, got }
+}
+
+// What everyone would get if these headgates were set otherwise.
+fn Day.what_if(self, changes: [(Senior, Int)]) -> Amounts {
+  var gates = copy @got
+  for (holder, amount) in changes { gates[holder] = amount }
+  run(@basin, gates)
+}
+
+fn Day.rank(self, holder: Senior) -> Int { @got.keys().find(holder) else panic("no such holder") }
+
+fn Day.harms_a_senior(self, holder: Senior, other: Amounts) -> Bool {
+  @got.keys()[..@rank(holder)].any(senior => other[senior] < @got[senior])
+}
+
+// Whether the holder would get more, at no senior's expense.
+fn Day.is_better(self, holder: Senior, changes: [(Senior, Int)]) -> Bool {
+  other = @what_if(changes)
+  other[holder] > @got[holder] and not @harms_a_senior(holder, other)
+}
+
+// The rare cases need more basins than a test is given inputs.
+fn each_day(batch: u32, check: fn(Day)) {
+  for offset in 0..20 { check(Day(random_basin(u64(batch) * 20 + u64(offset), 40))) }
+}
+
+test "every right gets what it's permitted, and has a reason if that's less than it wants" (
+  batch: u32,
+) {
+  each_day(batch, day => {
+    rights = day.basin.rights.sorted_by(right => right.date)
+    expect day.allocation.permits.map(permit => permit.right) == rights.map(right => right.name)
+    for index, permit in day.allocation.permits {
+      expect 0 <= permit.permitted <= rights[index].amount
+      expect day.got[:right(permit.right)] == permit.permitted
+      expect (permit.cut is none) == (permit.permitted == rights[index].amount)
+    }
+  })
+}
+
+test "no right could draw any larger amount without costing a senior" (batch: u32) {
+  each_day(
+    batch,
+    day => for permit in day.allocation.permits {
+      holder = Senior.right(permit.right)
+      for amount in permit.permitted + 1..=permit.wanted {
+        expect not day.is_better(holder, [(holder, amount)])
+      }
+    },
+  )
+}
+
+test "the reason for each cut is true" (batch: u32) {
+  each_day(
+    batch,
+    day => for permit in day.allocation.permits {
+      holder = Senior.right(permit.right)
+      more = (holder, permit.permitted + 1)
+      asked = day.what_if([more])
+      others = day.got.keys().filter(other => other != holder)
+      shut = others.map(other => (other, 0))
+
+      // What happens when each other holder is shut, alone and then with all who are younger.
+      alone = shut.map(one => day.what_if([more, one]))
+      together = List.filled_by(shut.size, index => day.what_if(shut[index..] + [more]))
+      match permit.cut else continue {
+        :left_for(senior) => {
+          expect day.rank(senior) < day.rank(holder)
+          expect asked[holder] == more.1 and asked[senior] < day.got[senior]
+        }
+        :carried_past_for(senior) => {
+          expect day.rank(senior) < day.rank(holder) and asked[holder] < more.1
+          expect (alone + together).any(
+            got => got[holder] == more.1 and got[senior] < day.got[senior]
+          )
+        }
+        :taken_by(senior) => {
+          rank = day.rank(senior)
+          expect rank < day.rank(holder) and asked[holder] < more.1
+          without = day.what_if(shut[rank + 1..] + [more])
+          expect alone[rank][holder] == more.1 or together[rank][holder] > without[holder]
+        }
+        :no_water => expect (alone + together + [asked]).all(got => got[holder] < more.1)
+      }
+    },
+  )
+}
+
+test "water balances at every junction" (batch: u32) {
+  each_day(batch, day => {
+    accounts = Map.of(day.allocation.balances, balance => (balance.junction, balance.natural))
+    for junction in day.basin.junctions {
+      account = accounts[junction.name]
+      above = day.basin.junctions.filter(other => other.flows_to == junction.name)
+      expect account.inflow == junction.inflow
+      expect account.arriving
+        == above.sum(other => accounts[other.name].leaving - accounts[other.name].lost)
+      expect account.returned == day.basin.rights.sum(right => {
+        back = right.returns else return 0
+        if back.at == junction.name { part(day.got[:right(right.name)], back.percent) } else { 0 }
+      })
+
+      expect account.diverted
+        == day.allocation.permits
+          .filter(permit => permit.at == junction.name)
+          .sum(permit => permit.permitted)
+      expect account.inflow + account.arriving + account.returned
+        == account.diverted + account.leaving
+      expect account.leaving >= 0 and account.lost == part(account.leaving, junction.loss_percent)
+    }
+  })
+}
+
+test "releases arrive less their losses, and change no permit" (seed: u64, amounts: List<u16>) {
+  basin = random_basin(seed, 40)
+  var releases = List<Release>(), expected = List<Int>()
+  for index, amount in amounts {
+    from = basin.junctions[index % basin.junctions.size].name
+    var to = from, left = Int(amount)
+    for junction in basin.junctions.first_items(index) {
+      if junction.name == to and junction.flows_to is some(below) {
+        left -= part(left, junction.loss_percent)
+        to = below
+      }
+    }
+
+    releases.push(Release { owner: "r0", from, to, amount })
+    expected.push(left)
+  }
+
+  allocation = allocate(Basin { ..basin, releases })
+  expect allocation.deliveries.map(delivery => delivery.delivered) == expected
+  expect allocation.permits == allocate(basin).permits
+  for stored in allocation.balances.map(balance => balance.stored) {
+    expect stored.released + stored.arriving == stored.delivered + stored.leaving
+  }
+}
