@@ -55,6 +55,13 @@ fn Day.what_if(self, changes: [(Senior, Int)]) -> Amounts {
 
 fn Day.rank(self, holder: Senior) -> Int { @got.keys().find(holder) else panic("no such holder") }
 
+fn Day.wanted(self, holder: Senior) -> Int {
+  match holder {
+    :right(name) => @basin.rights.filter(each => each.name == name)[0].amount
+    :minimum_flow(name) => @basin.junctions.filter(each => each.name == name)[0].minimum_flow
+  }
+}
+
 fn Day.harms_a_senior(self, holder: Senior, other: Amounts) -> Bool {
   @got.keys()[..@rank(holder)].any(senior => other[senior] < @got[senior])
 }
@@ -180,4 +187,17 @@ test "releases arrive less their losses, and change no permit" (seed: u64, amoun
   for stored in allocation.balances.map(balance => balance.stored) {
     expect stored.released + stored.arriving == stored.delivered + stored.leaving
   }
+}
+
+test "nobody could get more by shutting down one junior, or all of them" (batch: u32) {
+  each_day(
+    batch,
+    day => for rank, holder in day.got.keys() {
+      if day.got[holder] == day.wanted(holder) { continue }
+      more = (holder, day.got[holder] + 1)
+      shut = day.got.keys()[rank + 1..].map(junior => (junior, 0))
+      expect not shut.any(one => day.is_better(holder, [more, one]))
+      expect not day.is_better(holder, shut + [more])
+    },
+  )
 }

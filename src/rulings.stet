@@ -1,7 +1,8 @@
 // Hears one demand that's short of water, and either finds it more or says why there's none.
+import ./calls { call_on_juniors }
 import ./district { District }
 import ./flow { Flow }
-import ./trials { first_short, largest_raise, with_permit }
+import ./trials { drawing_above, first_short, largest_raise, with_permit }
 
 // Why a demand can't have one more unit. Each number is a senior's rank.
 pub type Refusal = left_for(Size) | carried_past_for(Size) | taken_by(Size) | no_water
@@ -23,6 +24,8 @@ pub fn hear(district: District, flow: Flow, rank: Size) -> Ruling {
 
   asked = with_permit(district, flow, rank, flow.permits[rank] + 1)
   short = first_short(asked, rank) else panic("the search finds any raise that harms nobody")
+  if call_on_juniors(district, asked, rank, short) is some(trial) { return :granted(trial) }
+
   if short < rank { :refused(:left_for(short)) } else { trace_shortage(district, asked, rank) }
 }
 
@@ -50,16 +53,4 @@ fn after_shutdown(take trial: Flow, rank: Size, other: Size) -> Ruling {
   if other < rank { return :refused(:taken_by(other)) }
   senior = first_short(trial, rank) else return :granted(trial)
   :refused(:carried_past_for(senior))
-}
-
-// The other rights that divert at a demand's junction or upstream of it, youngest first.
-fn drawing_above(district: District, flow: Flow, rank: Size) -> List<Size> {
-  place = district.demands[rank].place
-  var ranks = List<Size>()
-  for other, demand in reverse district.demands {
-    is_drawing = other != rank and demand.diverts() and flow.permits[other] > 0
-    if is_drawing and district.river.leads(demand.place, place) { ranks.push(other) }
-  }
-
-  ranks
 }

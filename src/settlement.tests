@@ -41,3 +41,70 @@ test "water that a ditch saves from a losing reach goes to the oldest who is sho
   ]
   expect permits(junctions, rights) == [70, 100, 10]
 }
+
+test "a ditch is cut back for a right that it bypasses, as far as the oldest can spare its return" {
+  junctions = [reach("top", "ford", 100), reach("ford", "mouth", loss: 50), outlet("mouth")]
+  rights = [
+    right("oldest", 1870, "mouth", 40),
+    right("bypassed", 1880, "ford", 100),
+    right("ditch", 1890, "top", 100, (100, "mouth")),
+    right("youngest", 1900, "mouth", 100),
+  ]
+  settlement = settle(District(Basin { junctions, rights }))
+  expect settlement.flow.permits == [40, 60, 40, 0]
+  expect settlement.standings[1..3] == [:refused(:carried_past_for(0)), :refused(:left_for(1))]
+}
+
+test "a ditch is cut back even if rounding makes the first unit costly" {
+  junctions = [
+    reach("top", "ford", 3_055),
+    reach("ford", "weir", loss: 50),
+    Junction { ..reach("weir", "mouth", loss: 90), minimum_flow: 1_671 },
+    outlet("mouth", minimum: 2_461),
+  ]
+  rights = [
+    right("weir", 1870, "weir", 7_130),
+    right("bypassed", 1880, "ford", 1_774, (33.33, "mouth")),
+    right("ditch", 1890, "top", 1_735, (100, "weir")),
+  ]
+
+  // The ditch keeps just the minimum flow at the weir, and 4 units that the reach would lose.
+  expect permits(junctions, rights)[2..] == [4, 1_380, 1_675]
+}
+
+test "a junior who lives on a ditch's return flow gives way when the ditch is cut" {
+  junctions = [
+    Junction { ..reach("top", "ford", 540), minimum_flow: 310 },
+    reach("ford", "mouth", 210, loss: 90),
+    outlet("mouth", minimum: 310),
+  ]
+  rights = [
+    right("senior", 1870, "top", 280),
+    right("ditch", 1880, "top", 370, (75, "mouth")),
+    right("canal", 1890, "ford", 890, (33.33, "mouth")),
+    right("youngest", 1900, "mouth", 680),
+  ]
+
+  // The canal returns 173, so the minimum flow at the mouth needs 137 from the ditch.
+  expect permits(junctions, rights) == [310, 310, 48, 182, 520, 0]
+}
+
+test "a junior whose return flow a senior needs is the last to give way" {
+  junctions = [
+    Junction { ..reach("east", "fork", 65_735, loss: 90), minimum_flow: 18_785 },
+    reach("west", "fork", 56_141, loss: 33.33),
+    Junction { ..reach("fork", "mouth", loss: 90), minimum_flow: 28_357 },
+    outlet("mouth", minimum: 2_710),
+  ]
+  rights = [
+    right("town", 1860, "fork", 5_512),
+    right("port", 1865, "mouth", 11_029),
+    right("caller", 1870, "east", 40_392),
+    right("farm", 1880, "fork", 6_651),
+    right("ditch", 1890, "east", 30_034, (75, "fork")),
+    right("needed", 1900, "fork", 15_920, (100, "mouth")),
+  ]
+
+  // The fork needs 44,772 units and its branches bring 39,307, so the ditch has to return 5,465.
+  expect permits(junctions, rights)[3..] == [5_512, 11_029, 39_664, 0, 7_286, 10_903]
+}

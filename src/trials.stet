@@ -23,6 +23,18 @@ pub fn first_short(flow: Flow, rank: Size) -> Size? {
   none
 }
 
+// The other rights that divert at a demand's junction or upstream of it, youngest first.
+pub fn drawing_above(district: District, flow: Flow, rank: Size) -> List<Size> {
+  place = district.demands[rank].place
+  var ranks = List<Size>()
+  for other, demand in reverse district.demands {
+    is_drawing = other != rank and demand.diverts() and flow.permits[other] > 0
+    if is_drawing and district.river.leads(demand.place, place) { ranks.push(other) }
+  }
+
+  ranks
+}
+
 // The largest permit above its present one that a demand can have at no senior's expense.
 pub fn largest_raise(district: District, flow: Flow, rank: Size) -> Int? {
   most = min(district.demands[rank].amount, flow.supply[rank])
