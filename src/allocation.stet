@@ -1,4 +1,5 @@
 // The library's entry point: `allocate` works out who may draw how much today.
+import json { Json }
 import time
 import ./basin { Basin, Release, Right }
 import ./district { District }
@@ -13,6 +14,8 @@ pub data Allocation {
   deliveries: List<Delivery>,  // In the order of the releases.
   balances: List<Balance>,     // Headwaters first.
 }
+
+pub Allocation is Json
 
 pub data Permit {
   right: Text,

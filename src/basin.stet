@@ -1,10 +1,12 @@
 // What the commissioner supplies for one day, and what can be wrong with it.
+import json { Json }
 import time
 import ./units { Percent, Units, max_units }
 
 pub type Name = Text where not it.is_blank(), "can't be blank"
 
 pub data Basin { junctions: List<Junction>, rights: List<Right> = [], releases: List<Release> = [] }
+pub Basin is Json
 
 // A place on the river, and the reach below it. One that flows nowhere is an outlet.
 pub data Junction {

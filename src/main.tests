@@ -1,0 +1,49 @@
+import server/scenarios { CommandResult, run_command }
+
+const example: Str = embed "../examples/willow-river.json"
+const example_report: Str = embed "../examples/willow-river.txt"
+
+fn with_tool(scene: fn()) {
+  scenarios.run(main, autostart: false, files: [("willow.json", example)], scene)
+}
+
+test "the example is reported, from a file or from standard input" with scenarios {
+  with_tool(() => {
+    expect run_command("willow.json") == CommandResult { stdout: example_report }
+    expect run_command("", input: example) == CommandResult { stdout: example_report }
+  })
+}
+
+test "--json prints the library's answer" with scenarios {
+  with_tool(() => {
+    printed = run_command("--json willow.json").stdout
+    expect json.decode<allocation.Allocation>(printed) == allocate(json.decode<Basin>(example))
+    expect json.parse(printed).at("permits").item(2).at("cut").at("left_for").at("right").text()
+      == "Pioneer Ditch"
+  })
+}
+
+test "a mistake in the basin is named" with scenarios {
+  (junction, message) = each(
+    (`{"name":"a","inflow":-1}`, `"junctions[0].inflow": must be 0 to 1000000000000000000`),
+    (`{"name":"a","inflow":1.5}`, `"junctions[0].inflow": must be a whole number`),
+    (
+      `{"name":"a","inflw":1}`,
+      `"junctions[0]": line 1: inflw isn't allowed here. Did you mean inflow?`,
+    ),
+    (`{"name":" "}`, `"junctions[0].name": can't be blank`),
+    (`{"name":"a","loss_percent":100.5}`, `"junctions[0].loss_percent": must be 0 to 100`),
+    (`{"name":"a","flows_to":"b"}`, `no junction is named "b"`),
+  )
+  with_tool(() => {
+    expect run_command("", input: `{"junctions":[` + junction + "]}")
+      == CommandResult { exit_code: 1, stderr: "river-rights: {message}\n" }
+  })
+}
+
+test "a missing file has an exit code of its own" with scenarios {
+  with_tool(() => {
+    expect run_command("x")
+      == CommandResult { exit_code: 2, stderr: "river-rights: \"x\": no such file or folder\n" }
+  })
+}
