@@ -1,0 +1,73 @@
+#!/usr/bin/env python3
+"""Runs a large district in drought through the built program, and audits its books.
+
+Usage: PROGRAM=... large.py [RIGHTS [JUNCTIONS [SCALE]]]
+"""
+import json
+import os
+import random
+import subprocess
+import sys
+import time
+from collections import Counter
+
+
+def make_basin(right_count=3000, junction_count=1000, scale=1000):
+    rng = random.Random(1)
+    below = [None] + [max(0, i - rng.randint(1, 12)) for i in range(1, junction_count)]
+    junctions = [{"name": "j0", "minimum_flow": scale}]
+    for i in range(1, junction_count):
+        junctions.append({
+            "name": f"j{i}",
+            "flows_to": f"j{below[i]}",
+            "inflow": rng.randint(0, scale * right_count // junction_count // 2),
+            "minimum_flow": rng.randint(0, scale // 4) if i % 20 == 0 else 0,
+            "loss_percent": rng.choice([0, 0, 0, 0.5, 1, 1, 2, 3, 5, 25]),
+        })
+
+    rights = []
+    for i in range(right_count):
+        at = to = rng.randrange(1, junction_count)
+        for _ in range(rng.randint(1, 3)):
+            to = below[to] or 0
+        rights.append({
+            "name": f"r{i}",
+            "date": f"{rng.randint(1860, 2020)}-{rng.randint(1, 12):02}-01",
+            "at": f"j{at}",
+            "amount": rng.randint(1, scale),
+            "returns": {"at": f"j{to}", "percent": rng.choice([0, 0, 20, 30, 40, 50, 60, 100])},
+        })
+    return {"junctions": junctions, "rights": rights}
+
+
+def share(amount, percent):
+    return (amount * round(percent * 100) + 5000) // 10000
+
+
+def audit(basin, allocation):
+    permits = {permit["right"]: permit for permit in allocation["permits"]}
+    gain = Counter()
+    for right in basin["rights"]:
+        permit = permits[right["name"]]
+        assert 0 <= permit["permitted"] <= right["amount"], permit
+        assert ("cut" in permit) == (permit["permitted"] < right["amount"]), permit
+        gain[right["at"]] -= permit["permitted"]
+        gain[right["returns"]["at"]] += share(permit["permitted"], right["returns"]["percent"])
+
+    accounts = {balance["junction"]: balance["natural"] for balance in allocation["balances"]}
+    for junction in reversed(basin["junctions"]):
+        leaving = junction.get("inflow", 0) + gain[junction["name"]]
+        assert accounts[junction["name"]]["leaving"] == leaving >= 0, junction
+        if "flows_to" in junction:
+            gain[junction["flows_to"]] += leaving - share(leaving, junction["loss_percent"])
+
+    cut_count = sum("cut" in permit for permit in permits.values())
+    assert 0 < cut_count < len(permits)
+    return cut_count
+
+
+basin = make_basin(*map(int, sys.argv[1:]))
+start = time.monotonic()
+output = subprocess.check_output([os.environ["PROGRAM"], "--json"], input=json.dumps(basin).encode())
+seconds = time.monotonic() - start
+print(f"{audit(basin, json.loads(output))} of {len(basin['rights'])} rights cut, in {seconds:.1f} s")
