@@ -13,12 +13,20 @@ pub type District {
   pub readonly river: River,
   pub readonly demands: List<Demand>,
   pub readonly headgates: List<List<Size>>,  // The ranks that divert at each place, oldest first.
+} where every demand in demands { demand.is_within(river.junctions.size) }
+  claim @headgates.size == @river.junctions.size
+  claim every place, ranks in @headgates { lists_headgates(ranks, @demands, place) }
+
+// Whether these are the ranks of all the demands that divert at a place, once each, oldest first.
+pub spec fn lists_headgates(ranks: [Size], demands: [Demand], place: Int) -> Bool {
+  (every rank in ranks { rank < demands.size and demands[rank].diverts_at(place) })
+    and (every rank, demand in demands {
+      if demand.diverts_at(place) { ranks.has(rank) }
+    })
+    and (every later in 0..ranks.size {
+      every earlier in 0..later { ranks[earlier] < ranks[later] }
+    })
 }
-  where headgates.size == river.junctions.size,
-    every demand in demands { demand.is_within(river.junctions.size) },
-    every place, ranks in headgates {
-      every rank in ranks { rank < demands.size and demands[rank].diverts_at(place) }
-    }
 
 pub fn District.new(basin: Basin) -> District {
   natural = basin.junctions.sum(junction => i128(junction.inflow))
@@ -56,8 +64,13 @@ fn demand_of(river: River, right: Right) -> Demand {
 }
 
 fn headgates_by_place(demands: [Demand], place_count: Size) -> List<List<Size>> {
+  claim result.size == place_count
+  claim every place, ranks in result { lists_headgates(ranks, demands, place) }
+
   var headgates = List.filled(place_count, List<Size>())
   for rank, demand in demands {
+    invariant every place, ranks in headgates { lists_headgates(ranks, demands[..rank], place) }
+
     if demand.diverts() { headgates[demand.place].push(rank) }
   }
 

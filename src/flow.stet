@@ -3,6 +3,10 @@
 import ./district { Demand, District }
 import ./units { rounded_share, share }
 
+part proofs/flow
+
+import ./basin { Junction }
+
 // The natural water at one junction.
 pub data Account {
   inflow: Int = 0,
@@ -16,6 +20,7 @@ pub data Account {
 pub data Flow {
   permits: List<Int>,       // By rank. For a minimum flow, this is how much of it is protected.
   supply: List<Int>,        // By rank, the water that's there for each demand to draw on.
+  taken: List<Int>,         // By rank. A minimum flow takes nothing out.
   accounts: List<Account>,  // By place.
 }
 
@@ -31,31 +36,160 @@ pub fn route(
   extra: ExtraInflow = ExtraInflow {},
 ) -> Flow {
   require permits.size == district.demands.size
+  claim result.permits == old permits and result.supply.size == result.permits.size
+  claim balances(district, result.accounts, result.taken, extra)
+  claim every rank, demand in district.demands {
+    if demand.diverts() {
+      result.taken[rank] == result.received(rank)
+    } else {
+      result.supply[rank] == result.accounts[demand.place].leaving
+    }
+  }
 
   river = district.river
-  var supply = List.filled(permits.size, 0)
+  var supply = List.filled(permits.size, 0), taken = List.filled(permits.size, 0)
   var accounts = List.filled(river.junctions.size, Account {})
+  spec var passed = accounts.map(_ => 0)
   for place, junction in river.junctions {
-    inflow = junction.inflow + if place == extra.place { extra.amount } else { 0 }
+    invariant passed.size == accounts.size
+    invariant every at, account in accounts { passed[at] == account.leaving - account.lost }
+    invariant every at, account in accounts { has_totals(district, account, passed, taken, at) }
+    invariant every at in 0..place { adds_up(accounts[at], river.junctions[at], extra.at(at)) }
+    invariant every at in place..passed.size { passed[at] == 0 }
+    invariant every rank, demand in district.demands {
+      taken[rank]
+        == if demand.diverts() and demand.place < place {
+          min(permits[rank], supply[rank])
+        } else {
+          0
+        }
+    }
+
+    inflow = junction.inflow + extra.at(place)
     var leaving = inflow + accounts[place].arriving + accounts[place].returned
-    for rank in district.headgates[place] {
+    prove diverted_at(district, taken, place) == 0
+    for index, rank in district.headgates[place] {
+      invariant every at, account in accounts { passed[at] == account.leaving - account.lost }
+      invariant every at, account in accounts { has_totals(district, account, passed, taken, at) }
+      invariant every at in 0..place { adds_up(accounts[at], river.junctions[at], extra.at(at)) }
+      invariant leaving + accounts[place].diverted
+        == inflow + accounts[place].arriving + accounts[place].returned
+      invariant every other, demand in district.demands {
+        taken[other]
+          == if (demand.diverts() and demand.place < place)
+              or district.headgates[place][..index].has(other) {
+                min(permits[other], supply[other])
+              } else {
+                0
+              }
+      }
+
+      amount = min(permits[rank], leaving)
+      proof one_more_headgate(district, taken, rank, amount)
       supply[rank] = leaving
-      taken = min(permits[rank], leaving)
-      leaving -= taken
-      accounts[place].diverted += taken
+      taken[rank] = amount
+      leaving -= amount
+      accounts[place].diverted += amount
       if district.demands[rank].returns is some(returns) {
-        accounts[returns.place].returned += share(taken, returns.percent)
+        accounts[returns.place].returned += share(amount, returns.percent)
       }
     }
 
     lost = share(leaving, junction.loss_percent)
     accounts[place] = Account { ..accounts[place], inflow, leaving, lost }
     if river.next[place] is some(below) { accounts[below].arriving += leaving - lost }
+    proof one_more_reach(district, passed, place, leaving - lost)
+    spec passed = passed.with_item_at(place, leaving - lost)
   }
 
+  spec at_headgates = supply
   for rank, demand in district.demands {
+    invariant every other, each_demand in district.demands {
+      supply[other]
+        == if other < rank and not each_demand.diverts() {
+          accounts[each_demand.place].leaving
+        } else {
+          at_headgates[other]
+        }
+    }
+
     if not demand.diverts() { supply[rank] = accounts[demand.place].leaving }
   }
 
-  Flow { permits, supply, accounts }
+  Flow { permits, supply, taken, accounts }
+}
+
+fn ExtraInflow.at(self, place: Int) -> Int {
+  if place == @place { @amount } else { 0 }
+}
+
+// What comes into each junction goes out again, and each figure is the total of what the reaches
+// above it and the headgates really pass.
+pub spec fn balances(
+  district: District,
+  accounts: [Account],
+  taken: [Int],
+  extra: ExtraInflow,
+) -> Bool {
+  passed = accounts.map(account => account.leaving - account.lost)
+  accounts.size == district.river.junctions.size
+    and taken.size == district.demands.size
+    and every place, account in accounts {
+      adds_up(
+        account,
+        district.river.junctions[place],
+        if place == extra.place { extra.amount } else { 0 },
+      ) and has_totals(district, account, passed, taken, place)
+    }
+}
+
+spec fn adds_up(account: Account, junction: Junction, extra: Int) -> Bool {
+  account.inflow + account.arriving + account.returned == account.diverted + account.leaving
+    and account.inflow == junction.inflow + extra
+    and account.leaving >= 0
+    and account.lost == rounded_share(account.leaving, junction.loss_percent)
+}
+
+// `passed` is what each place's reach delivers.
+spec fn has_totals(
+  district: District,
+  account: Account,
+  passed: [Int],
+  taken: [Int],
+  place: Int,
+) -> Bool {
+  account.arriving == arriving_at(district, passed, place)
+    and account.returned == returned_at(district, taken, place)
+    and account.diverted == diverted_at(district, taken, place)
+}
+
+spec fn arriving_at(district: District, passed: [Int], place: Int) -> Int {
+  next = district.river.next
+  range_list(0, min(passed.size, next.size))
+    .sum(above => arrival(next[above], passed[above], place))
+}
+
+spec fn returned_at(district: District, taken: [Int], place: Int) -> Int {
+  demands = district.demands
+  range_list(0, min(taken.size, demands.size))
+    .sum(rank => return_flow(demands[rank], taken[rank], place))
+}
+
+spec fn diverted_at(district: District, taken: [Int], place: Int) -> Int {
+  demands = district.demands
+  range_list(0, min(taken.size, demands.size))
+    .sum(rank => diversion(demands[rank], taken[rank], place))
+}
+
+spec fn arrival(next: Size?, amount: Int, place: Int) -> Int {
+  if next is some(below) and below == place { amount } else { 0 }
+}
+
+spec fn return_flow(demand: Demand, taken: Int, place: Int) -> Int {
+  back = demand.returns else return 0
+  if back.place == place { rounded_share(taken, back.percent) } else { 0 }
+}
+
+spec fn diversion(demand: Demand, taken: Int, place: Int) -> Int {
+  if demand.place == place { taken } else { 0 }
 }
