@@ -2,7 +2,7 @@
 // so no right can draw on it.
 import ./basin { Problem, Release }
 import ./river { River }
-import ./units { share }
+import ./units { rounded_share, share }
 
 // The stored water at one junction.
 pub data Account {
@@ -15,6 +15,21 @@ pub data Account {
 
 // The accounts are by place.
 pub type Ledger { pub readonly accounts: List<Account> }
+  claim every account in @accounts { surplus(account) == 0 }
+
+spec fn surplus(account: Account) -> Int {
+  account.released + account.arriving - account.delivered - account.leaving
+}
+
+// What's left of an amount after the stated loss in each reach between two places.
+pub spec fn after_losses(river: River, from: Int, to: Int, amount: Int) -> Int? {
+  decreases river.next.size - from
+
+  if from == to { return amount }
+  if not 0 <= from < river.next.size { return none }
+  below = try river.next[from]
+  after_losses(river, below, to, amount - rounded_share(amount, river.junctions[from].loss_percent))
+}
 
 pub fn Ledger.new(river: River) -> Ledger {
   Ledger { accounts: List.filled(river.junctions.size, Account {}) }
@@ -24,6 +39,10 @@ pub fn Ledger.new(river: River) -> Ledger {
 // owner's delivery doesn't depend on another's.
 pub fn Ledger.carry(edit self, river: River, release: Release) -> Int {
   require @accounts.size == river.junctions.size
+  claim if succeeds {
+    after_losses(river, river.place_of(release.from), river.place_of(release.to), release.amount)
+      == result
+  }
 
   from = river.place_of(release.from)
   to = river.place_of(release.to)
@@ -32,6 +51,11 @@ pub fn Ledger.carry(edit self, river: River, release: Release) -> Int {
   var place = from, left: Int = release.amount
   @accounts[from].released += left
   while place != to {
+    invariant after_losses(river, place, to, left) == after_losses(river, from, to, release.amount)
+    invariant every at, account in @accounts {
+      surplus(account) == if at == place { left } else { 0 }
+    }
+
     below = river.next[place] else panic("the river leads to the owner")
     lost = share(left, river.junctions[place].loss_percent)
     @accounts[place].leaving += left
