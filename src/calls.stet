@@ -2,14 +2,19 @@
 //
 // Serving the oldest first usually makes this needless. But a junior's ditch can go around a losing
 // reach and add to the river, which may free a senior to use water that juniors hold by then.
-import ./district { District }
-import ./flow { Flow, route }
-import ./trials { drawing_above, first_short, with_permit }
+import ./district { District, is_within_rights }
+import ./flow { Flow }
+import ./trials { drawing_above, first_short, with_permit, without_juniors }
 
 // In `asked`, the demand `rank` has asked for one more unit, which leaves `short` without enough.
 // That's a senior, or the demand itself if its headgate is dry. Returns a flow in which it has that
 // unit or more, and no senior is short.
 pub fn call_on_juniors(district: District, asked: Flow, rank: Size, short: Size) -> Flow? {
+  claim stays_within_rights(district, asked, result)
+  claim if result is none {
+    first_short(without_juniors(district, asked, rank), rank) is not none
+  }
+
   for junior in juniors_above(district, asked, rank, short) {
     if with_permit(district, asked, junior, 0).is_short(short) { continue }
     if most_from(district, asked, rank, junior) is some(trial) { return trial }
@@ -20,6 +25,8 @@ pub fn call_on_juniors(district: District, asked: Flow, rank: Size, short: Size)
 
 // Raises a permit as far as cutting one junior back will allow.
 fn most_from(district: District, asked: Flow, rank: Size, junior: Size) -> Flow? {
+  claim stays_within_rights(district, asked, result)
+
   wanted = district.demands[rank].amount
 
   // Rounding can make the first unit cost a senior something where many cost nothing.
@@ -39,6 +46,9 @@ fn most_from(district: District, asked: Flow, rank: Size, junior: Size) -> Flow?
 // cut no more than it takes, since a senior may live on its return flow. Juniors who live on it
 // give way.
 fn transfer(district: District, flow: Flow, rank: Size, permit: Int, junior: Size) -> Flow? {
+  require 0 <= permit <= district.demands[rank].amount
+  claim stays_within_rights(district, flow, result)
+
   raised = with_permit(district, flow, rank, permit)
   shut = with_permit(district, raised, junior, 0)
   kept = bisect(
@@ -52,8 +62,14 @@ fn transfer(district: District, flow: Flow, rank: Size, permit: Int, junior: Siz
 // It can take several shutdowns to deliver one unit past a heavy loss, or to make up for the return
 // flow of the first. Whatever isn't needed goes back to these juniors when they're next heard.
 fn shut_in_turn(district: District, asked: Flow, rank: Size) -> Flow? {
+  claim stays_within_rights(district, asked, result)
+
   var flow = copy asked
-  while first_short(flow, rank) is some(short) { flow = try shut_one(district, flow, rank, short) }
+  while first_short(flow, rank) is some(short) {
+    invariant stays_within_rights(district, asked, flow)
+
+    flow = try shut_one(district, flow, rank, short)
+  }
 
   flow
 }
@@ -61,8 +77,12 @@ fn shut_in_turn(district: District, asked: Flow, rank: Size) -> Flow? {
 // Shuts the youngest junior above a shortage who isn't easing it. It prefers one whose return flow
 // no senior lives on.
 fn shut_one(district: District, flow: Flow, rank: Size, short: Size) -> Flow? {
+  claim stays_within_rights(district, flow, result)
+
   var last_resort: Flow? = none
   for junior in juniors_above(district, flow, rank, short) {
+    invariant stays_within_rights(district, flow, last_resort)
+
     trial = with_permit(district, flow, junior, 0)
     if trial.supply[short] < flow.supply[short] { continue }
     if serves_as_many(trial, flow, rank) { return trial }
@@ -73,13 +93,7 @@ fn shut_one(district: District, flow: Flow, rank: Size, short: Size) -> Flow? {
 }
 
 fn shut_all(district: District, asked: Flow, rank: Size) -> Flow? {
-  permits = List.filled_by(asked.permits.size, other => if other <= rank {
-    asked.permits[other]
-  } else {
-    0
-  })
-
-  flow = route(district, permits)
+  flow = without_juniors(district, asked, rank)
   if first_short(flow, rank) is none { flow } else { none }
 }
 
@@ -98,6 +112,9 @@ fn serves_as_many(flow: Flow, other: Flow, rank: Size) -> Bool {
 
 // Given that `low` works, finds an amount that works and is `high`, or just below one that doesn't.
 fn bisect(low: Int, high: Int, works: pure fn(Int) -> Bool) -> Int {
+  require low <= high
+  claim low <= result <= high
+
   var good = low, bad = high + 1
   while bad - good > 1 {
     middle = good + (bad - good) / 2
@@ -105,4 +122,9 @@ fn bisect(low: Int, high: Int, works: pure fn(Int) -> Bool) -> Int {
   }
 
   good
+}
+
+spec fn stays_within_rights(district: District, before: Flow, found: Flow?) -> Bool {
+  after = found else return true
+  not is_within_rights(district, before.permits) or is_within_rights(district, after.permits)
 }

@@ -28,6 +28,12 @@ pub spec fn lists_headgates(ranks: [Size], demands: [Demand], place: Int) -> Boo
     })
 }
 
+// Whether nobody is permitted less than nothing, or more than they have a right to.
+pub spec fn is_within_rights(district: District, permits: [Int]) -> Bool {
+  permits.size == district.demands.size
+    and every rank, permit in permits { 0 <= permit <= district.demands[rank].amount }
+}
+
 pub fn District.new(basin: Basin) -> District {
   natural = basin.junctions.sum(junction => i128(junction.inflow))
   stored = basin.releases.sum(release => i128(release.amount))

@@ -28,21 +28,27 @@ pub data Flow {
 pub data ExtraInflow { place: Size = 0, amount: Int = 0 } where amount >= 0
 
 pub fn Flow.received(self, rank: Size) -> Int { min(@permits[rank], @supply[rank]) }
-pub fn Flow.is_short(self, rank: Size) -> Bool { @supply[rank] < @permits[rank] }
+
+pub fn Flow.is_short(self, rank: Size) -> Bool {
+  claim result == (@received(rank) != @permits[rank])
+
+  @supply[rank] < @permits[rank]
+}
 
 pub fn route(
   district: District,
   take permits: List<Int>,
   extra: ExtraInflow = ExtraInflow {},
 ) -> Flow {
-  require permits.size == district.demands.size
+  require permits.size == district.demands.size, every permit in permits { permit >= 0 }
   claim result.permits == old permits and result.supply.size == result.permits.size
+  claim every amount in result.supply { amount >= 0 }
   claim balances(district, result.accounts, result.taken, extra)
   claim every rank, demand in district.demands {
     if demand.diverts() {
       result.taken[rank] == result.received(rank)
     } else {
-      result.supply[rank] == result.accounts[demand.place].leaving
+      result.taken[rank] == 0 and result.supply[rank] == result.accounts[demand.place].leaving
     }
   }
 
@@ -52,6 +58,8 @@ pub fn route(
   spec var passed = accounts.map(_ => 0)
   for place, junction in river.junctions {
     invariant passed.size == accounts.size
+    invariant every account in accounts { account.arriving >= 0 and account.returned >= 0 }
+    invariant every water in supply { water >= 0 }
     invariant every at, account in accounts { passed[at] == account.leaving - account.lost }
     invariant every at, account in accounts { has_totals(district, account, passed, taken, at) }
     invariant every at in 0..place { adds_up(accounts[at], river.junctions[at], extra.at(at)) }
@@ -69,6 +77,8 @@ pub fn route(
     var leaving = inflow + accounts[place].arriving + accounts[place].returned
     prove diverted_at(district, taken, place) == 0
     for index, rank in district.headgates[place] {
+      invariant every account in accounts { account.arriving >= 0 and account.returned >= 0 }
+      invariant leaving >= 0 and every water in supply { water >= 0 }
       invariant every at, account in accounts { passed[at] == account.leaving - account.lost }
       invariant every at, account in accounts { has_totals(district, account, passed, taken, at) }
       invariant every at in 0..place { adds_up(accounts[at], river.junctions[at], extra.at(at)) }

@@ -1,20 +1,54 @@
 // Serves the demands, oldest first, until none of them can be given more.
-import ./district { District }
-import ./flow { Flow, route }
-import ./rulings { Refusal, hear }
+import ./district { District, is_within_rights }
+import ./flow { ExtraInflow, Flow, balances, route }
+import ./rulings { Refusal, hear, is_justified }
 
 pub type Standing = unheard | served | refused(Refusal)
 
 // The standings are by rank.
 pub data Settlement { flow: Flow, standings: List<Standing> }
 
+// Whether the books balance with each headgate taking just its permit, and that water is there.
+pub spec fn is_deliverable(district: District, flow: Flow) -> Bool {
+  is_within_rights(district, flow.permits)
+    and balances(district, flow.accounts, flow.taken, ExtraInflow {})
+    and flow.supply.size == flow.permits.size
+    and every rank, demand in district.demands {
+      if demand.diverts() {
+        flow.taken[rank] == flow.permits[rank]
+      } else {
+        flow.taken[rank] == 0 and flow.accounts[demand.place].leaving >= flow.permits[rank]
+      }
+    }
+}
+
 // This ends because each grant gives one demand more and none of its seniors less, so the permits
 // only ever rise in dictionary order.
 pub fn settle(district: District) -> Settlement {
+  claim is_deliverable(district, result.flow) and result.standings.size == district.demands.size
+  claim every rank, standing in result.standings {
+    match standing {
+      :served => result.flow.permits[rank] == district.demands[rank].amount
+      :refused(refusal) => is_justified(district, result.flow, rank, refusal)
+      :unheard => false
+    }
+  }
+
   var flow = route(district, List.filled(district.demands.size, 0))
   loop {
+    invariant is_deliverable(district, flow)
+
     var standings = List.filled(district.demands.size, Standing.unheard), has_granted = false
     while standings.find(:unheard) is some(rank) {
+      invariant is_deliverable(district, flow) and standings.size == district.demands.size
+      invariant has_granted or every heard, standing in standings {
+        match standing {
+          :served => flow.permits[heard] == district.demands[heard].amount
+          :refused(refusal) => is_justified(district, flow, heard, refusal)
+          :unheard => true
+        }
+      }
+
       if flow.permits[rank] == district.demands[rank].amount {
         standings[rank] = :served
         continue
@@ -23,7 +57,7 @@ pub fn settle(district: District) -> Settlement {
       match hear(district, flow, rank) {
         :refused(refusal) => standings[rank] = :refused(refusal)
         :granted(trial) => {
-          granted = trimmed(district, trial)
+          granted = trimmed(district, trial.permits)
           reopen(edit standings, district, flow, granted)
           flow = granted
           has_granted = true
@@ -37,8 +71,13 @@ pub fn settle(district: District) -> Settlement {
 }
 
 // Lowers each permit to what it receives, since a grant may have taken a junior's water.
-fn trimmed(district: District, flow: Flow) -> Flow {
-  route(district, List.filled_by(flow.permits.size, rank => flow.received(rank)))
+fn trimmed(district: District, permits: List<Int>) -> Flow {
+  proved require is_within_rights(district, permits)
+  claim is_deliverable(district, result)
+
+  flow = route(district, permits)
+  received = List.filled_by(permits.size, rank => flow.received(rank))
+  Flow { ..flow, permits: received }
 }
 
 // Marks the demands that a grant may matter to, so that they're heard before any junior takes the

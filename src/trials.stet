@@ -9,13 +9,37 @@ pub fn with_permit(
   permit: Int,
   extra: ExtraInflow = ExtraInflow {},
 ) -> Flow {
+  claim result.permits == flow.permits.with_item_at(rank, permit)
+
   var permits = copy flow.permits
   permits[rank] = permit
   route(district, permits, extra)
 }
 
+pub fn with_one_more(district: District, flow: Flow, rank: Size) -> Flow {
+  claim result.permits == flow.permits.with_item_at(rank, flow.permits[rank] + 1)
+
+  with_permit(district, flow, rank, flow.permits[rank] + 1)
+}
+
+pub fn without_juniors(district: District, flow: Flow, rank: Size) -> Flow {
+  claim every other, permit in result.permits {
+    permit == if other <= rank { flow.permits[other] } else { 0 }
+  }
+
+  var permits = copy flow.permits[..rank + 1]
+  permits.grow_to(flow.permits.size, 0)
+  route(district, permits)
+}
+
 // The oldest demand, of this rank or senior to it, that doesn't get all of its permit.
 pub fn first_short(flow: Flow, rank: Size) -> Size? {
+  claim if result is some(short) {
+    short <= rank and flow.is_short(short)
+  } else {
+    every other in 0..=rank { not flow.is_short(other) }
+  }
+
   for other in 0..=rank {
     if flow.is_short(other) { return other }
   }
@@ -41,10 +65,12 @@ pub fn largest_raise(district: District, flow: Flow, rank: Size) -> Int? {
   largest_harmless(district, flow, rank, flow.permits[rank] + 1, most)
 }
 
-// A plain bisection won't do. Losses and returns are rounded separately, so 49 units can cost a
-// senior a unit where 98 cost nothing. A range is ruled out only if it harms a senior even at its
+// A plain bisection won't do. Losses and returns are rounded separately, so 50 units can cost a
+// senior a unit where 99 cost nothing. A range is ruled out only if it harms a senior even at its
 // best, which is to divert as little as `low`, and yet return as much as `high` would.
 fn largest_harmless(district: District, flow: Flow, rank: Size, low: Int, high: Int) -> Int? {
+  claim if result is some(permit) { low <= permit <= high }
+
   if low > high { return none }
 
   demand = district.demands[rank]
