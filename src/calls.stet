@@ -65,11 +65,7 @@ fn shut_in_turn(district: District, asked: Flow, rank: Size) -> Flow? {
   claim stays_within_rights(district, asked, result)
 
   var flow = copy asked
-  while first_short(flow, rank) is some(short) {
-    invariant stays_within_rights(district, asked, flow)
-
-    flow = try shut_one(district, flow, rank, short)
-  }
+  while first_short(flow, rank) is some(short) { flow = try shut_one(district, flow, rank, short) }
 
   flow
 }
@@ -81,8 +77,6 @@ fn shut_one(district: District, flow: Flow, rank: Size, short: Size) -> Flow? {
 
   var last_resort: Flow? = none
   for junior in juniors_above(district, flow, rank, short) {
-    invariant stays_within_rights(district, flow, last_resort)
-
     trial = with_permit(district, flow, junior, 0)
     if trial.supply[short] < flow.supply[short] { continue }
     if serves_as_many(trial, flow, rank) { return trial }

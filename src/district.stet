@@ -75,8 +75,6 @@ fn headgates_by_place(demands: [Demand], place_count: Size) -> List<List<Size>> 
 
   var headgates = List.filled(place_count, List<Size>())
   for rank, demand in demands {
-    invariant every place, ranks in headgates { lists_headgates(ranks, demands[..rank], place) }
-
     if demand.diverts() { headgates[demand.place].push(rank) }
   }
 

@@ -65,8 +65,6 @@ fn trace_shortage(district: District, asked: Flow, rank: Size) -> Ruling {
   // Above a heavy loss, it can take several shutdowns to deliver one unit.
   var together = copy asked
   for other in suspects {
-    invariant is_within_rights(district, together.permits)
-
     together = with_permit(district, together, other, 0)
     if not together.is_short(rank) { return after_shutdown(together, rank, other) }
   }

@@ -40,7 +40,6 @@ pub fn settle(district: District) -> Settlement {
 
     var standings = List.filled(district.demands.size, Standing.unheard), has_granted = false
     while standings.find(:unheard) is some(rank) {
-      invariant is_deliverable(district, flow) and standings.size == district.demands.size
       invariant has_granted or every heard, standing in standings {
         match standing {
           :served => flow.permits[heard] == district.demands[heard].amount

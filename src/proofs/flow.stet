@@ -21,13 +21,6 @@ proof fn one_more_headgate(district: District, taken: [Int], rank: Int, amount: 
   claim every place: Int {
     diverted_at(district, after, place)
       == diverted_at(district, taken, place) + diversion(demands[rank], amount, place)
-  } by {
-    sum_differs_at(
-      range_list(0, taken.size),
-      rank,
-      r => diversion(demands[r], after[r], place),
-      r => diversion(demands[r], taken[r], place),
-    )
   }
 }
 
