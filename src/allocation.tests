@@ -62,3 +62,14 @@ test "the largest amounts are exact" {
 
   expect allocation.permits[0].permitted == max_units / 2 + 1
 }
+
+test "the README's library example" {
+  date = time.Date.of(1890, 3, 1) else panic("that's a date")
+  today = allocate(Basin {
+    junctions: [Junction { name: "Ford", inflow: 10, minimum_flow: 4 }],
+    rights: [Right { name: "Farm", date, at: "Ford", amount: 9 }],
+  })
+
+  expect today.permits[0].permitted == 6
+  expect today.permits[0].cut == :left_for(:minimum_flow("Ford"))
+}

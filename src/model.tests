@@ -75,6 +75,7 @@ fn Day.is_better(self, holder: Senior, changes: [(Senior, Int)]) -> Bool {
 // The rare cases need more basins than a test is given inputs.
 fn each_day(batch: u32, check: fn(Day)) {
   for offset in 0..20 { check(Day(random_basin(u64(batch) * 20 + u64(offset), 40))) }
+  check(Day(random_basin(batch, 200, junctions: 15, rights: 20)))
 }
 
 test "every right gets what it's permitted, and has a reason if that's less than it wants" (
