@@ -18,7 +18,7 @@
 - A minimum flow is measured below its junction's headgates. One that the river can't meet is reported as short, and isn't an error.
 - A release is on top of any right that its owner holds, and the owner needn't hold one. None of it returns to the river.
 - A return flow arrives the same day, and doesn't pay the losses of the reaches that it goes around. Water that's saved that way goes to the oldest who can use it.
-- A junior's ditch is never opened at an older right's expense, even if its return flow would help one that's older still.
+- A senior can have juniors cut, but can't have one's ditch opened for the sake of its return flow. A ditch only gets water that older rights can spare.
 - A junior may take a unit that rounding would otherwise lose, even while a senior downstream is short.
 - A cut has one reason, which is about the next unit. If several seniors would go without it, the oldest is named. If several take it upstream, the youngest whose shutdown would deliver it is named.
 - A basin may hold several rivers, each with its own outlet.
