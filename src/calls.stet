@@ -4,7 +4,7 @@
 // reach and add to the river, which may free a senior to use water that juniors hold by then.
 import ./district { District, is_within_rights }
 import ./flow { Flow }
-import ./trials { drawing_above, first_short, with_permit, without_juniors }
+import ./trials { bisect, drawing_above, first_short, with_permit, without_juniors }
 
 // In `asked`, the demand `rank` has asked for one more unit, which leaves `short` without enough.
 // That's a senior, or the demand itself if its headgate is dry. Returns a flow in which it has that
@@ -102,20 +102,6 @@ fn serves_as_many(flow: Flow, other: Flow, rank: Size) -> Bool {
   }
 
   true
-}
-
-// Given that `low` works, finds an amount that works and is `high`, or just below one that doesn't.
-fn bisect(low: Int, high: Int, works: pure fn(Int) -> Bool) -> Int {
-  require low <= high
-  claim low <= result <= high
-
-  var good = low, bad = high + 1
-  while bad - good > 1 {
-    middle = good + (bad - good) / 2
-    if works(middle) { good = middle } else { bad = middle }
-  }
-
-  good
 }
 
 spec fn stays_within_rights(district: District, before: Flow, found: Flow?) -> Bool {

@@ -5,7 +5,8 @@ import ./basin { Junction, Problem }
 pub type River {
   pub readonly junctions: List<Junction>,
   pub readonly next: List<Size?>,  // The place that each one flows to.
-  first_above: List<Size>,         // Where the run of places that drain through each one starts.
+  pub readonly tributaries: List<List<Size>>,  // The places that flow straight to each one.
+  first_above: List<Size>,  // Where the run of places that drain through each one starts.
   places: Map<Text, Size>,
 }
   where next.size == junctions.size,
@@ -17,13 +18,18 @@ pub fn River.new(given: [Junction]) -> River {
   junctions = headwaters_first(given)
   places = places_by_name(junctions)
   var next = List<Size?>(), first_above = List<Size>.filled_by(junctions.size, place => place)
+  var tributaries = List.filled(junctions.size, List<Size>())
   for place, junction in junctions {
     below = junction.flows_to.map(name => places[name])
-    if below is some(to) { first_above[to] = min(first_above[to], first_above[place]) }
+    if below is some(to) {
+      tributaries[to].push(place)
+      first_above[to] = min(first_above[to], first_above[place])
+    }
+
     next.push(below)
   }
 
-  River { junctions, next, first_above, places }
+  River { junctions, next, tributaries, first_above, places }
 }
 
 pub fn River.place_of(self, name: Str) -> Size {

@@ -1,5 +1,6 @@
 // Hears one demand that's short of water, and either finds it more or says why there's none.
 import ./calls { call_on_juniors }
+import ./chains { cut_in_chain }
 import ./district { District, is_within_rights }
 import ./flow { Flow }
 import ./trials {
@@ -44,6 +45,7 @@ pub fn hear(district: District, flow: Flow, rank: Size) -> Ruling {
   asked = with_one_more(district, flow, rank)
   short = first_short(asked, rank) else panic("the search finds any raise that harms nobody")
   if call_on_juniors(district, asked, rank, short) is some(trial) { return :granted(trial) }
+  if cut_in_chain(district, flow, rank) is some(trial) { return :granted(trial) }
 
   if short < rank { :refused(:left_for(short)) } else { trace_shortage(district, asked, rank) }
 }

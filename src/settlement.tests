@@ -108,3 +108,60 @@ test "a junior whose return flow a senior needs is the last to give way" {
   // The fork needs 44,772 units and its branches bring 39,307, so the ditch has to return 5,465.
   expect permits(junctions, rights)[3..] == [5_512, 11_029, 39_664, 0, 7_286, 10_903]
 }
+
+test "two juniors are each cut partway, where shutting either or both would cost a minimum flow" {
+  junctions = [
+    Junction { ..reach("top", "ford", 490_000, loss: 50), minimum_flow: 140_000 },
+    reach("ford", "weir", loss: 50),
+    Junction { ..reach("weir", "mouth", loss: 50), minimum_flow: 90_000 },
+    outlet("mouth", minimum: 170_000),
+  ]
+  rights = [
+    right("oldest", 1880, "top", 200_000, (40, "ford")),
+    right("farm", 1881, "ford", 240_000, (40, "mouth")),
+    right("ditch", 1882, "top", 360_000, (100, "weir")),
+    right("canal", 1885, "weir", 200_000, (60, "mouth")),
+  ]
+
+  // The mouth has 229,000 less 0.44 of what the oldest draws, and needs 170,000.
+  expect permits(junctions, rights)[3..] == [134_090, 123_636, 215_910, 125_910]
+}
+
+test "a senior gets the water that three juniors in a row can spare" {
+  junctions = [
+    reach("east", "fork", 870_000, loss: 87.5),
+    Junction { ..reach("fork", "weir", 205_000), minimum_flow: 240_000 },
+    Junction { ..reach("weir", "mouth", loss: 50), minimum_flow: 120_000 },
+    outlet("mouth", minimum: 160_000),
+  ]
+  rights = [
+    right("oldest", 1882, "east", 850_000),
+    right("mill", 1884, "fork", 90_000, (100, "weir")),
+    right("ditch", 1887, "east", 580_000, (60, "fork")),
+    right("canal", 1888, "weir", 370_000, (100, "mouth")),
+  ]
+
+  // The fork lacks 35,000, which the ditch returns from 58,333. The oldest has all the rest.
+  expect permits(junctions, rights)[3..] == [811_667, 0, 58_333, 120_000]
+}
+
+test "a junior is cut for a senior even where the trade only just breaks even" {
+  junctions = [
+    reach("top", "ford", 670_000, loss: 33.33),
+    reach("ford", "weir", loss: 33.33),
+    reach("weir", "mouth", loss: 33.33),
+    outlet("mouth"),
+  ]
+  district = District(Basin {
+    junctions,
+    rights: [
+      right("oldest", 1880, "mouth", 690_000),
+      right("caller", 1890, "ford", 460_000, (75, "mouth")),
+      right("ditch", 1892, "top", 630_000, (75, "weir")),
+    ],
+  })
+
+  // Either way, three quarters of two thirds of the water reaches the mouth.
+  flow = trimmed(district, [690_000, 460_000, each(260_900..261_000)])
+  expect hear(district, flow, 1) is :granted(_)
+}

@@ -87,3 +87,17 @@ fn largest_harmless(district: District, flow: Flow, rank: Size, low: Int, high: 
   largest_harmless(district, flow, rank, middle + 1, high - 1)
     else largest_harmless(district, flow, rank, low, middle)
 }
+
+// Given that `low` works, finds an amount that works and is `high`, or just below one that doesn't.
+pub fn bisect(low: Int, high: Int, works: pure fn(Int) -> Bool) -> Int {
+  require low <= high
+  claim low <= result <= high
+
+  var good = low, bad = high + 1
+  while bad - good > 1 {
+    middle = good + (bad - good) / 2
+    if works(middle) { good = middle } else { bad = middle }
+  }
+
+  good
+}

@@ -23,6 +23,17 @@ pub fn share(amount: Int, percent: Percent) -> Int {
   amount / whole * percent.units + (amount % whole * percent.units + whole / 2) / whole
 }
 
+// The least amount of which `left` remains after a loss. It's none if no basin has that much.
+pub fn least_before_loss(left: Int, loss: Percent) -> Units? {
+  require left >= 0, loss < 100
+
+  if left == 0 { return 0 }
+  Units.of((i128(left) * whole - whole / 2) / (whole - loss.units) + 1)
+}
+
+// For estimates, which leave rounding out.
+pub fn fraction(percent: Percent) -> F64 { F64(percent.units) / F64(whole) }
+
 test "a share is rounded to the nearest unit" {
   expect share(100, 12.49) == 12
   expect share(100, 12.5) == 13
@@ -34,3 +45,12 @@ test "none and all are exact" (amount: Units) {
   expect share(amount, 0) == 0
   expect share(amount, 100) == amount
 }
+
+test "one unit less than the least wouldn't be enough" (left: u32, loss: Percent) {
+  if loss == 100 { return }
+  least = least_before_loss(left, loss) else panic("the amount is small")
+  expect least - share(least, loss) == left
+  expect least == 0 or least - 1 - share(least - 1, loss) < left
+}
+
+expect least_before_loss(max_units, 0.01) is none

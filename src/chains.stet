@@ -1,0 +1,200 @@
+// Finds water for a demand by cutting several juniors partway, each to make up for the one before.
+//
+// A larger permit leaves a shortfall at its junction. Cutting a junior there moves the shortfall to
+// where that junior's water used to return, and it can be moved along the river too. A chain is a
+// series of such moves that ends with nothing missing.
+import ./district { District, is_within_rights }
+import ./flow { Flow, route }
+import ./trials { bisect, first_short }
+import ./units { Percent, Units, fraction, least_before_loss, max_units, share }
+
+// A way to make up a shortfall at one junction, which may leave one at another.
+type Move =
+  | cut(Size)        // The junior of this rank diverts less, and so returns less.
+  | send_less(Size)  // Less goes down the reach below this place.
+  | send_more(Size)  // More comes down the reach below this place, which is just upstream.
+
+// The `moves` start at the demand's junction. A `circuit` starts where they end, and comes back
+// there with less missing than it set out with.
+data Chain { moves: List<Move>, circuit: List<Move> = [] }
+
+// One demand's call for more. `spare` is, by place, the water leaving that no minimum flow needs.
+data Call { district: read District, flow: read Flow, rank: Size, spare: List<Int> }
+
+// The smallest shortfall that the search has brought to a place, and the place and move before it.
+data Reached { shortfall: F64, by: (Size, Move)? = none }
+
+// Two shortfalls whose ratio is within this of 1 differ only by floating-point error.
+const tolerance = 1e-12
+
+// Where a chain only just breaks even, rounding decides, so this many raises are tried on each.
+const tries = 100
+
+// Returns a flow in which the demand has more, and no senior is short. The raise is the largest
+// power of ten that there's room for, or just under it. The rest comes at the next hearings.
+pub fn cut_in_chain(district: District, flow: Flow, rank: Size) -> Flow? {
+  call = Call(district, flow, rank)
+  lacking = district.demands[rank].amount - flow.permits[rank]
+  var best: List<Int>? = none, most = 1
+  while most <= lacking and call.find_chain(most) is some(chain) {
+    for raise in reverse max(most - tries, most / 10) + 1..=most {
+      best = call.permits_after(chain, raise) else continue
+      break
+    }
+
+    most = most.checked_mul(10) else break
+  }
+
+  trial = route(district, try best)
+  if first_short(trial, rank) is not none { panic("a chain leaves nothing missing") }
+  trial
+}
+
+fn Call.new(district: District, flow: Flow, rank: Size) -> Call {
+  var spare = flow.accounts.map(account => account.leaving)
+  for other, demand in district.demands[..rank + 1] {
+    if demand.diverts() { break }
+    spare[demand.place] -= flow.permits[other]
+  }
+
+  Call { district, flow, rank, spare }
+}
+
+// Looks for a chain with room for this raise, as if nothing were rounded. This is the Bellman-Ford
+// search, with a product of ratios in place of a sum of lengths.
+fn Call.find_chain(self, raise: Int) -> Chain? {
+  demand = @district.demands[@rank]
+  var reached = List.filled(@spare.size, Reached { shortfall: F64.infinity() })
+  reached[demand.place].shortfall = F64(raise)
+  var pending = Deque<Size>(), moves = List<Move>()
+  pending.push_back(demand.place)
+  while pending.pop_front() is some(place) {
+    shortfall = reached[place].shortfall
+    if demand.returns is some(back)
+        and back.place == place
+        and shortfall * (1.0 - tolerance) <= F64(raise) * fraction(back.percent) {
+      return Chain { moves: moves_to(reached, place) }
+    }
+
+    @list_moves(place, shortfall, edit moves)
+    for move in moves {
+      (to, ratio) = @effect(move) else return Chain { moves: moves_to(reached, place) + [move] }
+      if shortfall * ratio >= reached[to].shortfall * (1.0 - tolerance) { continue }
+      if is_on_the_way(reached, to, place) {
+        lead = moves_to(reached, to)
+        return Chain { circuit: moves_to(reached, place)[lead.size..] + [move], moves: lead }
+      }
+
+      reached[to] = Reached { shortfall: shortfall * ratio, by: (place, move) }
+      pending.push_back(to)
+    }
+  }
+
+  none
+}
+
+// Fills `moves` with those that have room for a shortfall at this place.
+fn Call.list_moves(self, place: Size, shortfall: F64, edit moves: List<Move>) {
+  moves.clear()
+  if F64(@spare[place]) >= shortfall { moves.push(:send_less(place)) }
+  for junior in reverse @district.headgates[place] {
+    if junior <= @rank { break }
+    if F64(@flow.permits[junior]) >= shortfall { moves.push(:cut(junior)) }
+  }
+
+  for above in @district.river.tributaries[place] {
+    if @loss_below(above) < 100 { moves.push(:send_more(above)) }
+  }
+}
+
+// Where a move leaves a shortfall, and how large it is for each unit made up. It's none if nobody
+// will miss the water.
+fn Call.effect(self, move: Move) -> (Size, F64)? {
+  (to, ratio) = match move {
+    :cut(junior) => {
+      back = try @district.demands[junior].returns
+      (back.place, fraction(back.percent))
+    }
+    :send_less(place) => (try @district.river.next[place], fraction(100 - @loss_below(place)))
+    :send_more(place) => (place, 1.0 / fraction(100 - @loss_below(place)))
+  }
+
+  if ratio > 0.0 { (to, ratio) } else { none }
+}
+
+fn moves_to(reached: [Reached], end: Size) -> List<Move> {
+  var moves = List<Move>(), place = end
+  while reached[place].by is some((before, move)) {
+    moves.push(move)
+    place = before
+  }
+
+  moves.reversed()
+}
+
+fn is_on_the_way(reached: [Reached], wanted: Size, end: Size) -> Bool {
+  if not reached[wanted].shortfall.is_finite() { return false }
+  var place = end
+  while place != wanted {
+    (before, _) = reached[place].by else return false
+    place = before
+  }
+
+  true
+}
+
+// Works a chain out in whole units. It's none if rounding leaves something missing.
+fn Call.permits_after(self, chain: Chain, raise: Units) -> List<Int>? {
+  demand = @district.demands[@rank]
+  var permits = copy @flow.permits
+  permits[@rank] += raise
+  missing = try @follow(chain.moves, raise, edit permits)
+  if chain.circuit.is_empty() {
+    returned = demand.returned(permits[@rank]) - demand.returned(@flow.permits[@rank])
+    return if missing <= returned { permits } else { none }
+  }
+
+  // What's sent around has to come back smaller by as much as is missing.
+  sent = 1 + bisect(0, max_units - 1, amount => {
+    var scratch = copy permits
+    @follow(chain.circuit, amount, edit scratch) is some(left) and amount - left < missing
+  })
+
+  left = try @follow(chain.circuit, sent, edit permits)
+  if sent - left >= missing { permits } else { none }
+}
+
+// Makes each move in turn, and returns the shortfall that's left. It's none if one has no room.
+fn Call.follow(self, moves: [Move], shortfall: Units, edit permits: List<Int>) -> Units? {
+  var missing = shortfall
+  for move in moves {
+    match move {
+      :cut(junior) => {
+        had = permits[junior]
+        if missing > had { return none }
+        permits[junior] -= missing
+        ditch = @district.demands[junior]
+        missing = ditch.returned(had) - ditch.returned(had - missing)
+      }
+      :send_less(place) => {
+        if missing > @spare[place] { return none }
+        if @district.river.next[place] is none { return 0 }
+        leaving = @flow.accounts[place].leaving
+        missing = @passed(place, leaving) - @passed(place, leaving - missing)
+      }
+      :send_more(place) => {
+        leaving = @flow.accounts[place].leaving
+        needed = try least_before_loss(@passed(place, leaving) + missing, @loss_below(place))
+        missing = max(needed - leaving, 0)
+      }
+    }
+  }
+
+  missing
+}
+
+fn Call.loss_below(self, place: Size) -> Percent { @district.river.junctions[place].loss_percent }
+
+fn Call.passed(self, place: Size, leaving: Int) -> Int {
+  leaving - share(leaving, @loss_below(place))
+}
