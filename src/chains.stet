@@ -27,27 +27,28 @@ data Reached { shortfall: F64, by: (Size, Move)? = none }
 // Two shortfalls whose ratio is within this of 1 differ only by floating-point error.
 const tolerance = 1e-12
 
-// Where a chain only just breaks even, rounding decides, so this many raises are tried on each.
-const tries = 100
+// Where a chain only just breaks even, rounding decides, so this many raises are tried on it.
+const tries = 10_000
 
-// Returns a flow in which the demand has more, and no senior is short. The raise is the largest
-// power of ten that there's room for, or just under it. The rest comes at the next hearings.
+// Returns a flow in which the demand has more, and no senior is short.
 pub fn cut_in_chain(district: District, flow: Flow, rank: Size) -> Flow? {
   call = Call(district, flow, rank)
-  lacking = district.demands[rank].amount - flow.permits[rank]
-  var best: List<Int>? = none, most = 1
-  while most <= lacking and call.find_chain(most) is some(chain) {
-    for raise in reverse max(most - tries, most / 10) + 1..=most {
-      best = call.permits_after(chain, raise) else continue
-      break
-    }
 
-    most = most.checked_mul(10) else break
+  // The chain with the most room goes first, or a senior might get its water a scrap at a time.
+  var chains = List<Chain>(), room = 1
+  while room <= call.lacking() and call.find_chain(room) is some(chain) {
+    chains.push_unique(chain)
+    room = room.checked_mul(10) else break
   }
 
-  trial = route(district, try best)
-  if first_short(trial, rank) is not none { panic("a chain leaves nothing missing") }
-  trial
+  for _, chain in reverse chains {
+    raise = call.largest_raise(chain) else continue
+    trial = route(district, call.permits_after(chain, raise))
+    if first_short(trial, rank) is not none { panic("a chain leaves nothing missing") }
+    return trial
+  }
+
+  none
 }
 
 fn Call.new(district: District, flow: Flow, rank: Size) -> Call {
@@ -62,7 +63,7 @@ fn Call.new(district: District, flow: Flow, rank: Size) -> Call {
 
 // Looks for a chain with room for this raise, as if nothing were rounded. This is the Bellman-Ford
 // search, with a product of ratios in place of a sum of lengths.
-fn Call.find_chain(self, raise: Int) -> Chain? {
+fn Call.find_chain(self, raise: Units) -> Chain? {
   demand = @district.demands[@rank]
   var reached = List.filled(@spare.size, Reached { shortfall: F64.infinity() })
   reached[demand.place].shortfall = F64(raise)
@@ -82,7 +83,11 @@ fn Call.find_chain(self, raise: Int) -> Chain? {
       if shortfall * ratio >= reached[to].shortfall * (1.0 - tolerance) { continue }
       if is_on_the_way(reached, to, place) {
         lead = moves_to(reached, to)
-        return Chain { circuit: moves_to(reached, place)[lead.size..] + [move], moves: lead }
+        chain = Chain { circuit: moves_to(reached, place)[lead.size..] + [move], moves: lead }
+
+        // A circuit that barely gains needs far more room than the shortfall itself.
+        if @left_missing(chain, raise) is none { continue }
+        return chain
       }
 
       reached[to] = Reached { shortfall: shortfall * ratio, by: (place, move) }
@@ -143,55 +148,80 @@ fn is_on_the_way(reached: [Reached], wanted: Size, end: Size) -> Bool {
   true
 }
 
-// Works a chain out in whole units. It's none if rounding leaves something missing.
-fn Call.permits_after(self, chain: Chain, raise: Units) -> List<Int>? {
-  demand = @district.demands[@rank]
-  var permits = copy @flow.permits
-  permits[@rank] += raise
-  missing = try @follow(chain.moves, raise, edit permits)
-  if chain.circuit.is_empty() {
-    returned = demand.returned(permits[@rank]) - demand.returned(@flow.permits[@rank])
-    return if missing <= returned { permits } else { none }
+// The largest raise that a chain makes up for in whole units.
+fn Call.largest_raise(self, chain: Chain) -> Units? {
+  most = bisect(0, @lacking(), raise => @left_missing(chain, raise) is not none)
+  for raise in reverse max(most - tries, 0) + 1..=most {
+    if @left_missing(chain, raise) is some(missing) and missing <= 0 { return raise }
   }
 
-  // What's sent around has to come back smaller by as much as is missing.
-  sent = 1 + bisect(0, max_units - 1, amount => {
-    var scratch = copy permits
-    @follow(chain.circuit, amount, edit scratch) is some(left) and amount - left < missing
+  none
+}
+
+// How much is still missing at the end of a chain. It's none if there's no room for the raise.
+fn Call.left_missing(self, chain: Chain, raise: Units) -> Int? {
+  missing = try @after_moves(chain.moves, raise)
+  if chain.circuit.is_empty() {
+    demand = @district.demands[@rank]
+    had = @flow.permits[@rank]
+    missing - (demand.returned(had + raise) - demand.returned(had))
+  } else {
+    sent = @sent_around(chain.circuit, missing)
+    missing - (sent - try @after_moves(chain.circuit, sent))
+  }
+}
+
+// The shortfall that comes back from a circuit smaller by as much as is missing, if there's room.
+fn Call.sent_around(self, circuit: [Move], missing: Units) -> Units {
+  too_little = bisect(0, max_units - 1, sent => {
+    @after_moves(circuit, sent) is some(left) and sent - left < missing
   })
 
-  left = try @follow(chain.circuit, sent, edit permits)
-  if sent - left >= missing { permits } else { none }
+  too_little + 1
 }
 
-// Makes each move in turn, and returns the shortfall that's left. It's none if one has no room.
-fn Call.follow(self, moves: [Move], shortfall: Units, edit permits: List<Int>) -> Units? {
-  var missing = shortfall
-  for move in moves {
-    match move {
-      :cut(junior) => {
-        had = permits[junior]
-        if missing > had { return none }
-        permits[junior] -= missing
-        ditch = @district.demands[junior]
-        missing = ditch.returned(had) - ditch.returned(had - missing)
-      }
-      :send_less(place) => {
-        if missing > @spare[place] { return none }
-        if @district.river.next[place] is none { return 0 }
-        leaving = @flow.accounts[place].leaving
-        missing = @passed(place, leaving) - @passed(place, leaving - missing)
-      }
-      :send_more(place) => {
-        leaving = @flow.accounts[place].leaving
-        needed = try least_before_loss(@passed(place, leaving) + missing, @loss_below(place))
-        missing = max(needed - leaving, 0)
-      }
-    }
+fn Call.permits_after(self, chain: Chain, raise: Units) -> List<Int> {
+  var permits = copy @flow.permits, missing = raise
+  permits[@rank] += raise
+  for index, move in chain.moves + chain.circuit {
+    if index == chain.moves.size { missing = @sent_around(chain.circuit, missing) }
+    if move is :cut(junior) { permits[junior] -= missing }
+    missing = @after_move(move, missing) else panic("the chain has room for the raise")
   }
 
+  permits
+}
+
+fn Call.after_moves(self, moves: [Move], shortfall: Units) -> Units? {
+  var missing = shortfall
+  for move in moves { missing = try @after_move(move, missing) }
   missing
 }
+
+// The shortfall that a move leaves, in whole units. It's none if the move has no room for this one.
+fn Call.after_move(self, move: Move, missing: Units) -> Units? {
+  match move {
+    :cut(junior) => {
+      ditch = @district.demands[junior]
+      had = @flow.permits[junior]
+      if missing > had { return none }
+      ditch.returned(had) - ditch.returned(had - missing)
+    }
+    :send_less(place) => {
+      if missing > @spare[place] { return none }
+      if @district.river.next[place] is none { return 0 }
+      leaving = @flow.accounts[place].leaving
+      @passed(place, leaving) - @passed(place, leaving - missing)
+    }
+    :send_more(place) => {
+      leaving = @flow.accounts[place].leaving
+      needed = try least_before_loss(@passed(place, leaving) + missing, @loss_below(place))
+      max(needed - leaving, 0)
+    }
+  }
+}
+
+fn Call.lacking(self) -> Int { @district.demands[@rank].amount - @flow.permits[@rank] }
 
 fn Call.loss_below(self, place: Size) -> Percent { @district.river.junctions[place].loss_percent }
 

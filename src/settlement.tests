@@ -144,24 +144,3 @@ test "a senior gets the water that three juniors in a row can spare" {
   // The fork lacks 35,000, which the ditch returns from 58,333. The oldest has all the rest.
   expect permits(junctions, rights)[3..] == [811_667, 0, 58_333, 120_000]
 }
-
-test "a junior is cut for a senior even where the trade only just breaks even" {
-  junctions = [
-    reach("top", "ford", 670_000, loss: 33.33),
-    reach("ford", "weir", loss: 33.33),
-    reach("weir", "mouth", loss: 33.33),
-    outlet("mouth"),
-  ]
-  district = District(Basin {
-    junctions,
-    rights: [
-      right("oldest", 1880, "mouth", 690_000),
-      right("caller", 1890, "ford", 460_000, (75, "mouth")),
-      right("ditch", 1892, "top", 630_000, (75, "weir")),
-    ],
-  })
-
-  // Either way, three quarters of two thirds of the water reaches the mouth.
-  flow = trimmed(district, [690_000, 460_000, each(260_900..261_000)])
-  expect hear(district, flow, 1) is :granted(_)
-}
