@@ -65,3 +65,32 @@ pub fn random_basin(seed: u64, scale: Int, junctions: Int = 6, rights: Int = 7) 
 
   basin
 }
+
+// One losing stem with minimum flows along it, and ditches that return more than the reaches that
+// they go around would pass. Here seniors often live on their juniors' return flows.
+pub fn bypassed_basin(seed: u64, scale: Int) -> Basin {
+  var rng = random.new(seed), basin = Basin { junctions: [] }
+  losses: List<Percent> = [50, 50, 75, 90]
+  returns: List<Percent> = [60, 80, 100, 100]
+  last = 2 + rng.below(4)
+  for index in 0..=last {
+    var junction = outlet("j{index}", if index == 0 { scale } else { 0 })
+    if rng.below(3) > 0 { junction.minimum_flow = rng.below(scale / 3) }
+    if index < last {
+      junction.flows_to = "j{index + 1}"
+      junction.loss_percent = losses[rng.below(losses.size)]
+    }
+
+    basin.junctions.push(junction)
+  }
+
+  // The oldest returns nothing, so it needs the ditches to keep up the minimum flows.
+  basin.rights.push(right("r0", 1870, "j{rng.below(2)}", scale))
+  for index in 1..3 + rng.below(6) {
+    at = rng.below(last)
+    back = (returns[rng.below(returns.size)], "j{min(at + 1 + rng.below(2), last)}")
+    basin.rights.push(right("r{index}", 1880 + index, "j{at}", rng.below(scale), (back.0, back.1)))
+  }
+
+  basin
+}
