@@ -1,11 +1,14 @@
 // Where the natural water goes, once each headgate has been given a permit. This decides nothing: a
 // headgate takes what it's permitted, or what reaches it if that's less.
+import ./basin { Junction }
 import ./district { Demand, District }
+import ./supplies {
+  from_reaches, from_returns, is_headgate_before, reach_delivers, return_flow, supply_under,
+  water_at,
+}
 import ./units { rounded_share, share }
 
 part proofs/flow
-
-import ./basin { Junction }
 
 // The natural water at one junction.
 pub data Account {
@@ -41,21 +44,15 @@ pub fn route(
   extra: ExtraInflow = ExtraInflow {},
 ) -> Flow {
   require permits.size == district.demands.size, every permit in permits { permit >= 0 }
-  claim result.permits == old permits and result.supply.size == result.permits.size
-  claim every amount in result.supply { amount >= 0 }
-  claim balances(district, result.accounts, result.taken, extra)
-  claim every rank, demand in district.demands {
-    if demand.diverts() {
-      result.taken[rank] == result.received(rank)
-    } else {
-      result.taken[rank] == 0 and result.supply[rank] == result.accounts[demand.place].leaving
-    }
-  }
+  claim result.permits == old permits
+  claim is_routed(district, result.permits, result, extra)
+  claim if extra.amount == 0 { is_true(district, result) }
 
   river = district.river
   var supply = List.filled(permits.size, 0), taken = List.filled(permits.size, 0)
   var accounts = List.filled(river.junctions.size, Account {})
   spec var passed = accounts.map(_ => 0)
+  spec var entered = passed[..0]
   for place, junction in river.junctions {
     invariant passed.size == accounts.size
     invariant every account in accounts { account.arriving >= 0 and account.returned >= 0 }
@@ -64,6 +61,9 @@ pub fn route(
     invariant every at, account in accounts { has_totals(district, account, passed, taken, at) }
     invariant every at in 0..place { adds_up(accounts[at], river.junctions[at], extra.at(at)) }
     invariant every at in place..passed.size { passed[at] == 0 }
+    invariant entered.size == place
+      and every at in 0..place { entered[at] == entering(accounts[at]) }
+    invariant has_supplies(district, entered, supply, taken, place, 0)
     invariant every rank, demand in district.demands {
       taken[rank]
         == if demand.diverts() and demand.place < place {
@@ -76,6 +76,7 @@ pub fn route(
     inflow = junction.inflow + extra.at(place)
     var leaving = inflow + accounts[place].arriving + accounts[place].returned
     prove diverted_at(district, taken, place) == 0
+    spec entered = entered + [leaving]
     for index, rank in district.headgates[place] {
       invariant every account in accounts { account.arriving >= 0 and account.returned >= 0 }
       invariant leaving >= 0 and every water in supply { water >= 0 }
@@ -94,7 +95,15 @@ pub fn route(
               }
       }
 
+      invariant every at in 0..=place {
+        entered[at]
+          == accounts[at].diverted + if at == place { leaving } else { accounts[at].leaving }
+      }
+
+      invariant has_supplies(district, entered, supply, taken, place, index)
+
       amount = min(permits[rank], leaving)
+      proof one_more_supply(district, entered, supply, taken, place, index, leaving, amount)
       proof one_more_headgate(district, taken, rank, amount)
       supply[rank] = leaving
       taken[rank] = amount
@@ -126,11 +135,43 @@ pub fn route(
     if not demand.diverts() { supply[rank] = accounts[demand.place].leaving }
   }
 
-  Flow { permits, supply, taken, accounts }
+  flow = Flow { permits, supply, taken, accounts }
+  proof supplies_are_true(district, flow.permits, flow, extra)
+  flow
 }
 
 fn ExtraInflow.at(self, place: Int) -> Int {
   if place == @place { @amount } else { 0 }
+}
+
+// Whether each demand's supply is the water that the flow's permits really leave there.
+pub spec fn is_true(district: District, flow: Flow) -> Bool {
+  flow.permits.size == district.demands.size
+    and flow.supply.size == district.demands.size
+    and every rank, water in flow.supply { water == supply_under(district, flow.permits, rank) }
+}
+
+// Whether a flow's figures are those of a river with these permits. Each headgate has what enters
+// its junction, less what older ones take there, and takes as much of that as it's permitted.
+pub spec fn is_routed(district: District, permits: [Int], flow: Flow, extra: ExtraInflow) -> Bool {
+  permits.size == district.demands.size
+    and flow.supply.size == permits.size
+    and balances(district, flow.accounts, flow.taken, extra)
+    and every rank, demand in district.demands {
+      flow.supply[rank] >= 0
+        and if demand.diverts() {
+          flow.supply[rank]
+              == entering(flow.accounts[demand.place])
+                - diverted_before(district, flow.taken, demand.place, rank)
+            and flow.taken[rank] == min(permits[rank], flow.supply[rank])
+        } else {
+          flow.supply[rank] == flow.accounts[demand.place].leaving and flow.taken[rank] == 0
+        }
+    }
+}
+
+pub spec fn entering(account: Account) -> Int {
+  account.inflow + account.arriving + account.returned
 }
 
 // What comes into each junction goes out again, and each figure is the total of what the reaches
@@ -186,18 +227,18 @@ spec fn returned_at(district: District, taken: [Int], place: Int) -> Int {
 }
 
 spec fn diverted_at(district: District, taken: [Int], place: Int) -> Int {
+  diverted_before(district, taken, place, taken.size)
+}
+
+// What the demands that are senior to a rank take out at a place.
+pub spec fn diverted_before(district: District, taken: [Int], place: Int, rank: Int) -> Int {
   demands = district.demands
-  range_list(0, min(taken.size, demands.size))
-    .sum(rank => diversion(demands[rank], taken[rank], place))
+  range_list(0, min(rank, min(taken.size, demands.size)))
+    .sum(senior => diversion(demands[senior], taken[senior], place))
 }
 
 spec fn arrival(next: Size?, amount: Int, place: Int) -> Int {
   if next is some(below) and below == place { amount } else { 0 }
-}
-
-spec fn return_flow(demand: Demand, taken: Int, place: Int) -> Int {
-  back = demand.returns else return 0
-  if back.place == place { rounded_share(taken, back.percent) } else { 0 }
 }
 
 spec fn diversion(demand: Demand, taken: Int, place: Int) -> Int {

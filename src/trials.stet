@@ -1,6 +1,6 @@
 // Asks what would happen if one permit were changed.
 import ./district { District }
-import ./flow { ExtraInflow, Flow, route }
+import ./flow { ExtraInflow, Flow, is_true, route }
 
 pub fn with_permit(
   district: District,
@@ -10,6 +10,7 @@ pub fn with_permit(
   extra: ExtraInflow = ExtraInflow {},
 ) -> Flow {
   claim result.permits == flow.permits.with_item_at(rank, permit)
+  claim if extra.amount == 0 { is_true(district, result) }
 
   var permits = copy flow.permits
   permits[rank] = permit
@@ -18,11 +19,13 @@ pub fn with_permit(
 
 pub fn with_one_more(district: District, flow: Flow, rank: Size) -> Flow {
   claim result.permits == flow.permits.with_item_at(rank, flow.permits[rank] + 1)
+  claim is_true(district, result)
 
   with_permit(district, flow, rank, flow.permits[rank] + 1)
 }
 
 pub fn without_juniors(district: District, flow: Flow, rank: Size) -> Flow {
+  claim is_true(district, result)
   claim every other, permit in result.permits {
     permit == if other <= rank { flow.permits[other] } else { 0 }
   }
