@@ -62,27 +62,30 @@ test "the README's library example" {
 }
 ```
 
-Inside, `river` and `district` check the basin and put it in order, and `flow` and `storage` move the water. `settlement` hears each demand in turn, and `rulings` decides its case, with what-ifs from `trials` and `calls`.
+Inside, `river` and `district` check the basin and put it in order, and `flow` and `storage` move the water. `settlement` hears each demand in turn, and `rulings` decides its case, with what-ifs from `trials`, `calls` and `chains`. `supplies` defines, for the claims, the water that any permits leave at each headgate.
 
 ## What's proved
 
 These hold for every basin, whenever the work finishes.
 
 - Natural water balances exactly at every junction, with each headgate taking just its permit. What arrives, returns and is lost is just what the reaches and rights account for, and no flow is negative.
-- Nobody is permitted more than their right. A right has a reason exactly when it's cut, and a reason never names a junior.
+- Nobody is permitted more than their right. A right has a reason exactly when it's cut, and a reason never names anyone later in the order of priority. That this order follows the dates is only tested.
+- The supply that routing gives a headgate or a minimum flow is just what the inflows, losses, returns and other permits leave there. That includes the what-ifs behind the next two.
 - If water is "left for" a senior, one more unit really would leave that senior with less.
 - Shutting down all of its juniors wouldn't let a short right or minimum flow have one more unit, except at a senior's expense.
-- A release arrives less exactly the stated loss of each reach, and the stored water that enters a junction equals what's delivered or leaves.
+- A release arrives less exactly the stated loss of each reach, and the stored water that enters a junction equals what's delivered or leaves. Carrying a release keeps what arrives at each junction equal to what left those above it, less what was lost, and books it as released and delivered at the right places.
+
+The proofs stop at `settle` and the storage ledger. `allocate`, which calls them and puts names on their results, has no claim. That a chain of cuts stays within everyone's rights, and leaves no senior short, is checked on every call.
 
 ## What's only tested
 
 - Reading the basin, ordering its junctions and rights, and putting names on the results.
 - Against a slow model, on random basins: that no larger permit of any size would be harmless, that shutting any single junior wouldn't free one more unit, and that the other three reasons are true.
-- By examples: cutting a junior partway, or several together, for a senior.
+- Against a linear program, on random basins with amounts up to a million: that no mix of partial cuts among the juniors would give a senior more. It allows for rounding: 20 units, plus what one unit at each junction is worth to that senior, and a mix may not use the last 20 units of a permit or of a junction's spare water.
 - That it always finishes. Indexes and overflow are checked at run time.
 
 ## Limits
 
-It doesn't try every combination of cuts among the juniors. Some mix may round a unit or so better for a senior, and where a return almost equals the loss that it bypasses, that unit can be worth many at the headgate.
+It searches for chains of partial cuts among the juniors, but not for every way of rounding them. Some mix may round a unit or so better for a senior, and where a return equals or almost equals the loss that it bypasses, that unit can be worth thousands at the headgate.
 
-A bushy river takes about 0.3 s with 1,000 rights, 1.5 s with 3,000 and 25 s with 10,000. One stem of 400 mostly losing reaches takes 25 s with 1,000 rights. In rare basins, ditches around a heavy loss trade water a few units at a time, so the time grows with the amounts. That's unnoticeable with flows up to 100,000 units, but can take minutes with flows near a billion.
+A bushy river takes about 0.3 s with 1,000 rights, 1.5 s with 3,000 and 25 s with 10,000. One stem of 400 mostly losing reaches takes 25 s with 1,000 rights. In rare basins, ditches around a heavy loss trade water a few units at a time, so the time grows with the amounts. With flows near a million, a few hostile random basins in 10,000 take from seconds to a minute or more.

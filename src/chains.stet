@@ -32,6 +32,8 @@ const tries = 10_000
 
 // Returns a flow in which the demand has more, and no senior is short.
 pub fn cut_in_chain(district: District, flow: Flow, rank: Size) -> Flow? {
+  claim if result is some(trial) { is_within_rights(district, trial.permits) }
+
   call = Call(district, flow, rank)
 
   // The chain with the most room goes first, or a senior might get its water a scrap at a time.
@@ -43,7 +45,11 @@ pub fn cut_in_chain(district: District, flow: Flow, rank: Size) -> Flow? {
 
   for _, chain in reverse chains {
     raise = call.largest_raise(chain) else continue
-    trial = route(district, call.permits_after(chain, raise))
+    permits = call.permits_after(chain, raise)
+    is_allowed = permits.size == district.demands.size
+      and every other, permit in permits { 0 <= permit <= district.demands[other].amount }
+    if not is_allowed { panic("a chain stays within everyone's rights") }
+    trial = route(district, permits)
     if first_short(trial, rank) is not none { panic("a chain leaves nothing missing") }
     return trial
   }
