@@ -1,6 +1,8 @@
 // The river's branches, checked and put in the order that water passes through them.
 import ./basin { Junction, Problem }
 
+part proofs/river
+
 // A junction's place is its index. Each comes right after all the junctions that drain through it.
 pub type River {
   pub readonly junctions: List<Junction>,
@@ -13,22 +15,31 @@ pub type River {
     every place, below in next {
       if below is some(to) { place < to < next.size }
     }
+  claim has_runs(@next, @first_above)
+
+// Whether water at `from` comes to `to`, which may be the same place.
+pub spec fn flows_down(next: [Size?], from: Int, to: Int) -> Bool {
+  decreases next.size - from
+
+  if not 0 <= from < next.size { return false }
+  from == to or (next[from] is some(below) and below > from and flows_down(next, below, to))
+}
 
 pub fn River.new(given: [Junction]) -> River {
-  junctions = headwaters_first(given)
-  places = places_by_name(junctions)
-  var next = List<Size?>(), first_above = List<Size>.filled_by(junctions.size, place => place)
-  var tributaries = List.filled(junctions.size, List<Size>())
-  for place, junction in junctions {
-    below = junction.flows_to.map(name => places[name])
-    if below is some(to) {
-      tributaries[to].push(place)
-      first_above[to] = min(first_above[to], first_above[place])
-    }
+  walk = walk_upstream(given)
+  last = walk.size - 1
+  junctions = List.filled_by(walk.size, place => given[walk[last - place].index])
+  next = List<Size?>.filled_by(walk.size, place => {
+    if walk[last - place].below is some(step) { last - step } else { none }
+  })
 
-    next.push(below)
+  var tributaries = List.filled(junctions.size, List<Size>())
+  for place, below in next {
+    if below is some(to) { tributaries[to].push(place) }
   }
 
+  first_above = starts_of_runs(next)
+  places = places_by_name(junctions)
   River { junctions, next, tributaries, first_above, places }
 }
 
@@ -37,7 +48,30 @@ pub fn River.place_of(self, name: Str) -> Size {
 }
 
 // Whether `to` is the same place as `from`, or downstream of it.
-pub fn River.leads(self, from: Size, to: Size) -> Bool { @first_above[to] <= from <= to }
+pub fn River.leads(self, from: Size, to: Size) -> Bool {
+  claim result == flows_down(@next, from, to)
+
+  proof if to < @next.size { run_drains_through(@next, @first_above, from, to) }
+  @first_above[to] <= from <= to
+}
+
+fn starts_of_runs(next: [Size?]) -> List<Size> {
+  proved require keeps_branches_together(next)
+  claim has_runs(next, result)
+
+  var first_above = List<Size>.filled_by(next.size, place => place)
+  for place, below in next {
+    invariant first_above.size == next.size
+    invariant every to, first in first_above { first <= to and stays_above(next, first, to) }
+    invariant every from in 0..place {
+      if next[from] is some(to) { first_above[to] <= first_above[from] }
+    }
+
+    if below is some(to) { first_above[to] = min(first_above[to], first_above[place]) }
+  }
+
+  first_above
+}
 
 fn places_by_name(junctions: [Junction]) -> Map<Text, Size> {
   var places = Map<Text, Size>()
@@ -49,27 +83,40 @@ fn places_by_name(junctions: [Junction]) -> Map<Text, Size> {
   places
 }
 
-// Walks up from the outlets, depth first so that each branch stays together, and reverses the walk.
-fn headwaters_first(junctions: [Junction]) -> List<Junction> {
+// A junction's index, and the step of the walk that came to the junction that it flows to.
+data Visit { index: Size, below: Size? }
+
+// Walks up from the outlets, depth first so that each branch stays together.
+fn walk_upstream(junctions: [Junction]) -> List<Visit> {
+  claim if succeeds {
+    every step, visit in result { can_follow(result, step, visit) }
+  }
+
   indexes = places_by_name(junctions)
-  var tributaries = List.filled(junctions.size, List<Size>()), pending = List<Size>()
+  var tributaries = List.filled(junctions.size, List<Size>()), pending = List<Visit>()
   for index, junction in junctions {
+    invariant every visit in pending { visit.below is none }
+
     if junction.flows_to is some(name) {
       below = indexes.get(name) else fail Problem.unknown_junction(name)
       tributaries[below].push(index)
     } else {
       if junction.loss_percent > 0 { fail Problem.loss_at_outlet(junction.name) }
-      pending.push(index)
+      pending.push(Visit { index, below: none })
     }
   }
 
-  var walk = List<Junction>(), is_reached = List.filled(junctions.size, false)
-  while pending.pop() is some(index) {
-    walk.push(junctions[index])
-    is_reached[index] = true
-    pending.extend(tributaries[index])
+  var walk = List<Visit>(), is_reached = List.filled(junctions.size, false)
+  while pending.pop() is some(visit) {
+    invariant every step, made in walk { can_follow(walk, step, made) }
+    invariant every waiting in pending { can_follow(walk, walk.size, waiting) }
+    invariant is_stacked(pending)
+
+    pending.append(tributaries[visit.index].map(index => Visit { index, below: walk.size }))
+    walk.push(visit)
+    is_reached[visit.index] = true
   }
 
   if is_reached.find(false) is some(index) { fail Problem.no_outlet(junctions[index].name) }
-  walk.reversed()
+  walk
 }
