@@ -4,6 +4,8 @@
 // reach and add to the river, which may free a senior to use water that juniors hold by then.
 import ./district { District, is_within_rights }
 import ./flow { Flow }
+import ./reasons { juniors_shut }
+import ./supplies { goes_short }
 import ./trials { bisect, drawing_above, first_short, with_permit, without_juniors }
 
 // In `asked`, the demand `rank` has asked for one more unit, which leaves `short` without enough.
@@ -12,7 +14,9 @@ import ./trials { bisect, drawing_above, first_short, with_permit, without_junio
 pub fn call_on_juniors(district: District, asked: Flow, rank: Size, short: Size) -> Flow? {
   claim stays_within_rights(district, asked, result)
   claim if result is none {
-    first_short(without_juniors(district, asked, rank), rank) is not none
+    any other in 0..=rank {
+      goes_short(district, juniors_shut(asked.permits, rank), other)
+    }
   }
 
   for junior in juniors_above(district, asked, rank, short) {

@@ -1,6 +1,6 @@
 // A river, and everything that has a call on its natural flow, in order of priority.
 import ./basin { Basin, Problem, Right }
-import ./river { River }
+import ./river { River, flows_down }
 import ./units { Percent, Units, max_units, share }
 
 pub type Purpose = minimum_flow | diversion(Right)
@@ -16,6 +16,12 @@ pub type District {
 } where every demand in demands { demand.is_within(river.junctions.size) }
   claim @headgates.size == @river.junctions.size
   claim every place, ranks in @headgates { lists_headgates(ranks, @demands, place) }
+  claim every demand in @demands { returns_downstream(@river, demand) }
+
+pub spec fn returns_downstream(river: River, demand: Demand) -> Bool {
+  back = demand.returns else return true
+  flows_down(river.next, demand.place, back.place)
+}
 
 // Whether these are the ranks of all the demands that divert at a place, once each, oldest first.
 pub spec fn lists_headgates(ranks: [Size], demands: [Demand], place: Int) -> Bool {
@@ -58,6 +64,8 @@ pub fn District.new(basin: Basin) -> District {
 }
 
 fn demand_of(river: River, right: Right) -> Demand {
+  claim if succeeds { returns_downstream(river, result) }
+
   place = river.place_of(right.at)
   var demand = Demand { purpose: :diversion(right), place, amount: right.amount }
   if right.returns is some(returns) {

@@ -25,6 +25,15 @@ pub spec fn flows_down(next: [Size?], from: Int, to: Int) -> Bool {
   from == to or (next[from] is some(below) and below > from and flows_down(next, below, to))
 }
 
+pub proof fn flows_on(next: [Size?], from: Int, through: Int, to: Int) {
+  require flows_down(next, from, through), flows_down(next, through, to)
+  decreases next.size - from
+
+  claim flows_down(next, from, to)
+
+  if from != through and next[from] is some(below) { flows_on(next, below, through, to) }
+}
+
 pub fn River.new(given: [Junction]) -> River {
   walk = walk_upstream(given)
   last = walk.size - 1

@@ -2,7 +2,12 @@
 import ./calls { call_on_juniors }
 import ./chains { cut_in_chain }
 import ./district { District, is_within_rights }
-import ./flow { Flow }
+import ./flow { Flow, is_true }
+import ./reasons {
+  all_shut_but, draws_above, has_no_more, is_left_for, is_not_for_juniors, juniors_shut, one_more,
+  shut_as_far_as,
+}
+import ./supplies { goes_short, same_supply }
 import ./trials {
   drawing_above, first_short, largest_raise, with_one_more, with_permit, without_juniors,
 }
@@ -20,15 +25,29 @@ pub fn Refusal.senior(self) -> Size? {
   }
 }
 
-// What's proved of every refusal. The demand does want more, only a senior is named, one more unit
-// really would leave short a senior that it's left for, and shutting every junior wouldn't free
-// that unit.
-pub fn is_justified(district: District, flow: Flow, rank: Size, refusal: Refusal) -> Bool {
-  if flow.permits[rank] == district.demands[rank].amount { return false }
-  asked = with_one_more(district, flow, rank)
-  if refusal.senior() is some(senior) and senior >= rank { return false }
-  if refusal is :left_for(senior) and not asked.is_short(senior) { return false }
-  first_short(without_juniors(district, asked, rank), rank) is not none
+// What's proved of every refusal: the demand does want more, shutting all of its juniors wouldn't
+// free another unit, and the reason is true.
+pub spec fn is_justified(district: District, permits: [Int], rank: Int, refusal: Refusal) -> Bool {
+  opaque
+
+  0 <= rank < district.demands.size
+    and permits.size == district.demands.size
+    and permits[rank] < district.demands[rank].amount
+    and is_not_for_juniors(district, permits, rank)
+    and is_true_reason(district, permits, rank, refusal)
+}
+
+pub spec fn is_true_reason(
+  district: District,
+  permits: [Int],
+  rank: Int,
+  refusal: Refusal,
+) -> Bool {
+  match refusal {
+    :left_for(senior) => is_left_for(district, permits, rank, senior)
+    :carried_past_for(senior) | :taken_by(senior) => senior < rank
+    :no_water => has_no_more(district, permits, rank)
+  }
 }
 
 pub fn hear(district: District, flow: Flow, rank: Size) -> Ruling {
@@ -36,7 +55,7 @@ pub fn hear(district: District, flow: Flow, rank: Size) -> Ruling {
     rank < flow.permits.size,
     flow.permits[rank] < district.demands[rank].amount
   claim if result is :granted(trial) { is_within_rights(district, trial.permits) }
-  claim if result is :refused(refusal) { is_justified(district, flow, rank, refusal) }
+  claim if result is :refused(refusal) { is_justified(district, flow.permits, rank, refusal) }
 
   if largest_raise(district, flow, rank) is some(permit) {
     return :granted(with_permit(district, flow, rank, permit))
@@ -47,15 +66,23 @@ pub fn hear(district: District, flow: Flow, rank: Size) -> Ruling {
   if call_on_juniors(district, asked, rank, short) is some(trial) { return :granted(trial) }
   if cut_in_chain(district, flow, rank) is some(trial) { return :granted(trial) }
 
+  prove asked.permits == one_more(flow.permits, rank)
+  prove is_not_for_juniors(district, flow.permits, rank)
   if short < rank { :refused(:left_for(short)) } else { trace_shortage(district, asked, rank) }
 }
 
 // Finds who has the water that doesn't reach a dry headgate, by shutting those above it in turn.
 fn trace_shortage(district: District, asked: Flow, rank: Size) -> Ruling {
-  proved require is_within_rights(district, asked.permits)
+  proved require is_within_rights(district, asked.permits),
+    is_true(district, asked),
+    goes_short(district, asked.permits, rank)
   claim if result is :granted(trial) { is_within_rights(district, trial.permits) }
   claim if result is :refused(refusal) and refusal.senior() is some(senior) {
     senior < rank and refusal is not :left_for(_)
+  }
+
+  claim if result is :refused(:no_water) {
+    goes_short(district, all_shut_but(asked.permits, rank), rank)
   }
 
   suspects = drawing_above(district, asked, rank)
@@ -66,11 +93,18 @@ fn trace_shortage(district: District, asked: Flow, rank: Size) -> Ruling {
 
   // Above a heavy loss, it can take several shutdowns to deliver one unit.
   var together = copy asked
-  for other in suspects {
+  for index, other in suspects {
+    invariant is_true(district, together) and together.is_short(rank)
+    invariant every at, permit in together.permits {
+      permit == if suspects[..index].has(at) { 0 } else { asked.permits[at] }
+    }
+
     together = with_permit(district, together, other, 0)
     if not together.is_short(rank) { return after_shutdown(together, rank, other) }
   }
 
+  // The headgates that are still open aren't upstream, so shutting them too would change nothing.
+  proof same_supply(district, together.permits, all_shut_but(asked.permits, rank), rank)
   :refused(:no_water)
 }
 

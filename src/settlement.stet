@@ -29,7 +29,7 @@ pub fn settle(district: District) -> Settlement {
   claim every rank, standing in result.standings {
     match standing {
       :served => result.flow.permits[rank] == district.demands[rank].amount
-      :refused(refusal) => is_justified(district, result.flow, rank, refusal)
+      :refused(refusal) => is_justified(district, result.flow.permits, rank, refusal)
       :unheard => false
     }
   }
@@ -43,7 +43,7 @@ pub fn settle(district: District) -> Settlement {
       invariant has_granted or every heard, standing in standings {
         match standing {
           :served => flow.permits[heard] == district.demands[heard].amount
-          :refused(refusal) => is_justified(district, flow, heard, refusal)
+          :refused(refusal) => is_justified(district, flow.permits, heard, refusal)
           :unheard => true
         }
       }

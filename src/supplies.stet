@@ -1,7 +1,10 @@
 // The water that any set of permits would leave at each headgate, worked out from the district
 // alone. It's never run: it's what the claims mean by "would have" and "would go short".
 import ./district { Demand, District }
+import ./river { flows_down, flows_on }
 import ./units { rounded_share }
+
+part proofs/supplies
 
 // What's there for a demand to draw on. A minimum flow is measured below its junction's headgates.
 pub spec fn supply_under(district: District, permits: [Int], rank: Int) -> Int {
@@ -12,6 +15,13 @@ pub spec fn supply_under(district: District, permits: [Int], rank: Int) -> Int {
 
 pub spec fn goes_short(district: District, permits: [Int], rank: Int) -> Bool {
   0 <= rank < permits.size and supply_under(district, permits, rank) < permits[rank]
+}
+
+// Whether a demand has a headgate at a place, or upstream of it.
+pub spec fn diverts_above(district: District, rank: Int, place: Int) -> Bool {
+  0 <= rank < district.demands.size
+    and district.demands[rank].diverts()
+    and flows_down(district.river.next, district.demands[rank].place, place)
 }
 
 // The water at a place, once the headgates there that are senior to `rank` have drawn.

@@ -1,6 +1,7 @@
 // Asks what would happen if one permit were changed.
 import ./district { District }
 import ./flow { ExtraInflow, Flow, is_true, route }
+import ./reasons { draws_above, juniors_shut }
 
 pub fn with_permit(
   district: District,
@@ -26,9 +27,7 @@ pub fn with_one_more(district: District, flow: Flow, rank: Size) -> Flow {
 
 pub fn without_juniors(district: District, flow: Flow, rank: Size) -> Flow {
   claim is_true(district, result)
-  claim every other, permit in result.permits {
-    permit == if other <= rank { flow.permits[other] } else { 0 }
-  }
+  claim result.permits == juniors_shut(flow.permits, rank)
 
   var permits = copy flow.permits[..rank + 1]
   permits.grow_to(flow.permits.size, 0)
@@ -52,9 +51,26 @@ pub fn first_short(flow: Flow, rank: Size) -> Size? {
 
 // The other rights that divert at a demand's junction or upstream of it, youngest first.
 pub fn drawing_above(district: District, flow: Flow, rank: Size) -> List<Size> {
+  claim every other in result { draws_above(district, flow.permits, other, rank) }
+  claim every other in 0..district.demands.size {
+    if draws_above(district, flow.permits, other, rank) { result.has(other) }
+  }
+
+  claim every later in 0..result.size {
+    every earlier in 0..later { result[earlier] > result[later] }
+  }
+
   place = district.demands[rank].place
   var ranks = List<Size>()
   for other, demand in reverse district.demands {
+    invariant every found in ranks {
+      found >= other and draws_above(district, flow.permits, found, rank)
+    }
+
+    invariant every done in other..district.demands.size {
+      if draws_above(district, flow.permits, done, rank) { ranks.has(done) }
+    }
+
     is_drawing = other != rank and demand.diverts() and flow.permits[other] > 0
     if is_drawing and district.river.leads(demand.place, place) { ranks.push(other) }
   }
