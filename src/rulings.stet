@@ -4,8 +4,8 @@ import ./chains { cut_in_chain }
 import ./district { District, is_within_rights }
 import ./flow { Flow, is_true }
 import ./reasons {
-  all_shut_but, draws_above, has_no_more, is_left_for, is_not_for_juniors, juniors_shut, one_more,
-  shut_as_far_as,
+  all_shut_but, brings_alone, brings_at_cost, brings_with_younger, has_no_more, is_carried_past_for,
+  is_left_for, is_not_for_juniors, is_taken_by, none_brings_alone, one_more, shut_as_far_as,
 }
 import ./supplies { goes_short, same_supply }
 import ./trials {
@@ -30,23 +30,20 @@ pub fn Refusal.senior(self) -> Size? {
 pub spec fn is_justified(district: District, permits: [Int], rank: Int, refusal: Refusal) -> Bool {
   opaque
 
+  asked = one_more(permits, rank)
   0 <= rank < district.demands.size
     and permits.size == district.demands.size
     and permits[rank] < district.demands[rank].amount
-    and is_not_for_juniors(district, permits, rank)
-    and is_true_reason(district, permits, rank, refusal)
+    and is_not_for_juniors(district, asked, rank)
+    and is_true_reason(district, asked, rank, refusal)
 }
 
-pub spec fn is_true_reason(
-  district: District,
-  permits: [Int],
-  rank: Int,
-  refusal: Refusal,
-) -> Bool {
+pub spec fn is_true_reason(district: District, asked: [Int], rank: Int, refusal: Refusal) -> Bool {
   match refusal {
-    :left_for(senior) => is_left_for(district, permits, rank, senior)
-    :carried_past_for(senior) | :taken_by(senior) => senior < rank
-    :no_water => has_no_more(district, permits, rank)
+    :left_for(senior) => is_left_for(district, asked, rank, senior)
+    :carried_past_for(senior) => is_carried_past_for(district, asked, rank, senior)
+    :taken_by(senior) => is_taken_by(district, asked, rank, senior)
+    :no_water => has_no_more(district, asked, rank)
   }
 }
 
@@ -67,7 +64,13 @@ pub fn hear(district: District, flow: Flow, rank: Size) -> Ruling {
   if cut_in_chain(district, flow, rank) is some(trial) { return :granted(trial) }
 
   prove asked.permits == one_more(flow.permits, rank)
-  prove is_not_for_juniors(district, flow.permits, rank)
+  prove is_not_for_juniors(district, asked.permits, rank)
+
+  // The oldest who is short in the what-if is the oldest who really would be.
+  prove every other in 0..=rank {
+    asked.is_short(other) == goes_short(district, asked.permits, other)
+  }
+
   if short < rank { :refused(:left_for(short)) } else { trace_shortage(district, asked, rank) }
 }
 
@@ -75,23 +78,30 @@ pub fn hear(district: District, flow: Flow, rank: Size) -> Ruling {
 fn trace_shortage(district: District, asked: Flow, rank: Size) -> Ruling {
   proved require is_within_rights(district, asked.permits),
     is_true(district, asked),
-    goes_short(district, asked.permits, rank)
+    goes_short(district, asked.permits, rank),
+    every senior in 0..rank { not goes_short(district, asked.permits, senior) }
   claim if result is :granted(trial) { is_within_rights(district, trial.permits) }
-  claim if result is :refused(refusal) and refusal.senior() is some(senior) {
-    senior < rank and refusal is not :left_for(_)
-  }
-
-  claim if result is :refused(:no_water) {
-    goes_short(district, all_shut_but(asked.permits, rank), rank)
-  }
+  claim if result is :refused(refusal) { is_true_reason(district, asked.permits, rank, refusal) }
 
   suspects = drawing_above(district, asked, rank)
-  for other in suspects {
+  for index, other in suspects {
+    invariant every tried in suspects[..index] {
+      goes_short(district, asked.permits.with_item_at(tried, 0), rank)
+    }
+
     trial = with_permit(district, asked, other, 0)
-    if not trial.is_short(rank) { return after_shutdown(trial, rank, other) }
+    if not trial.is_short(rank) {
+      prove brings_alone(district, asked.permits, rank, other)
+      prove every senior in 0..rank {
+        if trial.is_short(senior) { brings_at_cost(district, asked.permits, rank, other, senior) }
+      }
+
+      return after_shutdown(trial, rank, other)
+    }
   }
 
   // Above a heavy loss, it can take several shutdowns to deliver one unit.
+  prove none_brings_alone(district, asked.permits, rank, 0)
   var together = copy asked
   for index, other in suspects {
     invariant is_true(district, together) and together.is_short(rank)
@@ -99,8 +109,19 @@ fn trace_shortage(district: District, asked: Flow, rank: Size) -> Ruling {
       permit == if suspects[..index].has(at) { 0 } else { asked.permits[at] }
     }
 
+    prove together.permits == shut_as_far_as(district, asked.permits, rank, other + 1)
     together = with_permit(district, together, other, 0)
-    if not together.is_short(rank) { return after_shutdown(together, rank, other) }
+    prove together.permits == shut_as_far_as(district, asked.permits, rank, other)
+    if not together.is_short(rank) {
+      prove brings_with_younger(district, asked.permits, rank, other)
+      prove every senior in 0..rank {
+        if together.is_short(senior) {
+          brings_at_cost(district, asked.permits, rank, other, senior)
+        }
+      }
+
+      return after_shutdown(together, rank, other)
+    }
   }
 
   // The headgates that are still open aren't upstream, so shutting them too would change nothing.

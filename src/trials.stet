@@ -37,7 +37,7 @@ pub fn without_juniors(district: District, flow: Flow, rank: Size) -> Flow {
 // The oldest demand, of this rank or senior to it, that doesn't get all of its permit.
 pub fn first_short(flow: Flow, rank: Size) -> Size? {
   claim if result is some(short) {
-    short <= rank and flow.is_short(short)
+    short <= rank and flow.is_short(short) and every older in 0..short { not flow.is_short(older) }
   } else {
     every other in 0..=rank { not flow.is_short(other) }
   }
