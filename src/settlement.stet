@@ -1,7 +1,8 @@
 // Serves the demands, oldest first, until none of them can be given more.
 import ./district { District, is_within_rights }
-import ./flow { ExtraInflow, Flow, balances, route }
+import ./flow { ExtraInflow, Flow, balances, is_true, route }
 import ./rulings { Refusal, hear, is_justified }
+import ./supplies { can_be_met, same_supply, supply_under }
 
 pub type Standing = unheard | served | refused(Refusal)
 
@@ -12,7 +13,8 @@ pub data Settlement { flow: Flow, standings: List<Standing> }
 pub spec fn is_deliverable(district: District, flow: Flow) -> Bool {
   is_within_rights(district, flow.permits)
     and balances(district, flow.accounts, flow.taken, ExtraInflow {})
-    and flow.supply.size == flow.permits.size
+    and is_true(district, flow)
+    and can_be_met(district, flow.permits)
     and every rank, demand in district.demands {
       if demand.diverts() {
         flow.taken[rank] == flow.permits[rank]
@@ -76,6 +78,12 @@ fn trimmed(district: District, permits: List<Int>) -> Flow {
 
   flow = route(district, permits)
   received = List.filled_by(permits.size, rank => flow.received(rank))
+  prove every rank in 0..permits.size {
+    supply_under(district, received, rank) == flow.supply[rank]
+  } by {
+    same_supply(district, permits, received, rank)
+  }
+
   Flow { ..flow, permits: received }
 }
 

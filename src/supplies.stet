@@ -2,7 +2,7 @@
 // alone. It's never run: it's what the claims mean by "would have" and "would go short".
 import ./district { Demand, District }
 import ./river { flows_down, flows_on }
-import ./units { rounded_share }
+import ./units { both_parts_grow, rounded_share }
 
 part proofs/supplies
 
@@ -15,6 +15,19 @@ pub spec fn supply_under(district: District, permits: [Int], rank: Int) -> Int {
 
 pub spec fn goes_short(district: District, permits: [Int], rank: Int) -> Bool {
   0 <= rank < permits.size and supply_under(district, permits, rank) < permits[rank]
+}
+
+pub spec fn can_be_met(district: District, permits: [Int]) -> Bool {
+  permits.size == district.demands.size
+    and every rank in 0..permits.size { not goes_short(district, permits, rank) }
+}
+
+// Whether a demand's return flow comes back at a place, or upstream of it.
+pub spec fn returns_above(district: District, rank: Int, place: Int) -> Bool {
+  0 <= rank < district.demands.size
+    and district.demands[rank].returns is some(back)
+    and back.percent > 0
+    and flows_down(district.river.next, back.place, place)
 }
 
 // Whether a demand has a headgate at a place, or upstream of it.

@@ -102,3 +102,114 @@ pub proof fn same_supply(district: District, before: [Int], after: [Int], rank: 
     if demand.diverts() { rank } else { before.size },
   )
 }
+
+// Whether `after` only lowers permits, and none whose return flow comes to this place.
+pub spec fn keeps_returns(district: District, before: [Int], after: [Int], place: Int) -> Bool {
+  before.size == district.demands.size
+    and after.size == before.size
+    and every rank, permit in after {
+      permit == before[rank] or (permit < before[rank] and not returns_above(district, rank, place))
+    }
+}
+
+// The same induction, for an inequality.
+pub proof fn no_less_water(
+  district: District,
+  before: [Int],
+  after: [Int],
+  end: Int,
+  place: Int,
+  rank: Int,
+) {
+  require keeps_returns(district, before, after, end), flows_down(district.river.next, place, end)
+  decreases (place, 1, rank)
+
+  claim water_at(district, after, place, rank) >= water_at(district, before, place, rank)
+
+  if rank > 0 {
+    no_less_water(district, before, after, end, place, rank - 1)
+  } else if rank == 0 {
+    no_less_from_reaches(district, before, after, end, place, place)
+    no_less_from_returns(district, before, after, end, place, before.size)
+  }
+}
+
+proof fn no_less_from_reaches(
+  district: District,
+  before: [Int],
+  after: [Int],
+  end: Int,
+  place: Int,
+  count: Int,
+) {
+  require keeps_returns(district, before, after, end), flows_down(district.river.next, place, end)
+  decreases (place, 0, count)
+
+  claim from_reaches(district, after, place, count) >= from_reaches(district, before, place, count)
+
+  if 0 < count <= place {
+    above = count - 1
+    no_less_from_reaches(district, before, after, end, place, above)
+    if district.river.next[above] is some(below) and below == place {
+      no_less_water(district, before, after, end, above, before.size)
+      both_parts_grow(
+        water_at(district, before, above, before.size),
+        water_at(district, after, above, before.size),
+        district.river.junctions[above].loss_percent,
+      )
+    }
+  }
+}
+
+proof fn no_less_from_returns(
+  district: District,
+  before: [Int],
+  after: [Int],
+  end: Int,
+  place: Int,
+  count: Int,
+) {
+  require keeps_returns(district, before, after, end), flows_down(district.river.next, place, end)
+  decreases (place, 0, count)
+
+  claim from_returns(district, after, place, count) >= from_returns(district, before, place, count)
+
+  if 0 < count <= before.size {
+    rank = count - 1
+    demand = district.demands[rank]
+    no_less_from_returns(district, before, after, end, place, rank)
+    if demand.diverts()
+        and demand.returns is some(back)
+        and back.place == place
+        and back.percent > 0 {
+      flows_on(district.river.next, demand.place, place, end)
+      no_less_water(district, before, after, end, demand.place, rank)
+      prove returns_above(district, rank, end)
+      both_parts_grow(
+        min(before[rank], water_at(district, before, demand.place, rank)),
+        min(after[rank], water_at(district, after, demand.place, rank)),
+        back.percent,
+      )
+    }
+  }
+}
+
+pub proof fn no_less_supply(district: District, before: [Int], after: [Int], rank: Int) {
+  require 0 <= rank < district.demands.size
+
+  spec demand = district.demands[rank]
+  claim if keeps_returns(district, before, after, demand.place) {
+    supply_under(district, after, rank) >= supply_under(district, before, rank)
+  }
+
+  if keeps_returns(district, before, after, demand.place) {
+    no_less_water(
+      district,
+      before,
+      after,
+      demand.place,
+      demand.place,
+      if demand.diverts() { rank } else { before.size },
+    )
+  }
+}
