@@ -24,7 +24,7 @@ Mesa Farm is the youngest, but isn't cut, since none of its water would get out 
 |-|-|
 | left for X | It's at the headgate, but X would go without it. |
 | taken by X | X diverts it first. |
-| carried past for X | It goes by in a junior's ditch, around a losing reach, and X needs that ditch's return flow. |
+| carried past for X | It goes by in a junior's ditch, and X needs that ditch's return flow. |
 | the river has no more | It wouldn't arrive even with every other headgate shut. |
 
 The exit code is 0 however dry the river is, 1 for a mistake in the basin, 2 for a wrong option or a file that can't be read, and 3 if output was lost.

@@ -1,7 +1,7 @@
 // Holds `allocate` to the rules in NOTES.md, by a slow river that shares none of its code.
 import ./allocation { Allocation, Senior, allocate }
 import ./basin { Basin, Junction, Release }
-import ./helpers { random_basin }
+import ./helpers { bypassed_basin, random_basin }
 import ./units { Percent }
 
 // An amount for each right and minimum flow.
@@ -72,10 +72,41 @@ fn Day.is_better(self, holder: Senior, changes: [(Senior, Int)]) -> Bool {
   other[holder] > @got[holder] and not @harms_a_senior(holder, other)
 }
 
+// The junctions that water passes from this one on, starting with itself.
+fn Day.course(self, from: Str) -> List<Text> {
+  var names: List<Text> = [from]
+  for junction in @basin.junctions {
+    if names.has(junction.name) and junction.flows_to is some(below) { names.push(below) }
+  }
+
+  names
+}
+
+fn Day.junction_of(self, holder: Senior) -> Text {
+  match holder {
+    :right(name) => @basin.rights.filter(each => each.name == name)[0].at
+    :minimum_flow(name) => name
+  }
+}
+
+// Whether a junior's ditch takes water around the holder's headgate, and returns it above a senior.
+fn Day.is_bypassed(self, holder: Senior, senior: Senior) -> Bool {
+  @basin.rights.any(ditch => {
+    back = ditch.returns else return false
+    junior = Senior.right(ditch.name)
+    @rank(junior) > @rank(holder)
+      and part(@got[junior], back.percent) > 0
+      and @course(ditch.at).has(@junction_of(holder))
+      and not @course(back.at).has(@junction_of(holder))
+      and @course(back.at).has(@junction_of(senior))
+  })
+}
+
 // The rare cases need more basins than a test is given inputs.
 fn each_day(batch: u32, check: fn(Day)) {
   for offset in 0..20 { check(Day(random_basin(u64(batch) * 20 + u64(offset), 40))) }
   check(Day(random_basin(batch, 200, junctions: 15, rights: 20)))
+  check(Day(bypassed_basin(batch, 100)))
 }
 
 test "every right gets what it's permitted, and has a reason if that's less than it wants" (
@@ -124,6 +155,7 @@ test "the reason for each cut is true" (batch: u32) {
         }
         :carried_past_for(senior) => {
           expect day.rank(senior) < day.rank(holder) and asked[holder] < more.1
+          expect day.is_bypassed(holder, senior)
           expect (alone + together).any(
             got => got[holder] == more.1 and got[senior] < day.got[senior]
           )

@@ -48,3 +48,12 @@ test "a junior's ditch keeps water from a right only for the sake of an older on
   expect ruling(50, rights, [100, 0, 100], 1) == :refused(:carried_past_for(0))
   expect ruling(50, rights, [20, 0, 100], 1) is :granted(_)
 }
+
+test "water can be carried past a right even where the river loses nothing" {
+  rights = [
+    right("oldest", 1870, "mouth", 100),
+    right("ford", 1880, "ford", 10),
+    right("ditch", 1900, "top", 100, (100, "mouth")),
+  ]
+  expect ruling(0, rights, [100, 0, 100], 1) == :refused(:carried_past_for(0))
+}
