@@ -16,6 +16,29 @@ pub type River {
       if below is some(to) { place < to < next.size }
     }
   claim has_runs(@next, @first_above)
+  claim is_index_of(@places, @junctions)
+
+// Whether a river has just these junctions, under names of their own, and each flows where it says.
+pub spec fn is_river_of(river: River, given: [Junction]) -> Bool {
+  opaque
+
+  (every junction in given { river.junctions.has(junction) })
+    and has_distinct_names(river.junctions)
+    and every place, junction in river.junctions {
+      given.has(junction)
+        and if river.next[place] is some(below) {
+          junction.flows_to == river.junctions[below].name
+        } else {
+          junction.flows_to is none
+        }
+    }
+}
+
+spec fn has_distinct_names(junctions: [Junction]) -> Bool {
+  every later, junction in junctions {
+    every earlier in 0..later { junctions[earlier].name != junction.name }
+  }
+}
 
 // Whether water at `from` comes to `to`, which may be the same place.
 pub spec fn flows_down(next: [Size?], from: Int, to: Int) -> Bool {
@@ -35,6 +58,8 @@ pub proof fn flows_on(next: [Size?], from: Int, through: Int, to: Int) {
 }
 
 pub fn River.new(given: [Junction]) -> River {
+  claim if succeeds { is_river_of(result, given) }
+
   walk = walk_upstream(given)
   last = walk.size - 1
   junctions = List.filled_by(walk.size, place => given[walk[last - place].index])
@@ -49,10 +74,13 @@ pub fn River.new(given: [Junction]) -> River {
 
   first_above = starts_of_runs(next)
   places = places_by_name(junctions)
+  prove every step, visit in walk { junctions[last - step] == given[visit.index] }
   River { junctions, next, tributaries, first_above, places }
 }
 
 pub fn River.place_of(self, name: Str) -> Size {
+  claim if succeeds { result < @junctions.size and @junctions[result].name == name }
+
   @places.get(name) else fail Problem.unknown_junction(name)
 }
 
@@ -83,8 +111,15 @@ fn starts_of_runs(next: [Size?]) -> List<Size> {
 }
 
 fn places_by_name(junctions: [Junction]) -> Map<Text, Size> {
+  claim if succeeds {
+    is_index_of(result, junctions) and has_distinct_names(junctions)
+  }
+
   var places = Map<Text, Size>()
   for place, junction in junctions {
+    invariant every name, at in places { at < place and junctions[at].name == name }
+    invariant every at in 0..place { places.get(junctions[at].name) == at }
+
     if places.has(junction.name) { fail Problem.repeated_junction(junction.name) }
     places[junction.name] = place
   }
@@ -98,13 +133,22 @@ data Visit { index: Size, below: Size? }
 // Walks up from the outlets, depth first so that each branch stays together.
 fn walk_upstream(junctions: [Junction]) -> List<Visit> {
   claim if succeeds {
-    every step, visit in result { can_follow(result, step, visit) }
+    every step, visit in result {
+      can_follow(result, step, visit) and is_linked(junctions, result, visit)
+    }
+  }
+
+  claim if succeeds {
+    every index in 0..junctions.size {
+      any visit in result { visit.index == index }
+    }
   }
 
   indexes = places_by_name(junctions)
   var tributaries = List.filled(junctions.size, List<Size>()), pending = List<Visit>()
   for index, junction in junctions {
-    invariant every visit in pending { visit.below is none }
+    invariant every visit in pending { visit.below is none and is_linked(junctions, [], visit) }
+    invariant lists_tributaries(junctions, tributaries)
 
     if junction.flows_to is some(name) {
       below = indexes.get(name) else fail Problem.unknown_junction(name)
@@ -120,6 +164,13 @@ fn walk_upstream(junctions: [Junction]) -> List<Visit> {
     invariant every step, made in walk { can_follow(walk, step, made) }
     invariant every waiting in pending { can_follow(walk, walk.size, waiting) }
     invariant is_stacked(pending)
+    invariant every made in walk { is_linked(junctions, walk, made) }
+    invariant every waiting in pending { is_linked(junctions, walk, waiting) }
+    invariant every index, was_reached in is_reached {
+      if was_reached {
+        any made in walk { made.index == index }
+      }
+    }
 
     pending.append(tributaries[visit.index].map(index => Visit { index, below: walk.size }))
     walk.push(visit)

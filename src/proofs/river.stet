@@ -1,5 +1,31 @@
-// Why a depth-first walk lets `leads` answer by comparing places.
+// Why the walk keeps the river's shape, and lets `leads` answer by comparing places.
 part of river
+
+spec fn is_index_of(places: Map<Text, Size>, junctions: [Junction]) -> Bool {
+  opaque
+
+  every name, place in places { place < junctions.size and junctions[place].name == name }
+}
+
+spec fn lists_tributaries(junctions: [Junction], tributaries: [List<Size>]) -> Bool {
+  tributaries.size == junctions.size and every below, indexes in tributaries {
+    every index in indexes {
+      index < junctions.size and junctions[index].flows_to == junctions[below].name
+    }
+  }
+}
+
+// Whether a visit's junction flows to the one at the step that it names.
+spec fn is_linked(junctions: [Junction], walk: [Visit], visit: Visit) -> Bool {
+  visit.index < junctions.size
+    and if visit.below is some(step) {
+      step < walk.size
+        and walk[step].index < junctions.size
+        and junctions[visit.index].flows_to == junctions[walk[step].index].name
+    } else {
+      junctions[visit.index].flows_to is none
+    }
+}
 
 // An outlet counts as flowing to a step before the first.
 spec fn step_below(visit: Visit) -> Int {
