@@ -1,6 +1,6 @@
 // A river, and everything that has a call on its natural flow, in order of priority.
-import ./basin { Basin, Problem, Right }
-import ./river { River, flows_down }
+import ./basin { Basin, Junction, Problem, Right }
+import ./river { River, flows_down, is_named, is_river_of }
 import ./units { Percent, Units, max_units, share }
 
 pub type Purpose = minimum_flow | diversion(Right)
@@ -40,31 +40,117 @@ pub spec fn is_within_rights(district: District, permits: [Int]) -> Bool {
     and every rank, permit in permits { 0 <= permit <= district.demands[rank].amount }
 }
 
+// Whether a district has these junctions, and its demands are their minimum flows and then
+// `rights`.
+pub spec fn is_district_of(district: District, junctions: [Junction], rights: [Right]) -> Bool {
+  opaque
+
+  (river, demands) = (district.river, district.demands)
+  first = demands.size - rights.size
+  first >= 0
+    and is_river_of(river, junctions)
+    and lists_minimum_flows(river, demands[..first], river.junctions.size)
+    and every index, right in rights { is_demand_of(river, demands[first + index], right) }
+}
+
+// Whether `ranked` has just the listed rights, oldest first, and those of one date as they're
+// listed.
+pub spec fn is_oldest_first(ranked: [Right], listed: [Right]) -> Bool {
+  opaque
+
+  is_permutation(ranked, listed) and every later, junior in ranked {
+    every senior in ranked[..later] {
+      senior.date < junior.date
+        or (senior.date == junior.date and appears_before(listed, senior, junior))
+    }
+  }
+}
+
+// Whether these are the minimum flows at the first `count` places, once each, headwaters first.
+pub spec fn lists_minimum_flows(river: River, demands: [Demand], count: Int) -> Bool {
+  count <= river.junctions.size
+    and (every rank, demand in demands {
+      not demand.diverts()
+        and demand.place < count
+        and demand.amount == river.junctions[demand.place].minimum_flow
+        and every earlier in 0..rank { demands[earlier].place < demand.place }
+    })
+    and every place in 0..count {
+      river.junctions[place].minimum_flow == 0 or any demand in demands { demand.place == place }
+    }
+}
+
+pub spec fn is_demand_of(river: River, demand: Demand, right: Right) -> Bool {
+  demand.purpose is :diversion(held)
+    and held == right
+    and demand.amount == right.amount
+    and is_named(river, demand.place, right.at)
+    and if right.returns is some(stated) {
+      demand.returns is some(back)
+        and back.percent == stated.percent
+        and is_named(river, back.place, stated.at)
+    } else {
+      demand.returns is none
+    }
+}
+
 pub fn District.new(basin: Basin) -> District {
+  claim if succeeds {
+    is_district_of(result, basin.junctions, oldest_first(basin.rights))
+  }
+
   natural = basin.junctions.sum(junction => i128(junction.inflow))
   stored = basin.releases.sum(release => i128(release.amount))
   if natural + stored > max_units { fail Problem.too_much_water }
 
   river = River(basin.junctions)
-  var demands = List<Demand>(), names = Set<Text>()
+  demands = minimum_flows_of(river) + diversions_of(river, oldest_first(basin.rights))
+  headgates = headgates_by_place(demands, river.junctions.size)
+  District { river, demands, headgates }
+}
+
+pub fn oldest_first(rights: [Right]) -> List<Right> {
+  claim is_oldest_first(result, rights)
+
+  rights.sorted_by(right => right.date)
+}
+
+fn minimum_flows_of(river: River) -> List<Demand> {
+  claim lists_minimum_flows(river, result, river.junctions.size)
+  claim every demand in result { demand.returns is none }
+
+  var demands = List<Demand>()
   for place, junction in river.junctions {
+    invariant lists_minimum_flows(river, demands, place)
+
     if junction.minimum_flow > 0 {
       demands.push(Demand { purpose: :minimum_flow, place, amount: junction.minimum_flow })
     }
   }
 
-  // The sort is stable, so rights of one date stay in the order that they were listed in.
-  for right in basin.rights.sorted_by(right => right.date) {
+  demands
+}
+
+fn diversions_of(river: River, rights: [Right]) -> List<Demand> {
+  claim if succeeds {
+    result.size == rights.size and every index, demand in result {
+      is_demand_of(river, demand, rights[index]) and returns_downstream(river, demand)
+    }
+  }
+
+  var demands = List<Demand>(), names = Set<Text>()
+  for right in rights {
     if not names.add(right.name) { fail Problem.repeated_right(right.name) }
     demands.push(demand_of(river, right))
   }
 
-  headgates = headgates_by_place(demands, river.junctions.size)
-  District { river, demands, headgates }
+  demands
 }
 
 fn demand_of(river: River, right: Right) -> Demand {
-  claim if succeeds { returns_downstream(river, result) }
+  claim if succeeds {
+    is_demand_of(river, result, right) and returns_downstream(river, result)
+  }
 
   place = river.place_of(right.at)
   var demand = Demand { purpose: :diversion(right), place, amount: right.amount }

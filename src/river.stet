@@ -34,6 +34,10 @@ pub spec fn is_river_of(river: River, given: [Junction]) -> Bool {
     }
 }
 
+pub spec fn is_named(river: River, place: Int, name: Str) -> Bool {
+  0 <= place < river.junctions.size and river.junctions[place].name == name
+}
+
 spec fn has_distinct_names(junctions: [Junction]) -> Bool {
   every later, junction in junctions {
     every earlier in 0..later { junctions[earlier].name != junction.name }
@@ -79,7 +83,7 @@ pub fn River.new(given: [Junction]) -> River {
 }
 
 pub fn River.place_of(self, name: Str) -> Size {
-  claim if succeeds { result < @junctions.size and @junctions[result].name == name }
+  claim if succeeds { is_named(self, result, name) }
 
   @places.get(name) else fail Problem.unknown_junction(name)
 }
