@@ -2,10 +2,13 @@
 import json { Json }
 import time
 import ./basin { Basin, Release, Right }
-import ./district { District }
+import ./district { District, is_district_of, is_oldest_first, oldest_first }
 import ./flow
-import ./rulings { Refusal }
-import ./settlement { Settlement, settle }
+import ./harms { short_minimum_has_all_there_is }
+import ./promises { goes_by, is_fair, is_true_cut, is_true_minimum, is_true_permit, permits_in }
+import ./reasons { one_more }
+import ./rulings { Refusal, is_true_reason }
+import ./settlement { Settlement, is_settled, settle }
 import ./storage
 
 pub data Allocation {
@@ -43,6 +46,12 @@ pub data Balance { junction: Text, natural: flow.Account, stored: storage.Accoun
 
 // Fails with a `basin.Problem` if the basin makes no sense. A shortage is never a failure.
 pub fn allocate(basin: Basin) -> Allocation uses nothing {
+  claim if succeeds {
+    is_district_of(District(basin), basin.junctions, oldest_first(basin.rights))
+  }
+
+  claim if succeeds { is_fair(District(basin), result) }
+
   district = District(basin)
   var ledger = storage.Ledger(district.river), deliveries = List<Delivery>()
   for release in basin.releases {
@@ -50,17 +59,12 @@ pub fn allocate(basin: Basin) -> Allocation uses nothing {
   }
 
   settlement = settle(district)
-  var permits = List<Permit>(), minimum_flows = List<MinimumFlow>()
-  for rank, demand in district.demands {
-    match demand.purpose {
-      :diversion(right) => permits.push(permit_of(district, settlement, rank, right))
-      :minimum_flow => minimum_flows.push(MinimumFlow {
-        at: district.river.junctions[demand.place].name,
-        required: demand.amount,
-        flowing: settlement.flow.supply[rank],
-      })
-    }
-  }
+  minimum_count = district.demands.size - basin.rights.size
+  minimum_flows = List.filled_by(minimum_count, rank => minimum_flow_of(district, settlement, rank))
+  permits = List.filled_by(
+    basin.rights.size,
+    index => permit_of(district, settlement, minimum_count + index),
+  )
 
   var balances = List<Balance>()
   for place, natural in settlement.flow.accounts {
@@ -68,10 +72,36 @@ pub fn allocate(basin: Basin) -> Allocation uses nothing {
     balances.push(Balance { junction, natural, stored: ledger.accounts[place] })
   }
 
-  Allocation { permits, minimum_flows, deliveries, balances }
+  allocation = Allocation { permits, minimum_flows, deliveries, balances }
+  prove permits_in(allocation) == settlement.flow.permits
+  allocation
 }
 
-fn permit_of(district: District, settlement: Settlement, rank: Size, right: Right) -> Permit {
+fn minimum_flow_of(district: District, settlement: Settlement, rank: Size) -> MinimumFlow {
+  proved require is_settled(district, settlement),
+    rank < district.demands.size,
+    not district.demands[rank].diverts()
+  claim is_true_minimum(district, settlement.flow.permits, rank, result)
+  claim min(result.required, result.flowing) == settlement.flow.permits[rank]
+
+  demand = district.demands[rank]
+  proof if settlement.standings[rank] is :refused(refusal) {
+    short_minimum_has_all_there_is(district, settlement.flow.permits, rank, refusal)
+  }
+
+  MinimumFlow {
+    at: district.river.junctions[demand.place].name,
+    required: demand.amount,
+    flowing: settlement.flow.supply[rank],
+  }
+}
+
+fn permit_of(district: District, settlement: Settlement, rank: Size) -> Permit {
+  proved require is_settled(district, settlement), rank < district.demands.size
+  claim is_true_permit(district, settlement.flow.permits, rank, result)
+  claim result.permitted == settlement.flow.permits[rank]
+
+  :diversion(right) = district.demands[rank].purpose else panic("rights come after minimum flows")
   permitted = settlement.flow.permits[rank]
   returned = district.demands[rank].returned(permitted)
   cut: Cut? = match settlement.standings[rank] {
@@ -101,6 +131,8 @@ fn cut_of(district: District, refusal: Refusal) -> Cut {
 }
 
 fn senior_of(district: District, rank: Size) -> Senior {
+  claim goes_by(district, rank, result)
+
   demand = district.demands[rank]
   match demand.purpose {
     :diversion(right) => :right(right.name)

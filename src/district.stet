@@ -17,6 +17,9 @@ pub type District {
   claim @headgates.size == @river.junctions.size
   claim every place, ranks in @headgates { lists_headgates(ranks, @demands, place) }
   claim every demand in @demands { returns_downstream(@river, demand) }
+  claim every demand in @demands {
+    if demand.purpose is :diversion(right) { is_demand_of(@river, demand, right) }
+  }
 
 pub spec fn returns_downstream(river: River, demand: Demand) -> Bool {
   back = demand.returns else return true

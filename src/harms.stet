@@ -3,6 +3,7 @@ import ./district { District }
 import ./reasons {
   brings_at_cost, draws_above, is_carried_past_for, is_left_for, one_more, shut_as_far_as,
 }
+import ./rulings { Refusal, is_justified }
 import ./supplies {
   can_be_met, diverts_above, goes_short, no_less_supply, returns_above, same_supply, supply_under,
   takes_the_same,
@@ -46,4 +47,20 @@ pub proof fn carried_water_reaches_senior(
     no_less_supply(district, asked, asked.with_item_at(junior, 0), senior)
     no_less_supply(district, asked, shut_as_far_as(district, asked, rank, junior), senior)
   }
+}
+
+// A minimum flow is only refused when it has all the water that passes its junction.
+pub proof fn short_minimum_has_all_there_is(
+  district: District,
+  permits: [Int],
+  rank: Int,
+  refusal: Refusal,
+) {
+  require can_be_met(district, permits), is_justified(district, permits, rank, refusal)
+  require 0 <= rank < permits.size, not district.demands[rank].diverts()
+
+  claim supply_under(district, permits, rank) == permits[rank]
+
+  same_supply(district, permits, one_more(permits, rank), rank)
+  if refusal is :left_for(senior) { left_water_reaches_senior(district, permits, rank, senior) }
 }

@@ -24,17 +24,23 @@ pub spec fn is_deliverable(district: District, flow: Flow) -> Bool {
     }
 }
 
+pub spec fn is_settled(district: District, settlement: Settlement) -> Bool {
+  permits = settlement.flow.permits
+  is_deliverable(district, settlement.flow)
+    and settlement.standings.size == district.demands.size
+    and every rank, standing in settlement.standings {
+      match standing {
+        :served => permits[rank] == district.demands[rank].amount
+        :refused(refusal) => is_justified(district, permits, rank, refusal)
+        :unheard => false
+      }
+    }
+}
+
 // This ends because each grant gives one demand more and none of its seniors less, so the permits
 // only ever rise in dictionary order.
 pub fn settle(district: District) -> Settlement {
-  claim is_deliverable(district, result.flow) and result.standings.size == district.demands.size
-  claim every rank, standing in result.standings {
-    match standing {
-      :served => result.flow.permits[rank] == district.demands[rank].amount
-      :refused(refusal) => is_justified(district, result.flow.permits, rank, refusal)
-      :unheard => false
-    }
-  }
+  claim is_settled(district, result)
 
   var flow = route(district, List.filled(district.demands.size, 0))
   loop {

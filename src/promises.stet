@@ -1,0 +1,94 @@
+// What `allocate` promises, in terms of the names and amounts in its answer. None of this is run.
+import ./allocation { Allocation, Cut, MinimumFlow, Permit, Senior }
+import ./basin { Right }
+import ./district { District, is_within_rights }
+import ./reasons {
+  has_no_more, is_carried_past_for, is_left_for, is_not_for_juniors, is_taken_by, one_more,
+}
+import ./river { is_named }
+import ./supplies { can_be_met, supply_under }
+import ./units { rounded_share }
+
+// The answer's permits, by rank. A minimum flow is protected as far as it's met.
+pub spec fn permits_in(allocation: Allocation) -> [Int] {
+  allocation.minimum_flows.map(minimum => min(minimum.required, minimum.flowing))
+    + allocation.permits.map(permit => permit.permitted)
+}
+
+// Whether the answer has a true line for each demand, and the river can meet all of them at once.
+pub spec fn is_fair(district: District, allocation: Allocation) -> Bool {
+  permits = permits_in(allocation)
+  first = allocation.minimum_flows.size
+  is_within_rights(district, permits)
+    and can_be_met(district, permits)
+    and (every rank, minimum in allocation.minimum_flows {
+      is_true_minimum(district, permits, rank, minimum)
+    })
+    and every index, permit in allocation.permits {
+      is_true_permit(district, permits, first + index, permit)
+    }
+}
+
+pub spec fn is_true_minimum(
+  district: District,
+  permits: [Int],
+  rank: Int,
+  minimum: MinimumFlow,
+) -> Bool {
+  if not 0 <= rank < district.demands.size { return false }
+  demand = district.demands[rank]
+  not demand.diverts()
+    and is_named(district.river, demand.place, minimum.at)
+    and minimum.required == demand.amount
+    and minimum.flowing == supply_under(district, permits, rank)
+    and (minimum.flowing >= minimum.required
+      or is_not_for_juniors(district, one_more(permits, rank), rank))
+}
+
+pub spec fn is_true_permit(district: District, permits: [Int], rank: Int, permit: Permit) -> Bool {
+  if not 0 <= rank < district.demands.size { return false }
+  asked = one_more(permits, rank)
+  district.demands[rank].purpose is :diversion(right)
+    and is_permit_for(right, permit)
+    and if permit.cut is some(cut) {
+      permit.permitted < permit.wanted
+        and is_not_for_juniors(district, asked, rank)
+        and is_true_cut(district, asked, rank, cut)
+    } else {
+      permit.permitted == permit.wanted
+    }
+}
+
+pub spec fn is_permit_for(right: Right, permit: Permit) -> Bool {
+  permit.right == right.name
+    and permit.date == right.date
+    and permit.at == right.at
+    and permit.wanted == right.amount
+    and 0 <= permit.permitted <= right.amount
+    and permit.returned
+      == if right.returns is some(back) { rounded_share(permit.permitted, back.percent) } else { 0 }
+}
+
+pub spec fn is_true_cut(district: District, asked: [Int], rank: Int, cut: Cut) -> Bool {
+  match cut {
+    :left_for(name) => any senior in 0..rank {
+      goes_by(district, senior, name) and is_left_for(district, asked, rank, senior)
+    }
+    :carried_past_for(name) => any senior in 0..rank {
+      goes_by(district, senior, name) and is_carried_past_for(district, asked, rank, senior)
+    }
+    :taken_by(name) => any senior in 0..rank {
+      goes_by(district, senior, name) and is_taken_by(district, asked, rank, senior)
+    }
+    :no_water => has_no_more(district, asked, rank)
+  }
+}
+
+pub spec fn goes_by(district: District, rank: Int, senior: Senior) -> Bool {
+  if not 0 <= rank < district.demands.size { return false }
+  demand = district.demands[rank]
+  match senior {
+    :right(name) => demand.purpose is :diversion(right) and right.name == name
+    :minimum_flow(name) => not demand.diverts() and is_named(district.river, demand.place, name)
+  }
+}
