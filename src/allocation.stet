@@ -5,8 +5,12 @@ import ./basin { Basin, Release, Right }
 import ./district { District, is_district_of, is_oldest_first, oldest_first }
 import ./flow
 import ./harms { short_minimum_has_all_there_is }
-import ./promises { goes_by, is_fair, is_true_cut, is_true_minimum, is_true_permit, permits_in }
+import ./promises {
+  goes_by, is_balanced, is_delivered, is_fair, is_true_cut, is_true_minimum, is_true_permit,
+  permits_in, taken_in,
+}
 import ./reasons { one_more }
+import ./river { River }
 import ./rulings { Refusal, is_true_reason }
 import ./settlement { Settlement, is_settled, settle }
 import ./storage
@@ -51,13 +55,18 @@ pub fn allocate(basin: Basin) -> Allocation uses nothing {
   }
 
   claim if succeeds { is_fair(District(basin), result) }
-
-  district = District(basin)
-  var ledger = storage.Ledger(district.river), deliveries = List<Delivery>()
-  for release in basin.releases {
-    deliveries.push(Delivery { release, delivered: ledger.carry(district.river, release) })
+  claim if succeeds { is_balanced(District(basin), result) }
+  claim if succeeds {
+    is_delivered(
+      District(basin).river,
+      basin.releases,
+      result.deliveries,
+      result.balances.map(balance => balance.stored),
+    )
   }
 
+  district = District(basin)
+  (deliveries, ledger) = deliver(district.river, basin.releases)
   settlement = settle(district)
   minimum_count = district.demands.size - basin.rights.size
   minimum_flows = List.filled_by(minimum_count, rank => minimum_flow_of(district, settlement, rank))
@@ -66,15 +75,31 @@ pub fn allocate(basin: Basin) -> Allocation uses nothing {
     index => permit_of(district, settlement, minimum_count + index),
   )
 
-  var balances = List<Balance>()
-  for place, natural in settlement.flow.accounts {
-    junction = district.river.junctions[place].name
-    balances.push(Balance { junction, natural, stored: ledger.accounts[place] })
-  }
+  balances = List.filled_by(district.river.junctions.size, place => Balance {
+    junction: district.river.junctions[place].name,
+    natural: settlement.flow.accounts[place],
+    stored: ledger.accounts[place],
+  })
 
   allocation = Allocation { permits, minimum_flows, deliveries, balances }
   prove permits_in(allocation) == settlement.flow.permits
+  prove allocation.balances.map(balance => balance.natural) == settlement.flow.accounts
+  prove allocation.balances.map(balance => balance.stored) == ledger.accounts
+  prove taken_in(allocation) == settlement.flow.taken
   allocation
+}
+
+fn deliver(river: River, releases: [Release]) -> (List<Delivery>, storage.Ledger) {
+  claim if succeeds { is_delivered(river, releases, result.0, result.1.accounts) }
+
+  var ledger = storage.Ledger(river), deliveries = List<Delivery>()
+  for index, release in releases {
+    invariant is_delivered(river, releases[..index], deliveries, ledger.accounts)
+
+    deliveries.push(Delivery { release, delivered: ledger.carry(river, release) })
+  }
+
+  (deliveries, ledger)
 }
 
 fn minimum_flow_of(district: District, settlement: Settlement, rank: Size) -> MinimumFlow {

@@ -200,11 +200,13 @@ test "water balances at every junction" (batch: u32) {
 test "releases arrive less their losses, and change no permit" (seed: u64, amounts: List<u16>) {
   basin = random_basin(seed, 40)
   var releases = List<Release>(), expected = List<Int>()
+  var lost = Map.of(basin.junctions, junction => (junction.name, 0))
   for index, amount in amounts {
     from = basin.junctions[index % basin.junctions.size].name
     var to = from, left = Int(amount)
     for junction in basin.junctions.first_items(index) {
       if junction.name == to and junction.flows_to is some(below) {
+        lost[to] += part(left, junction.loss_percent)
         left -= part(left, junction.loss_percent)
         to = below
       }
@@ -217,6 +219,7 @@ test "releases arrive less their losses, and change no permit" (seed: u64, amoun
   allocation = allocate(Basin { ..basin, releases })
   expect allocation.deliveries.map(delivery => delivery.delivered) == expected
   expect allocation.permits == allocate(basin).permits
+  for balance in allocation.balances { expect balance.stored.lost == lost[balance.junction] }
   for stored in allocation.balances.map(balance => balance.stored) {
     expect stored.released + stored.arriving == stored.delivered + stored.leaving
   }

@@ -1,11 +1,13 @@
 // What `allocate` promises, in terms of the names and amounts in its answer. None of this is run.
-import ./allocation { Allocation, Cut, MinimumFlow, Permit, Senior }
-import ./basin { Right }
+import ./allocation { Allocation, Cut, Delivery, MinimumFlow, Permit, Senior }
+import ./basin { Release, Right }
 import ./district { District, is_within_rights }
+import ./flow { ExtraInflow, balances }
 import ./reasons {
   has_no_more, is_carried_past_for, is_left_for, is_not_for_juniors, is_taken_by, one_more,
 }
-import ./river { is_named }
+import ./river { River, is_named }
+import ./storage
 import ./supplies { can_be_met, supply_under }
 import ./units { rounded_share }
 
@@ -13,6 +15,11 @@ import ./units { rounded_share }
 pub spec fn permits_in(allocation: Allocation) -> [Int] {
   allocation.minimum_flows.map(minimum => min(minimum.required, minimum.flowing))
     + allocation.permits.map(permit => permit.permitted)
+}
+
+// What the answer lets each demand take out of the river, by rank.
+pub spec fn taken_in(allocation: Allocation) -> [Int] {
+  allocation.minimum_flows.map(_ => 0) + allocation.permits.map(permit => permit.permitted)
 }
 
 // Whether the answer has a true line for each demand, and the river can meet all of them at once.
@@ -91,4 +98,54 @@ pub spec fn goes_by(district: District, rank: Int, senior: Senior) -> Bool {
     :right(name) => demand.purpose is :diversion(right) and right.name == name
     :minimum_flow(name) => not demand.diverts() and is_named(district.river, demand.place, name)
   }
+}
+
+// Whether the natural water's books balance, with each headgate taking just what the answer
+// permits.
+pub spec fn is_balanced(district: District, allocation: Allocation) -> Bool {
+  balances(
+    district,
+    allocation.balances.map(balance => balance.natural),
+    taken_in(allocation),
+    ExtraInflow {},
+  )
+    and every place, balance in allocation.balances {
+      is_named(district.river, place, balance.junction)
+    }
+}
+
+// Whether each release is delivered less its losses, and the stored water's books show just those.
+pub spec fn is_delivered(
+  river: River,
+  releases: [Release],
+  deliveries: [Delivery],
+  accounts: [storage.Account],
+) -> Bool {
+  deliveries.size == releases.size
+    and (every index, delivery in deliveries {
+      delivery.release == releases[index]
+        and storage.arrives_as(river, delivery.release, delivery.delivered)
+    })
+    and storage.is_connected(river, accounts)
+    and every place, account in accounts {
+      account.released + account.arriving == account.delivered + account.leaving
+        and account.released == released_at(river, deliveries, place)
+        and account.delivered == delivered_at(river, deliveries, place)
+    }
+}
+
+pub spec fn released_at(river: River, deliveries: [Delivery], place: Int) -> Int {
+  deliveries.sum(delivery => if is_named(river, place, delivery.release.from) {
+    delivery.release.amount
+  } else {
+    0
+  })
+}
+
+pub spec fn delivered_at(river: River, deliveries: [Delivery], place: Int) -> Int {
+  deliveries.sum(delivery => if is_named(river, place, delivery.release.to) {
+    delivery.delivered
+  } else {
+    0
+  })
 }

@@ -83,7 +83,10 @@ pub fn River.new(given: [Junction]) -> River {
 }
 
 pub fn River.place_of(self, name: Str) -> Size {
-  claim if succeeds { is_named(self, result, name) }
+  claim if succeeds {
+    is_named(self, result, name)
+      and every place in 0..@junctions.size { is_named(self, place, name) == (place == result) }
+  }
 
   @places.get(name) else fail Problem.unknown_junction(name)
 }
@@ -115,9 +118,7 @@ fn starts_of_runs(next: [Size?]) -> List<Size> {
 }
 
 fn places_by_name(junctions: [Junction]) -> Map<Text, Size> {
-  claim if succeeds {
-    is_index_of(result, junctions) and has_distinct_names(junctions)
-  }
+  claim if succeeds { is_index_of(result, junctions) }
 
   var places = Map<Text, Size>()
   for place, junction in junctions {

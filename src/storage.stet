@@ -1,7 +1,7 @@
 // Carries released storage to its owners. It has accounts of its own, apart from the natural flow,
 // so no right can draw on it.
 import ./basin { Problem, Release }
-import ./river { River }
+import ./river { River, is_named }
 import ./units { rounded_share, share }
 
 // The stored water at one junction.
@@ -46,6 +46,19 @@ pub spec fn after_losses(river: River, from: Int, to: Int, amount: Int) -> Int? 
   after_losses(river, below, to, amount - rounded_share(amount, river.junctions[from].loss_percent))
 }
 
+// Whether this is what's left of a release, between the junctions that it names.
+pub spec fn arrives_as(river: River, release: Release, delivered: Int) -> Bool {
+  opaque
+
+  any from in 0..river.junctions.size {
+    is_named(river, from, release.from) and any to in 0..river.junctions.size {
+      is_named(river, to, release.to)
+        and after_losses(river, from, to, release.amount) is some(left)
+        and left == delivered
+    }
+  }
+}
+
 pub fn Ledger.new(river: River) -> Ledger {
   claim is_connected(river, result.accounts)
   claim every account in result.accounts { account == Account {} }
@@ -57,11 +70,7 @@ pub fn Ledger.new(river: River) -> Ledger {
 // owner's delivery doesn't depend on another's.
 pub fn Ledger.carry(edit self, river: River, release: Release) -> Int {
   require @accounts.size == river.junctions.size
-  claim if succeeds {
-    after_losses(river, river.place_of(release.from), river.place_of(release.to), release.amount)
-      == result
-  }
-
+  claim if succeeds { arrives_as(river, release, result) }
   claim if is_connected(river, old @accounts) { is_connected(river, @accounts) }
 
   // The books show it released and delivered at the right places.
@@ -70,10 +79,10 @@ pub fn Ledger.carry(edit self, river: River, release: Release) -> Int {
     every place, account in @accounts {
       account.released
           == (old @accounts)[place].released
-            + (if place == river.place_of(release.from) { release.amount } else { 0 })
+            + (if is_named(river, place, release.from) { release.amount } else { 0 })
         and account.delivered
           == (old @accounts)[place].delivered
-            + (if place == river.place_of(release.to) { result } else { 0 })
+            + (if is_named(river, place, release.to) { result } else { 0 })
     }
   }
 

@@ -4,7 +4,8 @@ part of river
 spec fn is_index_of(places: Map<Text, Size>, junctions: [Junction]) -> Bool {
   opaque
 
-  every name, place in places { place < junctions.size and junctions[place].name == name }
+  has_distinct_names(junctions)
+    and every name, place in places { place < junctions.size and junctions[place].name == name }
 }
 
 spec fn lists_tributaries(junctions: [Junction], tributaries: [List<Size>]) -> Bool {
