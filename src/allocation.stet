@@ -6,8 +6,8 @@ import ./district { District, is_district_of, is_oldest_first, oldest_first }
 import ./flow
 import ./harms { short_minimum_has_all_there_is }
 import ./promises {
-  goes_by, is_balanced, is_delivered, is_fair, is_true_cut, is_true_minimum, is_true_permit,
-  permits_in, taken_in,
+  cuts_name_earlier_lines, goes_by, lines_follow_dates, lists_rights, names_no_junior, is_balanced,
+  is_delivered, is_fair, is_true_cut, is_true_minimum, is_true_permit, permits_in, taken_in,
 }
 import ./reasons { one_more }
 import ./river { River }
@@ -51,6 +51,10 @@ pub data Balance { junction: Text, natural: flow.Account, stored: storage.Accoun
 // Fails with a `basin.Problem` if the basin makes no sense. A shortage is never a failure.
 pub fn allocate(basin: Basin) -> Allocation uses nothing {
   claim if succeeds {
+    lists_rights(result.permits, basin.rights) and names_no_junior(result.permits)
+  }
+
+  claim if succeeds {
     is_district_of(District(basin), basin.junctions, oldest_first(basin.rights))
   }
 
@@ -86,6 +90,14 @@ pub fn allocate(basin: Basin) -> Allocation uses nothing {
   prove allocation.balances.map(balance => balance.natural) == settlement.flow.accounts
   prove allocation.balances.map(balance => balance.stored) == ledger.accounts
   prove taken_in(allocation) == settlement.flow.taken
+  proof lines_follow_dates(
+    district,
+    basin.junctions,
+    basin.rights,
+    oldest_first(basin.rights),
+    allocation,
+  )
+  proof cuts_name_earlier_lines(district, allocation)
   allocation
 }
 

@@ -52,8 +52,15 @@ pub spec fn is_district_of(district: District, junctions: [Junction], rights: [R
   first = demands.size - rights.size
   first >= 0
     and is_river_of(river, junctions)
+    and has_distinct_rights(rights)
     and lists_minimum_flows(river, demands[..first], river.junctions.size)
     and every index, right in rights { is_demand_of(river, demands[first + index], right) }
+}
+
+pub spec fn has_distinct_rights(rights: [Right]) -> Bool {
+  every later, right in rights {
+    every earlier in 0..later { rights[earlier].name != right.name }
+  }
 }
 
 // Whether `ranked` has just the listed rights, oldest first, and those of one date as they're
@@ -141,8 +148,13 @@ fn diversions_of(river: River, rights: [Right]) -> List<Demand> {
     }
   }
 
+  claim if succeeds { has_distinct_rights(rights) }
+
   var demands = List<Demand>(), names = Set<Text>()
-  for right in rights {
+  for index, right in rights {
+    invariant every earlier in rights[..index] { names.has(earlier.name) }
+    invariant has_distinct_rights(rights[..index])
+
     if not names.add(right.name) { fail Problem.repeated_right(right.name) }
     demands.push(demand_of(river, right))
   }

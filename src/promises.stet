@@ -1,7 +1,9 @@
 // What `allocate` promises, in terms of the names and amounts in its answer. None of this is run.
 import ./allocation { Allocation, Cut, Delivery, MinimumFlow, Permit, Senior }
-import ./basin { Release, Right }
-import ./district { District, is_within_rights }
+import ./basin { Junction, Release, Right }
+import ./district {
+  District, has_distinct_rights, is_district_of, is_oldest_first, is_within_rights,
+}
 import ./flow { ExtraInflow, balances }
 import ./reasons {
   has_no_more, is_carried_past_for, is_left_for, is_not_for_juniors, is_taken_by, one_more,
@@ -10,6 +12,51 @@ import ./river { River, is_named }
 import ./storage
 import ./supplies { can_be_met, supply_under }
 import ./units { rounded_share }
+
+part proofs/promises
+
+// Whether the permits are for just these rights, oldest first, and those of one date as they're
+// listed.
+pub spec fn lists_rights(permits: [Permit], rights: [Right]) -> Bool {
+  opaque
+
+  permits.size == rights.size
+    and (every right in rights {
+      any permit in permits { is_permit_for(right, permit) }
+    })
+    and every later, junior in permits {
+      every senior in permits[..later] {
+        senior.right != junior.right
+          and (senior.date < junior.date
+            or (senior.date == junior.date
+              and is_listed_before(rights, senior.right, junior.right)))
+      }
+    }
+}
+
+pub spec fn is_listed_before(rights: [Right], first: Str, second: Str) -> Bool {
+  any later in 0..rights.size {
+    rights[later].name == second and any earlier in 0..later { rights[earlier].name == first }
+  }
+}
+
+// Whether each right that a cut names comes before the one that's cut.
+pub spec fn names_no_junior(permits: [Permit]) -> Bool {
+  opaque
+
+  every index, permit in permits {
+    if right_behind(permit) is some(name) {
+      any earlier in 0..index { permits[earlier].right == name }
+    }
+  }
+}
+
+pub spec fn right_behind(permit: Permit) -> Text? {
+  match try permit.cut {
+    :left_for(:right(name)) | :carried_past_for(:right(name)) | :taken_by(:right(name)) => name
+    else => none
+  }
+}
 
 // The answer's permits, by rank. A minimum flow is protected as far as it's met.
 pub spec fn permits_in(allocation: Allocation) -> [Int] {

@@ -1,0 +1,43 @@
+// From the order of the demands to the dates and names in the answer.
+part of promises
+
+pub proof fn lines_follow_dates(
+  district: District,
+  junctions: [Junction],
+  listed: [Right],
+  ranked: [Right],
+  allocation: Allocation,
+) {
+  require is_district_of(district, junctions, ranked), is_oldest_first(ranked, listed)
+  require is_fair(district, allocation), allocation.permits.size == listed.size
+
+  claim lists_rights(allocation.permits, listed)
+
+  permutation_size(ranked, listed)
+  permutation_has_same_items(ranked, listed)
+  prove every index, permit in allocation.permits { is_permit_for(ranked[index], permit) }
+  permits_keep_order(allocation.permits, listed, ranked)
+}
+
+proof fn permits_keep_order(permits: [Permit], listed: [Right], ranked: [Right]) {
+  require is_oldest_first(ranked, listed), has_distinct_rights(ranked), permits.size == ranked.size
+  require every index, permit in permits { is_permit_for(ranked[index], permit) }
+
+  claim lists_rights(permits, listed)
+
+  permutation_size(ranked, listed)
+  permutation_has_same_items(ranked, listed)
+}
+
+pub proof fn cuts_name_earlier_lines(district: District, allocation: Allocation) {
+  require is_fair(district, allocation)
+
+  claim names_no_junior(allocation.permits)
+
+  first = allocation.minimum_flows.size
+  prove every rank, demand in district.demands {
+    if demand.purpose is :diversion(right) {
+      rank >= first and allocation.permits[rank - first].right == right.name
+    }
+  }
+}
