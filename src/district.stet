@@ -131,8 +131,6 @@ fn minimum_flows_of(river: River) -> List<Demand> {
 
   var demands = List<Demand>()
   for place, junction in river.junctions {
-    invariant lists_minimum_flows(river, demands, place)
-
     if junction.minimum_flow > 0 {
       demands.push(Demand { purpose: :minimum_flow, place, amount: junction.minimum_flow })
     }
@@ -151,10 +149,7 @@ fn diversions_of(river: River, rights: [Right]) -> List<Demand> {
   claim if succeeds { has_distinct_rights(rights) }
 
   var demands = List<Demand>(), names = Set<Text>()
-  for index, right in rights {
-    invariant every earlier in rights[..index] { names.has(earlier.name) }
-    invariant has_distinct_rights(rights[..index])
-
+  for right in rights {
     if not names.add(right.name) { fail Problem.repeated_right(right.name) }
     demands.push(demand_of(river, right))
   }

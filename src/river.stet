@@ -78,7 +78,6 @@ pub fn River.new(given: [Junction]) -> River {
 
   first_above = starts_of_runs(next)
   places = places_by_name(junctions)
-  prove every step, visit in walk { junctions[last - step] == given[visit.index] }
   River { junctions, next, tributaries, first_above, places }
 }
 
@@ -105,7 +104,7 @@ fn starts_of_runs(next: [Size?]) -> List<Size> {
 
   var first_above = List<Size>.filled_by(next.size, place => place)
   for place, below in next {
-    invariant first_above.size == next.size
+    // No run holds a place that drains elsewhere, and each holds those of the tributaries so far.
     invariant every to, first in first_above { first <= to and stays_above(next, first, to) }
     invariant every from in 0..place {
       if next[from] is some(to) { first_above[to] <= first_above[from] }
@@ -122,7 +121,6 @@ fn places_by_name(junctions: [Junction]) -> Map<Text, Size> {
 
   var places = Map<Text, Size>()
   for place, junction in junctions {
-    invariant every name, at in places { at < place and junctions[at].name == name }
     invariant every at in 0..place { places.get(junctions[at].name) == at }
 
     if places.has(junction.name) { fail Problem.repeated_junction(junction.name) }

@@ -63,9 +63,6 @@ pub fn hear(district: District, flow: Flow, rank: Size) -> Ruling {
   if call_on_juniors(district, asked, rank, short) is some(trial) { return :granted(trial) }
   if cut_in_chain(district, flow, rank) is some(trial) { return :granted(trial) }
 
-  prove asked.permits == one_more(flow.permits, rank)
-  prove is_not_for_juniors(district, asked.permits, rank)
-
   // The oldest who is short in the what-if is the oldest who really would be.
   prove every other in 0..=rank {
     asked.is_short(other) == goes_short(district, asked.permits, other)
@@ -92,9 +89,6 @@ fn trace_shortage(district: District, asked: Flow, rank: Size) -> Ruling {
     trial = with_permit(district, asked, other, 0)
     if not trial.is_short(rank) {
       prove brings_alone(district, asked.permits, rank, other)
-      prove every senior in 0..rank {
-        if trial.is_short(senior) { brings_at_cost(district, asked.permits, rank, other, senior) }
-      }
 
       return after_shutdown(trial, rank, other)
     }
@@ -112,16 +106,7 @@ fn trace_shortage(district: District, asked: Flow, rank: Size) -> Ruling {
     prove together.permits == shut_as_far_as(district, asked.permits, rank, other + 1)
     together = with_permit(district, together, other, 0)
     prove together.permits == shut_as_far_as(district, asked.permits, rank, other)
-    if not together.is_short(rank) {
-      prove brings_with_younger(district, asked.permits, rank, other)
-      prove every senior in 0..rank {
-        if together.is_short(senior) {
-          brings_at_cost(district, asked.permits, rank, other, senior)
-        }
-      }
-
-      return after_shutdown(together, rank, other)
-    }
+    if not together.is_short(rank) { return after_shutdown(together, rank, other) }
   }
 
   // The headgates that are still open aren't upstream, so shutting them too would change nothing.

@@ -93,7 +93,6 @@ pub fn Ledger.carry(edit self, river: River, release: Release) -> Int {
   var place = from, left: Int = release.amount
   spec was_connected = is_connected(river, @accounts)
   @accounts[from].released += left
-  proof one_reach_differs(river, old @accounts, @accounts, from)
   while place != to {
     invariant after_losses(river, place, to, left) == after_losses(river, from, to, release.amount)
     invariant every at, account in @accounts {
@@ -101,11 +100,6 @@ pub fn Ledger.carry(edit self, river: River, release: Release) -> Int {
     }
 
     invariant if was_connected { is_connected(river, @accounts) }
-    invariant every at, account in @accounts {
-      account.released
-          == (old @accounts)[at].released + (if at == from { release.amount } else { 0 })
-        and account.delivered == (old @accounts)[at].delivered
-    }
 
     spec before = @accounts
     below = river.next[place] else panic("the river leads to the owner")

@@ -2,7 +2,7 @@
 // alone. It's never run: it's what the claims mean by "would have" and "would go short".
 import ./district { Demand, District }
 import ./river { flows_down, flows_on }
-import ./units { both_parts_grow, rounded_share }
+import ./units { rounded_share }
 
 part proofs/supplies
 

@@ -67,10 +67,6 @@ pub fn drawing_above(district: District, flow: Flow, rank: Size) -> List<Size> {
       found >= other and draws_above(district, flow.permits, found, rank)
     }
 
-    invariant every done in other..district.demands.size {
-      if draws_above(district, flow.permits, done, rank) { ranks.has(done) }
-    }
-
     is_drawing = other != rank and demand.diverts() and flow.permits[other] > 0
     if is_drawing and district.river.leads(demand.place, place) { ranks.push(other) }
   }

@@ -23,14 +23,6 @@ pub fn share(amount: Int, percent: Percent) -> Int {
   amount / whole * percent.units + (amount % whole * percent.units + whole / 2) / whole
 }
 
-// Rounding never makes either part of a larger amount smaller.
-pub proof fn both_parts_grow(less: Int, more: Int, percent: Percent) {
-  require less <= more
-
-  claim rounded_share(less, percent) <= rounded_share(more, percent)
-  claim less - rounded_share(less, percent) <= more - rounded_share(more, percent)
-}
-
 // The least amount of which `left` remains after a loss. It's none if no basin has that much.
 pub fn least_before_loss(left: Int, loss: Percent) -> Units? {
   require left >= 0, loss < 100

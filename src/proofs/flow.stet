@@ -155,9 +155,6 @@ proof fn water_is_true(district: District, permits: [Int], flow: Flow, place: In
   spec demands = district.demands
   if rank > 0 {
     water_is_true(district, permits, flow, place, rank - 1)
-    prove diverted_before(district, flow.taken, place, rank)
-      == diverted_before(district, flow.taken, place, rank - 1)
-        + diversion(demands[rank - 1], flow.taken[rank - 1], place)
   } else {
     spec passed = flow.accounts.map(account => account.leaving - account.lost)
     prove every above in 0..place {

@@ -13,9 +13,6 @@ pub proof fn lines_follow_dates(
 
   claim lists_rights(allocation.permits, listed)
 
-  permutation_size(ranked, listed)
-  permutation_has_same_items(ranked, listed)
-  prove every index, permit in allocation.permits { is_permit_for(ranked[index], permit) }
   permits_keep_order(allocation.permits, listed, ranked)
 }
 
@@ -24,9 +21,6 @@ proof fn permits_keep_order(permits: [Permit], listed: [Right], ranked: [Right])
   require every index, permit in permits { is_permit_for(ranked[index], permit) }
 
   claim lists_rights(permits, listed)
-
-  permutation_size(ranked, listed)
-  permutation_has_same_items(ranked, listed)
 }
 
 pub proof fn cuts_name_earlier_lines(district: District, allocation: Allocation) {

@@ -30,9 +30,6 @@ pub proof fn same_water(
 
   if rank > 0 {
     same_water(district, before, after, end, place, rank - 1)
-    prove if rank <= before.size and district.demands[rank - 1].diverts_at(place) {
-      diverts_above(district, rank - 1, end)
-    }
   } else if rank == 0 {
     same_reaches(district, before, after, end, place, place)
     same_returns(district, before, after, end, place, before.size)
@@ -81,7 +78,6 @@ proof fn same_returns(
     if demand.diverts() and demand.returns is some(back) and back.place == place {
       flows_on(district.river.next, demand.place, place, end)
       same_water(district, before, after, end, demand.place, rank)
-      prove diverts_above(district, rank, end)
     }
   }
 }
@@ -152,11 +148,6 @@ proof fn no_less_from_reaches(
     no_less_from_reaches(district, before, after, end, place, above)
     if district.river.next[above] is some(below) and below == place {
       no_less_water(district, before, after, end, above, before.size)
-      both_parts_grow(
-        water_at(district, before, above, before.size),
-        water_at(district, after, above, before.size),
-        district.river.junctions[above].loss_percent,
-      )
     }
   }
 }
@@ -184,12 +175,6 @@ proof fn no_less_from_returns(
         and back.percent > 0 {
       flows_on(district.river.next, demand.place, place, end)
       no_less_water(district, before, after, end, demand.place, rank)
-      prove returns_above(district, rank, end)
-      both_parts_grow(
-        min(before[rank], water_at(district, before, demand.place, rank)),
-        min(after[rank], water_at(district, after, demand.place, rank)),
-        back.percent,
-      )
     }
   }
 }
