@@ -2,16 +2,15 @@
 import json { Json }
 import time
 import ./basin { Basin, Release, Right }
-import ./district { District, is_district_of, is_oldest_first, oldest_first }
+import ./district { District, is_district_of, oldest_first }
 import ./flow
 import ./harms { short_minimum_has_all_there_is }
 import ./promises {
-  cuts_name_earlier_lines, goes_by, lines_follow_dates, lists_rights, names_no_junior, is_balanced,
-  is_delivered, is_fair, is_true_cut, is_true_minimum, is_true_permit, permits_in, taken_in,
+  cuts_name_earlier_lines, goes_by, is_balanced, is_delivered, is_fair, is_true_minimum,
+  is_true_permit, lines_follow_dates, lists_rights, names_no_junior, permits_in, taken_in,
 }
-import ./reasons { one_more }
 import ./river { River }
-import ./rulings { Refusal, is_true_reason }
+import ./rulings { Refusal }
 import ./settlement { Settlement, is_settled, settle }
 import ./storage
 
@@ -54,6 +53,7 @@ pub fn allocate(basin: Basin) -> Allocation uses nothing {
     lists_rights(result.permits, basin.rights) and names_no_junior(result.permits)
   }
 
+  // The district is the basin's own river and demands, so the claims below are about the basin.
   claim if succeeds {
     is_district_of(District(basin), basin.junctions, oldest_first(basin.rights))
   }

@@ -4,13 +4,11 @@ import ./chains { cut_in_chain }
 import ./district { District, is_within_rights }
 import ./flow { Flow, is_true }
 import ./reasons {
-  all_shut_but, brings_alone, brings_at_cost, brings_with_younger, has_no_more, is_carried_past_for,
-  is_left_for, is_not_for_juniors, is_taken_by, none_brings_alone, one_more, shut_as_far_as,
+  all_shut_but, brings_alone, has_no_more, is_carried_past_for, is_left_for, is_not_for_juniors,
+  is_taken_by, none_brings_alone, one_more, shut_as_far_as,
 }
 import ./supplies { goes_short, same_supply }
-import ./trials {
-  drawing_above, first_short, largest_raise, with_one_more, with_permit, without_juniors,
-}
+import ./trials { drawing_above, first_short, largest_raise, with_one_more, with_permit }
 
 // Why a demand can't have one more unit. Each number is a senior's rank.
 pub type Refusal = left_for(Size) | carried_past_for(Size) | taken_by(Size) | no_water
