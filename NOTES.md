@@ -5,6 +5,7 @@
 - **Can a right be older than a minimum flow?** The spec calls minimum flows "required" and gives them no date, so for now they come before every right.
 - **Does stored water in passing count toward a minimum flow?** For now it doesn't, since that would let other users divert more on the strength of the owner's water.
 - **Can a channel split, or a reach lose a fixed amount?** For now branches only join, and a loss is a percentage of what enters the reach.
+- **Should a cut name a senior if only a particular set of shutdowns would bring the unit?** For now it tries each shutdown alone and then all of them, youngest first, and otherwise says that the river has no more (README.md, Limits).
 
 ## Rules that must always hold
 1. Water balances exactly at every junction, in whole units.

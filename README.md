@@ -62,30 +62,37 @@ test "the README's library example" {
 }
 ```
 
-Inside, `river` and `district` check the basin and put it in order, and `flow` and `storage` move the water. `settlement` hears each demand in turn, and `rulings` decides its case, with what-ifs from `trials`, `calls` and `chains`. `supplies` defines, for the claims, the water that any permits leave at each headgate.
+Inside, `river` and `district` check the basin and put it in order, and `flow` and `storage` move the water. `settlement` hears each demand in turn, and `rulings` decides its case, with what-ifs from `trials`, `calls` and `chains`. Four modules are only for the claims: `supplies` defines the water that any permits leave at each headgate, `reasons` what each reason means, `harms` what follows from that, and `promises` what `allocate`'s answer has to say.
 
 ## What's proved
 
-These hold for every basin, whenever the work finishes.
+These hold of `allocate`'s answer, for every basin that it accepts, whenever the work finishes.
 
+- The river has just the basin's junctions, joined as they were given. Every right has one permit, under its own name. Minimum flows come first, then rights by date, and rights of one date as they were listed.
 - Natural water balances exactly at every junction, with each headgate taking just its permit. What arrives, returns and is lost is just what the reaches and rights account for, and no flow is negative.
-- Nobody is permitted more than their right. A right has a reason exactly when it's cut, and a reason never names anyone later in the order of priority. That this order follows the dates is only tested.
-- The supply that routing gives a headgate or a minimum flow is just what the inflows, losses, returns and other permits leave there. That includes the what-ifs behind the next two.
-- If water is "left for" a senior, one more unit really would leave that senior with less.
+- Nobody is permitted more than their right, or water that isn't there. A minimum flow's `flowing` is what really passes its junction.
+- A right has a reason exactly when it's cut, and a reason only names a senior.
 - Shutting down all of its juniors wouldn't let a short right or minimum flow have one more unit, except at a senior's expense.
-- A release arrives less exactly the stated loss of each reach, and the stored water that enters a junction equals what's delivered or leaves. Carrying a release keeps what arrives at each junction equal to what left those above it, less what was lost, and books it as released and delivered at the right places.
+- Each reason is true of one more unit. "Would" means by the inflows, losses, returns and other permits, worked out apart from the program's own routing.
+  - **Left for X:** the unit is at the headgate, X is at that junction or downstream, and X is the oldest who would go short if it were taken.
+  - **Taken by X:** the unit doesn't arrive, X draws at that junction or upstream, and X is the youngest whose shutdown would bring it. If no single shutdown would, the headgates there and upstream are shut together, youngest first, and the unit arrives once X's is.
+  - **Carried past for X:** the unit doesn't arrive. A junior's shutdown would bring it, in one of those two ways, but would leave X short. Some junior who draws at that junction or upstream does return water at X's junction or above it.
+  - **The river has no more:** the unit doesn't arrive, and wouldn't with any one other headgate shut, or with all of them.
+- Each release is delivered less exactly the stated loss of each reach, whatever anyone draws. Stored water balances at every junction, what arrives is what left those above it less `lost`, and each junction's `released` and `delivered` are the totals of its releases.
 
-The proofs stop at `settle` and the storage ledger. `allocate`, which calls them and puts names on their results, has no claim. That a chain of cuts stays within everyone's rights, and leaves no senior short, is checked on every call.
+The proofs stop at `allocate`. That a chain of cuts stays within everyone's rights, and leaves no senior short, is checked on every call.
 
 ## What's only tested
 
-- Reading the basin, ordering its junctions and rights, and putting names on the results.
-- Against a slow model, on random basins: that no larger permit of any size would be harmless, that shutting any single junior wouldn't free one more unit, and that the other three reasons are true.
+- Reading the basin, which basins are refused, and printing the answer.
+- Against a slow model, on random basins: that no larger permit of any size would be harmless, that no single junior's shutdown would free one more unit at no senior's expense, that the ditch behind "carried past for" returns its water below the headgate, and that stored water's losses are booked to the right reaches.
 - Against a linear program, on random basins with amounts up to a million: that no mix of partial cuts among the juniors would give a senior more. It allows for rounding: 20 units, plus what one unit at each junction is worth to that senior, and a mix may not use the last 20 units of a permit or of a junction's spare water.
 - That it always finishes. Indexes and overflow are checked at run time.
 
 ## Limits
 
 It searches for chains of partial cuts among the juniors, but not for every way of rounding them. Some mix may round a unit or so better for a senior, and where a return equals or almost equals the loss that it bypasses, that unit can be worth thousands at the headgate.
+
+Nor does it try every set of shutdowns to find who is behind a cut. Where no one shutdown would bring a whole unit, and some ditch brings more water than the river would, it can say "the river has no more" although shutting several others and leaving that ditch open would bring one.
 
 A bushy river takes about 0.3 s with 1,000 rights, 1.5 s with 3,000 and 25 s with 10,000. One stem of 400 mostly losing reaches takes 25 s with 1,000 rights. In rare basins, ditches around a heavy loss trade water a few units at a time, so the time grows with the amounts. With flows near a million, a few hostile random basins in 10,000 take from seconds to a minute or more.
