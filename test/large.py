@@ -1,5 +1,5 @@
 #!/usr/bin/env python3
-"""Runs a large district in drought through the built program, and audits its books.
+"""Runs large districts in drought through the built program, and audits their books.
 
 Usage: PROGRAM=... large.py [RIGHTS [JUNCTIONS [SCALE]]]
 """
@@ -40,6 +40,36 @@ def make_basin(right_count=3000, junction_count=1000, scale=1000):
     return {"junctions": junctions, "rights": rights}
 
 
+def make_stem(seed, right_count, junction_count, scale):
+    """One losing river, with ditches that go around a few of its reaches."""
+    rng = random.Random(seed)
+    junctions = [{"name": "j0", "minimum_flow": scale}]
+    for i in range(1, junction_count):
+        junctions.append({
+            "name": f"j{i}",
+            "flows_to": f"j{i - 1}",
+            "inflow": rng.randint(0, scale) if rng.random() < 0.3 else 0,
+            "minimum_flow": rng.randint(0, scale) if rng.random() < 0.1 else 0,
+            "loss_percent": rng.choice([0, 1, 2, 3, 5, 5, 10, 10, 15, 20]),
+        })
+    junctions[-1]["inflow"] = scale * right_count // 8
+
+    rights = []
+    for i in range(right_count):
+        at = rng.randrange(1, junction_count)
+        rights.append({
+            "name": f"r{i}",
+            "date": f"{rng.randint(1860, 2020)}-{rng.randint(1, 12):02}-01",
+            "at": f"j{at}",
+            "amount": rng.randint(1, scale),
+            "returns": {
+                "at": f"j{max(0, at - rng.randint(1, 4))}",
+                "percent": rng.choice([0, 0, 0, 20, 30, 40, 50, 50, 60, 70, 80, 90, 95, 100, 100]),
+            },
+        })
+    return {"junctions": junctions, "rights": rights}
+
+
 def share(amount, percent):
     return (amount * round(percent * 100) + 5000) // 10000
 
@@ -66,8 +96,15 @@ def audit(basin, allocation):
     return cut_count
 
 
-basin = make_basin(*map(int, sys.argv[1:]))
-start = time.monotonic()
-output = subprocess.check_output([os.environ["PROGRAM"], "--json"], input=json.dumps(basin).encode())
-seconds = time.monotonic() - start
-print(f"{audit(basin, json.loads(output))} of {len(basin['rights'])} rights cut, in {seconds:.1f} s")
+def run(basin, timeout=None):
+    start = time.monotonic()
+    output = subprocess.check_output(
+        [os.environ["PROGRAM"], "--json"], input=json.dumps(basin).encode(), timeout=timeout
+    )
+    seconds = time.monotonic() - start
+    cut_count = audit(basin, json.loads(output))
+    print(f"{cut_count} of {len(basin['rights'])} rights cut, in {seconds:.1f} s")
+
+
+run(make_basin(*map(int, sys.argv[1:])))
+run(make_stem(1, 400, 100, 10**6), timeout=60)
