@@ -108,3 +108,5 @@ def run(basin, timeout=None):
 
 run(make_basin(*map(int, sys.argv[1:])))
 run(make_stem(1, 400, 100, 10**6), timeout=60)
+for seed in range(6):
+    run(make_stem(seed, 200, 60, 1000 ** (1 + seed % 3)), timeout=30)
