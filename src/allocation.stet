@@ -141,7 +141,7 @@ fn permit_of(district: District, settlement: Settlement, rank: Size) -> Permit {
   cut: Cut? = match settlement.standings[rank] {
     :served => none
     :refused(refusal) => cut_of(district, refusal)
-    :unheard => panic("a settlement hears every demand")
+    :unheard | :reopened(_) => panic("a settlement hears every demand")
   }
 
   Permit {

@@ -1,16 +1,15 @@
-// Takes water back from juniors who already have permits.
-//
-// Serving the oldest first usually makes this needless. But a junior's ditch can go around a losing
-// reach and add to the river, which may free a senior to use water that juniors hold by then.
+// Finds a senior one more unit by shutting juniors down. Chains move water in bulk, so this is for
+// what rounding hides from them.
 import ./district { District, is_within_rights }
 import ./flow { Flow }
 import ./reasons { juniors_shut }
 import ./supplies { goes_short }
-import ./trials { bisect, drawing_above, first_short, with_permit, without_juniors }
+import ./trials { drawing_above, first_short, with_permit, without_juniors }
 
 // In `asked`, the demand `rank` has asked for one more unit, which leaves `short` without enough.
 // That's a senior, or the demand itself if its headgate is dry. Returns a flow in which it has that
-// unit or more, and no senior is short.
+// unit, and no senior is short. Whatever isn't needed goes back to the juniors when they're next
+// heard.
 pub fn call_on_juniors(district: District, asked: Flow, rank: Size, short: Size) -> Flow? {
   claim stays_within_rights(district, asked, result)
   claim if result is none {
@@ -19,84 +18,39 @@ pub fn call_on_juniors(district: District, asked: Flow, rank: Size, short: Size)
     }
   }
 
-  for junior in juniors_above(district, asked, rank, short) {
-    if with_permit(district, asked, junior, 0).is_short(short) { continue }
-    if most_from(district, asked, rank, junior) is some(trial) { return trial }
+  for junior in drawing_above(district, asked, short).filter(other => other > rank) {
+    trial = with_permit(district, asked, junior, 0)
+    if first_short(trial, rank) is none { return trial }
   }
 
-  shut_in_turn(district, asked, rank) else shut_all(district, asked, rank)
+  shut_in_turn(district, asked, rank, short) else shut_all(district, asked, rank)
 }
 
-// Raises a permit as far as cutting one junior back will allow.
-fn most_from(district: District, asked: Flow, rank: Size, junior: Size) -> Flow? {
+// It can take several shutdowns to deliver one unit past a heavy loss. This shuts the juniors above
+// the shortage, youngest first, except those who are easing it or whose return a senior lives on.
+fn shut_in_turn(district: District, asked: Flow, rank: Size, first: Size) -> Flow? {
   claim stays_within_rights(district, asked, result)
 
-  wanted = district.demands[rank].amount
+  var flow = copy asked, short = first
+  for junior in reverse rank + 1..district.demands.size {
+    is_above = district.river.leads(district.demands[junior].place, district.demands[short].place)
+    if flow.permits[junior] == 0 or not is_above { continue }
 
-  // Rounding can make the first unit cost a senior something where many cost nothing.
-  var permit = asked.permits[rank], step = 1
-  while transfer(district, asked, rank, permit, junior) is none {
-    if permit == wanted { return none }
-    permit = min(permit + step, wanted)
-    step *= 2
-  }
-
-  most =
-    bisect(permit, wanted, amount => transfer(district, asked, rank, amount, junior) is not none)
-  transfer(district, asked, rank, most, junior)
-}
-
-// Gives a demand this permit at one junior's expense, if that leaves no senior short. The junior is
-// cut no more than it takes, since a senior may live on its return flow. Juniors who live on it
-// give way.
-fn transfer(district: District, flow: Flow, rank: Size, permit: Int, junior: Size) -> Flow? {
-  require 0 <= permit <= district.demands[rank].amount
-  claim stays_within_rights(district, flow, result)
-
-  raised = with_permit(district, flow, rank, permit)
-  shut = with_permit(district, raised, junior, 0)
-  kept = bisect(
-    0,
-    flow.permits[junior],
-    amount => serves_as_many(with_permit(district, raised, junior, amount), shut, rank),
-  )
-  shut_in_turn(district, with_permit(district, raised, junior, kept), rank)
-}
-
-// It can take several shutdowns to deliver one unit past a heavy loss, or to make up for the return
-// flow of the first. Whatever isn't needed goes back to these juniors when they're next heard.
-fn shut_in_turn(district: District, asked: Flow, rank: Size) -> Flow? {
-  claim stays_within_rights(district, asked, result)
-
-  var flow = copy asked
-  while first_short(flow, rank) is some(short) { flow = try shut_one(district, flow, rank, short) }
-
-  flow
-}
-
-// Shuts the youngest junior above a shortage who isn't easing it. It prefers one whose return flow
-// no senior lives on.
-fn shut_one(district: District, flow: Flow, rank: Size, short: Size) -> Flow? {
-  claim stays_within_rights(district, flow, result)
-
-  var last_resort: Flow? = none
-  for junior in juniors_above(district, flow, rank, short) {
     trial = with_permit(district, flow, junior, 0)
-    if trial.supply[short] < flow.supply[short] { continue }
-    if serves_as_many(trial, flow, rank) { return trial }
-    if last_resort is none { last_resort = trial }
+    if trial.supply[short] < flow.supply[short] or not serves_as_many(trial, flow, rank) {
+      continue
+    }
+
+    short = first_short(trial, rank) else return trial
+    flow = trial
   }
 
-  last_resort
+  none
 }
 
 fn shut_all(district: District, asked: Flow, rank: Size) -> Flow? {
   flow = without_juniors(district, asked, rank)
   if first_short(flow, rank) is none { flow } else { none }
-}
-
-fn juniors_above(district: District, flow: Flow, rank: Size, short: Size) -> List<Size> {
-  drawing_above(district, flow, short).filter(other => other > rank)
 }
 
 // Whether `flow` serves every demand up to `rank` that `other` does.

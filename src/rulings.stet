@@ -56,10 +56,11 @@ pub fn hear(district: District, flow: Flow, rank: Size) -> Ruling {
     return :granted(with_permit(district, flow, rank, permit))
   }
 
+  if cut_in_chain(district, flow, rank) is some(trial) { return :granted(trial) }
+
   asked = with_one_more(district, flow, rank)
   short = first_short(asked, rank) else panic("the search finds any raise that harms nobody")
   if call_on_juniors(district, asked, rank, short) is some(trial) { return :granted(trial) }
-  if cut_in_chain(district, flow, rank) is some(trial) { return :granted(trial) }
 
   // The oldest who is short in the what-if is the oldest who really would be.
   prove every other in 0..=rank {

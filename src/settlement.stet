@@ -1,10 +1,12 @@
 // Serves the demands, oldest first, until none of them can be given more.
+import ./chains { cut_in_chain }
 import ./district { District, is_within_rights }
 import ./flow { ExtraInflow, Flow, balances, is_true, route }
 import ./rulings { Refusal, hear, is_justified }
 import ./supplies { can_be_met, same_supply, supply_under }
 
-pub type Standing = unheard | served | refused(Refusal)
+// A refusal is reopened when a later grant may have made it out of date.
+pub type Standing = unheard | served | refused(Refusal) | reopened(Refusal)
 
 // The standings are by rank.
 pub data Settlement { flow: Flow, standings: List<Standing> }
@@ -32,7 +34,7 @@ pub spec fn is_settled(district: District, settlement: Settlement) -> Bool {
       match standing {
         :served => permits[rank] == district.demands[rank].amount
         :refused(refusal) => is_justified(district, permits, rank, refusal)
-        :unheard => false
+        :unheard | :reopened(_) => false
       }
     }
 }
@@ -47,17 +49,25 @@ pub fn settle(district: District) -> Settlement {
     invariant is_deliverable(district, flow)
 
     var standings = List.filled(district.demands.size, Standing.unheard), has_granted = false
-    while standings.find(:unheard) is some(rank) {
+    while standings.find_where(is_waiting) is some(rank) {
       invariant has_granted or every heard, standing in standings {
         match standing {
           :served => flow.permits[heard] == district.demands[heard].amount
           :refused(refusal) => is_justified(district, flow.permits, heard, refusal)
           :unheard => true
+          :reopened(_) => false
         }
       }
 
       if flow.permits[rank] == district.demands[rank].amount {
         standings[rank] = :served
+        continue
+      }
+
+      // Most reopened cases come to nothing, and a hearing is slow. What only rounding would
+      // allow can wait for the next round.
+      if standings[rank] is :reopened(refusal) and cut_in_chain(district, flow, rank) is none {
+        standings[rank] = :refused(refusal)
         continue
       }
 
@@ -76,6 +86,8 @@ pub fn settle(district: District) -> Settlement {
     if not has_granted { return Settlement { flow, standings } }
   }
 }
+
+fn is_waiting(standing: Standing) -> Bool { standing is :unheard | :reopened(_) }
 
 // Lowers each permit to what it receives, since a grant may have taken a junior's water.
 fn trimmed(district: District, permits: List<Int>) -> Flow {
@@ -100,8 +112,14 @@ fn reopen(edit standings: List<Standing>, district: District, before: Flow, afte
     demand => after.accounts[demand.place].leaving > before.accounts[demand.place].leaving
   )
   for rank, edit standing in standings {
-    may_get_more = standing is :refused(refusal)
-      and (has_risen[rank] or (refusal.senior() is some(senior) and has_risen[senior]))
-    if may_get_more or after.permits[rank] != before.permits[rank] { standing = :unheard }
+    has_changed = after.permits[rank] != before.permits[rank]
+    match standing {
+      :served => if has_changed { standing = :unheard }
+      :refused(refusal) => {
+        may_get_more = has_risen[rank] or (refusal.senior() is some(senior) and has_risen[senior])
+        if has_changed or may_get_more { standing = :reopened(refusal) }
+      }
+      :unheard | :reopened(_) => {}
+    }
   }
 }

@@ -68,8 +68,8 @@ test "a ditch is cut back even if rounding makes the first unit costly" {
     right("ditch", 1890, "top", 1_735, (100, "weir")),
   ]
 
-  // The ditch keeps just the minimum flow at the weir, and 4 units that the reach would lose.
-  expect permits(junctions, rights)[2..] == [4, 1_380, 1_675]
+  // The ditch keeps just the minimum flow at the weir, and the mouth gets a third of the rest.
+  expect permits(junctions, rights) == [1_671, 628, 0, 1_384, 1_671]
 }
 
 test "a junior who lives on a ditch's return flow gives way when the ditch is cut" {
