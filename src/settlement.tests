@@ -144,3 +144,24 @@ test "a senior gets the water that three juniors in a row can spare" {
   // The fork lacks 35,000, which the ditch returns from 58,333. The oldest has all the rest.
   expect permits(junctions, rights)[3..] == [811_667, 0, 58_333, 120_000]
 }
+
+test "ditches that trade water a few units at a time are settled at a billion units" {
+  million = 1_000_000
+  junctions = [
+    reach("top", "ford", 1_000 * million, loss: 90),
+    reach("ford", "weir", loss: 90),
+    Junction { ..reach("weir", "mouth", loss: 90), minimum_flow: 40 * million },
+    outlet("mouth", minimum: 200 * million),
+  ]
+  rights = [
+    right("oldest", 1881, "ford", 900 * million, (80, "mouth")),
+    right("lateral", 1882, "top", 10 * million, (80, "weir")),
+    right("flume", 1883, "ford", 200 * million, (100, "mouth")),
+    right("mill", 1884, "weir", 800 * million, (100, "mouth")),
+    right("canal", 1887, "top", 800 * million, (100, "weir")),
+  ]
+
+  // In thousands, which leaves out rounding. The lateral and the canal return 43,000 at the weir.
+  thousands = permits(junctions, rights).map(permit => (permit + 500) / 1_000)
+  expect thousands == [40_000, 98_500, 20_000, 10_000, 75_500, 3_000, 35_000]
+}
