@@ -94,3 +94,28 @@ pub fn bypassed_basin(seed: u64, scale: Int) -> Basin {
 
   basin
 }
+
+// Ditches that cross each other around heavy losses, above a minimum flow that's never met. One
+// ditch's return often frees a few units for another, which frees a few more for the first.
+pub fn trading_basin(seed: u64, scale: Int) -> Basin {
+  var rng = random.new(seed)
+  losses: List<Percent> = [80, 83.33, 87.5, 90, 92.17, 95]
+  returns: List<Percent> = [60, 75, 80, 90]
+  lost = List.filled_by(3, _ => losses[rng.below(losses.size)])
+  returned = List.filled_by(2, _ => returns[rng.below(returns.size)])
+  Basin {
+    junctions: [
+      reach("j0", "j1", scale, lost[0]),
+      reach("j1", "j2", loss: lost[1]),
+      Junction { ..reach("j2", "j3", loss: lost[2]), minimum_flow: rng.below(scale / 10) },
+      outlet("j3", minimum: scale / 2),
+    ],
+    rights: [
+      right("r0", 1880, "j1", rng.below(scale), (returned[0], "j3")),
+      right("r1", 1881, "j0", rng.below(scale / 50), (returned[1], "j2")),
+      right("r2", 1882, "j1", rng.below(scale / 3), (100, "j3")),
+      right("r3", 1883, "j2", rng.below(scale), (100, "j3")),
+      right("r4", 1884, "j0", rng.below(scale), (100, "j2")),
+    ],
+  }
+}

@@ -7,7 +7,7 @@ import ./basin { Basin }
 import ./chains { cut_in_chain }
 import ./district { Demand, District }
 import ./flow { Flow, route }
-import ./helpers { bypassed_basin, outlet, random_basin, reach, right }
+import ./helpers { bypassed_basin, outlet, random_basin, reach, right, trading_basin }
 import ./settlement { settle }
 import ./units { Percent }
 
@@ -129,6 +129,13 @@ test "once the river is settled, no mix of cuts would give a senior more" {
     flow = settle(district).flow
     for rank in 0..district.demands.size { expect not is_short_for_juniors(district, flow, rank) }
   }
+}
+
+// No test could wait for these amounts to move a few units at a time.
+test "a trading river is settled fairly, however large its amounts" (seed: u64) {
+  district = District(trading_basin(seed, each(scale, 1_000_000_000_000_000)))
+  flow = settle(district).flow
+  for rank in 0..district.demands.size { expect not is_short_for_juniors(district, flow, rank) }
 }
 
 fn branching_basin(seed: u64) -> Basin { random_basin(seed, scale, junctions: 15, rights: 20) }
