@@ -119,7 +119,6 @@ fn is_short_for_juniors(district: District, flow: Flow, rank: Size) -> Bool {
   min(best.value, F64(demands[rank].amount - flow.permits[rank])) > F64(scrap) + worth.sum()
 }
 
-// The seeds are fixed, because a few basins in 10,000 take minutes to settle (README.md, Limits).
 test "once the river is settled, no mix of cuts would give a senior more" {
   set_time_limit(120s)
   is_bypassed = each(true, false)

@@ -4,6 +4,7 @@ import ./district { District, is_within_rights }
 import ./flow { ExtraInflow, Flow, balances, is_true, route }
 import ./rulings { Refusal, hear, is_justified }
 import ./supplies { can_be_met, same_supply, supply_under }
+import ./trades { Trades }
 
 // A refusal is reopened when a later grant may have made it out of date.
 pub type Standing = unheard | served | refused(Refusal) | reopened(Refusal)
@@ -40,11 +41,12 @@ pub spec fn is_settled(district: District, settlement: Settlement) -> Bool {
 }
 
 // This ends because each grant gives one demand more and none of its seniors less, so the permits
-// only ever rise in dictionary order.
+// only ever rise in dictionary order. A leap repeats such a rise.
 pub fn settle(district: District) -> Settlement {
   claim is_settled(district, result)
 
   var flow = route(district, List.filled(district.demands.size, 0))
+  var trades = Trades(district)
   loop {
     invariant is_deliverable(district, flow)
 
@@ -74,7 +76,11 @@ pub fn settle(district: District) -> Settlement {
       match hear(district, flow, rank) {
         :refused(refusal) => standings[rank] = :refused(refusal)
         :granted(trial) => {
-          granted = trimmed(district, trial.permits)
+          var granted = trimmed(district, trial.permits)
+          if trades.leap(district, rank, granted.permits) is some(later) {
+            granted = trimmed(district, later)
+          }
+
           reopen(edit standings, district, flow, granted)
           flow = granted
           has_granted = true

@@ -1,0 +1,56 @@
+// Hurries along a trade that keeps repeating.
+//
+// A ditch takes a few spare units, its return lets a senior draw more, and that leaves a few more
+// for the ditch. A grant at a time, this would take as many steps as there are units.
+import ./district { District, is_within_rights }
+import ./flow { route }
+import ./trials { first_short }
+
+// A demand isn't taken to be trading until it has had this many grants.
+const ordinary_grants = 20
+
+// Rounding makes one turn of a trade differ from the next, so this many are kept to choose from.
+const turns_kept = 32
+
+// By rank, how many grants each demand has had, and everyone's permits after its latest ones.
+pub type Trades { grant_counts: List<Int>, turns: List<Deque<List<Int>>> }
+
+pub fn Trades.new(district: District) -> Trades {
+  Trades {
+    grant_counts: List.filled(district.demands.size, 0),
+    turns: List.filled(district.demands.size, Deque()),
+  }
+}
+
+// Records a grant. If all that has changed since one of the demand's earlier grants could change as
+// much again, returns the permits after that. Each leap counts toward the next, so they grow.
+pub fn Trades.leap(edit self, district: District, rank: Size, permits: List<Int>) -> List<Int>? {
+  claim if result is some(later) { is_within_rights(district, later) }
+
+  @grant_counts[rank] += 1
+  if @grant_counts[rank] <= ordinary_grants { return none }
+
+  edit turns = @turns[rank]
+  var later: List<Int>? = none
+  for before in turns {
+    later = as_much_again(district, before, permits)
+    if later is not none { break }
+  }
+
+  turns.push_back(later else permits)
+  if turns.size > turns_kept { _ = turns.pop_front() }
+  later
+}
+
+// Repeats a change in the permits, unless that would exceed a right or leave anyone short.
+fn as_much_again(district: District, before: [Int], now: [Int]) -> List<Int>? {
+  claim if result is some(later) { is_within_rights(district, later) }
+
+  later = List.filled_by(district.demands.size, rank => now[rank] + (now[rank] - before[rank]))
+  is_allowed = every rank, permit in later { 0 <= permit <= district.demands[rank].amount }
+  if is_allowed and first_short(route(district, later), later.size - 1) is none {
+    later
+  } else {
+    none
+  }
+}

@@ -1,0 +1,14 @@
+import ./basin { Basin }
+import ./helpers { outlet, right }
+
+test "a change is repeated only within everyone's rights, and the water that's there" {
+  district = District(Basin {
+    junctions: [outlet("ford", 100)],
+    rights: [right("senior", 1880, "ford", 50), right("junior", 1900, "ford", 90)],
+  })
+
+  expect as_much_again(district, [10, 70], [30, 60]) is some([50, 50])
+  expect as_much_again(district, [9, 70], [30, 60]) is none
+  expect as_much_again(district, [10, 21], [30, 10]) is none
+  expect as_much_again(district, [10, 69], [30, 60]) is none
+}
