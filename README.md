@@ -62,7 +62,7 @@ test "the README's library example" {
 }
 ```
 
-Inside, `river` and `district` check the basin and put it in order, and `flow` and `storage` move the water. `settlement` hears each demand in turn, and `rulings` decides its case, with what-ifs from `trials`, `calls` and `chains`. Four modules are only for the claims: `supplies` defines the water that any permits leave at each headgate, `reasons` what each reason means, `harms` what follows from that, and `promises` what `allocate`'s answer has to say.
+Inside, `river` and `district` check the basin and put it in order, and `flow` and `storage` move the water. `settlement` hears each demand in turn, and `rulings` decides its case, with what-ifs from `trials`, `chains` and `calls`. `trades` skips ahead when the same grants keep repeating. Four modules are only for the claims: `supplies` defines the water that any permits leave at each headgate, `reasons` what each reason means, `harms` what follows from that, and `promises` what `allocate`'s answer has to say.
 
 ## What's proved
 
@@ -72,7 +72,7 @@ These hold of `allocate`'s answer, for every basin that it accepts, whenever the
 - Natural water balances exactly at every junction, with each headgate taking just its permit. What arrives, returns and is lost is just what the reaches and rights account for, and no flow is negative.
 - Nobody is permitted more than their right, or water that isn't there. A minimum flow's `flowing` is what really passes its junction.
 - A right has a reason exactly when it's cut, and a reason only names a senior.
-- Shutting down all of its juniors wouldn't let a short right or minimum flow have one more unit, except at a senior's expense.
+- Shutting down all of its juniors wouldn't let a short right or minimum flow have exactly one more unit, except at a senior's expense. That's all that is proved of "older rights first". It says little where a senior lives on a junior's return flow, and there the rule is only tested.
 - Each reason is true of one more unit. "Would" means by the inflows, losses, returns and other permits, worked out apart from the program's own routing.
   - **Left for X:** the unit is at the headgate, X is at that junction or downstream, and X is the oldest who would go short if it were taken.
   - **Taken by X:** the unit doesn't arrive, X draws at that junction or upstream, and X is the youngest whose shutdown would bring it. If no single shutdown would, the headgates there and upstream are shut together, youngest first, and the unit arrives once X's is.
@@ -87,12 +87,16 @@ The proofs stop at `allocate`. That a chain of cuts stays within everyone's righ
 - Reading the basin, which basins are refused, and printing the answer.
 - Against a slow model, on random basins: that no larger permit of any size would be harmless, that no single junior's shutdown would free one more unit at no senior's expense, that the ditch behind "carried past for" returns its water below the headgate, and that stored water's losses are booked to the right reaches.
 - Against a linear program, on random basins with amounts up to a million: that no mix of partial cuts among the juniors would give a senior more. It allows for rounding: 20 units, plus what one unit at each junction is worth to that senior, and a mix may not use the last 20 units of a permit or of a junction's spare water.
-- That it always finishes. Indexes and overflow are checked at run time.
+- That it finishes, on long rivers of 200 to 400 rights and with amounts up to 10^15. Indexes and overflow are checked at run time.
 
 ## Limits
 
-It searches for chains of partial cuts among the juniors, but not for every way of rounding them. Some mix may round a unit or so better for a senior, and where a return equals or almost equals the loss that it bypasses, that unit can be worth thousands at the headgate.
+It never opens a junior's ditch for a senior's sake, so a senior can be short of water that a ditch could have brought. Where ditches go around losses, several quite different answers can then meet the rules, and it gives one of them. [NOTES.md](NOTES.md) has an example.
+
+It searches for chains of partial cuts among the juniors, but not for every way of rounding them. In a few random basins in a hundred, some mix would round better for a senior, by up to 20 units. A shutdown that can't deliver one unit can sometimes deliver several. Where a return equals or almost equals the loss that it bypasses, a unit of rounding can be worth thousands or more at the headgate.
 
 Nor does it try every set of shutdowns to find who is behind a cut. Where no one shutdown would bring a whole unit, and some ditch brings more water than the river would, it can say "the river has no more" although shutting several others and leaving that ditch open would bring one.
 
-A bushy river takes about 0.3 s with 1,000 rights, 1.5 s with 3,000 and 25 s with 10,000. One stem of 400 mostly losing reaches takes 25 s with 1,000 rights. In rare basins, ditches around a heavy loss trade water a few units at a time, so the time grows with the amounts. With flows near a million, a few hostile random basins in 10,000 take from seconds to a minute or more.
+A bushy river takes about 0.2 s with 1,000 rights, 2 s with 3,000 and 35 s with 10,000. One losing stem with ditches around its reaches takes about 1 s with 200 rights, 5 s with 400 and one or two minutes with 1,000.
+
+A ditch that returns very slightly less than the river would deliver is slow to settle, if amounts are large. With a billion units, returning 99.8% around two losses of 0.1% takes 13 s, and 99.98% around two of 0.01% takes more than three minutes. A larger unit avoids that.
