@@ -93,10 +93,10 @@ The proofs stop at `allocate`. That a chain of cuts stays within everyone's righ
 
 It never opens a junior's ditch for a senior's sake, so a senior can be short of water that a ditch could have brought. Where ditches go around losses, several quite different answers can then meet the rules, and it gives one of them. [NOTES.md](NOTES.md) has an example.
 
-It searches for chains of partial cuts among the juniors, but not for every way of rounding them. In a few random basins in a hundred, some mix would round better for a senior, by up to 20 units. A shutdown that can't deliver one unit can sometimes deliver several. Where a return equals or almost equals the loss that it bypasses, a unit of rounding can be worth thousands or more at the headgate.
+It searches for chains of partial cuts among the juniors, but not for every way of rounding them. In a few random basins in a hundred, some mix would round better for a senior, and 20 units is the most that a search found. A shutdown that can't deliver one unit can sometimes deliver several. Where a return equals or almost equals the loss that it bypasses, a unit of rounding can be worth thousands or more at the headgate.
 
 Nor does it try every set of shutdowns to find who is behind a cut. Where no one shutdown would bring a whole unit, and some ditch brings more water than the river would, it can say "the river has no more" although shutting several others and leaving that ditch open would bring one.
 
 A bushy river takes about 0.2 s with 1,000 rights, 2 s with 3,000 and 35 s with 10,000. One losing stem with ditches around its reaches takes about 1 s with 200 rights, 5 s with 400 and one or two minutes with 1,000.
 
-A ditch that returns very slightly less than the river would deliver is slow to settle, if amounts are large. With a billion units, returning 99.8% around two losses of 0.1% takes 13 s, and 99.98% around two of 0.01% takes more than three minutes. A larger unit avoids that.
+A ditch that returns very slightly less than the river would deliver is slow to settle, if amounts are large. With a billion units, returning 99.8% around two losses of 0.1% takes about 10 s, and 99.98% around two of 0.01% takes more than three minutes. A larger unit avoids that.
