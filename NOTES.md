@@ -1,28 +1,37 @@
 # Notes
 
 ## Open questions about the spec
-- **Should a senior be able to have a junior's ditch opened, for the sake of its return flow?** For now it can't, and this can decide large amounts. Say 100 units lie above a dry reach, where an 1890 farm uses them up, and a 1900 ditch would carry 80% to an 1880 town below. The farm gets 100, and the town is told that the river has no more. If the farm were cut, the town would get 80. On one in ten random losing rivers of 30 rights, striking out one junior gives some senior over 1% of the largest right. It also means that several answers can meet the rules below, and the order of the search picks one. Saying yes would leave one answer, apart from rounding, but would more often shut an older right while a younger ditch beside it draws.
-- **May a junior keep drawing while the senior's loss is hidden by rounding?** For now it gets the largest permit that costs no senior a whole unit. Where its return almost equals what the river would deliver, that can be millions of units and take minutes to find (README.md, Limits). Giving up sooner would be quick, but could cut it for a senior who gains nothing.
-- **How do rights of the same date share?** For now, the one that's listed first is the senior. Some districts share pro rata.
-- **Can a right be older than a minimum flow?** The spec calls minimum flows "required" and gives them no date, so for now they come before every right.
-- **Does stored water in passing count toward a minimum flow?** For now it doesn't, since that would let other users divert more on the strength of the owner's water.
-- **Can a channel split, or a reach lose a fixed amount?** For now branches only join, and a loss is a percentage of what enters the reach.
-- **Should a cut name a senior if only a particular set of shutdowns would bring the unit?** For now it tries each shutdown alone and then all of them, youngest first, and otherwise says that the river has no more (README.md, Limits).
+None.
 
 ## Rules that must always hold
 1. Water balances exactly at every junction, in whole units.
 2. Nobody is permitted more than their right, or water that isn't there.
 3. No right or minimum flow goes short for the sake of a junior, except by rounding, or where only opening another junior's ditch would bring it the water.
 4. Nobody is cut for a senior who couldn't receive any of that water.
-5. Every cut names the senior right or minimum flow behind it, or else says that the river has no more to give.
+5. Every cut names the senior right or minimum flow behind it, or the right that it shares with, or else says that the river has no more to give.
 6. Released storage reaches its owner, less the stated losses, whatever anyone else draws.
+7. With sharing, no right goes short for the sake of one of its own date that has a larger share, with the same exceptions as rule 3.
+8. Nobody is held back for a right of their own date that couldn't receive the water, and "shared with" always names another right of that date.
 
 ## Other rules that a user would notice
+- Minimum flows have no date, and come before every right. Stored water in passing doesn't count toward them.
 - A minimum flow is measured below its junction's headgates. One that the river can't meet is reported as short, and isn't an error.
 - Where two minimum flows compete, the one upstream comes first.
+- Channels don't split, and a loss is a percentage of what enters the reach.
 - A release is on top of any right that its owner holds, and the owner needn't hold one. None of it returns to the river.
 - A return flow arrives the same day, and doesn't pay the losses of the reaches that it goes around. Water that's saved that way goes to the oldest who can use it.
-- A senior can have juniors cut, but can't have one's ditch opened for the sake of its return flow. A ditch only gets water that older rights can spare.
-- A junior may take a unit that rounding would otherwise lose, even while a senior downstream is short.
+- No junior's ditch is opened for a senior's sake. A ditch only gets water that older rights can spare. Say 100 units lie above a dry reach, where an 1890 farm uses them up, and a 1900 ditch would carry 80% to an 1880 town below. The farm gets 100, and the town is told that the river has no more.
+- A junior may draw whatever costs no senior a whole unit, even while a senior downstream is short.
 - A cut has one reason, which is about the next unit. If several seniors would go without it, the oldest is named. If several take it upstream, the youngest whose shutdown would deliver it is named.
+- "The river has no more" may stand where only a particular set of shutdowns would bring the unit.
 - A basin may hold several rivers, each with its own outlet.
+
+### Rights of one date
+- The one that's listed first is the senior, unless the basin says `"same_date": "shared"`. The rest of these lines are about a basin that does.
+- A right's share is its permit divided by its amount, at the headgate, compared exactly. Among rights of one date, anywhere in the basin, the next unit is owed to the one with the smallest share so far, and on a tie to the one listed first. A unit that's owed earlier is senior to one owed later.
+- A right that can't have its next unit is passed over, and the others go on. A right of amount 0 takes no part.
+- Minimum flows and older rights come first. Younger rights get only what no right of the date can use. Releases aren't shared.
+- A cut's reason is about one more unit, with the other rights of its date served their permits first. A reason that names a minimum flow or an older right comes before "shared with".
+- "Shared with" names the right with the largest share whose shutdown alone would free the unit, and the first listed on a tie. If no single shutdown would, it names any that stands in the way.
+- The rows keep their order. Where a reason picks the oldest or youngest among seniors of one date, the first listed counts as older.
+- Time mustn't grow in step with the amounts. 200 rights on five dates, along 40 reaches that lose up to 3% each, take seconds at most.
