@@ -5,8 +5,17 @@ import ./units { Percent, Units, max_units }
 
 pub type Name = Text where not it.is_blank(), "can't be blank"
 
-pub data Basin { junctions: List<Junction>, rights: List<Right> = [], releases: List<Release> = [] }
+pub data Basin {
+  junctions: List<Junction>,
+  rights: List<Right> = [],
+  releases: List<Release> = [],
+  same_date: SameDate = :as_listed,
+}
+
 pub Basin is Json
+
+// Whether rights of one date are served in the order of the list, or share a shortage pro rata.
+pub type SameDate = as_listed | shared
 
 // A place on the river, and the reach below it. One that flows nowhere is an outlet.
 pub data Junction {

@@ -1,5 +1,5 @@
 // A river, and everything that has a call on its natural flow, in order of priority.
-import ./basin { Basin, Junction, Problem, Right }
+import ./basin { Basin, Junction, Problem, Right, SameDate }
 import ./river { River, flows_down, is_named, is_river_of }
 import ./units { Percent, Units, max_units, share }
 
@@ -8,14 +8,20 @@ pub data ReturnFlow { place: Size, percent: Percent }
 
 pub data Demand { purpose: Purpose, place: Size, amount: Units, returns: ReturnFlow? = none }
 
-// A demand's rank is its index, so a lower rank is senior.
+// The ranks of a date that's shared. Any other demand is its own only peer.
+pub data Peers { first: Size, last: Size }
+
+// A demand's rank is its index, so a lower rank is senior, except among peers.
 pub type District {
   pub readonly river: River,
   pub readonly demands: List<Demand>,
   pub readonly headgates: List<List<Size>>,  // The ranks that divert at each place, oldest first.
+  pub readonly peers: List<Peers>,           // By rank.
 } where every demand in demands { demand.is_within(river.junctions.size) }
   claim @headgates.size == @river.junctions.size
   claim every place, ranks in @headgates { lists_headgates(ranks, @demands, place) }
+  claim @peers.size == @demands.size
+  claim every rank, peers in @peers { peers.first <= rank <= peers.last < @demands.size }
   claim every demand in @demands { returns_downstream(@river, demand) }
   claim every demand in @demands {
     if demand.purpose is :diversion(right) { is_demand_of(@river, demand, right) }
@@ -55,6 +61,20 @@ pub spec fn is_district_of(district: District, junctions: [Junction], rights: [R
     and has_distinct_rights(rights)
     and lists_minimum_flows(river, demands[..first], river.junctions.size)
     and every index, right in rights { is_demand_of(river, demands[first + index], right) }
+}
+
+// Whether each demand's peers are itself and, if dates are shared, all the rights of its date.
+pub spec fn lists_peers(peers: [Peers], demands: [Demand], same_date: SameDate) -> Bool {
+  peers.size == demands.size and every rank, range in peers {
+    every other, demand in demands {
+      (range.first <= other <= range.last)
+        == (other == rank or (same_date is :shared and have_one_date(demands[rank], demand)))
+    }
+  }
+}
+
+pub spec fn have_one_date(one: Demand, other: Demand) -> Bool {
+  one.purpose is :diversion(right) and other.purpose is :diversion(peer) and right.date == peer.date
 }
 
 pub spec fn has_distinct_rights(rights: [Right]) -> Bool {
@@ -109,14 +129,27 @@ pub fn District.new(basin: Basin) -> District {
     is_district_of(result, basin.junctions, oldest_first(basin.rights))
   }
 
+  claim if succeeds { lists_peers(result.peers, result.demands, basin.same_date) }
+
   natural = basin.junctions.sum(junction => i128(junction.inflow))
   stored = basin.releases.sum(release => i128(release.amount))
   if natural + stored > max_units { fail Problem.too_much_water }
 
   river = River(basin.junctions)
-  demands = minimum_flows_of(river) + diversions_of(river, oldest_first(basin.rights))
+  rights = oldest_first(basin.rights)
+  demands = minimum_flows_of(river) + diversions_of(river, rights)
   headgates = headgates_by_place(demands, river.junctions.size)
-  District { river, demands, headgates }
+  peers = List.filled_by(
+    demands.size,
+    rank => peers_of(rank, demands.size - rights.size, rights, basin.same_date),
+  )
+
+  District { river, demands, headgates, peers }
+}
+
+// Whether a demand has a peer to share with. A right of amount 0 takes no part.
+pub fn District.shares(self, rank: Size) -> Bool {
+  any peer in @peers[rank].first..=@peers[rank].last { peer != rank and @demands[peer].amount > 0 }
 }
 
 pub fn oldest_first(rights: [Right]) -> List<Right> {
@@ -183,6 +216,16 @@ fn headgates_by_place(demands: [Demand], place_count: Size) -> List<List<Size>> 
   }
 
   headgates
+}
+
+// The rights are oldest first, and their ranks follow those of the minimum flows.
+fn peers_of(rank: Size, minimum_count: Size, rights: [Right], same_date: SameDate) -> Peers {
+  if same_date is :as_listed or rank < minimum_count { return Peers { first: rank, last: rank } }
+  date = rights[rank - minimum_count].date
+  Peers {
+    first: minimum_count + rights.partition_point(right => right.date < date),
+    last: minimum_count + rights.partition_point(right => right.date <= date) - 1,
+  }
 }
 
 pub fn Demand.diverts(self) -> Bool { @purpose is :diversion(_) }

@@ -24,6 +24,23 @@ test "minimum flows come first, then rights by date, and then as they were liste
   expect district.headgates == [[1, 2], [], [3]]
 }
 
+test "rights of one date are peers only in a basin that shares" {
+  basin = forked([
+    right("c", 1900, "east", 1),
+    right("b", 1880, "east", 1),
+    right("idle", 1880, "east", 0),
+    right("a", 1900, "mouth", 1),
+  ])
+  for rank in 0..5 {
+    expect District(basin).peers[rank] == Peers { first: rank, last: rank }
+  }
+
+  district = District(Basin { ..basin, same_date: :shared })
+  expect district.peers.map(peers => (peers.first, peers.last))
+    == [(0, 0), (1, 2), (1, 2), (3, 4), (3, 4)]
+  expect not district.shares(1) and district.shares(3) and district.shares(4)
+}
+
 test "a right needs a name of its own, and junctions that exist" {
   expect District(forked([
     right("a", 1900, "east", 1),

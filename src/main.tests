@@ -41,6 +41,14 @@ test "a mistake in the basin is named" with scenarios {
   })
 }
 
+test "same_date has to be one of its two words" with scenarios {
+  value = each(`"by_lot"`, `"Shared"`, `""`, "true", "1", "null", `["shared"]`, `{"shared":[]}`)
+  with_tool(() => {
+    ended = run_command("", input: `{"junctions":[],"same_date":` + value + "}")
+    expect ended.exit_code == 1 and ended.stdout == "" and ended.stderr.contains("same_date")
+  })
+}
+
 test "a missing file has an exit code of its own" with scenarios {
   with_tool(() => {
     expect run_command("x")

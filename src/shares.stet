@@ -1,0 +1,40 @@
+// The order in which units are owed. Among peers, the next goes to the one with the smallest share
+// so far, and on a tie to the one that's listed first.
+import ./district { District }
+
+// Whether the unit that `other` would get after `held` is owed before the one that `rank` would get
+// after `permit`.
+pub fn is_owed_first(district: District, other: Size, held: Int, rank: Size, permit: Int) -> Bool {
+  peers = district.peers[rank]
+  if not peers.first <= other <= peers.last { return other < rank }
+  theirs = i128(held) * district.demands[rank].amount
+  ours = i128(permit) * district.demands[other].amount
+  theirs < ours or (theirs == ours and other < rank)
+}
+
+// How many of a peer's units are owed before the one that `rank` would get after `permit`.
+pub fn units_ahead(district: District, peer: Size, rank: Size, permit: Int) -> Int {
+  require 0 <= permit < district.demands[rank].amount
+
+  amount = district.demands[peer].amount
+  level = Int(i128(permit) * amount / district.demands[rank].amount)
+  if level < amount and is_owed_first(district, peer, level, rank, permit) {
+    level + 1
+  } else {
+    level
+  }
+}
+
+// The permits if a demand were given `most`, and every unit that's junior to the last of those were
+// shut off.
+pub fn seniors_only(district: District, permits: [Int], rank: Size, most: Int) -> List<Int> {
+  peers = district.peers[rank]
+  var kept = copy permits[..peers.last + 1]
+  kept.grow_to(permits.size, 0)
+  for peer in peers.first..=peers.last {
+    kept[peer] = min(permits[peer], units_ahead(district, peer, rank, most - 1))
+  }
+
+  kept[rank] = most
+  kept
+}
