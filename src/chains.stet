@@ -5,6 +5,7 @@
 // series of such moves that ends with nothing missing.
 import ./district { District, is_within_rights }
 import ./flow { Flow, route }
+import ./shares { seniors_only }
 import ./trials { bisect, first_short }
 import ./units { Percent, Units, fraction, least_before_loss, max_units, share }
 
@@ -19,7 +20,7 @@ type Move =
 data Chain { moves: List<Move>, circuit: List<Move> = [] }
 
 // One demand's call for more. `spare` is, by place, the water leaving that no minimum flow needs.
-data Call { district: read District, flow: read Flow, rank: Size, spare: List<Int> }
+data Call { district: read District, flow: read Flow, rank: Size, owed: [Int], spare: List<Int> }
 
 // The smallest shortfall that the search has brought to a place, and the place and move before it.
 data Reached { shortfall: F64, by: (Size, Move)? = none }
@@ -34,7 +35,17 @@ const tries = 10_000
 pub fn cut_in_chain(district: District, flow: Flow, rank: Size) -> Flow? {
   claim if result is some(trial) { is_within_rights(district, trial.permits) }
 
-  call = Call(district, flow, rank)
+  if flow.permits[rank] == district.demands[rank].amount { return none }
+  var owed = seniors_only(district, flow.permits, rank, flow.permits[rank] + 1)
+  owed[rank] = district.demands[rank].amount
+  cut_toward(district, flow, rank, owed)
+}
+
+// The same, where the demand gets no more than it's `owed`, and nobody is cut below that.
+pub fn cut_toward(district: District, flow: Flow, rank: Size, owed: [Int]) -> Flow? {
+  claim if result is some(trial) { is_within_rights(district, trial.permits) }
+
+  call = Call(district, flow, rank, owed)
 
   // The chain with the most room goes first, or a senior might get its water a scrap at a time.
   var chains = List<Chain>(), room = 1
@@ -50,21 +61,24 @@ pub fn cut_in_chain(district: District, flow: Flow, rank: Size) -> Flow? {
       and every other, permit in permits { 0 <= permit <= district.demands[other].amount }
     if not is_allowed { panic("a chain stays within everyone's rights") }
     trial = route(district, permits)
-    if first_short(trial, rank) is not none { panic("a chain leaves nothing missing") }
+    if first_short(trial, district.peers[rank].last) is not none {
+      panic("a chain leaves nothing missing")
+    }
+
     return trial
   }
 
   none
 }
 
-fn Call.new(district: District, flow: Flow, rank: Size) -> Call {
+fn Call.new(district: District, flow: Flow, rank: Size, owed: [Int]) -> Call {
   var spare = flow.accounts.map(account => account.leaving)
   for other, demand in district.demands[..rank + 1] {
     if demand.diverts() { break }
     spare[demand.place] -= flow.permits[other]
   }
 
-  Call { district, flow, rank, spare }
+  Call { district, flow, rank, owed, spare }
 }
 
 // Looks for a chain with room for this raise, as if nothing were rounded. This is the Bellman-Ford
@@ -109,8 +123,8 @@ fn Call.list_moves(self, place: Size, shortfall: F64, edit moves: List<Move>) {
   moves.clear()
   if F64(@spare[place]) >= shortfall { moves.push(:send_less(place)) }
   for junior in reverse @district.headgates[place] {
-    if junior <= @rank { break }
-    if F64(@flow.permits[junior]) >= shortfall { moves.push(:cut(junior)) }
+    if junior < @district.peers[@rank].first { break }
+    if F64(@cuttable(junior)) >= shortfall { moves.push(:cut(junior)) }
   }
 
   for above in @district.river.tributaries[place] {
@@ -210,7 +224,7 @@ fn Call.after_move(self, move: Move, missing: Units) -> Units? {
     :cut(junior) => {
       ditch = @district.demands[junior]
       had = @flow.permits[junior]
-      if missing > had { return none }
+      if missing > @cuttable(junior) { return none }
       ditch.returned(had) - ditch.returned(had - missing)
     }
     :send_less(place) => {
@@ -227,7 +241,9 @@ fn Call.after_move(self, move: Move, missing: Units) -> Units? {
   }
 }
 
-fn Call.lacking(self) -> Int { @district.demands[@rank].amount - @flow.permits[@rank] }
+fn Call.lacking(self) -> Int { @owed[@rank] - @flow.permits[@rank] }
+
+fn Call.cuttable(self, junior: Size) -> Int { @flow.permits[junior] - @owed[junior] }
 
 fn Call.loss_below(self, place: Size) -> Percent { @district.river.junctions[place].loss_percent }
 

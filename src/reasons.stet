@@ -33,9 +33,12 @@ pub spec fn has_no_more(district: District, asked: [Int], rank: Int) -> Bool {
     and goes_short(district, all_shut_but(asked, rank), rank)
 }
 
-// With all of its juniors shut, the unit still wouldn't arrive, or else a senior would go short.
+// With all of its juniors shut, the unit still wouldn't arrive, or else a senior or a peer would
+// go short.
 pub spec fn is_not_for_juniors(district: District, asked: [Int], rank: Int) -> Bool {
-  any short in 0..=rank { goes_short(district, juniors_shut(asked, rank), short) }
+  if not 0 <= rank < district.peers.size { return false }
+  last = district.peers[rank].last
+  any short in 0..=last { goes_short(district, juniors_shut(asked, last), short) }
 }
 
 // Whether `other` is the youngest whose shutdown alone would bring a demand all that it asks for.
