@@ -38,6 +38,7 @@ pub type Cut =
   | left_for(Senior)          // The water is there, but this senior would go without it.
   | carried_past_for(Senior)  // It goes by in a junior's ditch, whose return this senior needs.
   | taken_by(Senior)          // This senior diverts it first.
+  | shared_with(Senior)       // This right of the same date stands in the way.
   | no_water                  // It wouldn't arrive even with every other headgate shut.
 
 // A minimum flow goes by the name of its junction.
@@ -160,6 +161,7 @@ fn cut_of(district: District, refusal: Refusal) -> Cut {
     :left_for(senior) => :left_for(senior_of(district, senior))
     :carried_past_for(senior) => :carried_past_for(senior_of(district, senior))
     :taken_by(senior) => :taken_by(senior_of(district, senior))
+    :shared_with(peer) => :shared_with(senior_of(district, peer))
     :no_water => :no_water
   }
 }

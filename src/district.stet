@@ -228,6 +228,8 @@ fn peers_of(rank: Size, minimum_count: Size, rights: [Right], same_date: SameDat
   }
 }
 
+pub fn Peers.has(self, rank: Int) -> Bool { @first <= rank <= @last }
+
 pub fn Demand.diverts(self) -> Bool { @purpose is :diversion(_) }
 pub fn Demand.diverts_at(self, place: Int) -> Bool { @diverts() and @place == place }
 

@@ -166,6 +166,7 @@ test "the reason for each cut is true" (batch: u32) {
           without = day.what_if(shut[rank + 1..] + [more])
           expect alone[rank][holder] == more.1 or together[rank][holder] > without[holder]
         }
+        :shared_with(_) => panic("these basins don't share")
         :no_water => expect (alone + together + [asked]).all(got => got[holder] < more.1)
       }
     },

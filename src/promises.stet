@@ -134,6 +134,7 @@ pub spec fn is_true_cut(district: District, asked: [Int], rank: Int, cut: Cut) -
     :taken_by(name) => any senior in 0..rank {
       goes_by(district, senior, name) and is_taken_by(district, asked, rank, senior)
     }
+    :shared_with(_) => false
     :no_water => has_no_more(district, asked, rank)
   }
 }

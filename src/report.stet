@@ -34,6 +34,7 @@ fn describe(cut: Cut) -> Text {
     :left_for(senior) => "left for {name_of(senior)}"
     :carried_past_for(senior) => "carried past for {name_of(senior)}"
     :taken_by(senior) => "taken by {name_of(senior)}"
+    :shared_with(peer) => "shared with {name_of(peer)}"
     :no_water => "the river has no more"
   }
 }

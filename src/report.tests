@@ -2,6 +2,7 @@ test describe {
   :left_for(:minimum_flow("Town"))   => "left for the minimum flow at Town"
   :carried_past_for(:right("Canal")) => "carried past for Canal"
   :taken_by(:right("Ranch"))         => "taken by Ranch"
+  :shared_with(:right("Birch"))      => "shared with Birch"
   :no_water                          => "the river has no more"
 }
 

@@ -10,8 +10,13 @@ import ./reasons {
 import ./supplies { goes_short, same_supply }
 import ./trials { drawing_above, first_short, largest_raise, with_one_more, with_permit }
 
-// Why a demand can't have one more unit. Each number is a senior's rank.
-pub type Refusal = left_for(Size) | carried_past_for(Size) | taken_by(Size) | no_water
+// Why a demand can't have one more unit. Each number is a senior's rank, or a peer's.
+pub type Refusal =
+  | left_for(Size)
+  | carried_past_for(Size)
+  | taken_by(Size)
+  | shared_with(Size)
+  | no_water
 
 // A grant holds the flow under the new permits, where the demand has more and no senior has less.
 pub type Ruling = granted(Flow) | refused(Refusal)
@@ -19,7 +24,7 @@ pub type Ruling = granted(Flow) | refused(Refusal)
 pub fn Refusal.senior(self) -> Size? {
   match self {
     :left_for(senior) | :carried_past_for(senior) | :taken_by(senior) => senior
-    :no_water => none
+    :shared_with(_) | :no_water => none
   }
 }
 
@@ -41,6 +46,7 @@ pub spec fn is_true_reason(district: District, asked: [Int], rank: Int, refusal:
     :left_for(senior) => is_left_for(district, asked, rank, senior)
     :carried_past_for(senior) => is_carried_past_for(district, asked, rank, senior)
     :taken_by(senior) => is_taken_by(district, asked, rank, senior)
+    :shared_with(_) => false
     :no_water => has_no_more(district, asked, rank)
   }
 }

@@ -5,8 +5,7 @@ import ./district { District }
 // Whether the unit that `other` would get after `held` is owed before the one that `rank` would get
 // after `permit`.
 pub fn is_owed_first(district: District, other: Size, held: Int, rank: Size, permit: Int) -> Bool {
-  peers = district.peers[rank]
-  if not peers.first <= other <= peers.last { return other < rank }
+  if not district.peers[rank].has(other) { return other < rank }
   theirs = i128(held) * district.demands[rank].amount
   ours = i128(permit) * district.demands[other].amount
   theirs < ours or (theirs == ours and other < rank)
@@ -37,4 +36,19 @@ pub fn seniors_only(district: District, permits: [Int], rank: Size, most: Int) -
 
   kept[rank] = most
   kept
+}
+
+// Sorts some peers by their shares, and on a tie as they're listed.
+pub fn largest_share_first(
+  district: District,
+  permits: [Int],
+  take peers: List<Size>,
+) -> List<Size> {
+  peers.sort()
+  peers.sort_with((one, other) => {
+    i128(permits[one]) * district.demands[other].amount
+      > i128(permits[other]) * district.demands[one].amount
+  })
+
+  peers
 }
