@@ -142,7 +142,7 @@ fn permit_of(district: District, settlement: Settlement, rank: Size) -> Permit {
   cut: Cut? = match settlement.standings[rank] {
     :served => none
     :refused(refusal) => cut_of(district, refusal)
-    :unheard | :reopened(_) => panic("a settlement hears every demand")
+    :unheard | :passed_over | :reopened(_) => panic("a settlement hears every demand")
   }
 
   Permit {

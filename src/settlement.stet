@@ -2,12 +2,15 @@
 import ./chains { cut_in_chain }
 import ./district { District, is_within_rights }
 import ./flow { ExtraInflow, Flow, balances, is_true, route }
-import ./rulings { Refusal, hear, is_justified }
+import ./rulings { Refusal, Ruling, hear, is_justified }
+import ./shares { is_owed_first }
 import ./supplies { can_be_met, same_supply, supply_under }
 import ./trades { Trades }
+import ./turns { hear_passed_over, take_turn }
 
-// A refusal is reopened when a later grant may have made it out of date.
-pub type Standing = unheard | served | refused(Refusal) | reopened(Refusal)
+// A refusal is reopened when a later grant may have made it out of date. A right that shares is
+// passed over if it can't take its turn, and is only refused once its peers have had theirs.
+pub type Standing = unheard | passed_over | served | refused(Refusal) | reopened(Refusal)
 
 // The standings are by rank.
 pub data Settlement { flow: Flow, standings: List<Standing> }
@@ -35,13 +38,13 @@ pub spec fn is_settled(district: District, settlement: Settlement) -> Bool {
       match standing {
         :served => permits[rank] == district.demands[rank].amount
         :refused(refusal) => is_justified(district, permits, rank, refusal)
-        :unheard | :reopened(_) => false
+        :unheard | :passed_over | :reopened(_) => false
       }
     }
 }
 
-// This ends because each grant gives one demand more and none of its seniors less, so the permits
-// only ever rise in dictionary order. A leap repeats such a rise.
+// This ends because each grant gives one demand more and takes no unit that's senior, so the units
+// that are held only ever rise in dictionary order. A leap repeats such a rise.
 pub fn settle(district: District) -> Settlement {
   claim is_settled(district, result)
 
@@ -51,12 +54,12 @@ pub fn settle(district: District) -> Settlement {
     invariant is_deliverable(district, flow)
 
     var standings = List.filled(district.demands.size, Standing.unheard), has_granted = false
-    while standings.find_where(is_waiting) is some(rank) {
+    while next_to_hear(district, flow, standings) is some(rank) {
       invariant has_granted or every heard, standing in standings {
         match standing {
           :served => flow.permits[heard] == district.demands[heard].amount
           :refused(refusal) => is_justified(district, flow.permits, heard, refusal)
-          :unheard => true
+          :unheard | :passed_over => true
           :reopened(_) => false
         }
       }
@@ -73,11 +76,23 @@ pub fn settle(district: District) -> Settlement {
         continue
       }
 
-      match hear(district, flow, rank) {
+      ruling: Ruling = if not district.shares(rank) {
+        hear(district, flow, rank)
+      } else if standings[rank] is :passed_over {
+        hear_passed_over(district, flow, rank)
+      } else if take_turn(district, flow, rank) is some(trial) {
+        :granted(trial)
+      } else {
+        standings[rank] = :passed_over
+        continue
+      }
+
+      match ruling {
         :refused(refusal) => standings[rank] = :refused(refusal)
         :granted(trial) => {
           var granted = trimmed(district, trial.permits)
-          if trades.leap(district, rank, granted.permits) is some(later) {
+          if not district.shares(rank)
+              and trades.leap(district, rank, granted.permits) is some(later) {
             granted = trimmed(district, later)
           }
 
@@ -93,7 +108,21 @@ pub fn settle(district: District) -> Settlement {
   }
 }
 
-fn is_waiting(standing: Standing) -> Bool { standing is :unheard | :reopened(_) }
+// The waiting demand whose next unit is owed first. One that's passed over waits for its peers.
+fn next_to_hear(district: District, flow: Flow, standings: [Standing]) -> Size? {
+  var next = try standings.find_where(standing => wants_turn(standing) or standing is :passed_over)
+  for peer in next + 1..=district.peers[next].last {
+    if not wants_turn(standings[peer]) { continue }
+    if standings[next] is :passed_over
+        or is_owed_first(district, peer, flow.permits[peer], next, flow.permits[next]) {
+      next = peer
+    }
+  }
+
+  next
+}
+
+fn wants_turn(standing: Standing) -> Bool { standing is :unheard | :reopened(_) }
 
 // Lowers each permit to what it receives, since a grant may have taken a junior's water.
 fn trimmed(district: District, permits: List<Int>) -> Flow {
@@ -114,15 +143,28 @@ fn trimmed(district: District, permits: List<Int>) -> Flow {
 // Marks the demands that a grant may matter to, so that they're heard before any junior takes the
 // water. They include seniors, because a ditch that goes around a losing reach adds to the river.
 fn reopen(edit standings: List<Standing>, district: District, before: Flow, after: Flow) {
-  has_risen = district.demands.map(
-    demand => after.accounts[demand.place].leaving > before.accounts[demand.place].leaving
+  rises = List.filled_by(
+    after.accounts.size,
+    place => after.accounts[place].leaving > before.accounts[place].leaving,
   )
+  has_risen = district.demands.map(demand => rises[demand.place])
+
+  // A right that shares can be held back by any peer downstream.
+  var rises_below = copy rises
+  for place, next in reverse district.river.next {
+    if next is some(below) and rises_below[below] { rises_below[place] = true }
+  }
+
   for rank, edit standing in standings {
     has_changed = after.permits[rank] != before.permits[rank]
+    may_share_more = rises_below[district.demands[rank].place]
     match standing {
       :served => if has_changed { standing = :unheard }
+      :passed_over => if has_changed or may_share_more { standing = :unheard }
       :refused(refusal) => {
-        may_get_more = has_risen[rank] or (refusal.senior() is some(senior) and has_risen[senior])
+        may_get_more = has_risen[rank]
+          or (refusal.senior() is some(senior) and has_risen[senior])
+          or (refusal is :shared_with(_) and may_share_more)
         if has_changed or may_get_more { standing = :reopened(refusal) }
       }
       :unheard | :reopened(_) => {}

@@ -74,10 +74,13 @@ pub fn drawing_above(district: District, flow: Flow, rank: Size) -> List<Size> {
   ranks
 }
 
-// The largest permit above its present one that a demand can have at no senior's expense.
+// The largest permit above its present one that a demand can have at no senior's or peer's expense.
 pub fn largest_raise(district: District, flow: Flow, rank: Size) -> Int? {
-  most = min(district.demands[rank].amount, flow.supply[rank])
-  largest_harmless(district, flow, rank, flow.permits[rank] + 1, most)
+  largest_up_to(district, flow, rank, district.demands[rank].amount)
+}
+
+pub fn largest_up_to(district: District, flow: Flow, rank: Size, most: Int) -> Int? {
+  largest_harmless(district, flow, rank, flow.permits[rank] + 1, min(most, flow.supply[rank]))
 }
 
 // A plain bisection won't do. Losses and returns are rounded separately, so 50 units can cost a
@@ -95,8 +98,9 @@ fn largest_harmless(district: District, flow: Flow, rank: Size, low: Int, high: 
     extra = ExtraInflow { place: returns.place, amount }
   }
 
-  if first_short(with_permit(district, flow, rank, low, extra), rank) is not none { return none }
-  if first_short(with_permit(district, flow, rank, high), rank) is none { return high }
+  last = district.peers[rank].last
+  if first_short(with_permit(district, flow, rank, low, extra), last) is not none { return none }
+  if first_short(with_permit(district, flow, rank, high), last) is none { return high }
 
   middle = low + (high - low) / 2
   largest_harmless(district, flow, rank, middle + 1, high - 1)
