@@ -6,7 +6,9 @@ import ./flow { Flow }
 import ./objections { explain }
 import ./rulings { Ruling }
 import ./shares { seniors_only }
-import ./trials { first_short, largest_raise, largest_up_to, with_one_more, with_permit }
+import ./trials {
+  drawing_above, first_short, largest_raise, largest_up_to, with_one_more, with_permit,
+}
 
 // Gives a right its next unit, unless only a full hearing could find it.
 pub fn take_turn(district: District, flow: Flow, rank: Size) -> Flow? {
@@ -17,9 +19,23 @@ pub fn take_turn(district: District, flow: Flow, rank: Size) -> Flow? {
 pub fn hear_passed_over(district: District, flow: Flow, rank: Size) -> Ruling {
   asked = with_one_more(district, flow, rank)
   short = first_short(asked, district.peers[rank].last) else return :granted(asked)
+  if from_one_peer(district, asked, rank, short) is some(trial) { return :granted(trial) }
   if call_on_juniors(district, asked, rank, short) is some(trial) { return :granted(trial) }
   if small_raise(district, flow, rank) is some(trial) { return :granted(trial) }
   explain(district, asked, rank, short)
+}
+
+// Takes one junior unit from a peer. By rounding, that can be harmless where taking them all isn't.
+fn from_one_peer(district: District, asked: Flow, rank: Size, short: Size) -> Flow? {
+  peers = district.peers[rank]
+  kept = seniors_only(district, asked.permits, rank, asked.permits[rank])
+  for peer in drawing_above(district, asked, short) + [short] {
+    if not peers.has(peer) or asked.permits[peer] == kept[peer] { continue }
+    trial = with_permit(district, asked, peer, asked.permits[peer] - 1)
+    if first_short(trial, peers.last) is none { return trial }
+  }
+
+  none
 }
 
 // Rounding can make one unit cost a senior where several cost nothing. This looks for a few before

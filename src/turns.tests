@@ -96,3 +96,16 @@ test "a right that was passed over gets the water that a peer's ditch brings lat
   // The ditch isn't opened any wider for the town's sake.
   expect shared_out(junctions, rights).map(row => row.0) == [40, 50, 50]
 }
+
+test "a larger share gives up a unit if rounding keeps up the return that a senior needs" {
+  junctions = [reach("top", "mouth", 159, loss: 50), outlet("mouth")]
+  rights = [
+    right("town", 1880, "mouth", 58),
+    right("mill", 1880, "top", 17),
+    right("farm", 1881, "top", 119),
+    right("ditch", 1881, "top", 81, (80, "mouth")),
+  ]
+
+  // The ditch returns 58 units, whether it draws 72 or 73.
+  expect shared_out(junctions, rights).map(row => row.0) == [58, 17, 70, 72]
+}
