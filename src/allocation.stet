@@ -142,7 +142,8 @@ fn permit_of(district: District, settlement: Settlement, rank: Size) -> Permit {
   cut: Cut? = match settlement.standings[rank] {
     :served => none
     :refused(refusal) => cut_of(district, refusal)
-    :unheard | :passed_over | :reopened(_) => panic("a settlement hears every demand")
+    :unheard | :reopened(_) | :passed_over | :put_off | :recalled =>
+      panic("a settlement hears every demand")
   }
 
   Permit {

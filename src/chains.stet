@@ -38,37 +38,59 @@ pub fn cut_in_chain(district: District, flow: Flow, rank: Size) -> Flow? {
   if flow.permits[rank] == district.demands[rank].amount { return none }
   var owed = seniors_only(district, flow.permits, rank, flow.permits[rank] + 1)
   owed[rank] = district.demands[rank].amount
-  cut_toward(district, flow, rank, owed)
+  Call(district, flow, rank, owed).by_roomiest_chain()
+}
+
+// Whether some chain has room for this raise, as if nothing were rounded.
+pub fn has_room(district: District, flow: Flow, rank: Size, raise: Units) -> Bool {
+  owed = seniors_only(district, flow.permits, rank, flow.permits[rank] + 1)
+  Call(district, flow, rank, owed).find_chain(raise) is not none
 }
 
 // The same, where the demand gets no more than it's `owed`, and nobody is cut below that.
 pub fn cut_toward(district: District, flow: Flow, rank: Size, owed: [Int]) -> Flow? {
   claim if result is some(trial) { is_within_rights(district, trial.permits) }
 
+  // These raises are many and small, and one chain usually has room for all of one.
   call = Call(district, flow, rank, owed)
+  raise = call.lacking()
+  if call.find_chain(raise) is some(chain) and call.is_made_up(chain, raise) {
+    return call.flow_after(chain, raise)
+  }
 
-  // The chain with the most room goes first, or a senior might get its water a scrap at a time.
+  call.by_roomiest_chain()
+}
+
+// The chain with the most room goes first, or a senior might get its water a scrap at a time.
+fn Call.by_roomiest_chain(self) -> Flow? {
+  claim if result is some(trial) { is_within_rights(@district, trial.permits) }
+
   var chains = List<Chain>(), room = 1
-  while room <= call.lacking() and call.find_chain(room) is some(chain) {
+  while room <= @lacking() and @find_chain(room) is some(chain) {
     chains.push_unique(chain)
     room = room.checked_mul(10) else break
   }
 
   for _, chain in reverse chains {
-    raise = call.largest_raise(chain) else continue
-    permits = call.permits_after(chain, raise)
-    is_allowed = permits.size == district.demands.size
-      and every other, permit in permits { 0 <= permit <= district.demands[other].amount }
-    if not is_allowed { panic("a chain stays within everyone's rights") }
-    trial = route(district, permits)
-    if first_short(trial, district.peers[rank].last) is not none {
-      panic("a chain leaves nothing missing")
-    }
-
-    return trial
+    if @largest_raise(chain) is some(raise) { return @flow_after(chain, raise) }
   }
 
   none
+}
+
+fn Call.flow_after(self, chain: Chain, raise: Units) -> Flow {
+  claim is_within_rights(@district, result.permits)
+
+  permits = @permits_after(chain, raise)
+  is_allowed = permits.size == @district.demands.size
+    and every other, permit in permits { 0 <= permit <= @district.demands[other].amount }
+  if not is_allowed { panic("a chain stays within everyone's rights") }
+  trial = route(@district, permits)
+  if first_short(trial, @district.peers[@rank].last) is not none {
+    panic("a chain leaves nothing missing")
+  }
+
+  trial
 }
 
 fn Call.new(district: District, flow: Flow, rank: Size, owed: [Int]) -> Call {
@@ -172,10 +194,14 @@ fn is_on_the_way(reached: [Reached], wanted: Size, end: Size) -> Bool {
 fn Call.largest_raise(self, chain: Chain) -> Units? {
   most = bisect(0, @lacking(), raise => @left_missing(chain, raise) is not none)
   for raise in reverse max(most - tries, 0) + 1..=most {
-    if @left_missing(chain, raise) is some(missing) and missing <= 0 { return raise }
+    if @is_made_up(chain, raise) { return raise }
   }
 
   none
+}
+
+fn Call.is_made_up(self, chain: Chain, raise: Units) -> Bool {
+  @left_missing(chain, raise) is some(missing) and missing <= 0
 }
 
 // How much is still missing at the end of a chain. It's none if there's no room for the raise.

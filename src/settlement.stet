@@ -6,11 +6,17 @@ import ./rulings { Refusal, Ruling, hear, is_justified }
 import ./shares { is_owed_first }
 import ./supplies { can_be_met, same_supply, supply_under }
 import ./trades { Trades }
-import ./turns { hear_passed_over, take_turn }
+import ./turns { has_only_scraps, hear_passed_over, take_turn }
 
-// A refusal is reopened when a later grant may have made it out of date. A right that shares is
-// passed over if it can't take its turn, and is only refused once its peers have had theirs.
-pub type Standing = unheard | passed_over | served | refused(Refusal) | reopened(Refusal)
+// The last three are only for rights that share.
+pub type Standing =
+  | unheard
+  | served
+  | refused(Refusal)
+  | reopened(Refusal)  // A later grant may have made the refusal out of date.
+  | passed_over  // It can't take its turn, and is heard in full once its peers have had theirs.
+  | put_off  // There are only scraps for it, which can wait for the next round.
+  | recalled  // It was passed over or put off, and there may be more water now.
 
 // The standings are by rank.
 pub data Settlement { flow: Flow, standings: List<Standing> }
@@ -38,7 +44,7 @@ pub spec fn is_settled(district: District, settlement: Settlement) -> Bool {
       match standing {
         :served => permits[rank] == district.demands[rank].amount
         :refused(refusal) => is_justified(district, permits, rank, refusal)
-        :unheard | :passed_over | :reopened(_) => false
+        :unheard | :reopened(_) | :passed_over | :put_off | :recalled => false
       }
     }
 }
@@ -49,7 +55,7 @@ pub fn settle(district: District) -> Settlement {
   claim is_settled(district, result)
 
   var flow = route(district, List.filled(district.demands.size, 0))
-  var trades = Trades(district)
+  var trades = Trades(district), is_first_round = true
   loop {
     invariant is_deliverable(district, flow)
 
@@ -60,12 +66,18 @@ pub fn settle(district: District) -> Settlement {
           :served => flow.permits[heard] == district.demands[heard].amount
           :refused(refusal) => is_justified(district, flow.permits, heard, refusal)
           :unheard | :passed_over => true
-          :reopened(_) => false
+          :reopened(_) | :put_off | :recalled => false
         }
       }
 
       if flow.permits[rank] == district.demands[rank].amount {
         standings[rank] = :served
+        continue
+      }
+
+      is_rehearing = standings[rank] is :reopened(_) | :recalled
+      if is_first_round and is_rehearing and has_only_scraps(district, flow, rank) {
+        standings[rank] = :put_off
         continue
       }
 
@@ -80,7 +92,8 @@ pub fn settle(district: District) -> Settlement {
         hear(district, flow, rank)
       } else if standings[rank] is :passed_over {
         hear_passed_over(district, flow, rank)
-      } else if take_turn(district, flow, rank) is some(trial) {
+      } else if take_turn(district, flow, rank, waiting_peers(district, standings, rank))
+          is some(trial) {
         :granted(trial)
       } else {
         standings[rank] = :passed_over
@@ -91,8 +104,7 @@ pub fn settle(district: District) -> Settlement {
         :refused(refusal) => standings[rank] = :refused(refusal)
         :granted(trial) => {
           var granted = trimmed(district, trial.permits)
-          if not district.shares(rank)
-              and trades.leap(district, rank, granted.permits) is some(later) {
+          if trades.leap(district, rank, granted.permits) is some(later) {
             granted = trimmed(district, later)
           }
 
@@ -105,6 +117,7 @@ pub fn settle(district: District) -> Settlement {
 
     // A grant can leave an earlier refusal out of date, so only a round with none is final.
     if not has_granted { return Settlement { flow, standings } }
+    is_first_round = false
   }
 }
 
@@ -112,17 +125,29 @@ pub fn settle(district: District) -> Settlement {
 fn next_to_hear(district: District, flow: Flow, standings: [Standing]) -> Size? {
   var next = try standings.find_where(standing => wants_turn(standing) or standing is :passed_over)
   for peer in next + 1..=district.peers[next].last {
-    if not wants_turn(standings[peer]) { continue }
-    if standings[next] is :passed_over
-        or is_owed_first(district, peer, flow.permits[peer], next, flow.permits[next]) {
-      next = peer
+    if not wants_turn(standings[peer]) and standings[peer] is not :passed_over { continue }
+    goes_first = if wants_turn(standings[peer]) == wants_turn(standings[next]) {
+      is_owed_first(district, peer, flow.permits[peer], next, flow.permits[next])
+    } else {
+      wants_turn(standings[peer])
     }
+
+    if goes_first { next = peer }
   }
 
   next
 }
 
-fn wants_turn(standing: Standing) -> Bool { standing is :unheard | :reopened(_) }
+fn waiting_peers(district: District, standings: [Standing], rank: Size) -> List<Size> {
+  var waiting = List<Size>()
+  for peer in district.peers[rank].first..=district.peers[rank].last {
+    if wants_turn(standings[peer]) { waiting.push(peer) }
+  }
+
+  waiting
+}
+
+fn wants_turn(standing: Standing) -> Bool { standing is :unheard | :reopened(_) | :recalled }
 
 // Lowers each permit to what it receives, since a grant may have taken a junior's water.
 fn trimmed(district: District, permits: List<Int>) -> Flow {
@@ -157,17 +182,22 @@ fn reopen(edit standings: List<Standing>, district: District, before: Flow, afte
 
   for rank, edit standing in standings {
     has_changed = after.permits[rank] != before.permits[rank]
-    may_share_more = rises_below[district.demands[rank].place]
+    place = district.demands[rank].place
+    may_share_more = rises_below[place]
     match standing {
       :served => if has_changed { standing = :unheard }
-      :passed_over => if has_changed or may_share_more { standing = :unheard }
+      :passed_over | :put_off => {
+        // With any other amount at the headgate, the next unit may round differently.
+        has_moved = after.accounts[place].leaving != before.accounts[place].leaving
+        if has_changed or has_moved or may_share_more { standing = :recalled }
+      }
       :refused(refusal) => {
         may_get_more = has_risen[rank]
           or (refusal.senior() is some(senior) and has_risen[senior])
           or (refusal is :shared_with(_) and may_share_more)
         if has_changed or may_get_more { standing = :reopened(refusal) }
       }
-      :unheard | :reopened(_) => {}
+      :unheard | :reopened(_) | :recalled => {}
     }
   }
 }

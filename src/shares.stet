@@ -52,3 +52,19 @@ pub fn largest_share_first(
 
   peers
 }
+
+// Whether the most senior unit that's in just one of two sets of permits is in the first.
+pub fn is_fairer(district: District, permits: [Int], others: [Int]) -> Bool {
+  lower = List.filled_by(permits.size, rank => min(permits[rank], others[rank]))
+  var senior: Size? = none
+  for rank, permit in permits {
+    if permit == others[rank] { continue }
+    if senior is some(best) and is_owed_first(district, best, lower[best], rank, lower[rank]) {
+      continue
+    }
+
+    senior = rank
+  }
+
+  senior is some(rank) and permits[rank] > others[rank]
+}

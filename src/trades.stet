@@ -4,6 +4,8 @@
 // for the ditch. A grant at a time, this would take as many steps as there are units.
 import ./district { District, is_within_rights }
 import ./flow { route }
+import ./shares { is_fairer }
+import ./strides { strides_per_right }
 import ./trials { first_short }
 
 // A demand isn't taken to be trading until it has had this many grants.
@@ -13,12 +15,14 @@ const ordinary_grants = 20
 const turns_kept = 32
 
 // By rank, how many grants each demand has had, and everyone's permits after its latest ones.
-pub type Trades { grant_counts: List<Int>, turns: List<Deque<List<Int>>> }
+// `marks` has the permit at which each right that shares last got a whole stride farther.
+pub type Trades { grant_counts: List<Int>, turns: List<Deque<List<Int>>>, marks: List<Int> }
 
 pub fn Trades.new(district: District) -> Trades {
   Trades {
     grant_counts: List.filled(district.demands.size, 0),
     turns: List.filled(district.demands.size, Deque()),
+    marks: List.filled(district.demands.size, 0),
   }
 }
 
@@ -26,6 +30,13 @@ pub fn Trades.new(district: District) -> Trades {
 // much again, returns the permits after that. Each leap counts toward the next, so they grow.
 pub fn Trades.leap(edit self, district: District, rank: Size, permits: List<Int>) -> List<Int>? {
   claim if result is some(later) { is_within_rights(district, later) }
+
+  // Rights that share have many grants as a matter of course, so long as they're making headway.
+  stride = district.demands[rank].amount / strides_per_right
+  if district.shares(rank) and permits[rank] - @marks[rank] >= max(stride, 1) {
+    @marks[rank] = permits[rank]
+    self = Trades { ..Trades(district), marks: @marks }
+  }
 
   @grant_counts[rank] += 1
   if @grant_counts[rank] <= ordinary_grants { return none }
@@ -42,13 +53,16 @@ pub fn Trades.leap(edit self, district: District, rank: Size, permits: List<Int>
   later
 }
 
-// Repeats a change in the permits, unless that would exceed a right or leave anyone short.
+// Repeats a change in the permits, unless that would exceed a right, leave anyone short or cost a
+// smaller share for the sake of a larger.
 fn as_much_again(district: District, before: [Int], now: [Int]) -> List<Int>? {
   claim if result is some(later) { is_within_rights(district, later) }
 
   later = List.filled_by(district.demands.size, rank => now[rank] + (now[rank] - before[rank]))
   is_allowed = every rank, permit in later { 0 <= permit <= district.demands[rank].amount }
-  if is_allowed and first_short(route(district, later), later.size - 1) is none {
+  if is_allowed
+      and is_fairer(district, later, now)
+      and first_short(route(district, later), later.size - 1) is none {
     later
   } else {
     none

@@ -76,17 +76,14 @@ pub fn drawing_above(district: District, flow: Flow, rank: Size) -> List<Size> {
 
 // The largest permit above its present one that a demand can have at no senior's or peer's expense.
 pub fn largest_raise(district: District, flow: Flow, rank: Size) -> Int? {
-  largest_up_to(district, flow, rank, district.demands[rank].amount)
-}
-
-pub fn largest_up_to(district: District, flow: Flow, rank: Size, most: Int) -> Int? {
-  largest_harmless(district, flow, rank, flow.permits[rank] + 1, min(most, flow.supply[rank]))
+  most = min(district.demands[rank].amount, flow.supply[rank])
+  largest_harmless(district, flow, rank, flow.permits[rank] + 1, most)
 }
 
 // A plain bisection won't do. Losses and returns are rounded separately, so 50 units can cost a
 // senior a unit where 99 cost nothing. A range is ruled out only if it harms a senior even at its
 // best, which is to divert as little as `low`, and yet return as much as `high` would.
-fn largest_harmless(district: District, flow: Flow, rank: Size, low: Int, high: Int) -> Int? {
+pub fn largest_harmless(district: District, flow: Flow, rank: Size, low: Int, high: Int) -> Int? {
   claim if result is some(permit) { low <= permit <= high }
 
   if low > high { return none }

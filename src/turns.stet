@@ -1,18 +1,30 @@
 // Hears the rights of a date that's shared, which take turns.
 import ./calls { call_on_juniors }
-import ./chains { cut_in_chain, cut_toward }
+import ./chains { cut_in_chain, cut_toward, has_room }
 import ./district { District }
 import ./flow { Flow }
 import ./objections { explain }
 import ./rulings { Ruling }
 import ./shares { seniors_only }
-import ./trials {
-  drawing_above, first_short, largest_raise, largest_up_to, with_one_more, with_permit,
+import ./strides { stride }
+import ./trials { drawing_above, first_short, largest_harmless, with_one_more, with_permit }
+
+// A raise is a scrap if it's under this many units, and under one part in this many of the right.
+const scrap = 1_000
+
+// A stride leaves a few units over, which are slow to hand out after every one.
+pub fn has_only_scraps(district: District, flow: Flow, rank: Size) -> Bool {
+  least = min(district.demands[rank].amount / scrap, scrap)
+  district.shares(rank) and least > 1 and not has_room(district, flow, rank, least)
 }
 
-// Gives a right its next unit, unless only a full hearing could find it.
-pub fn take_turn(district: District, flow: Flow, rank: Size) -> Flow? {
-  raise_toward(district, flow, rank, flow.permits[rank] + 1)
+// Gives a right its next unit, unless only a full hearing could find it. If it can, it gives it
+// many, in step with the peers that are `waiting`.
+pub fn take_turn(district: District, flow: Flow, rank: Size, waiting: [Size]) -> Flow? {
+  if stride(district, flow, rank, waiting) is some(trial) { return trial }
+  asked = with_one_more(district, flow, rank)
+  if first_short(asked, district.peers[rank].last) is none { return asked }
+  by_chain(district, flow, rank, asked.permits[rank])
 }
 
 // Either finds a right more, or says why there's none. It's for when no peer can take a turn.
@@ -41,25 +53,24 @@ fn from_one_peer(district: District, asked: Flow, rank: Size, short: Size) -> Fl
 // Rounding can make one unit cost a senior where several cost nothing. This looks for a few before
 // it looks for more, so that the right doesn't get far ahead of its peers.
 fn small_raise(district: District, flow: Flow, rank: Size) -> Flow? {
-  if largest_raise(district, flow, rank) is none and cut_in_chain(district, flow, rank) is none {
-    return none
+  (had, amount) = (flow.permits[rank], district.demands[rank].amount)
+  has_chain = cut_in_chain(district, flow, rank) is not none
+  var tried = had
+  while tried < amount {
+    most = min(tried + (tried - had) + 1, amount)
+    if largest_harmless(district, flow, rank, tried + 1, min(most, flow.supply[rank]))
+        is some(permit) {
+      return with_permit(district, flow, rank, permit)
+    }
+
+    if has_chain and by_chain(district, flow, rank, most) is some(trial) { return trial }
+    tried = most
   }
 
-  amount = district.demands[rank].amount
-  var raise = 1
-  loop {
-    most = min(flow.permits[rank] + raise, amount)
-    if raise_toward(district, flow, rank, most) is some(trial) { return trial }
-    if most == amount { return none }
-    raise *= 2
-  }
+  none
 }
 
-// Raises a permit to `most` or less, from spare water or from units that are junior to all of that.
-fn raise_toward(district: District, flow: Flow, rank: Size, most: Int) -> Flow? {
-  if largest_up_to(district, flow, rank, most) is some(permit) {
-    return with_permit(district, flow, rank, permit)
-  }
-
+// Raises a permit to `most` or less, by cutting units that are junior to all of that.
+fn by_chain(district: District, flow: Flow, rank: Size, most: Int) -> Flow? {
   cut_toward(district, flow, rank, seniors_only(district, flow.permits, rank, most))
 }

@@ -70,6 +70,18 @@ def make_stem(seed, right_count, junction_count, scale):
     return {"junctions": junctions, "rights": rights}
 
 
+def make_shared_stem(seed, scale, percents):
+    """200 rights that share on five dates, along 40 reaches that lose up to 3% each."""
+    rng = random.Random(seed)
+    basin = make_stem(seed, 200, 41, scale)
+    for junction in basin["junctions"][1:]:
+        junction["loss_percent"] = rng.randint(0, 300) / 100
+    for right in basin["rights"]:
+        right["date"] = f"{1880 + rng.randrange(5)}-01-01"
+        right["returns"]["percent"] = rng.choice(percents)
+    return {**basin, "same_date": "shared"}
+
+
 def share(amount, percent):
     return (amount * round(percent * 100) + 5000) // 10000
 
@@ -110,3 +122,7 @@ run(make_basin(*map(int, sys.argv[1:])))
 run(make_stem(1, 400, 100, 10**6), timeout=60)
 for seed in range(6):
     run(make_stem(seed, 200, 60, 1000 ** (1 + seed % 3)), timeout=30)
+for seed in range(3):
+    for scale in [900, 5 * 10**9]:
+        run(make_shared_stem(seed, scale, [0, 20, 40, 60]), timeout=10)
+        run(make_shared_stem(seed, scale, [0, 0, 20, 40, 60, 80, 95, 100]), timeout=30)
