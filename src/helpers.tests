@@ -66,6 +66,18 @@ pub fn random_basin(seed: u64, scale: Int, junctions: Int = 6, rights: Int = 7) 
   basin
 }
 
+// The same basin, with its rights on a few dates that are shared.
+pub fn on_shared_dates(basin: Basin, seed: u64) -> Basin {
+  var rng = random.new(seed + 1)
+  date_count = 1 + rng.below(3)
+  rights = basin.rights.map(held => Right {
+    ..held,
+    date: time.Date.of(1880 + rng.below(date_count), 1, 1) else panic("that's a date"),
+  })
+
+  Basin { ..basin, rights, same_date: :shared }
+}
+
 // One losing stem with minimum flows along it, and ditches that return more than the reaches that
 // they go around would pass. Here seniors often live on their juniors' return flows.
 pub fn bypassed_basin(seed: u64, scale: Int) -> Basin {

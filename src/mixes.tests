@@ -7,7 +7,9 @@ import ./basin { Basin }
 import ./chains { cut_in_chain }
 import ./district { Demand, District }
 import ./flow { Flow, route }
-import ./helpers { bypassed_basin, outlet, random_basin, reach, right, trading_basin }
+import ./helpers {
+  bypassed_basin, on_shared_dates, outlet, random_basin, reach, right, trading_basin,
+}
 import ./settlement { settle }
 import ./units { Percent }
 
@@ -85,6 +87,18 @@ fn depletion(district: District, demand: Demand) -> List<F64> {
   less
 }
 
+// How much of a permit is junior to a demand. Of a peer's, that's the part by which its share would
+// still be the larger, if the demand had a scrap more.
+fn junior_part(district: District, flow: Flow, other: Size, rank: Size) -> Int {
+  if other > district.peers[rank].last { return flow.permits[other] }
+  level = district.demands[other].amount.mul_div(
+    flow.permits[rank] + scrap,
+    district.demands[rank].amount,
+    :ceiling,
+  ) else panic("the demand lacks more than a scrap")
+  flow.permits[other] - level
+}
+
 // Whether some mix of cuts would give a demand more, beyond the scraps and beyond what a unit of
 // rounding at every junction is worth to it.
 fn is_short_for_juniors(district: District, flow: Flow, rank: Size) -> Bool {
@@ -97,9 +111,9 @@ fn is_short_for_juniors(district: District, flow: Flow, rank: Size) -> Bool {
   var spare = flow.accounts.map(account => account.leaving)
   for other, demand in demands {
     if other <= rank and not demand.diverts() { spare[demand.place] -= flow.permits[other] }
-    if other > rank and demand.diverts() {
+    if other >= district.peers[rank].first and other != rank and demand.diverts() {
       columns.push(depletion(district, demand).map(less => -less))
-      most.push(flow.permits[other])
+      most.push(junior_part(district, flow, other, rank))
     }
   }
 
@@ -135,6 +149,22 @@ test "a trading river is settled fairly, however large its amounts" (seed: u64) 
   district = District(trading_basin(seed, each(scale, 1_000_000_000_000_000)))
   flow = settle(district).flow
   for rank in 0..district.demands.size { expect not is_short_for_juniors(district, flow, rank) }
+}
+
+test "with sharing, no mix of cuts among juniors and larger shares would give a right more" (
+  seed: u32,
+) {
+  basins = [
+    branching_basin(seed),
+    bypassed_basin(seed, scale),
+    trading_basin(seed, scale),
+    trading_basin(seed, 1_000_000_000_000_000),
+  ]
+  for basin in basins {
+    district = District(on_shared_dates(basin, seed))
+    flow = settle(district).flow
+    for rank in 0..district.demands.size { expect not is_short_for_juniors(district, flow, rank) }
+  }
 }
 
 fn branching_basin(seed: u64) -> Basin { random_basin(seed, scale, junctions: 15, rights: 20) }

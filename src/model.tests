@@ -1,11 +1,11 @@
 // Holds `allocate` to the rules in NOTES.md, by a slow river that shares none of its code.
 import ./allocation { Allocation, Senior, allocate }
 import ./basin { Basin, Junction, Release }
-import ./helpers { bypassed_basin, random_basin }
+import ./helpers { bypassed_basin, on_shared_dates, random_basin }
 import ./units { Percent }
 
 // An amount for each right and minimum flow.
-type Amounts = Map<Senior, Int>
+pub type Amounts = Map<Senior, Int>
 
 fn part(amount: Int, percent: Percent) -> Int {
   amount.mul_div(percent.units, 10_000, :half_up) else panic("test amounts are small")
@@ -13,7 +13,7 @@ fn part(amount: Int, percent: Percent) -> Int {
 
 // What each holder gets if the headgates are set like this, in order of priority. The junctions of
 // a random basin are listed headwaters first.
-fn run(basin: Basin, gates: Amounts) -> Amounts {
+pub fn run(basin: Basin, gates: Amounts) -> Amounts {
   rights = basin.rights.sorted_by(right => right.date)
   var got = Amounts()
   var water = Map.of(basin.junctions, junction => (junction.name, Int(junction.inflow)))
@@ -37,9 +37,9 @@ fn run(basin: Basin, gates: Amounts) -> Amounts {
 }
 
 // `got` is what the slow river gives each holder under the allocation's permits.
-data Day { basin: Basin, allocation: Allocation, got: Amounts }
+pub data Day { basin: Basin, allocation: Allocation, got: Amounts }
 
-fn Day.new(take basin: Basin) -> Day {
+pub fn Day.new(take basin: Basin) -> Day {
   allocation = allocate(Basin { ..basin, junctions: basin.junctions.reversed() })
   gates = Map.of(allocation.permits, permit => (Senior.right(permit.right), permit.permitted))
   got = run(basin, gates)
@@ -109,10 +109,25 @@ fn each_day(batch: u32, check: fn(Day)) {
   check(Day(bypassed_basin(batch, 100)))
 }
 
+pub fn each_shared_day(batch: u32, check: fn(Day)) {
+  for offset in 0..10 {
+    seed = u64(batch) * 10 + u64(offset)
+    check(Day(on_shared_dates(random_basin(seed, 40), seed)))
+  }
+
+  check(Day(on_shared_dates(random_basin(batch, 600, junctions: 10, rights: 12), batch)))
+  check(Day(on_shared_dates(bypassed_basin(batch, 300), batch)))
+}
+
+fn each_day_shared_or_not(batch: u32, check: fn(Day)) {
+  each_day(batch, check)
+  each_shared_day(batch, check)
+}
+
 test "every right gets what it's permitted, and has a reason if that's less than it wants" (
   batch: u32,
 ) {
-  each_day(batch, day => {
+  each_day_shared_or_not(batch, day => {
     rights = day.basin.rights.sorted_by(right => right.date)
     expect day.allocation.permits.map(permit => permit.right) == rights.map(right => right.name)
     for index, permit in day.allocation.permits {
@@ -166,7 +181,7 @@ test "the reason for each cut is true" (batch: u32) {
           without = day.what_if(shut[rank + 1..] + [more])
           expect alone[rank][holder] == more.1 or together[rank][holder] > without[holder]
         }
-        :shared_with(_) => panic("these basins don't share")
+        :shared_with(_) => panic("shared days are in shared_model.tests")
         :no_water => expect (alone + together + [asked]).all(got => got[holder] < more.1)
       }
     },
@@ -174,7 +189,7 @@ test "the reason for each cut is true" (batch: u32) {
 }
 
 test "water balances at every junction" (batch: u32) {
-  each_day(batch, day => {
+  each_day_shared_or_not(batch, day => {
     accounts = Map.of(day.allocation.balances, balance => (balance.junction, balance.natural))
     for junction in day.basin.junctions {
       account = accounts[junction.name]
@@ -199,7 +214,7 @@ test "water balances at every junction" (batch: u32) {
 }
 
 test "releases arrive less their losses, and change no permit" (seed: u64, amounts: List<u16>) {
-  basin = random_basin(seed, 40)
+  basin = each(random_basin(seed, 40), on_shared_dates(random_basin(seed, 40), seed))
   var releases = List<Release>(), expected = List<Int>()
   var lost = Map.of(basin.junctions, junction => (junction.name, 0))
   for index, amount in amounts {
