@@ -2,12 +2,13 @@
 import json { Json }
 import time
 import ./basin { Basin, Release, Right }
-import ./district { District, is_district_of, oldest_first }
+import ./district { District, is_district_of, lists_peers, oldest_first }
 import ./flow
 import ./harms { short_minimum_has_all_there_is }
 import ./promises {
   cuts_name_earlier_lines, goes_by, is_balanced, is_delivered, is_fair, is_true_minimum,
-  is_true_permit, lines_follow_dates, lists_rights, names_no_junior, permits_in, taken_in,
+  is_true_permit, lines_follow_dates, lists_rights, names_no_junior, names_only_peers, permits_in,
+  shares_name_one_date, taken_in,
 }
 import ./river { River }
 import ./rulings { Refusal }
@@ -54,9 +55,15 @@ pub fn allocate(basin: Basin) -> Allocation uses nothing {
     lists_rights(result.permits, basin.rights) and names_no_junior(result.permits)
   }
 
+  claim if succeeds { names_only_peers(result.permits, basin.same_date) }
+
   // The district is the basin's own river and demands, so the claims below are about the basin.
   claim if succeeds {
     is_district_of(District(basin), basin.junctions, oldest_first(basin.rights))
+  }
+
+  claim if succeeds {
+    lists_peers(District(basin).peers, District(basin).demands, basin.same_date)
   }
 
   claim if succeeds { is_fair(District(basin), result) }
@@ -98,6 +105,7 @@ pub fn allocate(basin: Basin) -> Allocation uses nothing {
     allocation,
   )
   proof cuts_name_earlier_lines(district, allocation)
+  proof shares_name_one_date(district, basin.same_date, allocation)
   allocation
 }
 

@@ -3,6 +3,7 @@
 import ./district { District, is_within_rights }
 import ./flow { Flow, route }
 import ./reasons { is_not_for_juniors }
+import ./shared_reasons { is_not_for_larger_shares }
 import ./shares { seniors_only }
 import ./trials { drawing_above, first_short, with_permit, without_juniors }
 
@@ -13,6 +14,9 @@ import ./trials { drawing_above, first_short, with_permit, without_juniors }
 pub fn call_on_juniors(district: District, asked: Flow, rank: Size, short: Size) -> Flow? {
   claim stays_within_rights(district, asked, result)
   claim if result is none { is_not_for_juniors(district, asked.permits, rank) }
+  claim if result is none and district.shares(rank) {
+    is_not_for_larger_shares(district, asked.permits, rank)
+  }
 
   kept = seniors_only(district, asked.permits, rank, asked.permits[rank])
   last = district.peers[rank].last
@@ -67,7 +71,7 @@ fn serves_as_many(flow: Flow, other: Flow, rank: Size) -> Bool {
   true
 }
 
-spec fn stays_within_rights(district: District, before: Flow, found: Flow?) -> Bool {
+pub spec fn stays_within_rights(district: District, before: Flow, found: Flow?) -> Bool {
   after = found else return true
   not is_within_rights(district, before.permits) or is_within_rights(district, after.permits)
 }

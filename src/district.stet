@@ -22,6 +22,7 @@ pub type District {
   claim every place, ranks in @headgates { lists_headgates(ranks, @demands, place) }
   claim @peers.size == @demands.size
   claim every rank, peers in @peers { peers.first <= rank <= peers.last < @demands.size }
+  claim every rank, peers in @peers { peers.first == peers.last or @demands[rank].diverts() }
   claim every demand in @demands { returns_downstream(@river, demand) }
   claim every demand in @demands {
     if demand.purpose is :diversion(right) { is_demand_of(@river, demand, right) }

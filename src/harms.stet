@@ -64,3 +64,18 @@ pub proof fn short_minimum_has_all_there_is(
   same_supply(district, permits, one_more(permits, rank), rank)
   if refusal is :left_for(senior) { left_water_reaches_senior(district, permits, rank, senior) }
 }
+
+// Nobody is held back for a peer that couldn't receive the water. If the unit is at the headgate,
+// then whoever would go without it is at that junction or downstream, and would really have less.
+pub proof fn shared_water_reaches_peer(district: District, permits: [Int], rank: Int, short: Int) {
+  require can_be_met(district, permits), 0 <= rank < permits.size, short != rank
+  require goes_short(district, one_more(permits, rank), short)
+
+  spec asked = one_more(permits, rank)
+  claim diverts_above(district, rank, district.demands[short].place)
+  claim supply_under(district, asked, short) < supply_under(district, permits, short)
+
+  if takes_the_same(district, asked, permits, district.demands[short].place) {
+    same_supply(district, asked, permits, short)
+  }
+}

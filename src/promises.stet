@@ -1,14 +1,18 @@
 // What `allocate` promises, in terms of the names and amounts in its answer. None of this is run.
 import ./allocation { Allocation, Cut, Delivery, MinimumFlow, Permit, Senior }
-import ./basin { Junction, Release, Right }
+import ./basin { Junction, Release, Right, SameDate }
 import ./district {
-  District, has_distinct_rights, is_district_of, is_oldest_first, is_within_rights,
+  District, has_distinct_rights, is_district_of, is_oldest_first, is_within_rights, lists_peers,
 }
 import ./flow { ExtraInflow, balances }
 import ./reasons {
   has_no_more, is_carried_past_for, is_left_for, is_not_for_juniors, is_taken_by, one_more,
 }
 import ./river { River, is_named }
+import ./shared_reasons {
+  has_none_to_share, is_carried_past_for_older, is_left_for_older, is_not_for_larger_shares,
+  is_shared_with, is_taken_by_older,
+}
 import ./storage
 import ./supplies { can_be_met, supply_under }
 import ./units { rounded_share }
@@ -47,6 +51,19 @@ pub spec fn names_no_junior(permits: [Permit]) -> Bool {
   every index, permit in permits {
     if right_behind(permit) is some(name) {
       any earlier in 0..index { permits[earlier].right == name }
+    }
+  }
+}
+
+// Whether "shared with" is only said in a basin that shares, and names another right of the date.
+pub spec fn names_only_peers(permits: [Permit], same_date: SameDate) -> Bool {
+  opaque
+
+  every index, permit in permits {
+    if permit.cut is some(:shared_with(holder)) {
+      same_date is :shared and holder is :right(name) and any other, peer in permits {
+        other != index and peer.right == name and peer.date == permit.date
+      }
     }
   }
 }
@@ -107,7 +124,12 @@ pub spec fn is_true_permit(district: District, permits: [Int], rank: Int, permit
     and if permit.cut is some(cut) {
       permit.permitted < permit.wanted
         and is_not_for_juniors(district, asked, rank)
-        and is_true_cut(district, asked, rank, cut)
+        and if district.shares(rank) {
+          is_not_for_larger_shares(district, asked, rank)
+            and is_true_shared_cut(district, asked, rank, cut)
+        } else {
+          is_true_cut(district, asked, rank, cut)
+        }
     } else {
       permit.permitted == permit.wanted
     }
@@ -136,6 +158,24 @@ pub spec fn is_true_cut(district: District, asked: [Int], rank: Int, cut: Cut) -
     }
     :shared_with(_) => false
     :no_water => has_no_more(district, asked, rank)
+  }
+}
+
+pub spec fn is_true_shared_cut(district: District, asked: [Int], rank: Int, cut: Cut) -> Bool {
+  match cut {
+    :left_for(name) => any senior in 0..rank {
+      goes_by(district, senior, name) and is_left_for_older(district, asked, rank, senior)
+    }
+    :carried_past_for(name) => any senior in 0..rank {
+      goes_by(district, senior, name) and is_carried_past_for_older(district, asked, rank, senior)
+    }
+    :taken_by(name) => any senior in 0..rank {
+      goes_by(district, senior, name) and is_taken_by_older(district, asked, rank, senior)
+    }
+    :shared_with(name) => any peer in 0..district.demands.size {
+      goes_by(district, peer, name) and is_shared_with(district, asked, rank, peer)
+    }
+    :no_water => has_none_to_share(district, asked, rank)
   }
 }
 

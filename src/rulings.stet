@@ -7,6 +7,10 @@ import ./reasons {
   all_shut_but, brings_alone, has_no_more, is_carried_past_for, is_left_for, is_not_for_juniors,
   is_taken_by, none_brings_alone, one_more, shut_as_far_as,
 }
+import ./shared_reasons {
+  has_none_to_share, is_carried_past_for_older, is_left_for_older, is_not_for_larger_shares,
+  is_shared_with, is_taken_by_older,
+}
 import ./supplies { goes_short, same_supply }
 import ./trials { drawing_above, first_short, largest_raise, with_one_more, with_permit }
 
@@ -29,7 +33,7 @@ pub fn Refusal.senior(self) -> Size? {
 }
 
 // What's proved of every refusal: the demand does want more, shutting all of its juniors wouldn't
-// free another unit, and the reason is true.
+// free another unit, nor would cutting back the larger shares of its date, and the reason is true.
 pub spec fn is_justified(district: District, permits: [Int], rank: Int, refusal: Refusal) -> Bool {
   opaque
 
@@ -38,7 +42,12 @@ pub spec fn is_justified(district: District, permits: [Int], rank: Int, refusal:
     and permits.size == district.demands.size
     and permits[rank] < district.demands[rank].amount
     and is_not_for_juniors(district, asked, rank)
-    and is_true_reason(district, asked, rank, refusal)
+    and if district.shares(rank) {
+      is_not_for_larger_shares(district, asked, rank)
+        and is_true_objection(district, asked, rank, refusal)
+    } else {
+      is_true_reason(district, asked, rank, refusal)
+    }
 }
 
 pub spec fn is_true_reason(district: District, asked: [Int], rank: Int, refusal: Refusal) -> Bool {
@@ -51,10 +60,27 @@ pub spec fn is_true_reason(district: District, asked: [Int], rank: Int, refusal:
   }
 }
 
+// The same, for a right that shares.
+pub spec fn is_true_objection(
+  district: District,
+  asked: [Int],
+  rank: Int,
+  refusal: Refusal,
+) -> Bool {
+  match refusal {
+    :left_for(senior) => is_left_for_older(district, asked, rank, senior)
+    :carried_past_for(senior) => is_carried_past_for_older(district, asked, rank, senior)
+    :taken_by(senior) => is_taken_by_older(district, asked, rank, senior)
+    :shared_with(peer) => is_shared_with(district, asked, rank, peer)
+    :no_water => has_none_to_share(district, asked, rank)
+  }
+}
+
 pub fn hear(district: District, flow: Flow, rank: Size) -> Ruling {
   proved require is_within_rights(district, flow.permits),
     rank < flow.permits.size,
-    flow.permits[rank] < district.demands[rank].amount
+    flow.permits[rank] < district.demands[rank].amount,
+    not district.shares(rank)
   claim if result is :granted(trial) { is_within_rights(district, trial.permits) }
   claim if result is :refused(refusal) { is_justified(district, flow.permits, rank, refusal) }
 

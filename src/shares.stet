@@ -1,6 +1,7 @@
 // The order in which units are owed. Among peers, the next goes to the one with the smallest share
 // so far, and on a tie to the one that's listed first.
 import ./district { District }
+import ./shared_reasons { later_units_shut, owed_first }
 
 // Whether the unit that `other` would get after `held` is owed before the one that `rank` would get
 // after `permit`.
@@ -14,6 +15,14 @@ pub fn is_owed_first(district: District, other: Size, held: Int, rank: Size, per
 // How many of a peer's units are owed before the one that `rank` would get after `permit`.
 pub fn units_ahead(district: District, peer: Size, rank: Size, permit: Int) -> Int {
   require 0 <= permit < district.demands[rank].amount
+  claim if district.peers[rank].has(peer) {
+    result == owed_first(
+      district.demands[peer].amount,
+      permit,
+      district.demands[rank].amount,
+      peer < rank,
+    )
+  }
 
   amount = district.demands[peer].amount
   level = Int(i128(permit) * amount / district.demands[rank].amount)
@@ -27,10 +36,13 @@ pub fn units_ahead(district: District, peer: Size, rank: Size, permit: Int) -> I
 // The permits if a demand were given `most`, and every unit that's junior to the last of those were
 // shut off.
 pub fn seniors_only(district: District, permits: [Int], rank: Size, most: Int) -> List<Int> {
+  require permits.size == district.demands.size
+  claim result == later_units_shut(district, permits.with_item_at(rank, most), rank)
+
   peers = district.peers[rank]
   var kept = copy permits[..peers.last + 1]
   kept.grow_to(permits.size, 0)
-  for peer in peers.first..=peers.last {
+  for peer in peers.first..peers.last + 1 {
     kept[peer] = min(permits[peer], units_ahead(district, peer, rank, most - 1))
   }
 
@@ -44,6 +56,8 @@ pub fn largest_share_first(
   permits: [Int],
   take peers: List<Size>,
 ) -> List<Size> {
+  claim every peer in result { (old peers).has(peer) }
+
   peers.sort()
   peers.sort_with((one, other) => {
     i128(permits[one]) * district.demands[other].amount

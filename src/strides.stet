@@ -1,5 +1,6 @@
 // Lets the rights of a date take many turns at once, so that large amounts aren't handed out a unit
 // at a time.
+import ./calls { stays_within_rights }
 import ./chains { cut_toward }
 import ./district { District, is_within_rights }
 import ./flow { Flow, route }
@@ -15,6 +16,7 @@ data Queue { district: read District, rank: Size, waiting: [Size] }
 
 // Returns a flow in which the right has more, and so has each waiting peer whose turn comes first.
 pub fn stride(district: District, flow: Flow, rank: Size, waiting: [Size]) -> Flow? {
+  proved require is_within_rights(district, flow.permits)
   claim if result is some(trial) { is_within_rights(district, trial.permits) }
 
   amount = district.demands[rank].amount
@@ -53,6 +55,8 @@ fn farthest(start: Flow, longest: Int, attempt: fn(Flow, Int) -> Flow?) -> Flow?
 
 // What each demand is owed, by the time that the right has had this raise.
 fn Queue.owed(self, flow: Flow, raise: Int) -> List<Int> {
+  claim if is_within_rights(@district, flow.permits) { is_within_rights(@district, result) }
+
   most = flow.permits[@rank] + raise
   var owed = seniors_only(@district, flow.permits, @rank, most)
   for peer in @waiting { owed[peer] = units_ahead(@district, peer, @rank, most - 1) }
@@ -61,6 +65,8 @@ fn Queue.owed(self, flow: Flow, raise: Int) -> List<Int> {
 }
 
 fn Queue.from_spare(self, flow: Flow, raise: Int) -> Flow? {
+  claim stays_within_rights(@district, flow, result)
+
   owed = @owed(flow, raise)
   trial =
     route(@district, List.filled_by(owed.size, other => max(owed[other], flow.permits[other])))
@@ -68,6 +74,8 @@ fn Queue.from_spare(self, flow: Flow, raise: Int) -> Flow? {
 }
 
 fn Queue.from_juniors(self, flow: Flow, raise: Int) -> Flow? {
+  claim stays_within_rights(@district, flow, result)
+
   owed = @owed(flow, raise)
   var trial = copy flow
   for peer in @waiting {

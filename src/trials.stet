@@ -20,7 +20,7 @@ pub fn with_permit(
 
 pub fn with_one_more(district: District, flow: Flow, rank: Size) -> Flow {
   claim result.permits == flow.permits.with_item_at(rank, flow.permits[rank] + 1)
-  claim is_true(district, result)
+  claim is_true(district, result) and every water in result.supply { water >= 0 }
 
   with_permit(district, flow, rank, flow.permits[rank] + 1)
 }

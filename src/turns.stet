@@ -1,10 +1,10 @@
 // Hears the rights of a date that's shared, which take turns.
 import ./calls { call_on_juniors }
 import ./chains { cut_in_chain, cut_toward, has_room }
-import ./district { District }
+import ./district { District, is_within_rights }
 import ./flow { Flow }
 import ./objections { explain }
-import ./rulings { Ruling }
+import ./rulings { Ruling, is_justified }
 import ./shares { seniors_only }
 import ./strides { stride }
 import ./trials { drawing_above, first_short, largest_harmless, with_one_more, with_permit }
@@ -21,6 +21,11 @@ pub fn has_only_scraps(district: District, flow: Flow, rank: Size) -> Bool {
 // Gives a right its next unit, unless only a full hearing could find it. If it can, it gives it
 // many, in step with the peers that are `waiting`.
 pub fn take_turn(district: District, flow: Flow, rank: Size, waiting: [Size]) -> Flow? {
+  proved require is_within_rights(district, flow.permits),
+    rank < flow.permits.size,
+    flow.permits[rank] < district.demands[rank].amount
+  claim if result is some(trial) { is_within_rights(district, trial.permits) }
+
   if stride(district, flow, rank, waiting) is some(trial) { return trial }
   asked = with_one_more(district, flow, rank)
   if first_short(asked, district.peers[rank].last) is none { return asked }
@@ -29,6 +34,13 @@ pub fn take_turn(district: District, flow: Flow, rank: Size, waiting: [Size]) ->
 
 // Either finds a right more, or says why there's none. It's for when no peer can take a turn.
 pub fn hear_passed_over(district: District, flow: Flow, rank: Size) -> Ruling {
+  proved require is_within_rights(district, flow.permits),
+    rank < flow.permits.size,
+    flow.permits[rank] < district.demands[rank].amount,
+    district.shares(rank)
+  claim if result is :granted(trial) { is_within_rights(district, trial.permits) }
+  claim if result is :refused(refusal) { is_justified(district, flow.permits, rank, refusal) }
+
   asked = with_one_more(district, flow, rank)
   short = first_short(asked, district.peers[rank].last) else return :granted(asked)
   if from_one_peer(district, asked, rank, short) is some(trial) { return :granted(trial) }
@@ -39,6 +51,9 @@ pub fn hear_passed_over(district: District, flow: Flow, rank: Size) -> Ruling {
 
 // Takes one junior unit from a peer. By rounding, that can be harmless where taking them all isn't.
 fn from_one_peer(district: District, asked: Flow, rank: Size, short: Size) -> Flow? {
+  proved require is_within_rights(district, asked.permits)
+  claim if result is some(trial) { is_within_rights(district, trial.permits) }
+
   peers = district.peers[rank]
   kept = seniors_only(district, asked.permits, rank, asked.permits[rank])
   for peer in drawing_above(district, asked, short) + [short] {
@@ -53,6 +68,9 @@ fn from_one_peer(district: District, asked: Flow, rank: Size, short: Size) -> Fl
 // Rounding can make one unit cost a senior where several cost nothing. This looks for a few before
 // it looks for more, so that the right doesn't get far ahead of its peers.
 fn small_raise(district: District, flow: Flow, rank: Size) -> Flow? {
+  proved require is_within_rights(district, flow.permits)
+  claim if result is some(trial) { is_within_rights(district, trial.permits) }
+
   (had, amount) = (flow.permits[rank], district.demands[rank].amount)
   has_chain = cut_in_chain(district, flow, rank) is not none
   var tried = had

@@ -35,3 +35,16 @@ pub proof fn cuts_name_earlier_lines(district: District, allocation: Allocation)
     }
   }
 }
+
+pub proof fn shares_name_one_date(district: District, same_date: SameDate, allocation: Allocation) {
+  require is_fair(district, allocation), lists_peers(district.peers, district.demands, same_date)
+
+  claim names_only_peers(allocation.permits, same_date)
+
+  first = allocation.minimum_flows.size
+  prove every rank, demand in district.demands {
+    if demand.purpose is :diversion(right) {
+      rank >= first and is_permit_for(right, allocation.permits[rank - first])
+    }
+  }
+}
