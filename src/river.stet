@@ -104,8 +104,10 @@ fn starts_of_runs(next: [Size?]) -> List<Size> {
 
   var first_above = List<Size>.filled_by(next.size, place => place)
   for place, below in next {
-    // No run holds a place that drains elsewhere, and each holds those of the tributaries so far.
+    // No run holds a place that drains elsewhere.
     invariant every to, first in first_above { first <= to and stays_above(next, first, to) }
+
+    // Each run holds those of the tributaries so far.
     invariant every from in 0..place {
       if next[from] is some(to) { first_above[to] <= first_above[from] }
     }
