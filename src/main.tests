@@ -2,6 +2,8 @@ import server/scenarios { CommandResult, run_command }
 
 const example: Str = embed "../examples/willow-river.json"
 const example_report: Str = embed "../examples/willow-river.txt"
+const shared_example: Str = embed "../examples/cedar-creek.json"
+const shared_report: Str = embed "../examples/cedar-creek.txt"
 
 fn with_tool(scene: fn()) {
   scenarios.run(main, autostart: false, files: [("willow.json", example)], scene)
@@ -20,6 +22,35 @@ test "--json prints the library's answer" with scenarios {
     expect json.decode<allocation.Allocation>(printed) == allocate(json.decode<Basin>(example))
     expect json.parse(printed).at("permits").item(2).at("cut").at("left_for").at("right").text()
       == "Pioneer Ditch"
+  })
+}
+
+test "the example that shares is reported" with scenarios {
+  with_tool(() => {
+    expect run_command("", input: shared_example) == CommandResult { stdout: shared_report }
+  })
+}
+
+test "as_listed is the same as leaving same_date out" with scenarios {
+  with_tool(() => {
+    listed = run_command("", input: shared_example.replace(`"shared"`, `"as_listed"`))
+    expect listed == run_command("", input: shared_example.replace(`"same_date": "shared",`, ""))
+    expect listed.stdout.lines()[1..4].map(line => line.words().list()[6]) == ["120", "44", "0"]
+  })
+}
+
+test "--json names the right that a cut is shared with" with scenarios {
+  basin =
+    `{"same_date":"shared","junctions":[{"name":"Ford","inflow":999999999999999999}],"rights":[`
+      + `{"name":"Alder","date":"1889-05-01","at":"Ford","amount":999999999999999999},`
+      + `{"name":"Birch","date":"1889-05-01","at":"Ford","amount":1000000000000000000}]}`
+  (index, permitted, peer) =
+    each((0, 499_999_999_999_999_999, "Birch"), (1, 500_000_000_000_000_000, "Alder"))
+  with_tool(() => {
+    printed = json.parse(run_command("--json", input: basin).stdout)
+    permit = printed.at("permits").item(index)
+    expect permit.at("permitted").int() == permitted
+    expect permit.at("cut").at("shared_with").at("right").text() == peer
   })
 }
 
