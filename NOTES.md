@@ -1,7 +1,9 @@
 # Notes
 
 ## Open questions about the spec
-None.
+- **With sharing, may a right skip a unit that rounding makes costly?** One more unit can cost a senior or a peer a unit where two more cost nothing. For now the right is passed over, and once its peers can go no farther it may draw whatever costs nobody a whole unit, as a junior may. So its share can end up the larger. Otherwise a ditch that returns just what the river would deliver could be stopped at its first few units, for nobody's gain.
+- **With sharing, must the units go out strictly one at a time?** For speed they go out in strides of up to a 64th of a right. That only matters where ditches go around losses and several answers meet the rules (README.md, Limits).
+- **Which comes first, "seconds at most" or the junior's largest harmless permit?** For now the permit does, so a return that's within a hair of what the river would deliver can still take minutes at large amounts, shared or not (README.md, Limits).
 
 ## Rules that must always hold
 1. Water balances exactly at every junction, in whole units.
@@ -31,7 +33,7 @@ None.
 - A right's share is its permit divided by its amount, at the headgate, compared exactly. Among rights of one date, anywhere in the basin, the next unit is owed to the one with the smallest share so far, and on a tie to the one listed first. A unit that's owed earlier is senior to one owed later.
 - A right that can't have its next unit is passed over, and the others go on. A right of amount 0 takes no part.
 - Minimum flows and older rights come first. Younger rights get only what no right of the date can use. Releases aren't shared.
-- A cut's reason is about one more unit, with the other rights of its date served their permits first. A reason that names a minimum flow or an older right comes before "shared with".
-- "Shared with" names the right with the largest share whose shutdown alone would free the unit, and the first listed on a tie. If no single shutdown would, it names any that stands in the way.
+- A cut's reason is about one more unit, with the other rights of its date served their permits first. A reason that names a minimum flow or an older right comes before "shared with", even if it takes the shutdown of several older rights to bring the unit.
+- "Shared with" names the right with the largest share whose shutdown alone would free the unit, and the first listed on a tie. A unit is freed if it arrives, and no minimum flow, older right or other peer goes short. If no single shutdown would, it names any that stands in the way.
 - The rows keep their order. Where a reason picks the oldest or youngest among seniors of one date, the first listed counts as older.
 - Time mustn't grow in step with the amounts. 200 rights on five dates, along 40 reaches that lose up to 3% each, take seconds at most.

@@ -1,6 +1,6 @@
 # River Rights in Drought
 
-A library, with a small command, that tells a water commissioner who may draw from a branching river today. It serves minimum flows and then rights, oldest first. It counts returned water, cuts a junior only if a senior would get the water, and names who is behind every cut.
+A library, with a small command, that tells a water commissioner who may draw from a branching river today. It serves minimum flows and then rights, oldest first, and can share a shortage among rights of one date. It counts returned water, cuts a junior only if a senior would get the water, and names who is behind every cut.
 
 ## The command
 
@@ -25,13 +25,14 @@ Mesa Farm is the youngest, but isn't cut, since none of its water would get out 
 | left for X | It's at the headgate, but X would go without it. |
 | taken by X | X diverts it first. |
 | carried past for X | It goes by in a junior's ditch, and X needs that ditch's return flow. |
+| shared with X | X has the same date, and stands in the way. See [Sharing](#sharing). |
 | the river has no more | It wouldn't arrive even with every other headgate shut. |
 
 The exit code is 0 however dry the river is, 1 for a mistake in the basin, 2 for a wrong option or a file that can't be read, and 3 if output was lost.
 
 ## The basin
 
-It's a JSON object with three lists, as in [the example](examples/willow-river.json). Only `junctions` is required, and a misspelled field is refused.
+It's a JSON object with three lists, as in [the example](examples/willow-river.json). It may also say `same_date`, as below. Only `junctions` is required, and a misspelled field is refused.
 
 | List | Required | Optional |
 |-|-|-|
@@ -40,6 +41,21 @@ It's a JSON object with three lists, as in [the example](examples/willow-river.j
 | `releases` | `owner`, `from`, `to`, `amount` | |
 
 Amounts are whole numbers in any one unit, and the basin's water can add up to 10^18. Percentages have up to two decimal places. Each loss and return is rounded to the nearest unit, with a half going up, so choose a unit that's small enough not to argue over.
+
+## Sharing
+
+Rights of one date are served as they're listed, unless the basin says `"same_date": "shared"`. The only other value is `"as_listed"`. In the library, that's `same_date: :shared`. [This basin](examples/cedar-creek.json) shares:
+
+    Right        Date        At             Wanted  May draw  Returns  Why no more
+    Alder Ditch  1889-05-01  Upper Ford        120        60       15  shared with Birch Ditch
+    Birch Ditch  1889-05-01  Lower Ford        100        50        0  shared with Alder Ditch
+    Cedar Ditch  1889-05-01  Lower Ford         42        21        0  shared with Alder Ditch
+    Spring Farm  1889-05-01  Spring Branch      30         6        0  the river has no more
+    Newcomer     1950-03-01  Upper Ford         15         0        0  left for Cedar Ditch
+
+A right's share is its permit divided by its amount. The next unit is owed to the right with the smallest share, or the first listed on a tie, and a unit that's owed earlier is senior to one owed later. So the three ditches each get half. Spring Farm's branch has run dry, so it's passed over and holds nobody back.
+
+A cut's reason is about one more unit, with the other rights of the date, its peers, served their permits first. It names a minimum flow or an older right if it can. Otherwise "shared with" names the peer with the largest share whose shutdown alone would free the unit, or failing that, any peer that stands in the way. In JSON it's `{"shared_with": {"right": "Birch Ditch"}}`.
 
 ## The library
 
@@ -62,23 +78,35 @@ test "the README's library example" {
 }
 ```
 
-Inside, `river` and `district` check the basin and put it in order, and `flow` and `storage` move the water. `settlement` hears each demand in turn, and `rulings` decides its case, with what-ifs from `trials`, `chains` and `calls`. `trades` skips ahead when the same grants keep repeating. Four modules are only for the claims: `supplies` defines the water that any permits leave at each headgate, `reasons` what each reason means, `harms` what follows from that, and `promises` what `allocate`'s answer has to say.
+Inside, `river` and `district` check the basin and put it in order, and `flow` and `storage` move the water. `settlement` hears each demand in turn, and `rulings` decides its case, with what-ifs from `trials`, `chains` and `calls`. `trades` skips ahead when the same grants keep repeating. For a date that's shared, `shares` puts the units in order, `turns` hears the rights, `strides` gives them many turns at once and `objections` explains their cuts. Five modules are only for the claims: `supplies` defines the water that any permits leave at each headgate, `reasons` and `shared_reasons` what each reason means, `harms` what follows from that, and `promises` what `allocate`'s answer has to say.
 
 ## What's proved
 
-These hold of `allocate`'s answer, for every basin that it accepts, whenever the work finishes.
+These hold of `allocate`'s answer, for every basin that it accepts, shared or not, whenever the work finishes.
 
-- The river has just the basin's junctions, joined as they were given. Every right has one permit, under its own name. Minimum flows come first, then rights by date, and rights of one date as they were listed.
+- The river has just the basin's junctions, joined as they were given. Every right has one permit, under its own name. Minimum flows come first, then rights by date, and the rows of one date are as they were listed.
 - Natural water balances exactly at every junction, with each headgate taking just its permit. What arrives, returns and is lost is just what the reaches and rights account for, and no flow is negative.
 - Nobody is permitted more than their right, or water that isn't there. A minimum flow's `flowing` is what really passes its junction.
-- A right has a reason exactly when it's cut, and a reason only names a senior.
-- Shutting down all of its juniors wouldn't let a short right or minimum flow have exactly one more unit, except at a senior's expense. That's all that is proved of "older rights first". It says little where a senior lives on a junior's return flow, and there the rule is only tested.
-- Each reason is true of one more unit. "Would" means by the inflows, losses, returns and other permits, worked out apart from the program's own routing.
+- A right has a reason exactly when it's cut, and a reason other than "shared with" only names a minimum flow or an earlier row.
+- Shutting down all of its juniors wouldn't let a short right or minimum flow have exactly one more unit, except at a senior's or a peer's expense. That's all that is proved of "older rights first". It says little where a senior lives on a junior's return flow, and there the rule is only tested.
+- For a right that has no peer to share with, each reason is true of one more unit. "Would" means by the inflows, losses, returns and other permits, worked out apart from the program's own routing.
   - **Left for X:** the unit is at the headgate, X is at that junction or downstream, and X is the oldest who would go short if it were taken.
   - **Taken by X:** the unit doesn't arrive, X draws at that junction or upstream, and X is the youngest whose shutdown would bring it. If no single shutdown would, the headgates there and upstream are shut together, youngest first, and the unit arrives once X's is.
   - **Carried past for X:** the unit doesn't arrive. A junior's shutdown would bring it, in one of those two ways, but would leave X short. Some junior who draws at that junction or upstream does return water at X's junction or above it.
   - **The river has no more:** the unit doesn't arrive, and wouldn't with any one other headgate shut, or with all of them.
 - Each release is delivered less exactly the stated loss of each reach, whatever anyone draws. Stored water balances at every junction, what arrives is what left those above it less `lost`, and each junction's `released` and `delivered` are the totals of its releases.
+
+These are proved of sharing.
+
+- A right's peers are just the other rights of its date, and it has none unless the basin shares. "Shared with" always names one of them, who is drawing water.
+- A short right couldn't have exactly one more unit, even if every younger right were shut and every peer gave up all the units that are owed later. The unit wouldn't arrive, or one that's owed earlier would be lost. That's all that is proved of "pro rata". It too says little where someone lives on the return flow of those later units.
+- Whoever would go without the unit is at the right's junction or downstream, and would really have less water.
+- Each reason is true of one more unit, with the peers served first.
+  - **Left for X:** the unit is at the headgate, and X is the oldest who would go short. X isn't a peer.
+  - **Taken by X:** the unit doesn't arrive, and would once X was shut, alone or after younger headgates. X is older, and draws at that junction or upstream.
+  - **Carried past for X:** the unit doesn't arrive. A younger right's shutdown would bring it in one of those ways, but would leave X short. X is a minimum flow or an older right.
+  - **Shared with X:** the unit can't be had as things are. X's shutdown alone would free it, or X would go without it, or X keeps it from arriving in one of the last two ways.
+  - **The river has no more:** the unit doesn't arrive, and wouldn't with any one other headgate there or upstream shut, or with all of them.
 
 The proofs stop at `allocate`. That a chain of cuts stays within everyone's rights, and leaves no senior short, is checked on every call.
 
@@ -87,7 +115,8 @@ The proofs stop at `allocate`. That a chain of cuts stays within everyone's righ
 - Reading the basin, which basins are refused, and printing the answer.
 - Against a slow model, on random basins: that no larger permit of any size would be harmless, that no single junior's shutdown would free one more unit at no senior's expense, that the ditch behind "carried past for" returns its water below the headgate, and that stored water's losses are booked to the right reaches.
 - Against a linear program, on random basins with amounts up to a million: that no mix of partial cuts among the juniors would give a senior more. It allows for rounding: 20 units, plus what one unit at each junction is worth to that senior, and a mix may not use the last 20 units of a permit or of a junction's spare water.
-- That it finishes, on long rivers of 200 to 400 rights and with amounts up to 10^15. Indexes and overflow are checked at run time.
+- With sharing, against the slow model: that where nothing is returned, the permits are exactly those of handing out one unit at a time. With returns, that no larger permit would be harmless, and that no one peer or junior could free a unit by giving up its later ones. Also which of several true reasons is given: an older right before a peer, the youngest of those, and the peer with the largest share. The linear program is run on shared basins too, with the larger shares among the juniors.
+- That it finishes, on long rivers of 200 to 400 rights and with amounts up to 10^15, and that 200 rights that share are quick. Indexes and overflow are checked at run time.
 
 ## Limits
 
@@ -100,3 +129,7 @@ Nor does it try every set of shutdowns to find who is behind a cut. Where no one
 A bushy river takes about 0.2 s with 1,000 rights, 2 s with 3,000 and 35 s with 10,000. One losing stem with ditches around its reaches takes about 1 s with 200 rights, 5 s with 400 and one or two minutes with 1,000.
 
 A ditch that returns very slightly less than the river would deliver is slow to settle, if amounts are large. With a billion units, returning 99.8% around two losses of 0.1% takes about 10 s, and 99.98% around two of 0.01% takes more than three minutes. A larger unit avoids that.
+
+With sharing, those limits apply between units. Units go out in strides of up to a 64th of a right. Where ditches go around losses, that can lead to another of the answers that meet the rules than going one unit at a time would. On random rivers with heavy losses, six in a hundred differed by more than two units, and one or two in a hundred by over 2% of the largest right. On such rivers a right that's passed over by rounding can also stay behind its peers, once a senior has come to live on their return flow.
+
+200 rights that share on five dates, along 40 reaches that lose up to 3% each, take under half a second in hundreds or in billions, if returns are at most 60%. With returns of up to 100%, half a second is typical, and the slowest of 300 such rivers in billions took 9 s. Larger basins are slower than if they didn't share: on five dates, a losing stem with 400 rights takes about 40 s, and a bushy river with 3,000 about a minute.
