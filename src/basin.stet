@@ -26,7 +26,17 @@ pub data Junction {
   loss_percent: Percent = 0,  // The part of the flow that the reach loses.
 }
 
-pub data Right { name: Name, date: time.Date, at: Name, amount: Units, returns: Return? = none }
+pub data Right {
+  name: Name,
+  date: time.Date,
+  at: Name,
+  amount: Units,
+  minimum_draw: MinimumDraw = 0,
+  returns: Return? = none,
+}
+
+// The least that a ditch can use. Its upper limit is the right's amount, which `allocate` checks.
+pub type MinimumDraw = Int where it >= 0
 
 // The part of a diversion that comes back to the river, farther downstream.
 pub data Return { at: Name, percent: Percent }
@@ -40,6 +50,7 @@ pub type Problem =
   | no_outlet(Text)
   | loss_at_outlet(Text)
   | repeated_right(Text)
+  | minimum_draw_too_large(Text)
   | return_not_downstream(Text)
   | owner_not_downstream(Text)
   | too_much_water
@@ -52,6 +63,7 @@ Problem is Shown {
       :no_outlet(name) => "the river runs in a circle below \"{name}\""
       :loss_at_outlet(name) => "\"{name}\" has a loss, but doesn't flow anywhere"
       :repeated_right(name) => "two rights are named \"{name}\""
+      :minimum_draw_too_large(name) => "\"{name}\" has a minimum draw that's larger than its amount"
       :return_not_downstream(name) =>
         "\"{name}\" has to return its water downstream of its headgate"
       :owner_not_downstream(name) =>

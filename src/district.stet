@@ -196,6 +196,7 @@ fn demand_of(river: River, right: Right) -> Demand {
     is_demand_of(river, result, right) and returns_downstream(river, result)
   }
 
+  if right.minimum_draw > right.amount { fail Problem.minimum_draw_too_large(right.name) }
   place = river.place_of(right.at)
   var demand = Demand { purpose: :diversion(right), place, amount: right.amount }
   if right.returns is some(returns) {

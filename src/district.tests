@@ -50,6 +50,12 @@ test "a right needs a name of its own, and junctions that exist" {
   expect District(forked([right("a", 1900, "east", 1, (50, "sea"))])) fails :unknown_junction("sea")
 }
 
+test "a minimum draw can be as large as the right, and no larger" {
+  held = right("a", 1900, "east", 40)
+  expect District(forked([Right { ..held, minimum_draw: 40 }])).demands.size == 2
+  expect District(forked([Right { ..held, minimum_draw: 41 }])) fails :minimum_draw_too_large("a")
+}
+
 test "water can't return upstream, on another branch or where it was taken" {
   (at, to) = each(("mouth", "east"), ("east", "west"), ("east", "east"))
   expect District(forked([right("a", 1900, at, 1, (50, to))])) fails :return_not_downstream("a")

@@ -80,6 +80,32 @@ test "same_date has to be one of its two words" with scenarios {
   })
 }
 
+fn with_minimum_draw(value: Str) -> Text {
+  `{"junctions":[{"name":"Ford","inflow":60}],"rights":[`
+    + `{"name":"Hill Ditch","date":"1910-05-01","at":"Ford","amount":40,"minimum_draw":`
+    + value
+    + "}]}"
+}
+
+test "a minimum draw that's larger than its right is a mistake that names the right"
+    with scenarios {
+  value = each("41", "2000000000000000000")
+  with_tool(() => {
+    expect run_command("", input: with_minimum_draw(value)) == CommandResult {
+      exit_code: 1,
+      stderr: "river-rights: \"Hill Ditch\" has a minimum draw that's larger than its amount\n",
+    }
+  })
+}
+
+test "any other bad minimum draw names the field" with scenarios {
+  value = each("-1", "1.5", `"10"`, "true", "null", "[10]")
+  with_tool(() => {
+    ended = run_command("", input: with_minimum_draw(value))
+    expect ended.exit_code == 1 and ended.stdout == "" and ended.stderr.contains("minimum_draw")
+  })
+}
+
 test "a missing file has an exit code of its own" with scenarios {
   with_tool(() => {
     expect run_command("x")
