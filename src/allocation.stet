@@ -12,8 +12,9 @@ import ./promises {
 }
 import ./river { River }
 import ./rulings { Refusal }
-import ./settlement { Settlement, is_settled, settle }
+import ./settlement { Settlement, is_settled }
 import ./storage
+import ./trickles { Day, settle_day }
 
 pub data Allocation {
   permits: List<Permit>,  // Oldest first.
@@ -31,10 +32,11 @@ pub data Permit {
   wanted: Int,
   permitted: Int,
   returned: Int,
-  cut: Cut?,  // None if the right gets all that it wants.
+  too_little: Int?,  // What it would have had, if it's shut for want of its minimum draw.
+  cut: Cut?,         // None if the right gets all that it wants.
 }
 
-// Why a right can't have one more unit than it's permitted.
+// Why a right can't have one more unit than it's permitted, or than it would have had.
 pub type Cut =
   | left_for(Senior)          // The water is there, but this senior would go without it.
   | carried_past_for(Senior)  // It goes by in a junior's ditch, whose return this senior needs.
@@ -79,13 +81,12 @@ pub fn allocate(basin: Basin) -> Allocation uses nothing {
 
   district = District(basin)
   (deliveries, ledger) = deliver(district.river, basin.releases)
-  settlement = settle(district)
+  day = settle_day(district)
+  settlement = day.settlement
   minimum_count = district.demands.size - basin.rights.size
   minimum_flows = List.filled_by(minimum_count, rank => minimum_flow_of(district, settlement, rank))
-  permits = List.filled_by(
-    basin.rights.size,
-    index => permit_of(district, settlement, minimum_count + index),
-  )
+  permits =
+    List.filled_by(basin.rights.size, index => permit_of(district, day, minimum_count + index))
 
   balances = List.filled_by(district.river.junctions.size, place => Balance {
     junction: district.river.junctions[place].name,
@@ -139,16 +140,18 @@ fn minimum_flow_of(district: District, settlement: Settlement, rank: Size) -> Mi
   }
 }
 
-fn permit_of(district: District, settlement: Settlement, rank: Size) -> Permit {
-  proved require is_settled(district, settlement), rank < district.demands.size
-  claim is_true_permit(district, settlement.flow.permits, rank, result)
-  claim result.permitted == settlement.flow.permits[rank]
+fn permit_of(district: District, day: Day, rank: Size) -> Permit {
+  proved require is_settled(district, day.settlement), rank < district.demands.size
+  claim is_true_permit(district, day.settlement.flow.permits, rank, result)
+  claim result.permitted == day.settlement.flow.permits[rank]
 
   :diversion(right) = district.demands[rank].purpose else panic("rights come after minimum flows")
-  permitted = settlement.flow.permits[rank]
+  permitted = day.settlement.flow.permits[rank]
   returned = district.demands[rank].returned(permitted)
-  cut: Cut? = match settlement.standings[rank] {
+  trickle = day.trickles[rank]
+  cut: Cut? = match day.settlement.standings[rank] {
     :served => none
+    :shut => cut_of(district, trickle?.refusal else panic("a right is only shut for a trickle"))
     :refused(refusal) => cut_of(district, refusal)
     :unheard | :reopened(_) | :passed_over | :put_off | :recalled =>
       panic("a settlement hears every demand")
@@ -161,6 +164,7 @@ fn permit_of(district: District, settlement: Settlement, rank: Size) -> Permit {
     wanted: right.amount,
     permitted,
     returned,
+    too_little: trickle?.amount,
     cut,
   }
 }

@@ -235,6 +235,13 @@ pub fn Peers.has(self, rank: Int) -> Bool { @first <= rank <= @last }
 pub fn Demand.diverts(self) -> Bool { @purpose is :diversion(_) }
 pub fn Demand.diverts_at(self, place: Int) -> Bool { @diverts() and @place == place }
 
+pub fn Demand.minimum_draw(self) -> Int {
+  if @purpose is :diversion(right) { right.minimum_draw } else { 0 }
+}
+
+// Whether a permit is some water, but too little to use.
+pub fn Demand.is_trickle(self, permit: Int) -> Bool { 0 < permit < @minimum_draw() }
+
 // How much comes back to the river, if it diverts this amount.
 pub fn Demand.returned(self, diverted: Int) -> Int {
   if @returns is some(returns) { share(diverted, returns.percent) } else { 0 }

@@ -29,6 +29,8 @@ pub fn right(
   }
 }
 
+pub fn needing(minimum_draw: Units, held: Right) -> Right { Right { ..held, minimum_draw } }
+
 // These often cancel out, as a loss of 10% does with a return of 90%, which leaves rounding to
 // decide.
 const percents: List<Percent> = [0, 0, 10, 25, 33.33, 50, 50, 75, 90, 100]

@@ -80,6 +80,60 @@ test "same_date has to be one of its two words" with scenarios {
   })
 }
 
+test "a shut right's row says what it would have had, and it still gets its release"
+    with scenarios {
+  basin = `{"junctions":[{"name":"Ford","inflow":53,"flows_to":"Town"},{"name":"Town"}],"rights":[`
+    + `{"name":"Town Canal","date":"1880-05-01","at":"Town","amount":50},`
+    + `{"name":"Hill Ditch","date":"1910-05-01","at":"Ford","amount":40,"minimum_draw":10,`
+    + `"returns":{"at":"Town","percent":40}}],`
+    + `"releases":[{"owner":"Hill Ditch","from":"Ford","to":"Town","amount":4}]}`
+  stdout = """
+    Right       Date        At    Wanted  May draw  Returns  Why no more
+    Town Canal  1880-05-01  Town      50        50        0
+    Hill Ditch  1910-05-01  Ford      40         0        0  5 is too little to use; left for Town Canal
+
+    Natural water at  Inflow  Arriving  Returned  Diverted  Leaving  Lost below
+    Ford                  53         0         0         0       53           0
+    Town                   0        53         0        50        3           0
+
+    Release for  From  To    Released  Lost  Delivered
+    Hill Ditch   Ford  Town         4     0          4
+
+    Stored water at  Released  Arriving  Delivered  Leaving  Lost below
+    Ford                    4         0          0        4           0
+    Town                    0         4          4        0           0
+
+    """
+  with_tool(() => {
+    expect run_command("", input: basin) == CommandResult { stdout }
+  })
+}
+
+test "a large trickle is written with commas" with scenarios {
+  basin = `{"junctions":[{"name":"Ford","inflow":21200,"flows_to":"Town"},`
+    + `{"name":"Town","minimum_flow":20000}],"rights":[`
+    + `{"name":"Hill Ditch","date":"1910-05-01","at":"Ford","amount":9000,"minimum_draw":1201}]}`
+  with_tool(() => {
+    expect run_command("", input: basin).stdout
+      .lines()[1]
+      .ends_with("0  1,200 is too little to use; left for the minimum flow at Town")
+  })
+}
+
+test "--json has too_little just before the cut, and only for a right that's shut" with scenarios {
+  basin = `{"junctions":[{"name":"Ford","inflow":24,"flows_to":"Town","loss_percent":25},`
+    + `{"name":"Town"}],"rights":[`
+    + `{"name":"Hill Ditch","date":"1880-05-01","at":"Ford","amount":20,"minimum_draw":5},`
+    + `{"name":"Town Canal","date":"1910-05-01","at":"Town","amount":30,"minimum_draw":4}]}`
+  with_tool(() => {
+    printed = run_command("--json", input: basin).stdout.words().list().join("")
+    expect printed.count("too_little") == 1
+    expect printed.contains(
+      `"permitted":0,"returned":0,"too_little":3,"cut":{"taken_by":{"right":"HillDitch"}}`
+    )
+  })
+}
+
 fn with_minimum_draw(value: Str) -> Text {
   `{"junctions":[{"name":"Ford","inflow":60}],"rights":[`
     + `{"name":"Hill Ditch","date":"1910-05-01","at":"Ford","amount":40,"minimum_draw":`

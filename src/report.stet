@@ -19,14 +19,19 @@ pub fn report(allocation: Allocation) -> Text {
 
 fn permit_table(permits: [Permit]) -> Text {
   rows = permits.map(permit => {
-    reason = if permit.cut is some(cut) { describe(cut) } else { "" }
     row(
       [permit.right, "{permit.date}", permit.at],
       [permit.wanted, permit.permitted, permit.returned],
-    ) + [reason]
+    ) + [why_no_more(permit)]
   })
 
   layout(["Right", "Date", "At"], ["Wanted", "May draw", "Returns"], rows, remark: "Why no more")
+}
+
+fn why_no_more(permit: Permit) -> Text {
+  cut = permit.cut else return ""
+  trickle = permit.too_little else return describe(cut)
+  "{trickle.with_commas()} is too little to use; {describe(cut)}"
 }
 
 fn describe(cut: Cut) -> Text {

@@ -12,6 +12,7 @@ import ./turns { has_only_scraps, hear_passed_over, take_turn }
 pub type Standing =
   | unheard
   | served
+  | shut  // It would only get a trickle, so it has no permit and isn't heard.
   | refused(Refusal)
   | reopened(Refusal)  // A later grant may have made the refusal out of date.
   | passed_over  // It can't take its turn, and is heard in full once its peers have had theirs.
@@ -43,29 +44,38 @@ pub spec fn is_settled(district: District, settlement: Settlement) -> Bool {
     and every rank, standing in settlement.standings {
       match standing {
         :served => permits[rank] == district.demands[rank].amount
+        :shut => permits[rank] == 0
         :refused(refusal) => is_justified(district, permits, rank, refusal)
         :unheard | :reopened(_) | :passed_over | :put_off | :recalled => false
       }
     }
 }
 
+pub fn settle(district: District) -> Settlement {
+  count = district.demands.size
+  resettle(district, List.filled(count, 0), List.filled(count, false))
+}
+
+// Goes on from these permits, without the rights that are shut.
+//
 // This ends because each grant gives one demand more and takes no unit that's senior, so the units
 // that are held only ever rise in dictionary order. A leap repeats such a rise.
-pub fn settle(district: District) -> Settlement {
+pub fn resettle(district: District, permits: [Int], is_shut: [Bool]) -> Settlement {
   claim is_settled(district, result)
 
-  var flow = route(district, List.filled(district.demands.size, 0))
+  var flow = trimmed(district, permits, is_shut)
   var trades = Trades(district), is_first_round = true
   loop {
     invariant is_deliverable(district, flow)
 
-    var standings = List.filled(district.demands.size, Standing.unheard), has_granted = false
+    var standings = is_shut.map(shut => if shut { Standing.shut } else { Standing.unheard })
+    var has_granted = false
     while next_to_hear(district, flow, standings) is some(rank) {
       invariant has_granted or every heard, standing in standings {
         match standing {
           :served => flow.permits[heard] == district.demands[heard].amount
           :refused(refusal) => is_justified(district, flow.permits, heard, refusal)
-          :unheard | :passed_over => true
+          :unheard | :shut | :passed_over => true
           :reopened(_) | :put_off | :recalled => false
         }
       }
@@ -103,9 +113,9 @@ pub fn settle(district: District) -> Settlement {
       match ruling {
         :refused(refusal) => standings[rank] = :refused(refusal)
         :granted(trial) => {
-          var granted = trimmed(district, trial.permits)
+          var granted = trimmed(district, trial.permits, is_shut)
           if trades.leap(district, rank, granted.permits) is some(later) {
-            granted = trimmed(district, later)
+            granted = trimmed(district, later, is_shut)
           }
 
           reopen(edit standings, district, flow, granted)
@@ -150,10 +160,11 @@ fn waiting_peers(district: District, standings: [Standing], rank: Size) -> List<
 fn wants_turn(standing: Standing) -> Bool { standing is :unheard | :reopened(_) | :recalled }
 
 // Lowers each permit to what it receives, since a grant may have taken a junior's water.
-fn trimmed(district: District, permits: List<Int>) -> Flow {
-  proved require is_within_rights(district, permits)
+fn trimmed(district: District, granted: [Int], is_shut: [Bool]) -> Flow {
+  proved require is_within_rights(district, granted)
   claim is_deliverable(district, result)
 
+  permits = List.filled_by(granted.size, rank => if is_shut[rank] { 0 } else { granted[rank] })
   flow = route(district, permits)
   received = List.filled_by(permits.size, rank => flow.received(rank))
   prove every rank in 0..permits.size {
@@ -197,7 +208,7 @@ fn reopen(edit standings: List<Standing>, district: District, before: Flow, afte
           or (refusal is :shared_with(_) and may_share_more)
         if has_changed or may_get_more { standing = :reopened(refusal) }
       }
-      :unheard | :reopened(_) | :recalled => {}
+      :unheard | :shut | :reopened(_) | :recalled => {}
     }
   }
 }

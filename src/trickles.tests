@@ -1,0 +1,91 @@
+import ./allocation { Cut, allocate }
+import ./basin { Basin, Junction, Right, SameDate }
+import ./helpers { needing, outlet, reach, right }
+
+// A right's permit, what it would have had if it's shut, and its reason.
+type Row = (Int, Int?, Cut?)
+
+fn rows(
+  junctions: List<Junction>,
+  rights: List<Right>,
+  same_date: SameDate = :as_listed,
+) -> List<Row> {
+  allocate(Basin { junctions, rights, same_date }).permits
+    .map(permit => (permit.permitted, permit.too_little, permit.cut))
+}
+
+fn left_for(name: Str) -> Cut { :left_for(:right(name)) }
+fn taken_by(name: Str) -> Cut { :taken_by(:right(name)) }
+fn shared_with(name: Str) -> Cut { :shared_with(:right(name)) }
+
+test "a trickle is shut, exactly the minimum is enough, and nothing at all is an ordinary cut" {
+  (inflow, row) = each<(Int, Row)>(
+    (50, (0, none, left_for("town"))),
+    (51, (0, 1, left_for("town"))),
+    (59, (0, 9, left_for("town"))),
+    (60, (10, none, left_for("town"))),
+  )
+  rights = [
+    needing(50, right("town", 1880, "town", 50)),
+    needing(10, right("hill", 1910, "ford", 40)),
+  ]
+  expect rows([reach("ford", "town", inflow), outlet("town")], rights) == [(50, none, none), row]
+}
+
+test "a shut right's water goes to the oldest who can use it, and no cut names a shut right" {
+  rights = [
+    needing(10, right("oldest", 1880, "ford", 40)),
+    needing(9, right("older", 1890, "ford", 40)),
+    needing(8, right("young", 1900, "ford", 40)),
+    right("youngest", 1910, "ford", 40),
+  ]
+  expect rows([outlet("ford", 8)], rights)
+    == [(0, 8, :no_water), (0, 8, :no_water), (8, none, :no_water), (0, none, taken_by("young"))]
+}
+
+test "the older of two trickles is shut first, and the younger may then have enough" {
+  junctions = [reach("top", "mouth", 4), outlet("mouth", 3)]
+  rights = [needing(5, right("old", 1880, "top", 9)), needing(7, right("new", 1890, "mouth", 9))]
+  expect rows(junctions, rights) == [(0, 4, :no_water), (7, none, :no_water)]
+}
+
+test "a senior isn't shut if a junior's ditch brings it enough" {
+  junctions = [reach("top", "mouth", 100, loss: 95), outlet("mouth")]
+  rights = [
+    needing(50, right("town", 1880, "mouth", 80)),
+    right("ditch", 1890, "top", 100, (80, "mouth")),
+  ]
+  expect rows(junctions, rights) == [(80, none, none), (100, none, none)]
+}
+
+test "of peers with too little, the one with the smallest part of its minimum is shut first" {
+  rights = [
+    needing(30, right("Alder", 1889, "Ford", 40)),
+    needing(16, right("Birch", 1889, "Ford", 20)),
+  ]
+  expect rows([outlet("Ford", 30)], rights, :shared)
+    == [(30, none, :no_water), (0, 10, shared_with("Alder"))]
+  expect rows([outlet("Ford", 30)], rights.reversed(), :shared)
+    == [(0, 10, shared_with("Alder")), (30, none, :no_water)]
+}
+
+test "on a tie, the last listed is shut" {
+  scale = each(1, 10_000_000_000_000_000)
+  rights = [
+    needing(15 * scale, right("Birch", 1889, "Ford", 20 * scale)),
+    needing(30 * scale, right("Alder", 1889, "Ford", 40 * scale)),
+  ]
+  expect rows([outlet("Ford", 30 * scale)], rights, :shared)
+    == [(20 * scale, none, none), (0, 20 * scale, shared_with("Birch"))]
+}
+
+test "a peer on a dry wash is shut, and the others share as before" {
+  junctions = [reach("Wash", "Ford", 6, loss: 100), outlet("Ford", 80)]
+  rights = [
+    needing(50, right("Alder", 1889, "Ford", 100)),
+    needing(20, right("Birch", 1889, "Ford", 60)),
+    needing(8, right("Mesa", 1889, "Wash", 30)),
+  ]
+  expect rows(junctions, rights, :shared)
+    == [(50, none, shared_with("Birch")), (30, none, shared_with("Alder")), (0, 6, :no_water)]
+}
