@@ -164,7 +164,7 @@ fn permit_of(district: District, day: Day, rank: Size) -> Permit {
     wanted: right.amount,
     permitted,
     returned,
-    too_little: trickle?.amount,
+    too_little: trickle.map(had => had.permits[rank]),
     cut,
   }
 }

@@ -89,3 +89,59 @@ test "a peer on a dry wash is shut, and the others share as before" {
   expect rows(junctions, rights, :shared)
     == [(50, none, shared_with("Birch")), (30, none, shared_with("Alder")), (0, 6, :no_water)]
 }
+
+test "each shut right's row says what it would have had, with the others still shut" {
+  rights = ["Alder", "Birch", "Cedar"].map(name => needing(25, right(name, 1889, "Ford", 100)))
+  expect rows([outlet("Ford", 30)], rights, :shared)
+    == [(30, none, :no_water), (0, 15, shared_with("Alder")), (0, 15, shared_with("Alder"))]
+  expect rows([outlet("Ford", 20)], rights, :shared)
+    == [(0, 20, :no_water), (0, 20, :no_water), (0, 20, :no_water)]
+}
+
+test "a right isn't held back for a peer that's shut later" {
+  rights = [
+    needing(10, right("garden", 1889, "Ford", 10)),
+    needing(90, right("canal", 1889, "Ford", 100)),
+    right("junior", 1900, "Ford", 30),
+  ]
+  expect rows([outlet("Ford", 33)], rights, :shared)
+    == [(10, none, none), (0, 30, shared_with("garden")), (23, none, taken_by("garden"))]
+}
+
+test "if only one of two shut peers can be opened, it's the one that was nearer to enough" {
+  rights = [
+    needing(20, right("Alder", 1889, "Ford", 20)),
+    needing(19, right("Birch", 1889, "Ford", 20)),
+    needing(90, right("canal", 1889, "Ford", 200)),
+  ]
+  expect rows([outlet("Ford", 24)], rights, :shared).map(row => row.0) == [0, 20, 0]
+}
+
+test "a senior is opened once a junior's shutdown lets a ditch bring it enough" {
+  junctions = [reach("top", "mouth", 50, loss: 100), outlet("mouth", 2)]
+  rights = [
+    needing(10, right("town", 1880, "mouth", 40)),
+    needing(60, right("farm", 1890, "top", 60)),
+    right("ditch", 1900, "top", 50, (80, "mouth")),
+  ]
+  expect rows(junctions, rights) == [(40, none, none), (0, 50, :no_water), (50, none, none)]
+}
+
+test "a senior that lived on a trickle's return is shut too, or has an ordinary cut" {
+  (inflow, town) = each<(Int, Row)>((0, (0, none, :no_water)), (3, (0, 3, :no_water)))
+  junctions = [reach("top", "mouth", 8, loss: 100), outlet("mouth", inflow)]
+  rights = [
+    needing(each(5, 20), right("town", 1880, "mouth", 40)),
+    needing(10, right("ditch", 1890, "top", 50, (100, "mouth"))),
+  ]
+  expect rows(junctions, rights) == [town, (0, 8, :no_water)]
+}
+
+test "a senior stays shut if it could only have enough by leaving a ditch a trickle" {
+  junctions = [reach("top", "mouth", 100, loss: 90), outlet("mouth", minimum: 5)]
+  rights = [
+    needing(60, right("farm", 1880, "top", 100)),
+    needing(10, right("ditch", 1890, "top", 100, (100, "mouth"))),
+  ]
+  expect rows(junctions, rights) == [(0, 54, :left_for(:minimum_flow("mouth"))), (100, none, none)]
+}
