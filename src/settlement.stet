@@ -6,6 +6,7 @@ import ./rulings { Refusal, Ruling, hear, is_justified }
 import ./shares { is_owed_first }
 import ./supplies { can_be_met, same_supply, supply_under }
 import ./trades { Trades }
+import ./trials { first_short, with_one_more, with_permit }
 import ./turns { has_only_scraps, hear_passed_over, take_turn }
 
 // The last three are only for rights that share.
@@ -51,84 +52,150 @@ pub spec fn is_settled(district: District, settlement: Settlement) -> Bool {
     }
 }
 
+// A round that's `about` one right gives the others only what's quick to find.
+type Round = first | later | about(Size)
+
 pub fn settle(district: District) -> Settlement {
   count = district.demands.size
   resettle(district, List.filled(count, 0), List.filled(count, false))
 }
 
 // Goes on from these permits, without the rights that are shut.
-//
-// This ends because each grant gives one demand more and takes no unit that's senior, so the units
-// that are held only ever rise in dictionary order. A leap repeats such a rise.
 pub fn resettle(district: District, permits: [Int], is_shut: [Bool]) -> Settlement {
   claim is_settled(district, result)
 
-  var flow = trimmed(district, permits, is_shut)
-  var trades = Trades(district), is_first_round = true
+  unheard = is_shut.map(shut => if shut { Standing.shut } else { Standing.unheard })
+  var flow = trimmed(district, permits, unheard)
+  var trades = Trades(district), round = Round.first
   loop {
-    invariant is_deliverable(district, flow)
-
-    var standings = is_shut.map(shut => if shut { Standing.shut } else { Standing.unheard })
-    var has_granted = false
-    while next_to_hear(district, flow, standings) is some(rank) {
-      invariant has_granted or every heard, standing in standings {
-        match standing {
-          :served => flow.permits[heard] == district.demands[heard].amount
-          :refused(refusal) => is_justified(district, flow.permits, heard, refusal)
-          :unheard | :shut | :passed_over => true
-          :reopened(_) | :put_off | :recalled => false
-        }
-      }
-
-      if flow.permits[rank] == district.demands[rank].amount {
-        standings[rank] = :served
-        continue
-      }
-
-      is_rehearing = standings[rank] is :reopened(_) | :recalled
-      if is_first_round and is_rehearing and has_only_scraps(district, flow, rank) {
-        standings[rank] = :put_off
-        continue
-      }
-
-      // Most reopened cases come to nothing, and a hearing is slow. What only rounding would
-      // allow can wait for the next round.
-      if standings[rank] is :reopened(refusal) and cut_in_chain(district, flow, rank) is none {
-        standings[rank] = :refused(refusal)
-        continue
-      }
-
-      ruling: Ruling = if not district.shares(rank) {
-        hear(district, flow, rank)
-      } else if standings[rank] is :passed_over {
-        hear_passed_over(district, flow, rank)
-      } else if take_turn(district, flow, rank, waiting_peers(district, standings, rank))
-          is some(trial) {
-        :granted(trial)
-      } else {
-        standings[rank] = :passed_over
-        continue
-      }
-
-      match ruling {
-        :refused(refusal) => standings[rank] = :refused(refusal)
-        :granted(trial) => {
-          var granted = trimmed(district, trial.permits, is_shut)
-          if trades.leap(district, rank, granted.permits) is some(later) {
-            granted = trimmed(district, later, is_shut)
-          }
-
-          reopen(edit standings, district, flow, granted)
-          flow = granted
-          has_granted = true
-        }
-      }
-    }
+    var standings = copy unheard
+    has_granted = hear_round(district, edit flow, edit standings, edit trades, round)
 
     // A grant can leave an earlier refusal out of date, so only a round with none is final.
     if not has_granted { return Settlement { flow, standings } }
-    is_first_round = false
+    round = :later
   }
+}
+
+// The same, but many times quicker, for when only one right has been shut or opened since an
+// `earlier` settlement. It's only final for that right, since others may be owed what rounding
+// hides.
+pub fn revise(
+  district: District,
+  earlier: Settlement,
+  permits: [Int],
+  rank: Size,
+  is_shut: Bool,
+) -> Settlement {
+  var standings = copy earlier.standings, trades = Trades(district)
+  if (standings[rank] is :shut) != is_shut {
+    for peer in district.peers[rank].first..=district.peers[rank].last {
+      if standings[peer] is not :shut { standings[peer] = :unheard }
+    }
+
+    standings[rank] = if is_shut { :shut } else { :unheard }
+  }
+
+  var flow = trimmed(district, permits, standings)
+  reopen(edit standings, district, earlier.flow, flow)
+  loop {
+    if not is_shut { summon(edit standings, district, flow, rank) }
+    has_granted = hear_round(district, edit flow, edit standings, edit trades, :about(rank))
+    if not has_granted { return Settlement { flow, standings } }
+  }
+}
+
+// Marks a right to be heard, and with it the seniors and peers that may have a call on its water.
+fn summon(edit standings: List<Standing>, district: District, flow: Flow, rank: Size) {
+  for other, edit standing in standings[..district.peers[rank].last + 1] {
+    if standing is not :refused(_) | :put_off { continue }
+    if is_owed_last_unit(district, flow, other, rank) {
+      standing = if district.shares(other) { :passed_over } else { :unheard }
+    } else if standing is :refused(refusal) {
+      standing = :reopened(refusal)
+    }
+  }
+
+  standings[rank] = :unheard
+}
+
+// Whether `other` could have one more unit that's senior to the last one that `rank` has, with or
+// without taking that one.
+fn is_owed_last_unit(district: District, flow: Flow, other: Size, rank: Size) -> Bool {
+  fewer = flow.permits[rank] - 1
+  if fewer < 0 or not is_owed_first(district, other, flow.permits[other], rank, fewer) {
+    return false
+  }
+
+  asked = with_one_more(district, flow, other)
+  last = district.peers[other].last
+  first_short(asked, last) is none
+    or first_short(with_permit(district, asked, rank, fewer), last) is none
+}
+
+// Hears the demands that are waiting, until none is. Returns whether any was granted more.
+//
+// This ends because each grant gives one demand more and takes no unit that's senior, so the units
+// that are held only ever rise in dictionary order. A leap repeats such a rise.
+fn hear_round(
+  district: District,
+  edit flow: Flow,
+  edit standings: List<Standing>,
+  edit trades: Trades,
+  round: Round,
+) -> Bool {
+  var has_granted = false
+  while next_to_hear(district, flow, standings) is some(rank) {
+    if flow.permits[rank] == district.demands[rank].amount {
+      standings[rank] = :served
+      continue
+    }
+
+    is_rehearing = standings[rank] is :reopened(_) | :recalled
+    if round is :first and is_rehearing and has_only_scraps(district, flow, rank) {
+      standings[rank] = :put_off
+      continue
+    }
+
+    // Most reopened cases come to nothing, and a hearing is slow. What only rounding would
+    // allow can wait for the next round.
+    if standings[rank] is :reopened(refusal) and cut_in_chain(district, flow, rank) is none {
+      standings[rank] = :refused(refusal)
+      continue
+    }
+
+    ruling: Ruling = if not district.shares(rank) {
+      hear(district, flow, rank)
+    } else if standings[rank] is :passed_over {
+      hear_passed_over(district, flow, rank)
+    } else if take_turn(district, flow, rank, waiting_peers(district, standings, rank))
+        is some(trial) {
+      :granted(trial)
+    } else {
+      standings[rank] = if round.hears_in_full(rank) { :passed_over } else { :put_off }
+      continue
+    }
+
+    match ruling {
+      :refused(refusal) => standings[rank] = :refused(refusal)
+      :granted(trial) => {
+        var granted = trimmed(district, trial.permits, standings)
+        if trades.leap(district, rank, granted.permits) is some(later) {
+          granted = trimmed(district, later, standings)
+        }
+
+        reopen(edit standings, district, flow, granted)
+        flow = granted
+        has_granted = true
+      }
+    }
+  }
+
+  has_granted
+}
+
+fn Round.hears_in_full(self, rank: Int) -> Bool {
+  if self is :about(only) { rank == only } else { true }
 }
 
 // The waiting demand whose next unit is owed first. One that's passed over waits for its peers.
@@ -159,12 +226,14 @@ fn waiting_peers(district: District, standings: [Standing], rank: Size) -> List<
 
 fn wants_turn(standing: Standing) -> Bool { standing is :unheard | :reopened(_) | :recalled }
 
-// Lowers each permit to what it receives, since a grant may have taken a junior's water.
-fn trimmed(district: District, granted: [Int], is_shut: [Bool]) -> Flow {
+// Lowers each permit to what it receives, since a grant may have taken a junior's water. A right
+// that's shut receives nothing.
+fn trimmed(district: District, granted: [Int], standings: [Standing]) -> Flow {
   proved require is_within_rights(district, granted)
   claim is_deliverable(district, result)
 
-  permits = List.filled_by(granted.size, rank => if is_shut[rank] { 0 } else { granted[rank] })
+  permits =
+    List.filled_by(granted.size, rank => if standings[rank] is :shut { 0 } else { granted[rank] })
   flow = route(district, permits)
   received = List.filled_by(permits.size, rank => flow.received(rank))
   prove every rank in 0..permits.size {

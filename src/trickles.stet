@@ -1,75 +1,106 @@
 // Shuts the rights that would only get a trickle, which is less than their minimum draw.
 import ./district { District }
 import ./rulings { Refusal }
-import ./settlement { Settlement, resettle, settle }
+import ./settlement { Settlement, resettle, revise, settle }
 
-// Everyone's permits with a shut right open, and why it couldn't have had more.
-pub data Trickle { permits: List<Int>, refusal: Refusal }
+// Everyone's permits with a shut right open, why it couldn't have had more, and who else was shut.
+pub data Trickle { permits: List<Int>, refusal: Refusal, is_shut: List<Bool> }
 
 // The trickles are by rank, and there's one for each right that's shut.
-pub data Day { settlement: Settlement, trickles: List<Trickle?> }
+pub data Day { settlement: Settlement, trickles: List<Frozen<Trickle>?> }
 
-// A later shutdown can change what a right would have had, so the shut rights are heard again until
-// none is opened. That ends because no opening leads to the same set of shut rights twice.
+// Rights can shut and open one another in a circle. One that has been opened this often stays shut.
+const patience = 3
+
 pub fn settle_day(district: District) -> Day {
-  trickles = List<Trickle?>.filled(district.demands.size, none)
-  var day = without_trickles(district, Day { settlement: settle(district), trickles })
-  var seen = Set<List<Bool>>()
+  count = district.demands.size
+  var day = Day { settlement: settle(district), trickles: List.filled(count, none) }
+  var openings = List.filled(count, 0)
   loop {
-    var has_opened = false
-    for rank in rehearing_order(district, day) {
-      var trial = with_open(district, day, rank)
-      if district.demands[rank].is_trickle(trial.permit(rank)) {
-        day.trickles[rank] = trickle_of(trial.settlement, rank)
-        continue
-      }
-
-      trial = without_trickles(district, trial)
-      if trial.trickles[rank] is not none {
-        day.trickles[rank] = trial.trickles[rank]
-      } else if seen.add(trial.shut()) {
-        day = trial
-        has_opened = true
-      }
+    if next_to_shut(district, day.permits()) is not none {
+      day.shut_trickles(district)
+    } else if not day.rehear(district, edit openings) {
+      return day
     }
 
-    if not has_opened { return day }
+    day.settlement = resettle(district, day.permits(), day.shut())
   }
 }
 
 // Shuts them one at a time, since the water of one may be enough for another.
-fn without_trickles(district: District, take day: Day) -> Day {
-  while next_to_shut(district, day.settlement.flow.permits) is some(rank) {
-    day.trickles[rank] = trickle_of(day.settlement, rank)
-    day.settlement = resettle(district, day.settlement.flow.permits, day.shut())
+fn Day.shut_trickles(edit self, district: District) {
+  while next_to_shut(district, @permits()) is some(rank) {
+    // The last revision was about another right, so this one may still be owed more.
+    @settlement = revise(district, @settlement, @permits(), rank, is_shut: false)
+    if next_to_shut(district, @permits()) != rank { continue }
+    @trickles[rank] = @trickle_of(rank)
+    @settlement = revise(district, @settlement, @permits(), rank, is_shut: true)
+  }
+}
+
+// A later shutdown can change what a right would have had, so this asks again, and opens one that
+// would no longer get a trickle. Returns whether it opened any.
+fn Day.rehear(edit self, district: District, edit openings: List<Int>) -> Bool {
+  var has_opened = false
+  for rank in rehearing_order(district, @trickles) {
+    trickle = @trickles[rank] else continue
+    var is_shut = @shut()
+    is_shut[rank] = false
+    if is_shut == trickle.is_shut { continue }
+
+    var trial = @with_open(district, rank, trickle)
+    if district.demands[rank].is_trickle(trial.permits()[rank]) {
+      @trickles[rank] = trial.trickle_of(rank)
+      continue
+    }
+
+    // It may only have enough while it lives on the return of another's trickle.
+    trial.shut_trickles(district)
+    if trial.trickles[rank] is not none {
+      @trickles[rank] = trial.trickles[rank]
+      continue
+    }
+
+    // A circle is better broken at a right whose cut doesn't name one that's shut.
+    names_shut = trickle.refusal.named() is some(other) and is_shut[other]
+    if openings[rank] < if names_shut { 2 * patience } else { patience } {
+      self = trial
+      openings[rank] += 1
+      has_opened = true
+    }
   }
 
-  day
+  has_opened
 }
 
 // The day as it would be if one shut right were open.
-fn with_open(district: District, day: Day, rank: Size) -> Day {
-  var trickles = copy day.trickles
-  trickle = trickles[rank].take() else panic("only a shut right is opened")
-  is_shut = trickles.map(other => other is not none)
-  var settlement = resettle(district, day.settlement.flow.permits, is_shut)
+fn Day.with_open(self, district: District, rank: Size, trickle: Trickle) -> Day {
+  // Handing out spare water is quicker than taking it back from larger shares.
+  var start = copy @permits()
+  for peer in district.peers[rank].first..=district.peers[rank].last {
+    start[peer] = min(start[peer], trickle.permits[peer])
+  }
+
+  var settlement = revise(district, @settlement, start, rank, is_shut: false)
 
   // A junior may have taken its water, and keeps that if a senior now lives on the return flow.
   if settlement.flow.permits[rank] < trickle.permits[rank] {
-    never_shut = resettle(district, trickle.permits, is_shut)
+    never_shut = revise(district, @settlement, trickle.permits, rank, is_shut: false)
     if never_shut.flow.permits[rank] > settlement.flow.permits[rank] { settlement = never_shut }
   }
 
+  var trickles = copy @trickles
+  trickles[rank] = none
   Day { settlement, trickles }
 }
 
 fn Day.shut(self) -> List<Bool> { @trickles.map(trickle => trickle is not none) }
 
-fn Day.permit(self, rank: Size) -> Int { @settlement.flow.permits[rank] }
+fn Day.permits(self) -> [Int] { @settlement.flow.permits }
 
-fn trickle_of(settlement: Settlement, rank: Size) -> Trickle {
-  :refused(refusal) = settlement.standings[rank] else panic("a trickle is less than the right")
-  Trickle { permits: settlement.flow.permits, refusal }
+fn Day.trickle_of(self, rank: Size) -> Frozen<Trickle> {
+  :refused(refusal) = @settlement.standings[rank] else panic("a trickle is less than the right")
+  Frozen.of(Trickle { permits: @permits(), refusal, is_shut: @shut() })
 }
 
 // The oldest goes first. Among peers, it's the one with the smallest part of its minimum draw, and
@@ -90,9 +121,9 @@ fn next_to_shut(district: District, permits: [Int]) -> Size? {
 }
 
 // The shut rights, oldest first, and among peers the one that was nearest to having enough.
-fn rehearing_order(district: District, day: Day) -> List<Size> {
+fn rehearing_order(district: District, trickles: [Frozen<Trickle>?]) -> List<Size> {
   var shut = List<(Size, Int)>()
-  for rank, trickle in day.trickles {
+  for rank, trickle in trickles {
     if trickle is some(had) { shut.push((rank, had.permits[rank])) }
   }
 

@@ -145,3 +145,26 @@ test "a senior stays shut if it could only have enough by leaving a ditch a tric
   ]
   expect rows(junctions, rights) == [(0, 54, :left_for(:minimum_flow("mouth"))), (100, none, none)]
 }
+
+// Rounding makes the ditch a trickle whenever the town draws, and the town needs the ditch's
+// return.
+test "rights that shut and open each other in a circle still end, with true rows" {
+  var junctions = List<Junction>(), rights = List<Right>()
+  count = each(1, 20)
+  for river in 0..count {
+    (top, mouth) = ("top {river}", "mouth {river}")
+    junctions.append([
+      Junction { ..reach(top, mouth, 12, loss: 90), minimum_flow: 3 },
+      outlet(mouth),
+    ])
+    rights.append([
+      needing(3, right("town {river}", 1880 + 2 * river, mouth, 3)),
+      needing(3, right("ditch {river}", 1881 + 2 * river, top, 3, (75, mouth))),
+      right("farm {river}", 1881 + 2 * river, top, 6),
+    ])
+  }
+
+  for river in rows(junctions, rights, :shared).chunks(3) {
+    expect river == [(0, 1, :no_water), (3, none, none), (6, none, none)]
+  }
+}

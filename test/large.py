@@ -82,6 +82,19 @@ def make_shared_stem(seed, scale, percents):
     return {**basin, "same_date": "shared"}
 
 
+def with_minimum_draws(basin, seed, same_date):
+    """Some rights need a few units, some a part of their amount and some all of it."""
+    rng = random.Random(seed)
+    for right in basin["rights"]:
+        amount = right["amount"]
+        right["minimum_draw"] = rng.choice([min(amount, 4), rng.randint(0, amount), amount])
+    return {**basin, "same_date": same_date}
+
+
+def on_one_date(basin):
+    return {**basin, "rights": [{**right, "date": "1880-01-01"} for right in basin["rights"]]}
+
+
 def share(amount, percent):
     return (amount * round(percent * 100) + 5000) // 10000
 
@@ -93,6 +106,13 @@ def audit(basin, allocation):
         permit = permits[right["name"]]
         assert 0 <= permit["permitted"] <= right["amount"], permit
         assert ("cut" in permit) == (permit["permitted"] < right["amount"]), permit
+        least = right.get("minimum_draw", 0)
+        assert not 0 < permit["permitted"] < least, permit
+        if "too_little" in permit:
+            assert permit["permitted"] == 0 < permit["too_little"] < least, permit
+        if isinstance(permit.get("cut"), dict):
+            [named] = permit["cut"].values()
+            assert "too_little" not in permits.get(named.get("right"), {}), permit
         gain[right["at"]] -= permit["permitted"]
         gain[right["returns"]["at"]] += share(permit["permitted"], right["returns"]["percent"])
 
@@ -126,3 +146,11 @@ for seed in range(3):
     for scale in [900, 5 * 10**9]:
         run(make_shared_stem(seed, scale, [0, 20, 40, 60]), timeout=10)
         run(make_shared_stem(seed, scale, [0, 0, 20, 40, 60, 80, 95, 100]), timeout=30)
+for seed, scale in enumerate([900, 5 * 10**9]):
+    for same_date in ["as_listed", "shared"]:
+        basin = make_shared_stem(seed, scale, [0, 20, 40, 60])
+        run(with_minimum_draws(basin, seed, same_date), timeout=10)
+        basin = make_shared_stem(seed, scale, [0, 0, 20, 40, 60, 80, 95, 100])
+        run(with_minimum_draws(basin, seed, same_date), timeout=30)
+basin = on_one_date(make_shared_stem(3, 900, [0, 20, 40, 60]))
+run(with_minimum_draws(basin, 0, "shared"), timeout=30)
