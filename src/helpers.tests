@@ -80,6 +80,16 @@ pub fn on_shared_dates(basin: Basin, seed: u64) -> Basin {
   Basin { ..basin, rights, same_date: :shared }
 }
 
+// The same basin, where most rights need a part of their amount.
+pub fn with_minimum_draws(basin: Basin, seed: u64) -> Basin {
+  var rng = random.new(seed + 2)
+  rights = basin.rights.map(held => {
+    needing(if rng.below(4) == 0 { 0 } else { rng.below(held.amount + 1) }, held)
+  })
+
+  Basin { ..basin, rights }
+}
+
 // One losing stem with minimum flows along it, and ditches that return more than the reaches that
 // they go around would pass. Here seniors often live on their juniors' return flows.
 pub fn bypassed_basin(seed: u64, scale: Int) -> Basin {

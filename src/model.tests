@@ -1,7 +1,7 @@
 // Holds `allocate` to the rules in NOTES.md, by a slow river that shares none of its code.
 import ./allocation { Allocation, Senior, allocate }
 import ./basin { Basin, Junction, Release }
-import ./helpers { bypassed_basin, on_shared_dates, random_basin }
+import ./helpers { bypassed_basin, on_shared_dates, random_basin, with_minimum_draws }
 import ./units { Percent }
 
 // An amount for each right and minimum flow.
@@ -62,6 +62,13 @@ fn Day.wanted(self, holder: Senior) -> Int {
   }
 }
 
+// A shut right has no call on the water, and its reason is about a day on which it's open.
+fn Day.is_shut(self, holder: Senior) -> Bool {
+  @allocation.permits.any(
+    permit => holder == :right(permit.right) and permit.too_little is not none
+  )
+}
+
 fn Day.harms_a_senior(self, holder: Senior, other: Amounts) -> Bool {
   @got.keys()[..@rank(holder)].any(senior => other[senior] < @got[senior])
 }
@@ -107,6 +114,7 @@ fn each_day(batch: u32, check: fn(Day)) {
   for offset in 0..20 { check(Day(random_basin(u64(batch) * 20 + u64(offset), 40))) }
   check(Day(random_basin(batch, 200, junctions: 15, rights: 20)))
   check(Day(bypassed_basin(batch, 100)))
+  for basin in basins_with_minimum_draws(batch) { check(Day(basin)) }
 }
 
 pub fn each_shared_day(batch: u32, check: fn(Day)) {
@@ -117,9 +125,17 @@ pub fn each_shared_day(batch: u32, check: fn(Day)) {
 
   check(Day(on_shared_dates(random_basin(batch, 600, junctions: 10, rights: 12), batch)))
   check(Day(on_shared_dates(bypassed_basin(batch, 300), batch)))
+  for basin in basins_with_minimum_draws(batch) { check(Day(on_shared_dates(basin, batch))) }
 }
 
-fn each_day_shared_or_not(batch: u32, check: fn(Day)) {
+fn basins_with_minimum_draws(batch: u32) -> List<Basin> {
+  small = List.filled_by(5, offset => random_basin(u64(batch) * 5 + u64(offset), 40))
+  (small + [random_basin(batch, 200, junctions: 10, rights: 12), bypassed_basin(batch, 100)]).map(
+    basin => with_minimum_draws(basin, batch)
+  )
+}
+
+pub fn each_day_shared_or_not(batch: u32, check: fn(Day)) {
   each_day(batch, check)
   each_shared_day(batch, check)
 }
@@ -143,6 +159,7 @@ test "no right could draw any larger amount without costing a senior" (batch: u3
     batch,
     day => for permit in day.allocation.permits {
       holder = Senior.right(permit.right)
+      if day.is_shut(holder) { continue }
       for amount in permit.permitted + 1..=permit.wanted {
         expect not day.is_better(holder, [(holder, amount)])
       }
@@ -155,6 +172,7 @@ test "the reason for each cut is true" (batch: u32) {
     batch,
     day => for permit in day.allocation.permits {
       holder = Senior.right(permit.right)
+      if day.is_shut(holder) { continue }
       more = (holder, permit.permitted + 1)
       asked = day.what_if([more])
       others = day.got.keys().filter(other => other != holder)
@@ -245,7 +263,7 @@ test "nobody could get more by shutting down one junior, or all of them" (batch:
   each_day(
     batch,
     day => for rank, holder in day.got.keys() {
-      if day.got[holder] == day.wanted(holder) { continue }
+      if day.got[holder] == day.wanted(holder) or day.is_shut(holder) { continue }
       more = (holder, day.got[holder] + 1)
       shut = day.got.keys()[rank + 1..].map(junior => (junior, 0))
       expect not shut.any(one => day.is_better(holder, [more, one]))

@@ -32,10 +32,6 @@ pub fn Refusal.senior(self) -> Size? {
   }
 }
 
-pub fn Refusal.named(self) -> Size? {
-  if self is :shared_with(peer) { peer } else { @senior() }
-}
-
 // What's proved of every refusal: the demand does want more, shutting all of its juniors wouldn't
 // free another unit, nor would cutting back the larger shares of its date, and the reason is true.
 pub spec fn is_justified(district: District, permits: [Int], rank: Int, refusal: Refusal) -> Bool {

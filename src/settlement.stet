@@ -3,7 +3,7 @@ import ./chains { cut_in_chain }
 import ./district { District, is_within_rights }
 import ./flow { ExtraInflow, Flow, balances, is_true, route }
 import ./rulings { Refusal, Ruling, hear, is_justified }
-import ./shares { is_owed_first }
+import ./shares { is_owed_first, seniors_only }
 import ./supplies { can_be_met, same_supply, supply_under }
 import ./trades { Trades }
 import ./trials { first_short, with_one_more, with_permit }
@@ -105,11 +105,11 @@ pub fn revise(
   }
 }
 
-// Marks a right to be heard, and with it the seniors and peers that may have a call on its water.
+// Marks a right to be heard, and with it any others that may be owed more.
 fn summon(edit standings: List<Standing>, district: District, flow: Flow, rank: Size) {
-  for other, edit standing in standings[..district.peers[rank].last + 1] {
-    if standing is not :refused(_) | :put_off { continue }
-    if is_owed_last_unit(district, flow, other, rank) {
+  for other, edit standing in standings {
+    if other == rank or standing is not :refused(_) | :put_off { continue }
+    if has_call(district, flow, other, rank) {
       standing = if district.shares(other) { :passed_over } else { :unheard }
     } else if standing is :refused(refusal) {
       standing = :reopened(refusal)
@@ -119,18 +119,16 @@ fn summon(edit standings: List<Standing>, district: District, flow: Flow, rank: 
   standings[rank] = :unheard
 }
 
-// Whether `other` could have one more unit that's senior to the last one that `rank` has, with or
-// without taking that one.
-fn is_owed_last_unit(district: District, flow: Flow, other: Size, rank: Size) -> Bool {
-  fewer = flow.permits[rank] - 1
-  if fewer < 0 or not is_owed_first(district, other, flow.permits[other], rank, fewer) {
-    return false
-  }
+// Whether `other` could have one more unit with all the junior units shut, or by taking one of them
+// from `rank`. With no return flows, that's whenever a hearing would grant it more.
+fn has_call(district: District, flow: Flow, other: Size, rank: Size) -> Bool {
+  last = district.peers[other].last
+  kept = seniors_only(district, flow.permits, other, flow.permits[other] + 1)
+  if first_short(route(district, kept), last) is none { return true }
+  if kept[rank] == flow.permits[rank] { return false }
 
   asked = with_one_more(district, flow, other)
-  last = district.peers[other].last
-  first_short(asked, last) is none
-    or first_short(with_permit(district, asked, rank, fewer), last) is none
+  first_short(with_permit(district, asked, rank, flow.permits[rank] - 1), last) is none
 }
 
 // Hears the demands that are waiting, until none is. Returns whether any was granted more.

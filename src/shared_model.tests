@@ -56,7 +56,7 @@ fn each_cut(batch: u32, check: fn(Asking)) {
   each_shared_day(
     batch,
     day => for permit in day.allocation.permits {
-      if permit.cut is none { continue }
+      if permit.cut is none or permit.too_little is not none { continue }
       rights = day.basin.rights.sorted_by(right => right.name == permit.right)
       check(Asking { day, permit, basin: Basin { ..day.basin, rights } })
     },

@@ -15,26 +15,24 @@ const patience = 3
 pub fn settle_day(district: District) -> Day {
   count = district.demands.size
   var day = Day { settlement: settle(district), trickles: List.filled(count, none) }
+  day.shut_trickles(district)
   var openings = List.filled(count, 0)
-  loop {
-    if next_to_shut(district, day.permits()) is not none {
-      day.shut_trickles(district)
-    } else if not day.rehear(district, edit openings) {
-      return day
-    }
-
-    day.settlement = resettle(district, day.permits(), day.shut())
-  }
+  while day.rehear(district, edit openings) {}
+  day
 }
 
 // Shuts them one at a time, since the water of one may be enough for another.
 fn Day.shut_trickles(edit self, district: District) {
-  while next_to_shut(district, @permits()) is some(rank) {
-    // The last revision was about another right, so this one may still be owed more.
-    @settlement = revise(district, @settlement, @permits(), rank, is_shut: false)
-    if next_to_shut(district, @permits()) != rank { continue }
-    @trickles[rank] = @trickle_of(rank)
-    @settlement = revise(district, @settlement, @permits(), rank, is_shut: true)
+  while next_to_shut(district, @permits()) is not none {
+    while next_to_shut(district, @permits()) is some(rank) {
+      // The last revision was about another right, so this one may still be owed more.
+      @settlement = revise(district, @settlement, @permits(), rank, is_shut: false)
+      if next_to_shut(district, @permits()) != rank { continue }
+      @trickles[rank] = @trickle_of(rank)
+      @settlement = revise(district, @settlement, @permits(), rank, is_shut: true)
+    }
+
+    @settlement = resettle(district, @permits(), @shut())
   }
 }
 
@@ -54,16 +52,12 @@ fn Day.rehear(edit self, district: District, edit openings: List<Int>) -> Bool {
       continue
     }
 
-    // It may only have enough while it lives on the return of another's trickle.
+    // It may leave another right a trickle, and not have enough once that one is shut.
+    trial.settlement = resettle(district, trial.permits(), is_shut)
     trial.shut_trickles(district)
     if trial.trickles[rank] is not none {
       @trickles[rank] = trial.trickles[rank]
-      continue
-    }
-
-    // A circle is better broken at a right whose cut doesn't name one that's shut.
-    names_shut = trickle.refusal.named() is some(other) and is_shut[other]
-    if openings[rank] < if names_shut { 2 * patience } else { patience } {
+    } else if openings[rank] < patience {
       self = trial
       openings[rank] += 1
       has_opened = true

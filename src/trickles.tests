@@ -148,7 +148,7 @@ test "a senior stays shut if it could only have enough by leaving a ditch a tric
 
 // Rounding makes the ditch a trickle whenever the town draws, and the town needs the ditch's
 // return.
-test "rights that shut and open each other in a circle still end, with true rows" {
+test "a senior isn't opened if rounding would then shut the ditch that it lives on" {
   var junctions = List<Junction>(), rights = List<Right>()
   count = each(1, 20)
   for river in 0..count {
@@ -166,5 +166,59 @@ test "rights that shut and open each other in a circle still end, with true rows
 
   for river in rows(junctions, rights, :shared).chunks(3) {
     expect river == [(0, 1, :no_water), (3, none, none), (6, none, none)]
+  }
+}
+
+test "a shut right isn't credited with the units that a peer needs above a heavy loss" {
+  junctions = [
+    reach("east", "creek", 605, loss: 25),
+    reach("creek", "mouth", loss: 75),
+    reach("west", "mouth", 465, loss: 90),
+    outlet("mouth"),
+  ]
+  rights = [
+    needing(135, right("Alder", 1880, "west", 327)),
+    right("Birch", 1880, "creek", 413),
+    needing(80, right("Cedar", 1880, "west", 323)),
+    needing(124, right("town", 1880, "mouth", 754)),
+  ]
+  expect rows(junctions, rights, :shared)[0] == (0, 59, shared_with("Birch"))
+}
+
+test "a right stays shut if its own opening would leave it too little in the end" {
+  junctions = [reach("top", "mouth", 6, loss: 33.33), outlet("mouth")]
+  rights = [
+    needing(3, right("Alder", 1880, "mouth", 10)),
+    right("Birch", 1880, "mouth", 7),
+    needing(4, right("Cedar", 1880, "top", 19)),
+    needing(2, right("Dogwood", 1880, "top", 3)),
+  ]
+
+  // Cedar's 4 units would leave Dogwood 1. With Dogwood shut, Birch is owed a second before that.
+  expect rows(junctions, rights, :shared)[2..]
+    == [(0, 3, shared_with("Birch")), (2, none, shared_with("Birch"))]
+}
+
+// Whoever is shut here, one of them would have enough if it were opened.
+test "rights that shut and open one another in a circle still end with no trickle" {
+  junctions = [
+    Junction { ..reach("top", "ford", 100, loss: 50), minimum_flow: 2 },
+    Junction { ..reach("ford", "mouth", loss: 90), minimum_flow: 19 },
+    outlet("mouth", minimum: 18),
+  ]
+  rights = [
+    needing(6, right("farm", 1880, "ford", 100)),
+    right("lateral", 1880, "top", 19, (80, "ford")),
+    needing(64, right("canal", 1880, "ford", 91, (100, "mouth"))),
+    needing(35, right("mill", 1880, "ford", 52, (100, "mouth"))),
+    needing(2, right("flume", 1881, "top", 10, (100, "mouth"))),
+  ]
+  for index, (permitted, too_little, _) in rows(junctions, rights, :shared) {
+    least = rights[index].minimum_draw
+    expect if too_little is some(had) {
+      permitted == 0 and 0 < had < least
+    } else {
+      permitted == 0 or permitted >= least
+    }
   }
 }

@@ -1,0 +1,134 @@
+// Holds `allocate` to the rules of minimum draws in NOTES.md. What a right would get is worked out
+// afresh each time, from a basin that has no minimum draws.
+import ./allocation { Cut, Permit, allocate }
+import ./basin { Basin, Right }
+import ./helpers { on_shared_dates, random_basin, with_minimum_draws }
+import ./model { each_day_shared_or_not }
+
+fn minimum_of(basin: Basin, name: Str) -> Int {
+  basin.rights.filter(right => right.name == name)[0].minimum_draw
+}
+
+fn is_too_little(basin: Basin, permit: Permit) -> Bool {
+  0 < permit.permitted < minimum_of(basin, permit.right)
+}
+
+// Floats are exact enough to compare the parts of small amounts.
+fn part_of_minimum(basin: Basin, permit: Permit) -> F64 {
+  F64(permit.permitted) / F64(minimum_of(basin, permit.right))
+}
+
+// Everyone's permits, if these rights wanted nothing and nobody had a minimum draw.
+fn without(basin: Basin, shut: [Text]) -> List<Permit> {
+  rights = basin.rights.map(right => {
+    Right { ..right, minimum_draw: 0, amount: if shut.has(right.name) { 0 } else { right.amount } }
+  })
+
+  allocate(Basin { ..basin, rights }).permits
+}
+
+// If it would have enough, but leave others a trickle, it's what it would have once they were shut.
+fn if_opened(basin: Basin, shut: [Text], name: Str) -> Permit {
+  var others = shut.filter(other => other != name)
+  var permits = without(basin, others)
+  index = permits.find_where(permit => permit.right == name) else panic("no such right")
+  if is_too_little(basin, permits[index]) { return permits[index] }
+  while first_to_shut(basin, permits) is some(permit) and permit.right != name {
+    others.push(permit.right)
+    permits = without(basin, others)
+  }
+
+  permits[index]
+}
+
+fn first_to_shut(basin: Basin, permits: [Permit]) -> Permit? {
+  short = permits.filter(permit => is_too_little(basin, permit))
+  oldest = try short.first()
+  if basin.same_date is :as_listed { return oldest }
+  peers = short.filter(permit => permit.date == oldest.date)
+  peers.reversed().min_by(permit => part_of_minimum(basin, permit))
+}
+
+fn shut_one_at_a_time(basin: Basin) -> List<Text> {
+  var shut = List<Text>()
+  while first_to_shut(basin, without(basin, shut)) is some(permit) { shut.push(permit.right) }
+  shut
+}
+
+fn each_basin(batch: u32, check: fn(Basin)) {
+  for offset in 0..10 {
+    seed = u64(batch) * 10 + u64(offset)
+    basin = with_minimum_draws(random_basin(seed, if offset < 8 { 40 } else { 1_000 }), seed)
+    check(basin)
+    check(on_shared_dates(basin, seed))
+  }
+}
+
+// Return flows are left out, since with them several answers can meet the rules.
+test "with no return flows, just the trickles are shut, and each row is what it would have had" (
+  batch: u32,
+) {
+  each_basin(batch, drawn => {
+    basin = Basin { ..drawn, rights: drawn.rights.map(right => Right { ..right, returns: none }) }
+    permits = allocate(basin).permits
+    shut = permits.filter(permit => permit.too_little is not none).map(permit => permit.right)
+    for permit in permits {
+      alone = if_opened(basin, shut, permit.right)
+      expect permit
+        == if is_too_little(basin, alone) {
+          Permit { ..alone, permitted: 0, too_little: alone.permitted }
+        } else {
+          alone
+        }
+    }
+
+    // The order of the shutdowns decides who they are, unless they leave enough for one of them.
+    in_order = shut_one_at_a_time(basin)
+    if in_order.all(name => is_too_little(basin, if_opened(basin, in_order, name))) {
+      expect shut.sorted() == in_order.sorted()
+    }
+  })
+}
+
+test "minimum draws that would be met anyway change nothing" (batch: u32) {
+  each_basin(batch, basin => {
+    permits = without(basin, [])
+    rights = basin.rights.map(right => {
+      got = permits.filter(permit => permit.right == right.name)[0].permitted
+      Right { ..right, minimum_draw: if got > 0 { got } else { right.amount } }
+    })
+
+    expect allocate(Basin { ..basin, rights }).permits == permits
+  })
+}
+
+test "if only one right has a minimum draw, its row has the permit and reason that it had without" (
+  batch: u32,
+) {
+  each_basin(
+    batch,
+    basin => for index, before in without(basin, []) {
+      if not 0 < before.permitted < before.wanted { continue }
+      rights = basin.rights.map(right => {
+        Right { ..right, minimum_draw: if right.name == before.right { right.amount } else { 0 } }
+      })
+
+      expect allocate(Basin { ..basin, rights }).permits[index]
+        == Permit { ..before, permitted: 0, returned: 0, too_little: before.permitted }
+    },
+  )
+}
+
+test "no permit is a trickle, and no cut names a right that's shut" (batch: u32) {
+  each_day_shared_or_not(batch, day => {
+    shut = day.allocation.permits.filter(permit => permit.too_little is not none)
+    for permit in day.allocation.permits {
+      expect not is_too_little(day.basin, permit)
+      match permit.cut else continue {
+        :left_for(holder) | :carried_past_for(holder) | :taken_by(holder) | :shared_with(holder) =>
+          expect not shut.any(other => holder == :right(other.right))
+        :no_water => {}
+      }
+    }
+  })
+}
