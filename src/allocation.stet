@@ -14,7 +14,7 @@ import ./river { River }
 import ./rulings { Refusal }
 import ./settlement { Settlement, is_settled }
 import ./storage
-import ./trickles { Day, settle_day }
+import ./trickles { Day, is_final, settle_day }
 
 pub data Allocation {
   permits: List<Permit>,  // Oldest first.
@@ -124,7 +124,8 @@ fn deliver(river: River, releases: [Release]) -> (List<Delivery>, storage.Ledger
 fn minimum_flow_of(district: District, settlement: Settlement, rank: Size) -> MinimumFlow {
   proved require is_settled(district, settlement),
     rank < district.demands.size,
-    not district.demands[rank].diverts()
+    not district.demands[rank].diverts(),
+    settlement.standings[rank] is not :shut
   claim is_true_minimum(district, settlement.flow.permits, rank, result)
   claim min(result.required, result.flowing) == settlement.flow.permits[rank]
 
@@ -141,7 +142,7 @@ fn minimum_flow_of(district: District, settlement: Settlement, rank: Size) -> Mi
 }
 
 fn permit_of(district: District, day: Day, rank: Size) -> Permit {
-  proved require is_settled(district, day.settlement), rank < district.demands.size
+  proved require is_final(district, day), rank < district.demands.size
   claim is_true_permit(district, day.settlement.flow.permits, rank, result)
   claim result.permitted == day.settlement.flow.permits[rank]
 

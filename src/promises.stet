@@ -118,20 +118,37 @@ pub spec fn is_true_minimum(
 
 pub spec fn is_true_permit(district: District, permits: [Int], rank: Int, permit: Permit) -> Bool {
   if not 0 <= rank < district.demands.size { return false }
-  asked = one_more(permits, rank)
   district.demands[rank].purpose is :diversion(right)
     and is_permit_for(right, permit)
-    and if permit.cut is some(cut) {
-      permit.permitted < permit.wanted
-        and is_not_for_juniors(district, asked, rank)
-        and if district.shares(rank) {
-          is_not_for_larger_shares(district, asked, rank)
-            and is_true_shared_cut(district, asked, rank, cut)
-        } else {
-          is_true_cut(district, asked, rank, cut)
-        }
+    and if permit.too_little is some(amount) {
+      permit.cut is some(cut) and would_have_had(district, rank, amount, cut)
+    } else if permit.cut is some(cut) {
+      permit.permitted < permit.wanted and is_justified_cut(district, permits, rank, cut)
     } else {
       permit.permitted == permit.wanted
+    }
+}
+
+// Whether some permits that the river can meet would give a right this amount, with this cut.
+pub spec fn would_have_had(district: District, rank: Int, amount: Int, cut: Cut) -> Bool {
+  any permits: List<Int> {
+    is_within_rights(district, permits)
+      and can_be_met(district, permits)
+      and 0 <= rank < permits.size
+      and permits[rank] == amount
+      and is_justified_cut(district, permits, rank, cut)
+  }
+}
+
+pub spec fn is_justified_cut(district: District, permits: [Int], rank: Int, cut: Cut) -> Bool {
+  if not 0 <= rank < district.demands.size { return false }
+  asked = one_more(permits, rank)
+  is_not_for_juniors(district, asked, rank)
+    and if district.shares(rank) {
+      is_not_for_larger_shares(district, asked, rank)
+        and is_true_shared_cut(district, asked, rank, cut)
+    } else {
+      is_true_cut(district, asked, rank, cut)
     }
 }
 
@@ -141,6 +158,10 @@ pub spec fn is_permit_for(right: Right, permit: Permit) -> Bool {
     and permit.at == right.at
     and permit.wanted == right.amount
     and 0 <= permit.permitted <= right.amount
+    and (permit.permitted == 0 or permit.permitted >= right.minimum_draw)
+    and (if permit.too_little is some(had) {
+      permit.permitted == 0 and 0 < had < right.minimum_draw
+    })
     and permit.returned
       == if right.returns is some(back) { rounded_share(permit.permitted, back.percent) } else { 0 }
 }

@@ -17,7 +17,7 @@ pub type Standing =
   | refused(Refusal)
   | reopened(Refusal)  // A later grant may have made the refusal out of date.
   | passed_over  // It can't take its turn, and is heard in full once its peers have had theirs.
-  | put_off  // There are only scraps for it, which can wait for the next round.
+  | put_off  // There are only scraps for it, or the round is about another, so it can wait.
   | recalled  // It was passed over or put off, and there may be more water now.
 
 // The standings are by rank.
@@ -38,36 +38,57 @@ pub spec fn is_deliverable(district: District, flow: Flow) -> Bool {
     }
 }
 
+// Whether the permits can be delivered, and no right that's shut has one.
+pub spec fn is_under_way(district: District, flow: Flow, standings: [Standing]) -> Bool {
+  is_deliverable(district, flow)
+    and standings.size == district.demands.size
+    and every rank, standing in standings { standing is not :shut or flow.permits[rank] == 0 }
+}
+
 pub spec fn is_settled(district: District, settlement: Settlement) -> Bool {
-  permits = settlement.flow.permits
-  is_deliverable(district, settlement.flow)
-    and settlement.standings.size == district.demands.size
+  is_under_way(district, settlement.flow, settlement.standings)
     and every rank, standing in settlement.standings {
-      match standing {
-        :served => permits[rank] == district.demands[rank].amount
-        :shut => permits[rank] == 0
-        :refused(refusal) => is_justified(district, permits, rank, refusal)
-        :unheard | :reopened(_) | :passed_over | :put_off | :recalled => false
-      }
+      standing is :shut or is_decided(district, settlement.flow.permits, rank, standing)
     }
+}
+
+pub spec fn is_decided(district: District, permits: [Int], rank: Int, standing: Standing) -> Bool {
+  if not (0 <= rank < permits.size and permits.size == district.demands.size) { return false }
+  match standing {
+    :served => permits[rank] == district.demands[rank].amount
+    :refused(refusal) => is_justified(district, permits, rank, refusal)
+    :unheard | :shut | :reopened(_) | :passed_over | :put_off | :recalled => false
+  }
+}
+
+spec fn shuts_the_same(before: [Standing], after: [Standing]) -> Bool {
+  after.size == before.size
+    and every rank, standing in after { (standing is :shut) == (before[rank] is :shut) }
 }
 
 // A round that's `about` one right gives the others only what's quick to find.
 type Round = first | later | about(Size)
 
 pub fn settle(district: District) -> Settlement {
+  claim is_settled(district, result)
+  claim every standing in result.standings { standing is not :shut }
+
   count = district.demands.size
   resettle(district, List.filled(count, 0), List.filled(count, false))
 }
 
 // Goes on from these permits, without the rights that are shut.
 pub fn resettle(district: District, permits: [Int], is_shut: [Bool]) -> Settlement {
+  proved require is_within_rights(district, permits), is_shut.size == permits.size
   claim is_settled(district, result)
+  claim every rank, standing in result.standings { (standing is :shut) == is_shut[rank] }
 
   unheard = is_shut.map(shut => if shut { Standing.shut } else { Standing.unheard })
   var flow = trimmed(district, permits, unheard)
   var trades = Trades(district), round = Round.first
   loop {
+    invariant is_under_way(district, flow, unheard)
+
     var standings = copy unheard
     has_granted = hear_round(district, edit flow, edit standings, edit trades, round)
 
@@ -87,6 +108,12 @@ pub fn revise(
   rank: Size,
   is_shut: Bool,
 ) -> Settlement {
+  proved require is_within_rights(district, permits),
+    earlier.standings.size == permits.size,
+    rank < permits.size
+  claim is_under_way(district, result.flow, result.standings)
+  claim is_shut or is_decided(district, result.flow.permits, rank, result.standings[rank])
+
   var standings = copy earlier.standings, trades = Trades(district)
   if (standings[rank] is :shut) != is_shut {
     for peer in district.peers[rank].first..=district.peers[rank].last {
@@ -99,6 +126,8 @@ pub fn revise(
   var flow = trimmed(district, permits, standings)
   reopen(edit standings, district, earlier.flow, flow)
   loop {
+    invariant is_under_way(district, flow, standings)
+
     if not is_shut { summon(edit standings, district, flow, rank) }
     has_granted = hear_round(district, edit flow, edit standings, edit trades, :about(rank))
     if not has_granted { return Settlement { flow, standings } }
@@ -107,6 +136,11 @@ pub fn revise(
 
 // Marks a right to be heard, and with it any others that may be owed more.
 fn summon(edit standings: List<Standing>, district: District, flow: Flow, rank: Size) {
+  claim standings.size == (old standings).size and standings[rank] is :unheard
+  claim every other, standing in standings {
+    standing is not :shut or (old standings)[other] is :shut
+  }
+
   for other, edit standing in standings {
     if other == rank or standing is not :refused(_) | :put_off { continue }
     if has_call(district, flow, other, rank) {
@@ -142,8 +176,23 @@ fn hear_round(
   edit trades: Trades,
   round: Round,
 ) -> Bool {
+  proved require is_under_way(district, flow, standings)
+  claim is_under_way(district, flow, standings) and shuts_the_same(old standings, standings)
+  claim result or every rank, standing in standings {
+    if (old standings)[rank] is :unheard and round.hears_in_full(rank) {
+      is_decided(district, flow.permits, rank, standing)
+    }
+  }
+
   var has_granted = false
   while next_to_hear(district, flow, standings) is some(rank) {
+    invariant is_under_way(district, flow, standings) and shuts_the_same(old standings, standings)
+    invariant has_granted or every heard, standing in standings {
+      if (old standings)[heard] is :unheard and round.hears_in_full(heard) {
+        standing is :unheard | :passed_over or is_decided(district, flow.permits, heard, standing)
+      }
+    }
+
     if flow.permits[rank] == district.demands[rank].amount {
       standings[rank] = :served
       continue
@@ -198,6 +247,12 @@ fn Round.hears_in_full(self, rank: Int) -> Bool {
 
 // The waiting demand whose next unit is owed first. One that's passed over waits for its peers.
 fn next_to_hear(district: District, flow: Flow, standings: [Standing]) -> Size? {
+  claim if result is some(rank) {
+    rank < standings.size and standings[rank] is not :shut
+  } else {
+    every standing in standings { standing is not :unheard | :passed_over }
+  }
+
   var next = try standings.find_where(standing => wants_turn(standing) or standing is :passed_over)
   for peer in next + 1..=district.peers[next].last {
     if not wants_turn(standings[peer]) and standings[peer] is not :passed_over { continue }
@@ -227,8 +282,8 @@ fn wants_turn(standing: Standing) -> Bool { standing is :unheard | :reopened(_) 
 // Lowers each permit to what it receives, since a grant may have taken a junior's water. A right
 // that's shut receives nothing.
 fn trimmed(district: District, granted: [Int], standings: [Standing]) -> Flow {
-  proved require is_within_rights(district, granted)
-  claim is_deliverable(district, result)
+  proved require is_within_rights(district, granted), standings.size == granted.size
+  claim is_under_way(district, result, standings)
 
   permits =
     List.filled_by(granted.size, rank => if standings[rank] is :shut { 0 } else { granted[rank] })
@@ -246,6 +301,8 @@ fn trimmed(district: District, granted: [Int], standings: [Standing]) -> Flow {
 // Marks the demands that a grant may matter to, so that they're heard before any junior takes the
 // water. They include seniors, because a ditch that goes around a losing reach adds to the river.
 fn reopen(edit standings: List<Standing>, district: District, before: Flow, after: Flow) {
+  claim shuts_the_same(old standings, standings)
+
   rises = List.filled_by(
     after.accounts.size,
     place => after.accounts[place].leaving > before.accounts[place].leaving,

@@ -1,7 +1,8 @@
 // Shuts the rights that would only get a trickle, which is less than their minimum draw.
-import ./district { District }
-import ./rulings { Refusal }
-import ./settlement { Settlement, resettle, revise, settle }
+import ./district { District, is_within_rights }
+import ./rulings { Refusal, is_justified }
+import ./settlement { Settlement, is_decided, is_settled, is_under_way, resettle, revise, settle }
+import ./supplies { can_be_met }
 
 // Everyone's permits with a shut right open, why it couldn't have had more, and who else was shut.
 pub data Trickle { permits: List<Int>, refusal: Refusal, is_shut: List<Bool> }
@@ -9,10 +10,43 @@ pub data Trickle { permits: List<Int>, refusal: Refusal, is_shut: List<Bool> }
 // The trickles are by rank, and there's one for each right that's shut.
 pub data Day { settlement: Settlement, trickles: List<Frozen<Trickle>?> }
 
+pub spec fn is_final(district: District, day: Day) -> Bool {
+  is_recorded(district, day) and every rank, permit in day.settlement.flow.permits {
+    not district.demands[rank].is_trickle(permit)
+  }
+}
+
+// Whether the day is settled, and just the rights that are shut have a true trickle on record.
+pub spec fn is_recorded(district: District, day: Day) -> Bool {
+  is_settled(district, day.settlement)
+    and has_true_trickles(district, day.trickles)
+    and every rank, standing in day.settlement.standings {
+      (standing is :shut) == (day.trickles[rank] is not none)
+    }
+}
+
+pub spec fn has_true_trickles(district: District, trickles: [Frozen<Trickle>?]) -> Bool {
+  trickles.size == district.demands.size and every rank, trickle in trickles {
+    if trickle is some(had) { is_true_trickle(district, rank, had) }
+  }
+}
+
+// Whether the river could meet those permits, and under them the right has a trickle for that
+// reason.
+pub spec fn is_true_trickle(district: District, rank: Int, trickle: Trickle) -> Bool {
+  0 <= rank < district.demands.size
+    and is_within_rights(district, trickle.permits)
+    and can_be_met(district, trickle.permits)
+    and district.demands[rank].is_trickle(trickle.permits[rank])
+    and is_justified(district, trickle.permits, rank, trickle.refusal)
+}
+
 // Rights can shut and open one another in a circle. One that has been opened this often stays shut.
 const patience = 3
 
 pub fn settle_day(district: District) -> Day {
+  claim is_final(district, result)
+
   count = district.demands.size
   var day = Day { settlement: settle(district), trickles: List.filled(count, none) }
   day.shut_trickles(district)
@@ -23,8 +57,16 @@ pub fn settle_day(district: District) -> Day {
 
 // Shuts them one at a time, since the water of one may be enough for another.
 fn Day.shut_trickles(edit self, district: District) {
+  proved require is_recorded(district, self)
+  claim is_final(district, self)
+
   while next_to_shut(district, @permits()) is not none {
+    invariant is_recorded(district, self)
+
     while next_to_shut(district, @permits()) is some(rank) {
+      invariant is_under_way(district, @settlement.flow, @settlement.standings)
+      invariant has_true_trickles(district, @trickles)
+
       // The last revision was about another right, so this one may still be owed more.
       @settlement = revise(district, @settlement, @permits(), rank, is_shut: false)
       if next_to_shut(district, @permits()) != rank { continue }
@@ -39,8 +81,13 @@ fn Day.shut_trickles(edit self, district: District) {
 // A later shutdown can change what a right would have had, so this asks again, and opens one that
 // would no longer get a trickle. Returns whether it opened any.
 fn Day.rehear(edit self, district: District, edit openings: List<Int>) -> Bool {
+  proved require is_final(district, self)
+  claim is_final(district, self)
+
   var has_opened = false
   for rank in rehearing_order(district, @trickles) {
+    invariant is_final(district, self)
+
     trickle = @trickles[rank] else continue
     var is_shut = @shut()
     is_shut[rank] = false
@@ -53,7 +100,7 @@ fn Day.rehear(edit self, district: District, edit openings: List<Int>) -> Bool {
     }
 
     // It may leave another right a trickle, and not have enough once that one is shut.
-    trial.settlement = resettle(district, trial.permits(), is_shut)
+    trial.settlement = resettle(district, trial.permits(), trial.shut())
     trial.shut_trickles(district)
     if trial.trickles[rank] is not none {
       @trickles[rank] = trial.trickles[rank]
@@ -69,6 +116,16 @@ fn Day.rehear(edit self, district: District, edit openings: List<Int>) -> Bool {
 
 // The day as it would be if one shut right were open.
 fn Day.with_open(self, district: District, rank: Size, trickle: Trickle) -> Day {
+  proved require is_recorded(district, self), is_true_trickle(district, rank, trickle)
+  claim is_under_way(district, result.settlement.flow, result.settlement.standings)
+  claim is_decided(
+    district,
+    result.settlement.flow.permits,
+    rank,
+    result.settlement.standings[rank],
+  )
+  claim has_true_trickles(district, result.trickles)
+
   // Handing out spare water is quicker than taking it back from larger shares.
   var start = copy @permits()
   for peer in district.peers[rank].first..=district.peers[rank].last {
@@ -100,6 +157,12 @@ fn Day.trickle_of(self, rank: Size) -> Frozen<Trickle> {
 // The oldest goes first. Among peers, it's the one with the smallest part of its minimum draw, and
 // the last listed on a tie.
 fn next_to_shut(district: District, permits: [Int]) -> Size? {
+  claim if result is some(rank) {
+    rank < district.demands.size and district.demands[rank].is_trickle(permits[rank])
+  } else {
+    every rank, demand in district.demands { not demand.is_trickle(permits[rank]) }
+  }
+
   var next: Size? = none
   for rank, demand in district.demands {
     if not demand.is_trickle(permits[rank]) { continue }
