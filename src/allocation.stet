@@ -6,9 +6,9 @@ import ./district { District, is_district_of, lists_peers, oldest_first }
 import ./flow
 import ./harms { short_minimum_has_all_there_is }
 import ./promises {
-  cuts_name_earlier_lines, goes_by, is_balanced, is_delivered, is_fair, is_true_minimum,
-  is_true_permit, lines_follow_dates, lists_rights, names_no_junior, names_only_peers, permits_in,
-  shares_name_one_date, taken_in,
+  cuts_name_drawers, cuts_name_earlier_lines, goes_by, is_balanced, is_delivered, is_fair,
+  is_true_minimum, is_true_permit, lines_follow_dates, lists_rights, names_no_junior,
+  names_only_drawers, names_only_peers, permits_in, shares_name_one_date, taken_in,
 }
 import ./river { River }
 import ./rulings { Refusal }
@@ -58,6 +58,7 @@ pub fn allocate(basin: Basin) -> Allocation uses nothing {
   }
 
   claim if succeeds { names_only_peers(result.permits, basin.same_date) }
+  claim if succeeds { names_only_drawers(result.permits) }
 
   // The district is the basin's own river and demands, so the claims below are about the basin.
   claim if succeeds {
@@ -106,6 +107,7 @@ pub fn allocate(basin: Basin) -> Allocation uses nothing {
     allocation,
   )
   proof cuts_name_earlier_lines(district, allocation)
+  proof cuts_name_drawers(district, allocation)
   proof shares_name_one_date(district, basin.same_date, allocation)
   allocation
 }

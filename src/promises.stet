@@ -68,6 +68,22 @@ pub spec fn names_only_peers(permits: [Permit], same_date: SameDate) -> Bool {
   }
 }
 
+// Whether each right that isn't shut is only cut for one that's drawing water.
+pub spec fn names_only_drawers(permits: [Permit]) -> Bool {
+  opaque
+
+  every permit in permits {
+    if permit.too_little is none {
+      (if right_behind(permit) is some(name) { is_drawing(permits, name) })
+        and if permit.cut is some(:shared_with(:right(name))) { is_drawing(permits, name) }
+    }
+  }
+}
+
+pub spec fn is_drawing(permits: [Permit], name: Str) -> Bool {
+  any permit in permits { permit.right == name and permit.permitted > 0 }
+}
+
 pub spec fn right_behind(permit: Permit) -> Text? {
   match try permit.cut {
     :left_for(:right(name)) | :carried_past_for(:right(name)) | :taken_by(:right(name)) => name

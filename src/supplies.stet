@@ -40,6 +40,7 @@ pub spec fn diverts_above(district: District, rank: Int, place: Int) -> Bool {
 // The water at a place, once the headgates there that are senior to `rank` have drawn.
 pub spec fn water_at(district: District, permits: [Int], place: Int, rank: Int) -> Int {
   decreases (place, 1, rank)
+  claim if permits.all(permit => permit >= 0) { result >= 0 }
 
   (river, demands) = (district.river, district.demands)
   if not (0 <= place < river.next.size
@@ -65,6 +66,7 @@ pub spec fn water_at(district: District, permits: [Int], place: Int, rank: Int) 
 // What the reaches below the first `count` places bring to a later one.
 pub spec fn from_reaches(district: District, permits: [Int], place: Int, count: Int) -> Int {
   decreases (place, 0, count)
+  claim if permits.all(permit => permit >= 0) { result >= 0 }
 
   if not 0 < count <= place { return 0 }
   above = count - 1
@@ -75,6 +77,7 @@ pub spec fn from_reaches(district: District, permits: [Int], place: Int, count: 
 // What the first `count` demands return at a place.
 pub spec fn from_returns(district: District, permits: [Int], place: Int, count: Int) -> Int {
   decreases (place, 0, count)
+  claim if permits.all(permit => permit >= 0) { result >= 0 }
 
   if place < 0 or not 0 < count <= permits.size { return 0 }
   rank = count - 1

@@ -48,3 +48,48 @@ pub proof fn shares_name_one_date(district: District, same_date: SameDate, alloc
     }
   }
 }
+
+pub proof fn cuts_name_drawers(district: District, allocation: Allocation) {
+  require is_fair(district, allocation)
+
+  claim names_only_drawers(allocation.permits)
+
+  first = allocation.minimum_flows.size
+  prove every rank, demand in district.demands {
+    if demand.purpose is :diversion(right) {
+      rank >= first
+        and allocation.permits[rank - first].right == right.name
+        and allocation.permits[rank - first].permitted == permits_in(allocation)[rank]
+    }
+  }
+
+  permits = permits_in(allocation)
+  prove every index, permit in allocation.permits {
+    if permit.too_little is none and permit.cut is some(cut) {
+      is_about_drawer(district, permits, cut)
+    }
+  } by {
+    if permit.too_little is none and permit.cut is some(cut) {
+      cut_is_about_drawer(district, permits, first + index, cut)
+    }
+  }
+}
+
+spec fn is_about_drawer(district: District, permits: [Int], cut: Cut) -> Bool {
+  match cut {
+    :left_for(name)
+      | :carried_past_for(name)
+      | :taken_by(name)
+      | :shared_with(name) => any other, permit in permits {
+        goes_by(district, other, name) and permit > 0
+      }
+    :no_water => true
+  }
+}
+
+// Whoever goes short has a permit, since no supply is less than nothing.
+proof fn cut_is_about_drawer(district: District, permits: [Int], rank: Int, cut: Cut) {
+  require is_within_rights(district, permits), is_justified_cut(district, permits, rank, cut)
+
+  claim is_about_drawer(district, permits, cut)
+}
