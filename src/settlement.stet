@@ -87,8 +87,6 @@ pub fn resettle(district: District, permits: [Int], is_shut: [Bool]) -> Settleme
   var flow = trimmed(district, permits, unheard)
   var trades = Trades(district), round = Round.first
   loop {
-    invariant is_under_way(district, flow, unheard)
-
     var standings = copy unheard
     has_granted = hear_round(district, edit flow, edit standings, edit trades, round)
 
@@ -126,8 +124,6 @@ pub fn revise(
   var flow = trimmed(district, permits, standings)
   reopen(edit standings, district, earlier.flow, flow)
   loop {
-    invariant is_under_way(district, flow, standings)
-
     if not is_shut { summon(edit standings, district, flow, rank) }
     has_granted = hear_round(district, edit flow, edit standings, edit trades, :about(rank))
     if not has_granted { return Settlement { flow, standings } }

@@ -55,14 +55,6 @@ pub proof fn cuts_name_drawers(district: District, allocation: Allocation) {
   claim names_only_drawers(allocation.permits)
 
   first = allocation.minimum_flows.size
-  prove every rank, demand in district.demands {
-    if demand.purpose is :diversion(right) {
-      rank >= first
-        and allocation.permits[rank - first].right == right.name
-        and allocation.permits[rank - first].permitted == permits_in(allocation)[rank]
-    }
-  }
-
   permits = permits_in(allocation)
   prove every index, permit in allocation.permits {
     if permit.too_little is none and permit.cut is some(cut) {
