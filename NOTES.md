@@ -3,6 +3,7 @@
 ## Open questions about the spec
 - **When several rights are shut, what would each have had?** For now it's what it would get if it alone were opened, with the others still shut. Say three equal rights share 30 units, and each needs 25. The third is shut at 10 and the second at 15, and both rows say 15. A figure from the moment of shutting could blame a right that ends up drawing nothing.
 - **Does a right stay shut if later shutdowns leave it enough?** For now it's opened again, even if rule 4 of the ticket shut it first. Otherwise it would be held back for a right that draws nothing, against rules 4 and 8 below.
+- **Should a senior give way to keep open a ditch that it lives on?** For now it doesn't. If the senior's call leaves the ditch a trickle, the ditch is shut, and the senior can end up with less, or be shut too, although both could have had their minimums (README.md, Limits).
 
 ## Rules that must always hold
 1. Water balances exactly at every junction, in whole units.
@@ -46,6 +47,7 @@
 - A right that would get nothing anyway isn't shut, and has an ordinary reason.
 - Older rights are shut first. Among those that share a date, it's the one with the smallest part of its minimum draw, compared exactly, and the last listed on a tie. The water is handed out again after each.
 - The water that a shut right leaves goes to the oldest who can use it, and no cut names a shut right.
+- A shut right that would no longer get a trickle is opened again, oldest first, and among peers the one that was nearest to its minimum. To end a circle, one that has been opened three times stays shut, and its row may then be out of date.
 - What a right would get includes the water that juniors' ditches save for it.
 - A trickle is shut even if a senior or a minimum flow would have lived on its return. Nobody is raised to a minimum draw at another's expense.
 - A minimum draw doesn't apply to a release.

@@ -1,6 +1,6 @@
 # River Rights in Drought
 
-A library, with a small command, that tells a water commissioner who may draw from a branching river today. It serves minimum flows and then rights, oldest first, and can share a shortage among rights of one date. It counts returned water, cuts a junior only if a senior would get the water, and names who is behind every cut.
+A library, with a small command, that tells a water commissioner who may draw from a branching river today. It serves minimum flows and then rights, oldest first, and can share a shortage among rights of one date. It counts returned water, cuts a junior only if a senior would get the water, shuts a ditch that would get too little to use, and names who is behind every cut.
 
 ## The command
 
@@ -37,7 +37,7 @@ It's a JSON object with three lists, as in [the example](examples/willow-river.j
 | List | Required | Optional |
 |-|-|-|
 | `junctions` | `name` | `inflow`, `minimum_flow`, `flows_to`, and `loss_percent` for the reach down to it |
-| `rights` | `name`, `date`, `at`, `amount` | `returns`, with a `percent` and an `at` that's farther downstream |
+| `rights` | `name`, `date`, `at`, `amount` | `minimum_draw`, and `returns`, with a `percent` and an `at` that's farther downstream |
 | `releases` | `owner`, `from`, `to`, `amount` | |
 
 Amounts are whole numbers in any one unit, and the basin's water can add up to 10^18. Percentages have up to two decimal places. Each loss and return is rounded to the nearest unit, with a half going up, so choose a unit that's small enough not to argue over.
@@ -56,6 +56,20 @@ Rights of one date are served as they're listed, unless the basin says `"same_da
 A right's share is its permit divided by its amount. The next unit is owed to the right with the smallest share, or the first listed on a tie, and a unit that's owed earlier is senior to one owed later. So the three ditches each get half. Spring Farm's branch has run dry, so it's passed over and holds nobody back.
 
 A cut's reason is about one more unit, with the other rights of the date, its peers, served their permits first. It names a minimum flow or an older right if it can. Otherwise "shared with" names the peer with the largest share whose shutdown alone would free the unit, or failing that, any peer that stands in the way. In JSON it's `{"shared_with": {"right": "Birch Ditch"}}`.
+
+## Minimum draws
+
+A right may state `minimum_draw`, the least that its ditch can use. It's a whole number, 0 if left out, and can't be larger than the right's `amount`. A right that would get some water, but less than that, is shut: it draws nothing and returns nothing. Exactly the minimum is enough. In [this basin](examples/sage-flat.json), Hill Ditch needs 2,000:
+
+    Right       Date        At    Wanted  May draw  Returns  Why no more
+    Town Canal  1880-05-01  Town   5,000     5,000        0
+    Hill Ditch  1910-05-01  Ford   9,000         0        0  1,200 is too little to use; left for Town Canal
+    Sage Farm   1935-05-01  Ford   1,500     1,200        0  left for Town Canal
+    Newcomer    1960-05-01  Ford     800         0        0  left for Town Canal
+
+A shut right's row says what it would have had, and why it couldn't have had more. In JSON and in the library, that permit alone has `too_little`, here 1200, just before its `cut`. Its water goes to the oldest who can use it, which is Sage Farm. Newcomer would get nothing anyway, so it has an ordinary cut.
+
+Rights are shut one at a time, oldest first, and the water is handed out again after each. Among rights that share a date, the one that would get the smallest part of its minimum draw goes first, and the last listed on a tie. Then each is heard again, with the others still shut, and is opened if it would now have enough. So its row says what it would get if it alone were opened. If that would be enough, but only until the trickles that it left others were shut, the row says what it would have then.
 
 ## The library
 
@@ -78,11 +92,11 @@ test "the README's library example" {
 }
 ```
 
-Inside, `river` and `district` check the basin and put it in order, and `flow` and `storage` move the water. `settlement` hears each demand in turn, and `rulings` decides its case, with what-ifs from `trials`, `chains` and `calls`. `trades` skips ahead when the same grants keep repeating. For a date that's shared, `shares` puts the units in order, `turns` hears the rights, `strides` gives them many turns at once and `objections` explains their cuts. Five modules are only for the claims: `supplies` defines the water that any permits leave at each headgate, `reasons` and `shared_reasons` what each reason means, `harms` what follows from that, and `promises` what `allocate`'s answer has to say.
+Inside, `river` and `district` check the basin and put it in order, and `flow` and `storage` move the water. `settlement` hears each demand in turn, and `rulings` decides its case, with what-ifs from `trials`, `chains` and `calls`. `trades` skips ahead when the same grants keep repeating. For a date that's shared, `shares` puts the units in order, `turns` hears the rights, `strides` gives them many turns at once and `objections` explains their cuts. `trickles` shuts the rights that would get too little, and hears them again. Five modules are only for the claims: `supplies` defines the water that any permits leave at each headgate, `reasons` and `shared_reasons` what each reason means, `harms` what follows from that, and `promises` what `allocate`'s answer has to say.
 
 ## What's proved
 
-These hold of `allocate`'s answer, for every basin that it accepts, shared or not, whenever the work finishes.
+These hold of `allocate`'s answer, for every basin that it accepts, shared or not, whenever the work finishes. What they say of one more unit doesn't apply to a right that's shut, which has a list of its own below.
 
 - The river has just the basin's junctions, joined as they were given. Every right has one permit, under its own name. Minimum flows come first, then rights by date, and the rows of one date are as they were listed.
 - Natural water balances exactly at every junction, with each headgate taking just its permit. What arrives, returns and is lost is just what the reaches and rights account for, and no flow is negative.
@@ -108,6 +122,13 @@ These are proved of sharing.
   - **Shared with X:** the unit can't be had as things are. X's shutdown alone would free it, or X would go without it, or X keeps it from arriving in one of the last two ways.
   - **The river has no more:** the unit doesn't arrive, and wouldn't with any one other headgate there or upstream shut, or with all of them.
 
+These are proved of minimum draws.
+
+- Every permit is 0 or at least the right's minimum draw.
+- A right with `too_little` draws and returns nothing, and that figure is more than 0 and less than its minimum draw. So a right with no minimum draw is never shut.
+- There's some set of permits that the river can meet, in which a shut right has that figure, and all that's said above of a short right and its reason is true. That those permits are the day's own, with just that right opened, is only tested. So is that no right is shut needlessly.
+- A right that isn't shut is never cut for one that draws nothing.
+
 The proofs stop at `allocate`. That a chain of cuts stays within everyone's rights, and leaves no senior short, is checked on every call.
 
 ## What's only tested
@@ -116,7 +137,8 @@ The proofs stop at `allocate`. That a chain of cuts stays within everyone's righ
 - Against a slow model, on random basins: that no larger permit of any size would be harmless, that no single junior's shutdown would free one more unit at no senior's expense, that the ditch behind "carried past for" returns its water below the headgate, and that stored water's losses are booked to the right reaches.
 - Against a linear program, on random basins with amounts up to a million: that no mix of partial cuts among the juniors would give a senior more. It allows for rounding: 20 units, plus what one unit at each junction is worth to that senior, and a mix may not use the last 20 units of a permit or of a junction's spare water.
 - With sharing, against the slow model: that where nothing is returned, the permits are exactly those of handing out one unit at a time. With returns, that no larger permit would be harmless, and that no one peer or junior could free a unit by giving up its later ones. Also which of several true reasons is given: an older right before a peer, the youngest of those, and the peer with the largest share. The linear program is run on shared basins too, with the larger shares among the juniors.
-- That it finishes, on long rivers of 200 to 400 rights and with amounts up to 10^15, and that 200 rights that share are quick. Indexes and overflow are checked at run time.
+- With minimum draws, against basins that leave the shut rights out: that where nothing is returned, just the right ones are shut, in the stated order, and every row is exactly what that right would have had. With returns, that minimums which are met change nothing, that a right which alone has a minimum reports the permit that it had without, and that a shut right's row names no other shut right.
+- That it finishes, on long rivers of 200 to 400 rights and with amounts up to 10^15, and that 200 rights that share or have minimum draws are quick. Indexes and overflow are checked at run time.
 
 ## Limits
 
@@ -128,8 +150,14 @@ Nor does it try every set of shutdowns to find who is behind a cut. Where no one
 
 A bushy river takes about 0.2 s with 1,000 rights, 2 s with 3,000 and 35 s with 10,000. One losing stem with ditches around its reaches takes about 1 s with 200 rights, 5 s with 400 and one or two minutes with 1,000.
 
-A ditch that returns very slightly less than the river would deliver is slow to settle, if amounts are large. With a billion units, returning 99.8% around two losses of 0.1% takes about 10 s, and 99.98% around two of 0.01% takes more than three minutes. A larger unit avoids that.
+A ditch that returns very slightly less than the river would deliver is slow to settle, if amounts are large. With a billion units, returning 99.8% around two losses of 0.1% takes about 10 s, and 99.98% around two of 0.01% takes more than three minutes. The junior's largest harmless permit comes before speed. A larger unit avoids the wait.
 
-With sharing, those limits apply between units. Units go out in strides of up to a 64th of a right. Where ditches go around losses, that can lead to another of the answers that meet the rules than going one unit at a time would. On random rivers with heavy losses, six in a hundred differed by more than two units, and one or two in a hundred by over 2% of the largest right. On such rivers a right that's passed over by rounding can also stay behind its peers, once a senior has come to live on their return flow.
+With sharing, those limits apply between units. A right may skip a unit that rounding makes costly, and so end up with a larger share than its peers. Units go out in strides of up to a 64th of a right. Where ditches go around losses, that can lead to another of the answers that meet the rules than going one unit at a time would. On random rivers with heavy losses, six in a hundred differed by more than two units, and one or two in a hundred by over 2% of the largest right. On such rivers a right that's passed over by rounding can also stay behind its peers, once a senior has come to live on their return flow.
 
 200 rights that share on five dates, along 40 reaches that lose up to 3% each, take under half a second in hundreds or in billions, if returns are at most 60%. With returns of up to 100%, half a second is typical, and the slowest of 300 such rivers in billions took 9 s. Larger basins are slower than if they didn't share: on five dates, a losing stem with 400 rights takes about 40 s, and a bushy river with 3,000 about a minute.
+
+After a right is shut or opened, the work goes on from the permits so far. With return flows, that can lead to another of the answers that meet the rules than starting afresh would. On small random rivers with a shut right, what it would have had differed in about 1 in 500 with mild losses and returns, and 1 in 100 with heavy ones.
+
+Nobody is cut back to keep another's ditch at its minimum. So a ditch is shut if a senior would cut it to a trickle, even where the senior then loses its return flow and ends up with less. Very rarely, rights shut and open one another in a circle, and no answer meets every rule. A right that has been opened three times then stays shut, and its row is from an earlier hearing.
+
+200 rights with minimum draws, along the same 40 reaches, take about half a second if returns are at most 60%, shared on five dates or not, and the slowest of 400 took 3.5 s. With returns of up to 100%, about 2 s is typical, and the slowest of 160 took 19 s. If all 200 share one date and half of them are shut, it takes 4 to 12 s, or about 20 s with such returns. With many rights shut, a losing stem with 400 rights takes about a minute, and a bushy river with 3,000 a minute and a half.

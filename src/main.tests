@@ -4,6 +4,8 @@ const example: Str = embed "../examples/willow-river.json"
 const example_report: Str = embed "../examples/willow-river.txt"
 const shared_example: Str = embed "../examples/cedar-creek.json"
 const shared_report: Str = embed "../examples/cedar-creek.txt"
+const trickle_example: Str = embed "../examples/sage-flat.json"
+const trickle_report: Str = embed "../examples/sage-flat.txt"
 
 fn with_tool(scene: fn()) {
   scenarios.run(main, autostart: false, files: [("willow.json", example)], scene)
@@ -28,6 +30,12 @@ test "--json prints the library's answer" with scenarios {
 test "the example that shares is reported" with scenarios {
   with_tool(() => {
     expect run_command("", input: shared_example) == CommandResult { stdout: shared_report }
+  })
+}
+
+test "the example with minimum draws is reported" with scenarios {
+  with_tool(() => {
+    expect run_command("", input: trickle_example) == CommandResult { stdout: trickle_report }
   })
 }
 
