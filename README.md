@@ -96,7 +96,7 @@ Inside, `river` and `district` check the basin and put it in order, and `flow` a
 
 ## What's proved
 
-These hold of `allocate`'s answer, for every basin that it accepts, shared or not, whenever the work finishes. What they say of one more unit doesn't apply to a right that's shut, which has a list of its own below.
+These hold of `allocate`'s answer, for every basin that it accepts, shared or not, whenever the work finishes. For a right that's shut, what they say of one more unit and of who is drawing water is about what it would have had, as the last list says.
 
 - The river has just the basin's junctions, joined as they were given. Every right has one permit, under its own name. Minimum flows come first, then rights by date, and the rows of one date are as they were listed.
 - Natural water balances exactly at every junction, with each headgate taking just its permit. What arrives, returns and is lost is just what the reaches and rights account for, and no flow is negative.
