@@ -96,40 +96,42 @@ Inside, `river` and `district` check the basin and put it in order, and `flow` a
 
 ## What's proved
 
-These hold of `allocate`'s answer, for every basin that it accepts, shared or not, whenever the work finishes. For a right that's shut, what they say of one more unit and of who is drawing water is about what it would have had, as the last list says.
+These hold of `allocate`'s answer, for every basin that it accepts, whenever the work finishes.
 
-- The river has just the basin's junctions, joined as they were given. Every right has one permit, under its own name. Minimum flows come first, then rights by date, and the rows of one date are as they were listed.
-- Natural water balances exactly at every junction, with each headgate taking just its permit. What arrives, returns and is lost is just what the reaches and rights account for, and no flow is negative.
-- Nobody is permitted more than their right, or water that isn't there. A minimum flow's `flowing` is what really passes its junction.
-- A right has a reason exactly when it's cut, and a reason other than "shared with" only names a minimum flow or an earlier row.
-- Shutting down all of its juniors wouldn't let a short right or minimum flow have exactly one more unit, except at a senior's or a peer's expense. That's all that is proved of "older rights first". It says little where a senior lives on a junior's return flow, and there the rule is only tested.
-- For a right that has no peer to share with, each reason is true of one more unit. "Would" means by the inflows, losses, returns and other permits, worked out apart from the program's own routing.
-  - **Left for X:** the unit is at the headgate, X is at that junction or downstream, and X is the oldest who would go short if it were taken.
-  - **Taken by X:** the unit doesn't arrive, X draws at that junction or upstream, and X is the youngest whose shutdown would bring it. If no single shutdown would, the headgates there and upstream are shut together, youngest first, and the unit arrives once X's is.
-  - **Carried past for X:** the unit doesn't arrive. A junior's shutdown would bring it, in one of those two ways, but would leave X short. Some junior who draws at that junction or upstream does return water at X's junction or above it.
-  - **The river has no more:** the unit doesn't arrive, and wouldn't with any one other headgate shut, or with all of them.
-- Each release is delivered less exactly the stated loss of each reach, whatever anyone draws. Stored water balances at every junction, what arrives is what left those above it less `lost`, and each junction's `released` and `delivered` are the totals of its releases.
+**The books**
 
-These are proved of sharing.
-
-- A right's peers are just the other rights of its date, and it has none unless the basin shares. "Shared with" always names one of them, who is drawing water.
-- A short right couldn't have exactly one more unit, even if every younger right were shut and every peer gave up all the units that are owed later. The unit wouldn't arrive, or one that's owed earlier would be lost. That's all that is proved of "pro rata". It too says little where someone lives on the return flow of those later units.
-- Whoever would go without the unit is at the right's junction or downstream, and would really have less water.
-- Each reason is true of one more unit, with the peers served first.
-  - **Left for X:** the unit is at the headgate, and X is the oldest who would go short. X isn't a peer.
-  - **Taken by X:** the unit doesn't arrive, and would once X was shut, alone or after younger headgates. X is older, and draws at that junction or upstream.
-  - **Carried past for X:** the unit doesn't arrive. A younger right's shutdown would bring it in one of those ways, but would leave X short. X is a minimum flow or an older right.
-  - **Shared with X:** the unit can't be had as things are. X's shutdown alone would free it, or X would go without it, or X keeps it from arriving in one of the last two ways.
-  - **The river has no more:** the unit doesn't arrive, and wouldn't with any one other headgate there or upstream shut, or with all of them.
-
-These are proved of minimum draws.
-
+- The river is the one that was given, and every right has one permit, under its own name. Rows are by date, and then as they were listed.
+- Natural water balances exactly at every junction, with the stated losses and returns, and no flow is negative.
+- Nobody is permitted more than their right, or water that isn't there.
 - Every permit is 0 or at least the right's minimum draw.
-- A right with `too_little` draws and returns nothing, and that figure is more than 0 and less than its minimum draw. So a right with no minimum draw is never shut.
-- There's some set of permits that the river can meet, in which a shut right has that figure, and all that's said above of a short right and its reason is true. That those permits are the day's own, with just that right opened, is only tested. So is that no right is shut needlessly.
-- A right that isn't shut is never cut for one that draws nothing.
+- The flow that's reported for a minimum flow is what really passes its junction.
+- Each release is delivered less exactly the stated losses, whatever anyone draws. Stored water balances at every junction.
 
-The proofs stop at `allocate`. That a chain of cuts stays within everyone's rights, and leaves no senior short, is checked on every call.
+**Who comes first**
+
+- Minimum flows come first, and then older rights. One that's short couldn't have one more unit even with all of its juniors shut: the unit wouldn't arrive, or a senior or a peer would go short. A right's peers are the other rights of its date, in a basin that shares.
+- Peers share pro rata. A short right couldn't have one more unit even if its peers also gave up every unit that's [owed later](#sharing): it wouldn't arrive, or one that's owed earlier would be lost.
+
+Only that much of those two rules is proved. It's about exactly one more unit, and it says little where someone lives on the return flow of those who would give way. The rest is only tested.
+
+**Why a right is cut**
+
+A right has a reason exactly when it's cut. The reason is true of one more unit, with any peers served their permits first. In the first three, X is a minimum flow or a senior, and is never a peer.
+
+- **Left for X:** the unit is at the headgate, and X is the oldest who would go short if it were taken.
+- **Taken by X:** the unit doesn't arrive. X draws at that junction or upstream, and shutting X would bring it, either alone or along with younger rights. If the cut right has no peers, X is the youngest whose shutdown alone would, where there's one.
+- **Carried past for X:** the unit doesn't arrive. Shutting a junior would bring it, either alone or along with younger rights, but X would then go short.
+- **Shared with X:** the unit can't be had as things are, and X is a peer that stands in the way. Shutting X would free the unit or help to bring it, or X would go short for it.
+- **The river has no more:** the unit doesn't arrive, and wouldn't with any one other headgate shut, or with all of them.
+
+A right that a reason names is drawing water. Anyone who would go short if the unit were taken is at that junction or downstream, and would really have less.
+
+**Rights that are shut for too little**
+
+- A shut right draws and returns nothing. What it "would have had" is more than 0 and less than its minimum draw, so a right with no minimum draw is never shut.
+- For a shut right, "Who comes first" and "Why a right is cut" are proved only of some set of permits that the river could meet, which needn't be today's. So it isn't proved that the right had to be shut, that its figure is what it would get today, or that the right it names is drawing today. Those are tested where no water is returned. With return flows they don't always hold, as [Limits](#limits) and [REVIEWS.md](REVIEWS.md) show.
+
+When several juniors are cut in part to bring a senior water, the program checks on every call that all stay within their rights and that no senior is left short.
 
 ## What's only tested
 
@@ -138,7 +140,7 @@ The proofs stop at `allocate`. That a chain of cuts stays within everyone's righ
 - Against a linear program, on random basins with amounts up to a million: that no mix of partial cuts among the juniors would give a senior more. It allows for rounding: 20 units, plus what one unit at each junction is worth to that senior, and a mix may not use the last 20 units of a permit or of a junction's spare water.
 - With sharing, against the slow model: that where nothing is returned, the permits are exactly those of handing out one unit at a time. With returns, that no larger permit would be harmless, and that no one peer or junior could free a unit by giving up its later ones. Also which of several true reasons is given: an older right before a peer, the youngest of those, and the peer with the largest share. The linear program is run on shared basins too, with the larger shares among the juniors.
 - With minimum draws, against basins that leave the shut rights out: that where nothing is returned, just the right ones are shut, in the stated order, and every row is exactly what that right would have had. With returns, that minimums which are met change nothing, that a right which alone has a minimum reports the permit that it had without, and that a shut right's row names no other shut right.
-- That it finishes, on long rivers of 200 to 400 rights and with amounts up to 10^15, and that 200 rights that share or have minimum draws are quick. Indexes and overflow are checked at run time.
+- That it finishes, on long rivers of 200 to 400 rights and with amounts up to 10^15, and that some rivers of 200 rights that share or have minimum draws are quick. Not all are, as [Limits](#limits) says. Indexes and overflow are checked at run time.
 
 ## Limits
 
@@ -160,4 +162,4 @@ After a right is shut or opened, the work goes on from the permits so far. With 
 
 Nobody is cut back to keep another's ditch at its minimum. So a ditch is shut if a senior would cut it to a trickle, even where the senior then loses its return flow and ends up with less. Very rarely, rights shut and open one another in a circle, and no answer meets every rule. A right that has been opened three times then stays shut, and its row is from an earlier hearing.
 
-200 rights with minimum draws, along the same 40 reaches, take about half a second if returns are at most 60%, shared on five dates or not, and the slowest of 400 took 3.5 s. With returns of up to 100%, about 2 s is typical, and the slowest of 160 took 19 s. If all 200 share one date and half of them are shut, it takes 4 to 12 s, or about 20 s with such returns. With many rights shut, a losing stem with 400 rights takes about a minute, and a bushy river with 3,000 a minute and a half.
+200 rights with minimum draws, along the same 40 reaches, take about half a second if returns are at most 60%, shared on five dates or not, and the slowest of 400 took 3.5 s. With returns of up to 100%, about 2 s is typical, and the slowest of 160 took 19 s. If all 200 share one date and half of them are shut, it often takes 4 to 12 s, or about 20 s with such returns, but some such rivers take a minute and a half ([REVIEWS.md](REVIEWS.md)). With many rights shut, a losing stem with 400 rights takes about a minute, and a bushy river with 3,000 a minute and a half.
