@@ -82,6 +82,22 @@ def make_shared_stem(seed, scale, percents):
     return {**basin, "same_date": "shared"}
 
 
+def make_hatcheries(unit, same_date, loss=1, reaches=2, percent=98):
+    """200 rights on five dates, along 40 like reaches. Every third returns nearly all it takes."""
+    junctions = [{"name": f"j{i}", "flows_to": f"j{i + 1}", "loss_percent": loss} for i in range(40)]
+    junctions.append({"name": "j40"})
+    junctions[0]["inflow"] = 500 * unit
+    rights = [{
+        "name": f"r{i}",
+        "date": f"{1880 + i % 5}-01-01",
+        "at": f"j{i * 7 % 38}",
+        "amount": (1 + i * 37 % 100) * unit,
+    } for i in range(200)]
+    for i in range(0, 200, 3):
+        rights[i]["returns"] = {"at": f"j{i * 7 % 38 + reaches}", "percent": percent}
+    return {"same_date": same_date, "junctions": junctions, "rights": rights}
+
+
 def with_minimum_draws(basin, seed, same_date):
     """Some rights need a few units, some a part of their amount and some all of it."""
     rng = random.Random(seed)
@@ -114,14 +130,17 @@ def audit(basin, allocation):
             [named] = permit["cut"].values()
             assert "too_little" not in permits.get(named.get("right"), {}), permit
         gain[right["at"]] -= permit["permitted"]
-        gain[right["returns"]["at"]] += share(permit["permitted"], right["returns"]["percent"])
+        if "returns" in right:
+            gain[right["returns"]["at"]] += share(permit["permitted"], right["returns"]["percent"])
 
-    accounts = {balance["junction"]: balance["natural"] for balance in allocation["balances"]}
-    for junction in reversed(basin["junctions"]):
+    junctions = {junction["name"]: junction for junction in basin["junctions"]}
+    for balance in allocation["balances"]:
+        junction = junctions.pop(balance["junction"])
         leaving = junction.get("inflow", 0) + gain[junction["name"]]
-        assert accounts[junction["name"]]["leaving"] == leaving >= 0, junction
+        assert balance["natural"]["leaving"] == leaving >= 0, junction
         if "flows_to" in junction:
-            gain[junction["flows_to"]] += leaving - share(leaving, junction["loss_percent"])
+            gain[junction["flows_to"]] += leaving - share(leaving, junction.get("loss_percent", 0))
+    assert not junctions
 
     cut_count = sum("cut" in permit for permit in permits.values())
     assert 0 < cut_count < len(permits)
@@ -154,3 +173,5 @@ for seed, scale in enumerate([900, 5 * 10**9]):
         run(with_minimum_draws(basin, seed, same_date), timeout=30)
 basin = on_one_date(make_shared_stem(3, 900, [0, 20, 40, 60]))
 run(with_minimum_draws(basin, 0, "shared"), timeout=30)
+for same_date in ["as_listed", "shared"]:
+    run(make_hatcheries(10**4, same_date), timeout=10)
