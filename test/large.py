@@ -4,12 +4,14 @@
 Usage: PROGRAM=... large.py [RIGHTS [JUNCTIONS [SCALE]]]
 """
 import json
+import math
 import os
 import random
 import subprocess
 import sys
 import time
 from collections import Counter
+from fractions import Fraction
 
 
 def make_basin(right_count=3000, junction_count=1000, scale=1000):
@@ -98,6 +100,30 @@ def make_hatcheries(unit, same_date, loss=1, reaches=2, percent=98):
     return {"same_date": same_date, "junctions": junctions, "rights": rights}
 
 
+def with_near_ties(basin, seed):
+    """Each ditch returns just what the river would have brought, rounded down to its last digit."""
+    rng = random.Random(seed)
+    junctions = {junction["name"]: junction for junction in basin["junctions"]}
+    for right in basin["rights"]:
+        if not right.get("returns", {}).get("percent"):
+            continue
+        at, passed = right["at"], Fraction(100)
+        while at != right["returns"]["at"]:
+            passed *= 1 - Fraction(str(junctions[at]["loss_percent"])) / 100
+            at = junctions[at]["flows_to"]
+        steps = rng.choice([1, 1, 10])
+        right["returns"]["percent"] = math.floor(passed * steps) / steps
+    return basin
+
+
+def with_whole_losses(basin, seed):
+    rng = random.Random(seed)
+    for junction in basin["junctions"]:
+        if "flows_to" in junction:
+            junction["loss_percent"] = rng.randint(1, 3)
+    return basin
+
+
 def with_minimum_draws(basin, seed, same_date):
     """Some rights need a few units, some a part of their amount and some all of it."""
     rng = random.Random(seed)
@@ -175,3 +201,8 @@ basin = on_one_date(make_shared_stem(3, 900, [0, 20, 40, 60]))
 run(with_minimum_draws(basin, 0, "shared"), timeout=30)
 for same_date in ["as_listed", "shared"]:
     run(make_hatcheries(10**4, same_date), timeout=10)
+    for seed, scale in enumerate([10**6, 10**9]):
+        basin = with_whole_losses(make_shared_stem(seed, scale, [0, 0, 100]), seed)
+        run({**with_near_ties(basin, seed), "same_date": same_date}, timeout=10)
+    run(make_hatcheries(10**7, same_date, reaches=3, percent=97), timeout=10)
+    run(make_hatcheries(10**7, same_date, loss=2, percent=96), timeout=10)
