@@ -1,21 +1,16 @@
 // Asks what would happen if one permit were changed.
 import ./district { District }
-import ./flow { ExtraInflow, Flow, is_true, route }
+import ./flow { Flow, is_true, route }
 import ./reasons { draws_above, juniors_shut }
+import ./ripples { largest_harmless }
 
-pub fn with_permit(
-  district: District,
-  flow: Flow,
-  rank: Size,
-  permit: Int,
-  extra: ExtraInflow = ExtraInflow {},
-) -> Flow {
+pub fn with_permit(district: District, flow: Flow, rank: Size, permit: Int) -> Flow {
   claim result.permits == flow.permits.with_item_at(rank, permit)
-  claim if extra.amount == 0 { is_true(district, result) }
+  claim is_true(district, result)
 
   var permits = copy flow.permits
   permits[rank] = permit
-  route(district, permits, extra)
+  route(district, permits)
 }
 
 pub fn with_one_more(district: District, flow: Flow, rank: Size) -> Flow {
@@ -78,30 +73,6 @@ pub fn drawing_above(district: District, flow: Flow, rank: Size) -> List<Size> {
 pub fn largest_raise(district: District, flow: Flow, rank: Size) -> Int? {
   most = min(district.demands[rank].amount, flow.supply[rank])
   largest_harmless(district, flow, rank, flow.permits[rank] + 1, most)
-}
-
-// A plain bisection won't do. Losses and returns are rounded separately, so 50 units can cost a
-// senior a unit where 99 cost nothing. A range is ruled out only if it harms a senior even at its
-// best, which is to divert as little as `low`, and yet return as much as `high` would.
-pub fn largest_harmless(district: District, flow: Flow, rank: Size, low: Int, high: Int) -> Int? {
-  claim if result is some(permit) { low <= permit <= high }
-
-  if low > high { return none }
-
-  demand = district.demands[rank]
-  var extra = ExtraInflow {}
-  if demand.returns is some(returns) {
-    amount = demand.returned(high) - demand.returned(low)
-    extra = ExtraInflow { place: returns.place, amount }
-  }
-
-  last = district.peers[rank].last
-  if first_short(with_permit(district, flow, rank, low, extra), last) is not none { return none }
-  if first_short(with_permit(district, flow, rank, high), last) is none { return high }
-
-  middle = low + (high - low) / 2
-  largest_harmless(district, flow, rank, middle + 1, high - 1)
-    else largest_harmless(district, flow, rank, low, middle)
 }
 
 // Given that `low` works, finds an amount that works and is `high`, or just below one that doesn't.

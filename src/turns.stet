@@ -4,10 +4,11 @@ import ./chains { cut_in_chain, cut_toward, has_room }
 import ./district { District, is_within_rights }
 import ./flow { Flow }
 import ./objections { explain }
+import ./ripples { largest_harmless }
 import ./rulings { Ruling, is_justified }
 import ./shares { seniors_only }
 import ./strides { stride }
-import ./trials { drawing_above, first_short, largest_harmless, with_one_more, with_permit }
+import ./trials { drawing_above, first_short, with_one_more, with_permit }
 
 // A raise is a scrap if it's under this many units, and under one part in this many of the right.
 const scrap = 1_000

@@ -34,11 +34,21 @@ pub fn least_before_loss(left: Int, loss: Percent) -> Units? {
 // For estimates, which leave rounding out.
 pub fn fraction(percent: Percent) -> F64 { F64(percent.units) / F64(whole) }
 
+// What rounding adds to a share, from just over -0.5 to 0.5.
+pub fn rounded_up_by(amount: Int, percent: Percent) -> F64 {
+  0.5 - F64((amount % whole * percent.units + whole / 2) % whole) / F64(whole)
+}
+
 test "a share is rounded to the nearest unit" {
   expect share(100, 12.49) == 12
   expect share(100, 12.5) == 13
   expect share(1, 49.99) == 0
   expect share(max_units, 99.99) == 999_900_000_000_000_000
+}
+
+test "a share is its exact part and what rounding adds" (amount: u32, percent: Percent) {
+  exact = F64(amount) * fraction(percent)
+  expect (exact + rounded_up_by(amount, percent) - F64(share(amount, percent))).abs() < 1e-5
 }
 
 test "none and all are exact" (amount: Units) {
