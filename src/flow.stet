@@ -27,9 +27,6 @@ pub data Flow {
   accounts: List<Account>,  // By place.
 }
 
-// Imaginary water, for asking what would happen if a junction had more.
-pub data ExtraInflow { place: Size = 0, amount: Int = 0 } where amount >= 0
-
 pub fn Flow.received(self, rank: Size) -> Int { min(@permits[rank], @supply[rank]) }
 
 pub fn Flow.is_short(self, rank: Size) -> Bool {
@@ -38,15 +35,11 @@ pub fn Flow.is_short(self, rank: Size) -> Bool {
   @supply[rank] < @permits[rank]
 }
 
-pub fn route(
-  district: District,
-  take permits: List<Int>,
-  extra: ExtraInflow = ExtraInflow {},
-) -> Flow {
+pub fn route(district: District, take permits: List<Int>) -> Flow {
   require permits.size == district.demands.size, every permit in permits { permit >= 0 }
   claim result.permits == old permits
-  claim is_routed(district, result.permits, result, extra)
-  claim if extra.amount == 0 { is_true(district, result) }
+  claim is_routed(district, result.permits, result)
+  claim is_true(district, result)
 
   river = district.river
   var supply = List.filled(permits.size, 0), taken = List.filled(permits.size, 0)
@@ -59,7 +52,7 @@ pub fn route(
     invariant every water in supply { water >= 0 }
     invariant every at, account in accounts { passed[at] == account.leaving - account.lost }
     invariant every at, account in accounts { has_totals(district, account, passed, taken, at) }
-    invariant every at in 0..place { adds_up(accounts[at], river.junctions[at], extra.at(at)) }
+    invariant every at in 0..place { adds_up(accounts[at], river.junctions[at]) }
     invariant every at in place..passed.size { passed[at] == 0 }
     invariant entered.size == place
       and every at in 0..place { entered[at] == entering(accounts[at]) }
@@ -73,7 +66,7 @@ pub fn route(
         }
     }
 
-    inflow = junction.inflow + extra.at(place)
+    inflow = junction.inflow
     var leaving = inflow + accounts[place].arriving + accounts[place].returned
     prove diverted_at(district, taken, place) == 0
     spec entered = entered + [leaving]
@@ -82,7 +75,7 @@ pub fn route(
       invariant leaving >= 0 and every water in supply { water >= 0 }
       invariant every at, account in accounts { passed[at] == account.leaving - account.lost }
       invariant every at, account in accounts { has_totals(district, account, passed, taken, at) }
-      invariant every at in 0..place { adds_up(accounts[at], river.junctions[at], extra.at(at)) }
+      invariant every at in 0..place { adds_up(accounts[at], river.junctions[at]) }
       invariant leaving + accounts[place].diverted
         == inflow + accounts[place].arriving + accounts[place].returned
       invariant every other, demand in district.demands {
@@ -136,12 +129,8 @@ pub fn route(
   }
 
   flow = Flow { permits, supply, taken, accounts }
-  proof supplies_are_true(district, flow.permits, flow, extra)
+  proof supplies_are_true(district, flow.permits, flow)
   flow
-}
-
-fn ExtraInflow.at(self, place: Int) -> Int {
-  if place == @place { @amount } else { 0 }
 }
 
 // Whether each demand's supply is the water that the flow's permits really leave there.
@@ -153,10 +142,10 @@ pub spec fn is_true(district: District, flow: Flow) -> Bool {
 
 // Whether a flow's figures are those of a river with these permits. Each headgate has what enters
 // its junction, less what older ones take there, and takes as much of that as it's permitted.
-pub spec fn is_routed(district: District, permits: [Int], flow: Flow, extra: ExtraInflow) -> Bool {
+pub spec fn is_routed(district: District, permits: [Int], flow: Flow) -> Bool {
   permits.size == district.demands.size
     and flow.supply.size == permits.size
-    and balances(district, flow.accounts, flow.taken, extra)
+    and balances(district, flow.accounts, flow.taken)
     and every rank, demand in district.demands {
       flow.supply[rank] >= 0
         and if demand.diverts() {
@@ -176,27 +165,19 @@ pub spec fn entering(account: Account) -> Int {
 
 // What comes into each junction goes out again, and each figure is the total of what the reaches
 // above it and the headgates really pass.
-pub spec fn balances(
-  district: District,
-  accounts: [Account],
-  taken: [Int],
-  extra: ExtraInflow,
-) -> Bool {
+pub spec fn balances(district: District, accounts: [Account], taken: [Int]) -> Bool {
   passed = accounts.map(account => account.leaving - account.lost)
   accounts.size == district.river.junctions.size
     and taken.size == district.demands.size
     and every place, account in accounts {
-      adds_up(
-        account,
-        district.river.junctions[place],
-        if place == extra.place { extra.amount } else { 0 },
-      ) and has_totals(district, account, passed, taken, place)
+      adds_up(account, district.river.junctions[place])
+        and has_totals(district, account, passed, taken, place)
     }
 }
 
-spec fn adds_up(account: Account, junction: Junction, extra: Int) -> Bool {
+spec fn adds_up(account: Account, junction: Junction) -> Bool {
   account.inflow + account.arriving + account.returned == account.diverted + account.leaving
-    and account.inflow == junction.inflow + extra
+    and account.inflow == junction.inflow
     and account.leaving >= 0
     and account.lost == rounded_share(account.leaving, junction.loss_percent)
 }

@@ -30,8 +30,3 @@ test "a headgate can't take more than reaches it, and the oldest at a junction g
   flow = route(valley(), [0, 60, 500, 60])
   expect [flow.received(1), flow.received(2), flow.received(3)] == [60, 38, 40]
 }
-
-test "extra inflow is lost like any other" {
-  flow = route(valley(), [0, 0, 0, 0], ExtraInflow { place: 0, amount: 20 })
-  expect flow.accounts[2].leaving == 116
-}

@@ -4,7 +4,7 @@ import ./basin { Junction, Release, Right, SameDate }
 import ./district {
   District, has_distinct_rights, is_district_of, is_oldest_first, is_within_rights, lists_peers,
 }
-import ./flow { ExtraInflow, balances }
+import ./flow { balances }
 import ./reasons {
   has_no_more, is_carried_past_for, is_left_for, is_not_for_juniors, is_taken_by, one_more,
 }
@@ -228,12 +228,7 @@ pub spec fn goes_by(district: District, rank: Int, senior: Senior) -> Bool {
 // Whether the natural water's books balance, with each headgate taking just what the answer
 // permits.
 pub spec fn is_balanced(district: District, allocation: Allocation) -> Bool {
-  balances(
-    district,
-    allocation.balances.map(balance => balance.natural),
-    taken_in(allocation),
-    ExtraInflow {},
-  )
+  balances(district, allocation.balances.map(balance => balance.natural), taken_in(allocation))
     and every place, balance in allocation.balances {
       is_named(district.river, place, balance.junction)
     }

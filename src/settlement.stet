@@ -1,7 +1,7 @@
 // Serves the demands, oldest first, until none of them can be given more.
 import ./chains { cut_in_chain }
 import ./district { District, is_within_rights }
-import ./flow { ExtraInflow, Flow, balances, is_true, route }
+import ./flow { Flow, balances, is_true, route }
 import ./rulings { Refusal, Ruling, hear, is_justified }
 import ./shares { is_owed_first, seniors_only }
 import ./supplies { can_be_met, same_supply, supply_under }
@@ -26,7 +26,7 @@ pub data Settlement { flow: Flow, standings: List<Standing> }
 // Whether the books balance with each headgate taking just its permit, and that water is there.
 pub spec fn is_deliverable(district: District, flow: Flow) -> Bool {
   is_within_rights(district, flow.permits)
-    and balances(district, flow.accounts, flow.taken, ExtraInflow {})
+    and balances(district, flow.accounts, flow.taken)
     and is_true(district, flow)
     and can_be_met(district, flow.permits)
     and every rank, demand in district.demands {

@@ -121,31 +121,27 @@ proof fn one_more_supply(
   }
 }
 
-pub proof fn supplies_are_true(district: District, permits: [Int], flow: Flow, extra: ExtraInflow) {
-  require is_routed(district, permits, flow, extra)
+pub proof fn supplies_are_true(district: District, permits: [Int], flow: Flow) {
+  require is_routed(district, permits, flow)
 
-  claim if extra.amount == 0 {
-    every rank, water in flow.supply { water == supply_under(district, permits, rank) }
-  }
+  claim every rank, water in flow.supply { water == supply_under(district, permits, rank) }
 
-  if extra.amount == 0 {
-    prove every rank, demand in district.demands {
-      flow.supply[rank] == supply_under(district, permits, rank)
-    } by {
-      water_is_true(
-        district,
-        permits,
-        flow,
-        demand.place,
-        if demand.diverts() { rank } else { permits.size },
-      )
-    }
+  prove every rank, demand in district.demands {
+    flow.supply[rank] == supply_under(district, permits, rank)
+  } by {
+    water_is_true(
+      district,
+      permits,
+      flow,
+      demand.place,
+      if demand.diverts() { rank } else { permits.size },
+    )
   }
 }
 
 // By induction down the river, and then along each junction's headgates.
 proof fn water_is_true(district: District, permits: [Int], flow: Flow, place: Int, rank: Int) {
-  require is_routed(district, permits, flow, ExtraInflow {})
+  require is_routed(district, permits, flow)
   require 0 <= place < flow.accounts.size, 0 <= rank <= permits.size
   decreases (place, rank)
 
