@@ -15,6 +15,7 @@ fn rows(
 }
 
 fn left_for(name: Str) -> Cut { :left_for(:right(name)) }
+fn left_at(junction: Str) -> Cut { :left_for(:minimum_flow(junction)) }
 fn taken_by(name: Str) -> Cut { :taken_by(:right(name)) }
 fn shared_with(name: Str) -> Cut { :shared_with(:right(name)) }
 
@@ -221,4 +222,46 @@ test "rights that shut and open one another in a circle still end with no trickl
       permitted == 0 or permitted >= least
     }
   }
+}
+
+test "a shut right moves no water from a senior to a junior" {
+  junctions = [
+    reach("Top", "Mid", 233, loss: 2),
+    Junction { ..reach("Mid", "Low", 266), minimum_flow: 300 },
+    outlet("Low", 200),
+  ]
+  rights = [
+    right("Town", 1880, "Low", 600),
+    needing(240, right("Orchard", 1890, "Low", 300)),
+    right("Farm", 1900, "Mid", 300),
+    needing(10, right("Hatchery", 1910, "Mid", 100, (100, "Low"))),
+    right("Mill", 1920, "Top", 900, (100, "Low")),
+  ]
+  expect rows(junctions, rights) == [
+    (600, none, none),
+    (0, 96, taken_by("Town")),
+    (94, none, left_at("Mid")),
+    (100, none, none),
+    (0, none, left_at("Mid")),
+  ]
+}
+
+test "a shut right moves no water from one peer to another" {
+  junctions = [reach("Top", "Mid", 6_000, loss: 3), reach("Mid", "Low"), outlet("Low")]
+  rights = [
+    right("Alder", 1880, "Top", 4_000, (100, "Low")),
+    needing(1_000, right("Birch", 1880, "Mid", 2_000, (100, "Low"))),
+    right("Cedar", 1880, "Low", 4_000),
+    right("Dogwood", 1880, "Low", 6_000),
+    right("Elm", 1880, "Mid", 5_000),
+    needing(3_500, right("Fir", 1880, "Low", 7_000)),
+  ]
+  expect rows(junctions, rights, :shared) == [
+    (2_622, none, shared_with("Birch")),
+    (1_311, none, shared_with("Elm")),
+    (1_573, none, shared_with("Dogwood")),
+    (2_360, none, shared_with("Cedar")),
+    (1_966, none, shared_with("Alder")),
+    (0, 1_881, shared_with("Cedar")),
+  ]
 }
