@@ -2,7 +2,7 @@
 // afresh each time, from a basin that has no minimum draws.
 import ./allocation { Cut, Permit, allocate }
 import ./basin { Basin, Right }
-import ./helpers { on_shared_dates, random_basin, with_minimum_draws }
+import ./helpers { bypassed_basin, on_shared_dates, random_basin, with_minimum_draws }
 import ./model { each_day_shared_or_not }
 
 fn minimum_of(basin: Basin, name: Str) -> Int {
@@ -59,6 +59,17 @@ fn each_basin(batch: u32, check: fn(Basin)) {
   for offset in 0..10 {
     seed = u64(batch) * 10 + u64(offset)
     basin = with_minimum_draws(random_basin(seed, if offset < 8 { 40 } else { 1_000 }), seed)
+    check(basin)
+    check(on_shared_dates(basin, seed))
+  }
+}
+
+// Here many rights live on one another's return flows.
+fn each_tangled_basin(batch: u32, check: fn(Basin)) {
+  each_basin(batch, check)
+  for offset in 0..4 {
+    seed = u64(batch) * 4 + u64(offset)
+    basin = with_minimum_draws(bypassed_basin(seed, 300), seed)
     check(basin)
     check(on_shared_dates(basin, seed))
   }
@@ -130,5 +141,13 @@ test "no permit is a trickle, and no cut names a right that's shut" (batch: u32)
         :no_water => {}
       }
     }
+  })
+}
+
+test "leaving the shut rights out of the basin changes nobody else's permit" (batch: u32) {
+  each_tangled_basin(batch, basin => {
+    open = allocate(basin).permits.filter(permit => permit.too_little is none)
+    rights = basin.rights.filter(right => open.any(permit => permit.right == right.name))
+    expect allocate(Basin { ..basin, rights }).permits == open
   })
 }
