@@ -2,6 +2,8 @@
 import random
 import time
 import ./basin { Basin, Junction, Return, Right }
+import ./district { District }
+import ./settlement { Settlement, settle }
 import ./units { Percent, Units }
 
 pub fn reach(name: Str, flows_to: Str, inflow: Units = 0, loss: Percent = 0) -> Junction {
@@ -30,6 +32,10 @@ pub fn right(
 }
 
 pub fn needing(minimum_draw: Units, held: Right) -> Right { Right { ..held, minimum_draw } }
+
+pub fn settle_all(district: District) -> Settlement {
+  settle(district, List.filled(district.demands.size, false))
+}
 
 // These often cancel out, as a loss of 10% does with a return of 90%, which leaves rounding to
 // decide.

@@ -8,9 +8,8 @@ import ./chains { cut_in_chain }
 import ./district { Demand, District }
 import ./flow { Flow, route }
 import ./helpers {
-  bypassed_basin, on_shared_dates, outlet, random_basin, reach, right, trading_basin,
+  bypassed_basin, on_shared_dates, outlet, random_basin, reach, right, settle_all, trading_basin,
 }
-import ./settlement { settle }
 import ./units { Percent }
 
 // Amounts go up to this, so that a real miss is far larger than any rounding.
@@ -139,7 +138,7 @@ test "once the river is settled, no mix of cuts would give a senior more" {
   for seed in 0..1_000 {
     basin = if is_bypassed { bypassed_basin(u64(seed), scale) } else { branching_basin(u64(seed)) }
     district = District(basin)
-    flow = settle(district).flow
+    flow = settle_all(district).flow
     for rank in 0..district.demands.size { expect not is_short_for_juniors(district, flow, rank) }
   }
 }
@@ -147,7 +146,7 @@ test "once the river is settled, no mix of cuts would give a senior more" {
 // No test could wait for these amounts to move a few units at a time.
 test "a trading river is settled fairly, however large its amounts" (seed: u64) {
   district = District(trading_basin(seed, each(scale, 1_000_000_000_000_000)))
-  flow = settle(district).flow
+  flow = settle_all(district).flow
   for rank in 0..district.demands.size { expect not is_short_for_juniors(district, flow, rank) }
 }
 
@@ -162,7 +161,7 @@ test "with sharing, no mix of cuts among juniors and larger shares would give a 
   ]
   for basin in basins {
     district = District(on_shared_dates(basin, seed))
-    flow = settle(district).flow
+    flow = settle_all(district).flow
     for rank in 0..district.demands.size { expect not is_short_for_juniors(district, flow, rank) }
   }
 }

@@ -3,6 +3,7 @@ import ./calls { call_on_juniors }
 import ./chains { cut_in_chain }
 import ./district { District, is_within_rights }
 import ./flow { Flow, is_true }
+import ./objections { explain }
 import ./reasons {
   all_shut_but, brings_alone, has_no_more, is_carried_past_for, is_left_for, is_not_for_juniors,
   is_taken_by, none_brings_alone, one_more, shut_as_far_as,
@@ -76,11 +77,11 @@ pub spec fn is_true_objection(
   }
 }
 
+// For a demand that has nobody to take turns with.
 pub fn hear(district: District, flow: Flow, rank: Size) -> Ruling {
   proved require is_within_rights(district, flow.permits),
     rank < flow.permits.size,
-    flow.permits[rank] < district.demands[rank].amount,
-    not district.shares(rank)
+    flow.permits[rank] < district.demands[rank].amount
   claim if result is :granted(trial) { is_within_rights(district, trial.permits) }
   claim if result is :refused(refusal) { is_justified(district, flow.permits, rank, refusal) }
 
@@ -91,14 +92,16 @@ pub fn hear(district: District, flow: Flow, rank: Size) -> Ruling {
   if cut_in_chain(district, flow, rank) is some(trial) { return :granted(trial) }
 
   asked = with_one_more(district, flow, rank)
-  short = first_short(asked, rank) else panic("the search finds any raise that harms nobody")
+  last = district.peers[rank].last
+  short = first_short(asked, last) else panic("the search finds any raise that harms nobody")
   if call_on_juniors(district, asked, rank, short) is some(trial) { return :granted(trial) }
 
   // The oldest who is short in the what-if is the oldest who really would be.
-  prove every other in 0..=rank {
+  prove every other in 0..=last {
     asked.is_short(other) == goes_short(district, asked.permits, other)
   }
 
+  if district.shares(rank) { return explain(district, asked, rank, short) }
   if short < rank { :refused(:left_for(short)) } else { trace_shortage(district, asked, rank) }
 }
 

@@ -69,22 +69,14 @@ spec fn shuts_the_same(before: [Standing], after: [Standing]) -> Bool {
 // A round that's `about` one right gives the others only what's quick to find.
 type Round = first | later | about(Size)
 
-pub fn settle(district: District) -> Settlement {
-  claim is_settled(district, result)
-  claim every standing in result.standings { standing is not :shut }
-
-  count = district.demands.size
-  resettle(district, List.filled(count, 0), List.filled(count, false))
-}
-
-// Goes on from these permits, without the rights that are shut.
-pub fn resettle(district: District, permits: [Int], is_shut: [Bool]) -> Settlement {
-  proved require is_within_rights(district, permits), is_shut.size == permits.size
+// The answer is that of a basin without the rights that are shut.
+pub fn settle(district: District, is_shut: [Bool]) -> Settlement {
+  require is_shut.size == district.demands.size
   claim is_settled(district, result)
   claim every rank, standing in result.standings { (standing is :shut) == is_shut[rank] }
 
   unheard = is_shut.map(shut => if shut { Standing.shut } else { Standing.unheard })
-  var flow = trimmed(district, permits, unheard)
+  var flow = trimmed(district, List.filled(is_shut.size, 0), unheard)
   var trades = Trades(district), round = Round.first
   loop {
     var standings = copy unheard
@@ -195,7 +187,8 @@ fn hear_round(
     }
 
     is_rehearing = standings[rank] is :reopened(_) | :recalled
-    if round is :first and is_rehearing and has_only_scraps(district, flow, rank) {
+    takes_turns = has_open_peer(district, standings, rank)
+    if round is :first and is_rehearing and takes_turns and has_only_scraps(district, flow, rank) {
       standings[rank] = :put_off
       continue
     }
@@ -207,7 +200,7 @@ fn hear_round(
       continue
     }
 
-    ruling: Ruling = if not district.shares(rank) {
+    ruling: Ruling = if not takes_turns {
       hear(district, flow, rank)
     } else if standings[rank] is :passed_over {
       hear_passed_over(district, flow, rank)
@@ -223,7 +216,7 @@ fn hear_round(
       :refused(refusal) => standings[rank] = :refused(refusal)
       :granted(trial) => {
         var granted = trimmed(district, trial.permits, standings)
-        if trades.leap(district, rank, granted.permits) is some(later) {
+        if trades.leap(district, rank, granted.permits, takes_turns) is some(later) {
           granted = trimmed(district, later, standings)
         }
 
@@ -262,6 +255,13 @@ fn next_to_hear(district: District, flow: Flow, standings: [Standing]) -> Size? 
   }
 
   next
+}
+
+// A right whose peers are all shut is heard as if it had none.
+fn has_open_peer(district: District, standings: [Standing], rank: Size) -> Bool {
+  any peer in district.peers[rank].first..=district.peers[rank].last {
+    peer != rank and district.demands[peer].amount > 0 and standings[peer] is not :shut
+  }
 }
 
 fn waiting_peers(district: District, standings: [Standing], rank: Size) -> List<Size> {

@@ -1,15 +1,15 @@
 import ./basin { Basin, Junction, Right }
-import ./helpers { outlet, reach, right }
+import ./helpers { outlet, reach, right, settle_all }
 
 // Returns the permits, oldest first.
 fn permits(junctions: List<Junction>, rights: List<Right>) -> List<Int> {
-  settle(District(Basin { junctions, rights })).flow.permits
+  settle_all(District(Basin { junctions, rights })).flow.permits
 }
 
 test "older rights are served first, wherever they are" {
   junctions = [reach("top", "mouth", 100), outlet("mouth", minimum: 10)]
   rights = [right("a", 1880, "mouth", 60), right("b", 1890, "top", 60), right("c", 1900, "top", 60)]
-  settlement = settle(District(Basin { junctions, rights }))
+  settlement = settle_all(District(Basin { junctions, rights }))
   expect settlement.flow.permits == [10, 60, 30, 0]
   expect settlement.standings == [:served, :served, :refused(:left_for(0)), :refused(:left_for(0))]
 }
@@ -50,7 +50,7 @@ test "a ditch is cut back for a right that it bypasses, as far as the oldest can
     right("ditch", 1890, "top", 100, (100, "mouth")),
     right("youngest", 1900, "mouth", 100),
   ]
-  settlement = settle(District(Basin { junctions, rights }))
+  settlement = settle_all(District(Basin { junctions, rights }))
   expect settlement.flow.permits == [40, 60, 40, 0]
   expect settlement.standings[1..3] == [:refused(:carried_past_for(0)), :refused(:left_for(1))]
 }

@@ -28,12 +28,18 @@ pub fn Trades.new(district: District) -> Trades {
 
 // Records a grant. If all that has changed since one of the demand's earlier grants could change as
 // much again, returns the permits after that. Each leap counts toward the next, so they grow.
-pub fn Trades.leap(edit self, district: District, rank: Size, permits: List<Int>) -> List<Int>? {
+pub fn Trades.leap(
+  edit self,
+  district: District,
+  rank: Size,
+  permits: List<Int>,
+  takes_turns: Bool,
+) -> List<Int>? {
   claim if result is some(later) { is_within_rights(district, later) }
 
   // Rights that share have many grants as a matter of course, so long as they're making headway.
   stride = district.demands[rank].amount / strides_per_right
-  if district.shares(rank) and permits[rank] - @marks[rank] >= max(stride, 1) {
+  if takes_turns and permits[rank] - @marks[rank] >= max(stride, 1) {
     @marks[rank] = permits[rank]
     self = Trades { ..Trades(district), marks: @marks }
   }

@@ -1,7 +1,7 @@
 // Shuts the rights that would only get a trickle, which is less than their minimum draw.
 import ./district { District, is_within_rights }
 import ./rulings { Refusal, is_justified }
-import ./settlement { Settlement, is_decided, is_settled, is_under_way, resettle, revise, settle }
+import ./settlement { Settlement, is_decided, is_settled, is_under_way, revise, settle }
 import ./supplies { can_be_met }
 
 // Everyone's permits with a shut right open, why it couldn't have had more, and who else was shut.
@@ -44,37 +44,63 @@ pub spec fn is_true_trickle(district: District, rank: Int, trickle: Trickle) -> 
 // Rights can shut and open one another in a circle. One that has been opened this often stays shut.
 const patience = 3
 
+// Settling afresh after every shutdown is slow, so after this many the rest are guessed.
+const careful_shutdowns = 3
+
 pub fn settle_day(district: District) -> Day {
   claim is_final(district, result)
 
   count = district.demands.size
-  var day = Day { settlement: settle(district), trickles: List.filled(count, none) }
-  day.shut_trickles(district)
+  var day = Day(district, List.filled(count, none))
+  day.shut_trickles(district, may_guess: true)
   var openings = List.filled(count, 0)
   while day.rehear(district, edit openings) {}
   day
 }
 
+// With return flows, several answers can meet the rules, and which is reached depends on the way
+// there. So a day starts afresh, as if its shut rights weren't in the basin.
+fn Day.new(district: District, take trickles: List<Frozen<Trickle>?>) -> Day {
+  proved require has_true_trickles(district, trickles)
+  claim is_recorded(district, result)
+
+  Day { settlement: settle(district, trickles.map(trickle => trickle is not none)), trickles }
+}
+
 // Shuts them one at a time, since the water of one may be enough for another.
-fn Day.shut_trickles(edit self, district: District) {
+fn Day.shut_trickles(edit self, district: District, may_guess: Bool = false) {
   proved require is_recorded(district, self)
   claim is_final(district, self)
 
-  while next_to_shut(district, @permits()) is not none {
+  var count = 0
+  while next_to_shut(district, @permits()) is some(rank) {
     invariant is_recorded(district, self)
 
-    while next_to_shut(district, @permits()) is some(rank) {
-      invariant is_under_way(district, @settlement.flow, @settlement.standings)
-      invariant has_true_trickles(district, @trickles)
-
-      // The last revision was about another right, so this one may still be owed more.
-      @settlement = revise(district, @settlement, @permits(), rank, is_shut: false)
-      if next_to_shut(district, @permits()) != rank { continue }
+    if may_guess and count == careful_shutdowns {
+      @guess_shutdowns(district)
+    } else {
       @trickles[rank] = @trickle_of(rank)
-      @settlement = revise(district, @settlement, @permits(), rank, is_shut: true)
     }
 
-    @settlement = resettle(district, @permits(), @shut())
+    self = Day(district, @trickles)
+    count += 1
+  }
+}
+
+// Goes on from the permits so far. A right that's wrongly shut is opened when it's heard again.
+fn Day.guess_shutdowns(edit self, district: District) {
+  proved require is_recorded(district, self)
+  claim has_true_trickles(district, @trickles)
+
+  while next_to_shut(district, @permits()) is some(rank) {
+    invariant is_under_way(district, @settlement.flow, @settlement.standings)
+    invariant has_true_trickles(district, @trickles)
+
+    // The last revision was about another right, so this one may still be owed more.
+    @settlement = revise(district, @settlement, @permits(), rank, is_shut: false)
+    if next_to_shut(district, @permits()) != rank { continue }
+    @trickles[rank] = @trickle_of(rank)
+    @settlement = revise(district, @settlement, @permits(), rank, is_shut: true)
   }
 }
 
@@ -100,7 +126,7 @@ fn Day.rehear(edit self, district: District, edit openings: List<Int>) -> Bool {
     }
 
     // It may leave another right a trickle, and not have enough once that one is shut.
-    trial.settlement = resettle(district, trial.permits(), trial.shut())
+    trial = Day(district, trial.trickles)
     trial.shut_trickles(district)
     if trial.trickles[rank] is not none {
       @trickles[rank] = trial.trickles[rank]

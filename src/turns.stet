@@ -16,7 +16,7 @@ const scrap = 1_000
 // A stride leaves a few units over, which are slow to hand out after every one.
 pub fn has_only_scraps(district: District, flow: Flow, rank: Size) -> Bool {
   least = min(district.demands[rank].amount / scrap, scrap)
-  district.shares(rank) and least > 1 and not has_room(district, flow, rank, least)
+  least > 1 and not has_room(district, flow, rank, least)
 }
 
 // Gives a right its next unit, unless only a full hearing could find it. If it can, it gives it
