@@ -265,3 +265,13 @@ test "a shut right moves no water from one peer to another" {
     (0, 1_881, shared_with("Cedar")),
   ]
 }
+
+test "a shut right's figure is with today's open rights drawing" {
+  rights = [
+    right("Town", 1870, "Low", 500),
+    needing(60, right("Alder", 1880, "Top", 200, (40, "Low"))),
+    needing(200, right("Birch", 1880, "Top", 800, (25, "Low"))),
+  ]
+  expect rows([reach("Top", "Low", 600), outlet("Low")], rights, :shared)
+    == [(500, none, none), (167, none, left_for("Town")), (0, 111, left_for("Town"))]
+}
