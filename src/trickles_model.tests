@@ -151,3 +151,17 @@ test "leaving the shut rights out of the basin changes nobody else's permit" (ba
     expect allocate(Basin { ..basin, rights }).permits == open
   })
 }
+
+test "a shut right's row is what it would get if it alone were opened" (batch: u32) {
+  each_tangled_basin(batch, basin => {
+    shut = allocate(basin).permits.filter(permit => permit.too_little is not none)
+    for permit in shut {
+      alone = if_opened(basin, shut.map(other => other.right), permit.right)
+
+      // Only a right that's caught in a circle is shut although it would have enough.
+      if is_too_little(basin, alone) {
+        expect permit == Permit { ..alone, permitted: 0, returned: 0, too_little: alone.permitted }
+      }
+    }
+  })
+}
