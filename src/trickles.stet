@@ -1,11 +1,11 @@
 // Shuts the rights that would only get a trickle, which is less than their minimum draw.
 import ./district { District, is_within_rights }
 import ./rulings { Refusal, is_justified }
-import ./settlement { Settlement, is_decided, is_settled, is_under_way, revise, settle }
+import ./settlement { Settlement, is_settled, is_under_way, revise, settle }
 import ./supplies { can_be_met }
 
-// Everyone's permits with a shut right open, why it couldn't have had more, and who else was shut.
-pub data Trickle { permits: List<Int>, refusal: Refusal, is_shut: List<Bool> }
+// Everyone's permits with a shut right open, and why it couldn't have had more.
+pub data Trickle { permits: List<Int>, refusal: Refusal }
 
 // The trickles are by rank, and there's one for each right that's shut.
 pub data Day { settlement: Settlement, trickles: List<Frozen<Trickle>?> }
@@ -114,19 +114,14 @@ fn Day.rehear(edit self, district: District, edit openings: List<Int>) -> Bool {
   for rank in rehearing_order(district, @trickles) {
     invariant is_final(district, self)
 
-    trickle = @trickles[rank] else continue
-    var is_shut = @shut()
-    is_shut[rank] = false
-    if is_shut == trickle.is_shut { continue }
-
-    var trial = @with_open(district, rank, trickle)
+    if @trickles[rank] is none { continue }
+    var trial = @with_open(district, rank)
     if district.demands[rank].is_trickle(trial.permits()[rank]) {
       @trickles[rank] = trial.trickle_of(rank)
       continue
     }
 
     // It may leave another right a trickle, and not have enough once that one is shut.
-    trial = Day(district, trial.trickles)
     trial.shut_trickles(district)
     if trial.trickles[rank] is not none {
       @trickles[rank] = trial.trickles[rank]
@@ -141,43 +136,20 @@ fn Day.rehear(edit self, district: District, edit openings: List<Int>) -> Bool {
 }
 
 // The day as it would be if one shut right were open.
-fn Day.with_open(self, district: District, rank: Size, trickle: Trickle) -> Day {
-  proved require is_recorded(district, self), is_true_trickle(district, rank, trickle)
-  claim is_under_way(district, result.settlement.flow, result.settlement.standings)
-  claim is_decided(
-    district,
-    result.settlement.flow.permits,
-    rank,
-    result.settlement.standings[rank],
-  )
-  claim has_true_trickles(district, result.trickles)
-
-  // Handing out spare water is quicker than taking it back from larger shares.
-  var start = copy @permits()
-  for peer in district.peers[rank].first..=district.peers[rank].last {
-    start[peer] = min(start[peer], trickle.permits[peer])
-  }
-
-  var settlement = revise(district, @settlement, start, rank, is_shut: false)
-
-  // A junior may have taken its water, and keeps that if a senior now lives on the return flow.
-  if settlement.flow.permits[rank] < trickle.permits[rank] {
-    never_shut = revise(district, @settlement, trickle.permits, rank, is_shut: false)
-    if never_shut.flow.permits[rank] > settlement.flow.permits[rank] { settlement = never_shut }
-  }
+fn Day.with_open(self, district: District, rank: Size) -> Day {
+  proved require has_true_trickles(district, @trickles)
+  claim is_recorded(district, result)
 
   var trickles = copy @trickles
   trickles[rank] = none
-  Day { settlement, trickles }
+  Day(district, trickles)
 }
-
-fn Day.shut(self) -> List<Bool> { @trickles.map(trickle => trickle is not none) }
 
 fn Day.permits(self) -> [Int] { @settlement.flow.permits }
 
 fn Day.trickle_of(self, rank: Size) -> Frozen<Trickle> {
   :refused(refusal) = @settlement.standings[rank] else panic("a trickle is less than the right")
-  Frozen.of(Trickle { permits: @permits(), refusal, is_shut: @shut() })
+  Frozen.of(Trickle { permits: @permits(), refusal })
 }
 
 // The oldest goes first. Among peers, it's the one with the smallest part of its minimum draw, and
