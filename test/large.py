@@ -100,6 +100,21 @@ def make_hatcheries(unit, same_date, loss=1, reaches=2, percent=98):
     return {"same_date": same_date, "junctions": junctions, "rights": rights}
 
 
+def make_one_date(unit, inflow, percent=50, part=4):
+    """200 rights that share one date and need a part of their amount, along 40 lossless reaches."""
+    junctions = [{"name": f"j{i}", "flows_to": f"j{i + 1}"} for i in range(40)] + [{"name": "j40"}]
+    junctions[0]["inflow"] = inflow
+    rights = [{
+        "name": f"r{i}",
+        "date": "1880-01-01",
+        "at": f"j{i // 5}",
+        "amount": (1 + i * 37 % 100) * unit,
+        "minimum_draw": (1 + i * 37 % 100) * unit // part,
+        "returns": {"at": f"j{min(40, i // 5 + 1 + i % 3)}", "percent": percent},
+    } for i in range(200)]
+    return {"same_date": "shared", "junctions": junctions, "rights": rights}
+
+
 def with_near_ties(basin, seed):
     """Each ditch returns just what the river would have brought, rounded down to its last digit."""
     rng = random.Random(seed)
@@ -206,3 +221,5 @@ for same_date in ["as_listed", "shared"]:
         run({**with_near_ties(basin, seed), "same_date": same_date}, timeout=10)
     run(make_hatcheries(10**7, same_date, reaches=3, percent=97), timeout=10)
     run(make_hatcheries(10**7, same_date, loss=2, percent=96), timeout=10)
+run(make_one_date(100, 50_000), timeout=10)
+run(make_one_date(10**7, 10**10), timeout=10)
