@@ -223,3 +223,7 @@ for same_date in ["as_listed", "shared"]:
     run(make_hatcheries(10**7, same_date, loss=2, percent=96), timeout=10)
 run(make_one_date(100, 50_000), timeout=10)
 run(make_one_date(10**7, 10**10), timeout=10)
+rng = random.Random(0)
+for unit in [10, 10**4, 10**7]:
+    inflow, percent, part = rng.randint(200, 800) * unit, rng.randint(20, 60), rng.randint(2, 5)
+    run(make_one_date(unit, inflow, percent, part), timeout=10)
