@@ -3,9 +3,10 @@
 import ./district { District, is_within_rights }
 import ./flow { Flow, route }
 import ./reasons { is_not_for_juniors }
+import ./reroutes { first_that_frees, reroute }
 import ./shared_reasons { is_not_for_larger_shares }
 import ./shares { seniors_only }
-import ./trials { drawing_above, first_short, with_permit, without_juniors }
+import ./trials { drawing_above, first_short, without_juniors }
 
 // In `asked`, the demand `rank` has asked for one more unit, which leaves `short` without enough.
 // That's a senior or a peer, or the demand itself if its headgate is dry. Returns a flow in which
@@ -20,13 +21,12 @@ pub fn call_on_juniors(district: District, asked: Flow, rank: Size, short: Size)
 
   kept = seniors_only(district, asked.permits, rank, asked.permits[rank])
   last = district.peers[rank].last
-  for junior in drawing_above(district, asked, short) + [short] {
-    if asked.permits[junior] <= kept[junior] { continue }
-    trial = with_permit(district, asked, junior, kept[junior])
-    if first_short(trial, last) is none { return trial }
-  }
-
-  shut_in_turn(district, asked, kept, last, short) else shut_all(district, asked, kept, rank)
+  cuts = (drawing_above(district, asked, short) + [short])
+    .filter(junior => asked.permits[junior] > kept[junior])
+    .map(junior => (junior, kept[junior]))
+  first_that_frees(district, asked, cuts, last)
+    else shut_in_turn(district, asked, kept, last, short)
+    else shut_all(district, asked, kept, rank)
 }
 
 // It can take several shutdowns to deliver one unit past a heavy loss. This shuts the juniors above
@@ -39,13 +39,12 @@ fn shut_in_turn(district: District, asked: Flow, kept: [Int], last: Size, first:
     is_above = district.river.leads(district.demands[junior].place, district.demands[short].place)
     if flow.permits[junior] <= kept[junior] or not is_above { continue }
 
-    trial = with_permit(district, flow, junior, kept[junior])
-    if trial.supply[short] < flow.supply[short] or not serves_as_many(trial, flow, last) {
-      continue
+    supply = flow.supply[short]
+    if reroute(district, edit flow, junior, kept[junior], last) or flow.supply[short] < supply {
+      _ = reroute(district, edit flow, junior, asked.permits[junior], last)
+    } else {
+      short = first_short(flow, last) else return flow
     }
-
-    short = first_short(trial, last) else return trial
-    flow = trial
   }
 
   none
@@ -60,15 +59,6 @@ fn shut_all(district: District, asked: Flow, kept: [Int], rank: Size) -> Flow? {
 
   all_shut = route(district, kept)
   if first_short(all_shut, last) is none { all_shut } else { none }
-}
-
-// Whether `flow` serves every demand up to `rank` that `other` does.
-fn serves_as_many(flow: Flow, other: Flow, rank: Size) -> Bool {
-  for each_rank in 0..=rank {
-    if flow.is_short(each_rank) and not other.is_short(each_rank) { return false }
-  }
-
-  true
 }
 
 pub spec fn stays_within_rights(district: District, before: Flow, found: Flow?) -> Bool {

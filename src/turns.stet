@@ -4,6 +4,7 @@ import ./chains { cut_in_chain, cut_toward, has_room }
 import ./district { District, is_within_rights }
 import ./flow { Flow }
 import ./objections { explain }
+import ./reroutes { first_that_frees }
 import ./ripples { largest_harmless }
 import ./rulings { Ruling, is_justified }
 import ./shares { seniors_only }
@@ -57,13 +58,10 @@ fn from_one_peer(district: District, asked: Flow, rank: Size, short: Size) -> Fl
 
   peers = district.peers[rank]
   kept = seniors_only(district, asked.permits, rank, asked.permits[rank])
-  for peer in drawing_above(district, asked, short) + [short] {
-    if not peers.has(peer) or asked.permits[peer] == kept[peer] { continue }
-    trial = with_permit(district, asked, peer, asked.permits[peer] - 1)
-    if first_short(trial, peers.last) is none { return trial }
-  }
-
-  none
+  cuts = (drawing_above(district, asked, short) + [short])
+    .filter(peer => peers.has(peer) and asked.permits[peer] > kept[peer])
+    .map(peer => (peer, asked.permits[peer] - 1))
+  first_that_frees(district, asked, cuts, peers.last)
 }
 
 // Rounding can make one unit cost a senior where several cost nothing. This looks for a few before
