@@ -219,11 +219,25 @@ fn Call.left_missing(self, chain: Chain, raise: Units) -> Int? {
 
 // The shortfall that comes back from a circuit smaller by as much as is missing, if there's room.
 fn Call.sent_around(self, circuit: [Move], missing: Units) -> Units {
+  most = @first_room(circuit)
   too_little = bisect(0, max_units - 1, sent => {
-    @after_moves(circuit, sent) is some(left) and sent - left < missing
+    sent <= most and @after_moves(circuit, sent) is some(left) and sent - left < missing
   })
 
   too_little + 1
+}
+
+// No more than this can be sent around, since a shortfall only grows on its way upstream.
+fn Call.first_room(self, circuit: [Move]) -> Int {
+  for move in circuit {
+    match move {
+      :cut(junior) => return @cuttable(junior)
+      :send_less(place) => return @spare[place]
+      :send_more(_) => {}
+    }
+  }
+
+  panic("a circuit comes back downstream")
 }
 
 fn Call.permits_after(self, chain: Chain, raise: Units) -> List<Int> {
@@ -256,13 +270,13 @@ fn Call.after_move(self, move: Move, missing: Units) -> Units? {
     :send_less(place) => {
       if missing > @spare[place] { return none }
       if @district.river.next[place] is none { return 0 }
-      leaving = @flow.accounts[place].leaving
-      @passed(place, leaving) - @passed(place, leaving - missing)
+      account = @flow.accounts[place]
+      missing - (account.lost - share(account.leaving - missing, @loss_below(place)))
     }
     :send_more(place) => {
-      leaving = @flow.accounts[place].leaving
-      needed = try least_before_loss(@passed(place, leaving) + missing, @loss_below(place))
-      max(needed - leaving, 0)
+      account = @flow.accounts[place]
+      needed = try least_before_loss(account.leaving - account.lost + missing, @loss_below(place))
+      max(needed - account.leaving, 0)
     }
   }
 }
@@ -272,7 +286,3 @@ fn Call.lacking(self) -> Int { @owed[@rank] - @flow.permits[@rank] }
 fn Call.cuttable(self, junior: Size) -> Int { @flow.permits[junior] - @owed[junior] }
 
 fn Call.loss_below(self, place: Size) -> Percent { @district.river.junctions[place].loss_percent }
-
-fn Call.passed(self, place: Size, leaving: Int) -> Int {
-  leaving - share(leaving, @loss_below(place))
-}

@@ -66,6 +66,9 @@ spec fn shuts_the_same(before: [Standing], after: [Standing]) -> Bool {
     and every rank, standing in after { (standing is :shut) == (before[rank] is :shut) }
 }
 
+// By rank, what came of each full hearing since the last grant. Another would come to the same.
+type Verdicts = List<Refusal?>
+
 // A round that's `about` one right gives the others only what's quick to find.
 type Round = first | later | about(Size)
 
@@ -78,9 +81,10 @@ pub fn settle(district: District, is_shut: [Bool]) -> Settlement {
   unheard = is_shut.map(shut => if shut { Standing.shut } else { Standing.unheard })
   var flow = trimmed(district, List.filled(is_shut.size, 0), unheard)
   var trades = Trades(district), round = Round.first
+  var verdicts = Verdicts.filled(is_shut.size, none)
   loop {
     var standings = copy unheard
-    has_granted = hear_round(district, edit flow, edit standings, edit trades, round)
+    has_granted = hear_round(district, edit flow, edit standings, edit trades, edit verdicts, round)
 
     // A grant can leave an earlier refusal out of date, so only a round with none is final.
     if not has_granted { return Settlement { flow, standings } }
@@ -105,6 +109,7 @@ pub fn revise(
   claim is_shut or is_decided(district, result.flow.permits, rank, result.standings[rank])
 
   var standings = copy earlier.standings, trades = Trades(district)
+  var verdicts = Verdicts.filled(permits.size, none)
   if (standings[rank] is :shut) != is_shut {
     for peer in district.peers[rank].first..=district.peers[rank].last {
       if standings[peer] is not :shut { standings[peer] = :unheard }
@@ -117,7 +122,8 @@ pub fn revise(
   reopen(edit standings, district, earlier.flow, flow)
   loop {
     if not is_shut { summon(edit standings, district, flow, rank) }
-    has_granted = hear_round(district, edit flow, edit standings, edit trades, :about(rank))
+    has_granted =
+      hear_round(district, edit flow, edit standings, edit trades, edit verdicts, :about(rank))
     if not has_granted { return Settlement { flow, standings } }
   }
 }
@@ -162,6 +168,7 @@ fn hear_round(
   edit flow: Flow,
   edit standings: List<Standing>,
   edit trades: Trades,
+  edit verdicts: Verdicts,
   round: Round,
 ) -> Bool {
   proved require is_under_way(district, flow, standings)
@@ -200,7 +207,10 @@ fn hear_round(
       continue
     }
 
-    ruling: Ruling = if not takes_turns {
+    ruling: Ruling = if verdicts[rank] is some(refusal)
+        and (not takes_turns or standings[rank] is :passed_over) {
+      :refused(refusal)
+    } else if not takes_turns {
       hear(district, flow, rank)
     } else if standings[rank] is :passed_over {
       hear_passed_over(district, flow, rank)
@@ -213,7 +223,10 @@ fn hear_round(
     }
 
     match ruling {
-      :refused(refusal) => standings[rank] = :refused(refusal)
+      :refused(refusal) => {
+        standings[rank] = :refused(refusal)
+        verdicts[rank] = refusal
+      }
       :granted(trial) => {
         var granted = trimmed(district, trial.permits, standings)
         if trades.leap(district, rank, granted.permits, takes_turns) is some(later) {
@@ -223,6 +236,7 @@ fn hear_round(
         reopen(edit standings, district, flow, granted)
         flow = granted
         has_granted = true
+        verdicts.fill(none)
       }
     }
   }

@@ -9,6 +9,9 @@ pub type Percent = Decimal(2) where 0 <= it <= 100
 // A Percent counts in hundredths, so this is 100%.
 const whole = 10_000
 
+// Up to this amount, arithmetic with a Percent fits in an Int, which is much quicker.
+const small = 100_000_000_000_000
+
 // That percentage of an amount, to the nearest unit. A half rounds up.
 pub spec fn rounded_share(amount: Int, percent: Percent) -> Int {
   (amount * percent.units + 5_000) / 10_000
@@ -19,6 +22,8 @@ pub fn share(amount: Int, percent: Percent) -> Int {
   claim result == rounded_share(amount, percent)
   claim 0 <= result <= amount
 
+  if amount <= small { return (amount * percent.units + whole / 2) / whole }
+
   // Dividing first keeps the product from overflowing.
   amount / whole * percent.units + (amount % whole * percent.units + whole / 2) / whole
 }
@@ -27,7 +32,8 @@ pub fn share(amount: Int, percent: Percent) -> Int {
 pub fn least_before_loss(left: Int, loss: Percent) -> Units? {
   require left >= 0, loss < 100
 
-  if left == 0 { return 0 }
+  if left == 0 or loss == 0 { return Units.of(left) }
+  if left <= small { return (left * whole - whole / 2) / (whole - loss.units) + 1 }
   Units.of((i128(left) * whole - whole / 2) / (whole - loss.units) + 1)
 }
 
@@ -61,6 +67,15 @@ test "one unit less than the least wouldn't be enough" (left: u32, loss: Percent
   least = least_before_loss(left, loss) else panic("the amount is small")
   expect least - share(least, loss) == left
   expect least == 0 or least - 1 - share(least - 1, loss) < left
+}
+
+test "small and large amounts are rounded alike" (percent: Percent) {
+  amount = small + each(-1, 0, 1, 2)
+  expect share(amount, percent) == amount.mul_div(percent.units, whole, :half_up)
+  if percent == 100 { return }
+  least = least_before_loss(amount, percent) else return
+  expect least - share(least, percent) == amount
+  expect least - 1 - share(least - 1, percent) < amount
 }
 
 expect least_before_loss(max_units, 0.01) is none
