@@ -1,4 +1,5 @@
 // Shuts the rights that would only get a trickle, which is less than their minimum draw.
+import parallel
 import ./district { District, is_within_rights }
 import ./rulings { Refusal, is_justified }
 import ./settlement { Settlement, is_settled, is_under_way, revise, settle }
@@ -111,15 +112,12 @@ fn Day.rehear(edit self, district: District, edit openings: List<Int>) -> Bool {
   claim is_final(district, self)
 
   var has_opened = false
-  for rank in rehearing_order(district, @trickles) {
+  for rank in @update_trickles(district) {
     invariant is_final(district, self)
 
-    if @trickles[rank] is none { continue }
+    // An earlier opening may have taken its water.
     var trial = @with_open(district, rank)
-    if district.demands[rank].is_trickle(trial.permits()[rank]) {
-      @trickles[rank] = trial.trickle_of(rank)
-      continue
-    }
+    if district.demands[rank].is_trickle(trial.permits()[rank]) { continue }
 
     // It may leave another right a trickle, and not have enough once that one is shut.
     trial.shut_trickles(district)
@@ -133,6 +131,36 @@ fn Day.rehear(edit self, district: District, edit openings: List<Int>) -> Bool {
   }
 
   has_opened
+}
+
+// Returns the shut rights that would no longer get a trickle. Each takes a whole settlement, so
+// they're heard side by side.
+fn Day.update_trickles(edit self, district: District) -> List<Size> {
+  proved require is_final(district, self)
+  claim is_final(district, self)
+
+  ranks = rehearing_order(district, @trickles)
+  trickles = parallel.map(ranks, rank => @trickle_if_open(district, rank))
+  var others = List<Size>()
+  for index, rank in ranks {
+    invariant is_final(district, self)
+
+    if trickles[index] is some(trickle) { @trickles[rank] = trickle } else { others.push(rank) }
+  }
+
+  others
+}
+
+fn Day.trickle_if_open(self, district: District, rank: Size) -> Frozen<Trickle>? {
+  proved require has_true_trickles(district, @trickles)
+  claim if result is some(trickle) { is_true_trickle(district, rank, trickle) }
+
+  trial = @with_open(district, rank)
+  if district.demands[rank].is_trickle(trial.permits()[rank]) {
+    trial.trickle_of(rank)
+  } else {
+    none
+  }
 }
 
 // The day as it would be if one shut right were open.
