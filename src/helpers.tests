@@ -1,7 +1,8 @@
 // Basins for tests.
 import random
 import time
-import ./basin { Basin, Junction, Return, Right }
+import ./allocation { Cut, allocate }
+import ./basin { Basin, Junction, Return, Right, SameDate }
 import ./district { District }
 import ./settlement { Settlement, settle }
 import ./units { Percent, Units }
@@ -32,6 +33,23 @@ pub fn right(
 }
 
 pub fn needing(minimum_draw: Units, held: Right) -> Right { Right { ..held, minimum_draw } }
+
+// A right's permit, what it would have had if it's shut, and its reason.
+pub type Row = (Int, Int?, Cut?)
+
+pub fn rows(
+  junctions: List<Junction>,
+  rights: List<Right>,
+  same_date: SameDate = :as_listed,
+) -> List<Row> {
+  allocate(Basin { junctions, rights, same_date }).permits
+    .map(permit => (permit.permitted, permit.too_little, permit.cut))
+}
+
+pub fn left_for(name: Str) -> Cut { :left_for(:right(name)) }
+pub fn left_at(junction: Str) -> Cut { :left_for(:minimum_flow(junction)) }
+pub fn taken_by(name: Str) -> Cut { :taken_by(:right(name)) }
+pub fn shared_with(name: Str) -> Cut { :shared_with(:right(name)) }
 
 pub fn settle_all(district: District) -> Settlement {
   settle(district, List.filled(district.demands.size, false))

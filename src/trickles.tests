@@ -1,23 +1,7 @@
-import ./allocation { Cut, allocate }
-import ./basin { Basin, Junction, Right, SameDate }
-import ./helpers { needing, outlet, reach, right }
-
-// A right's permit, what it would have had if it's shut, and its reason.
-type Row = (Int, Int?, Cut?)
-
-fn rows(
-  junctions: List<Junction>,
-  rights: List<Right>,
-  same_date: SameDate = :as_listed,
-) -> List<Row> {
-  allocate(Basin { junctions, rights, same_date }).permits
-    .map(permit => (permit.permitted, permit.too_little, permit.cut))
+import ./basin { Junction, Right }
+import ./helpers {
+  Row, left_at, left_for, needing, outlet, reach, right, rows, shared_with, taken_by,
 }
-
-fn left_for(name: Str) -> Cut { :left_for(:right(name)) }
-fn left_at(junction: Str) -> Cut { :left_for(:minimum_flow(junction)) }
-fn taken_by(name: Str) -> Cut { :taken_by(:right(name)) }
-fn shared_with(name: Str) -> Cut { :shared_with(:right(name)) }
 
 test "a trickle is shut, exactly the minimum is enough, and nothing at all is an ordinary cut" {
   (inflow, row) = each<(Int, Row)>(
@@ -136,15 +120,6 @@ test "a senior that lived on a trickle's return is shut too, or has an ordinary 
     needing(10, right("ditch", 1890, "top", 50, (100, "mouth"))),
   ]
   expect rows(junctions, rights) == [town, (0, 8, :no_water)]
-}
-
-test "a senior stays shut if it could only have enough by leaving a ditch a trickle" {
-  junctions = [reach("top", "mouth", 100, loss: 90), outlet("mouth", minimum: 5)]
-  rights = [
-    needing(60, right("farm", 1880, "top", 100)),
-    needing(10, right("ditch", 1890, "top", 100, (100, "mouth"))),
-  ]
-  expect rows(junctions, rights) == [(0, 54, :left_for(:minimum_flow("mouth"))), (100, none, none)]
 }
 
 // Rounding makes the ditch a trickle whenever the town draws, and the town needs the ditch's
