@@ -8,7 +8,7 @@ import ./harms { short_minimum_has_all_there_is }
 import ./promises {
   cuts_name_drawers, cuts_name_earlier_lines, goes_by, is_balanced, is_delivered, is_fair,
   is_true_minimum, is_true_permit, lines_follow_dates, lists_rights, names_no_junior,
-  names_only_drawers, names_only_peers, permits_in, shares_name_one_date, taken_in,
+  names_only_drawers, names_only_peers, permits_in, shares_name_one_date, shuts_nobody_for_nothing, taken_in,
 }
 import ./river { River }
 import ./rulings { Refusal }
@@ -70,6 +70,7 @@ pub fn allocate(basin: Basin) -> Allocation uses nothing {
   }
 
   claim if succeeds { is_fair(District(basin), result) }
+  claim if succeeds { shuts_nobody_for_nothing(District(basin), result) }
   claim if succeeds { is_balanced(District(basin), result) }
   claim if succeeds {
     is_delivered(

@@ -14,7 +14,7 @@ import ./shared_reasons {
   is_shared_with, is_taken_by_older,
 }
 import ./storage
-import ./supplies { can_be_met, supply_under }
+import ./supplies { can_be_met, has_room_for_minimum, supply_under }
 import ./units { rounded_share }
 
 part proofs/promises
@@ -114,6 +114,17 @@ pub spec fn is_fair(district: District, allocation: Allocation) -> Bool {
     and every index, permit in allocation.permits {
       is_true_permit(district, permits, first + index, permit)
     }
+}
+
+// Whether each shut right's minimum draw isn't there, or would leave another permit or a minimum
+// flow short.
+pub spec fn shuts_nobody_for_nothing(district: District, allocation: Allocation) -> Bool {
+  first = allocation.minimum_flows.size
+  every index, permit in allocation.permits {
+    if permit.too_little is not none {
+      not has_room_for_minimum(district, permits_in(allocation), first + index)
+    }
+  }
 }
 
 pub spec fn is_true_minimum(

@@ -22,6 +22,12 @@ pub spec fn can_be_met(district: District, permits: [Int]) -> Bool {
     and every rank in 0..permits.size { not goes_short(district, permits, rank) }
 }
 
+// Whether a right could draw its minimum, with every other permit unchanged.
+pub spec fn has_room_for_minimum(district: District, permits: [Int], rank: Int) -> Bool {
+  0 <= rank < min(permits.size, district.demands.size)
+    and can_be_met(district, permits.with_item_at(rank, district.demands[rank].minimum_draw()))
+}
+
 // Whether a demand's return flow comes back at a place, or upstream of it.
 pub spec fn returns_above(district: District, rank: Int, place: Int) -> Bool {
   0 <= rank < district.demands.size

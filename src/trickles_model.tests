@@ -3,7 +3,7 @@
 import ./allocation { Cut, Permit, allocate }
 import ./basin { Basin, Right }
 import ./helpers { bypassed_basin, on_shared_dates, random_basin, with_minimum_draws }
-import ./model { each_day_shared_or_not }
+import ./model { Day, each_day_shared_or_not, run }
 
 fn minimum_of(basin: Basin, name: Str) -> Int {
   basin.rights.filter(right => right.name == name)[0].minimum_draw
@@ -161,6 +161,22 @@ test "a shut right's row is what it would get if it alone were opened" (batch: u
       // Only a right that's caught in a circle is shut although it would have enough.
       if is_too_little(basin, alone) {
         expect permit == Permit { ..alone, permitted: 0, returned: 0, too_little: alone.permitted }
+      }
+    }
+  })
+}
+
+test "no right is shut that could draw enough with everyone else getting what they do" (
+  batch: u32,
+) {
+  each_tangled_basin(batch, basin => {
+    day = Day(basin)
+    for permit in day.allocation.permits {
+      if permit.too_little is none { continue }
+      for amount in minimum_of(basin, permit.right)..=permit.wanted {
+        var gates = copy day.got
+        gates[:right(permit.right)] = amount
+        expect run(basin, gates).any((holder, got) => got < gates[holder])
       }
     }
   })
