@@ -8,13 +8,15 @@ import ./harms { short_minimum_has_all_there_is }
 import ./promises {
   cuts_name_drawers, cuts_name_earlier_lines, goes_by, is_balanced, is_delivered, is_fair,
   is_true_minimum, is_true_permit, lines_follow_dates, lists_rights, names_no_junior,
-  names_only_drawers, names_only_peers, permits_in, shares_name_one_date, shuts_nobody_for_nothing, taken_in,
+  names_only_drawers, names_only_peers, permits_in, shares_name_one_date, shuts_nobody_for_nothing,
+  taken_in,
 }
+import ./rehearings { settle_day }
 import ./river { River }
 import ./rulings { Refusal }
 import ./settlement { Settlement, is_settled }
 import ./storage
-import ./trickles { Day, is_final, settle_day }
+import ./trickles { Day, is_final }
 
 pub data Allocation {
   permits: List<Permit>,  // Oldest first.

@@ -20,7 +20,14 @@ type Move =
 data Chain { moves: List<Move>, circuit: List<Move> = [] }
 
 // One demand's call for more. `spare` is, by place, the water leaving that no minimum flow needs.
-data Call { district: read District, flow: read Flow, rank: Size, owed: [Int], spare: List<Int> }
+data Call {
+  district: read District,
+  flow: read Flow,
+  rank: Size,
+  owed: [Int],
+  lifelines: [Size],
+  spare: List<Int>,
+}
 
 // The smallest shortfall that the search has brought to a place, and the place and move before it.
 data Reached { shortfall: F64, by: (Size, Move)? = none }
@@ -31,28 +38,35 @@ const tolerance = 1e-12
 // Where a chain only just breaks even, rounding decides, so this many raises are tried on it.
 const tries = 10_000
 
-// Returns a flow in which the demand has more, and no senior is short.
-pub fn cut_in_chain(district: District, flow: Flow, rank: Size) -> Flow? {
+// Returns a flow in which the demand has more, no senior is short and each lifeline has its
+// minimum.
+pub fn cut_in_chain(district: District, flow: Flow, rank: Size, lifelines: [Size] = []) -> Flow? {
   claim if result is some(trial) { is_within_rights(district, trial.permits) }
 
   if flow.permits[rank] == district.demands[rank].amount { return none }
   var owed = seniors_only(district, flow.permits, rank, flow.permits[rank] + 1)
   owed[rank] = district.demands[rank].amount
-  Call(district, flow, rank, owed).by_roomiest_chain()
+  Call(district, flow, rank, owed, lifelines).by_roomiest_chain()
 }
 
 // Whether some chain has room for this raise, as if nothing were rounded.
 pub fn has_room(district: District, flow: Flow, rank: Size, raise: Units) -> Bool {
   owed = seniors_only(district, flow.permits, rank, flow.permits[rank] + 1)
-  Call(district, flow, rank, owed).find_chain(raise) is not none
+  Call(district, flow, rank, owed, []).find_chain(raise) is not none
 }
 
 // The same, where the demand gets no more than it's `owed`, and nobody is cut below that.
-pub fn cut_toward(district: District, flow: Flow, rank: Size, owed: [Int]) -> Flow? {
+pub fn cut_toward(
+  district: District,
+  flow: Flow,
+  rank: Size,
+  owed: [Int],
+  lifelines: [Size] = [],
+) -> Flow? {
   claim if result is some(trial) { is_within_rights(district, trial.permits) }
 
   // These raises are many and small, and one chain usually has room for all of one.
-  call = Call(district, flow, rank, owed)
+  call = Call(district, flow, rank, owed, lifelines)
   raise = call.lacking()
   if call.find_chain(raise) is some(chain) and call.is_made_up(chain, raise) {
     return call.flow_after(chain, raise)
@@ -93,14 +107,14 @@ fn Call.flow_after(self, chain: Chain, raise: Units) -> Flow {
   trial
 }
 
-fn Call.new(district: District, flow: Flow, rank: Size, owed: [Int]) -> Call {
+fn Call.new(district: District, flow: Flow, rank: Size, owed: [Int], lifelines: [Size]) -> Call {
   var spare = flow.accounts.map(account => account.leaving)
   for other, demand in district.demands[..rank + 1] {
     if demand.diverts() { break }
     spare[demand.place] -= flow.permits[other]
   }
 
-  Call { district, flow, rank, owed, spare }
+  Call { district, flow, rank, owed, lifelines, spare }
 }
 
 // Looks for a chain with room for this raise, as if nothing were rounded. This is the Bellman-Ford
@@ -283,6 +297,9 @@ fn Call.after_move(self, move: Move, missing: Units) -> Units? {
 
 fn Call.lacking(self) -> Int { @owed[@rank] - @flow.permits[@rank] }
 
-fn Call.cuttable(self, junior: Size) -> Int { @flow.permits[junior] - @owed[junior] }
+fn Call.cuttable(self, junior: Size) -> Int {
+  least = if @lifelines.has(junior) { @district.demands[junior].minimum_draw() } else { 0 }
+  @flow.permits[junior] - max(@owed[junior], least)
+}
 
 fn Call.loss_below(self, place: Size) -> Percent { @district.river.junctions[place].loss_percent }

@@ -1,5 +1,5 @@
 import ./allocation { allocate }
-import ./basin { Basin }
+import ./basin { Basin, Junction, Right }
 import ./helpers { left_at, left_for, needing, outlet, reach, right, rows, taken_by }
 
 test "a right stops at the last unit that leaves the ditch it lives on its minimum" {
@@ -53,4 +53,68 @@ test "a peer's one unit of rounding doesn't shut the ditch that it lives on" {
   ]
   expect rows([reach("Top", "Low", 4_096, loss: 90), outlet("Low")], rights, :shared)
     == [(700, none, :no_water), (971, none, none)]
+}
+
+fn farm_and_mill(year: Int = 1890) -> List<Right> {
+  [right("Farm", 1880, "Top", 500), needing(200, right("Mill", year, "Top", 200, (100, "Low")))]
+}
+
+test "a peer that gives way names whoever would go short with the ditch shut" {
+  junctions = [reach("Top", "Low", 600, loss: 90), outlet("Low", minimum: 30)]
+  expect rows(junctions, farm_and_mill(1880), :shared)
+    == [(400, none, left_at("Low")), (200, none, none)]
+}
+
+test "the row names who needs the ditch, and not who would lack the unit beside it" {
+  junctions = [
+    Junction { ..reach("Top", "Low", 610, loss: 90), minimum_flow: 10 },
+    outlet("Low", minimum: 30),
+  ]
+  expect rows(junctions, farm_and_mill()) == [(400, none, left_at("Low")), (200, none, none)]
+}
+
+test "a right that a ditch goes around gives way too" {
+  junctions = [reach("Top", "Mid", 600), reach("Mid", "Low", loss: 90), outlet("Low", minimum: 30)]
+  rights = [right("Farm", 1880, "Mid", 500), farm_and_mill()[1]]
+  expect rows(junctions, rights)
+    == [(400, none, :carried_past_for(:minimum_flow("Low"))), (200, none, none)]
+}
+
+test "a right needn't give way if it would have more with the ditch shut" {
+  junctions = [reach("Top", "Low", 600, loss: 90), outlet("Low", minimum: 15)]
+  expect rows(junctions, farm_and_mill())
+    == [(454, none, left_at("Low")), (0, 100, taken_by("Farm"))]
+}
+
+test "a right that loses nothing needn't give way, though a senior lives on the ditch" {
+  junctions = [reach("Top", "Low", 600, loss: 100), outlet("Low", minimum: 30)]
+  expect rows(junctions, farm_and_mill()) == [(500, none, none), (0, 100, taken_by("Farm"))]
+}
+
+test "a ditch whose minimum isn't there is still shut" {
+  junctions = [reach("Top", "Low", 199, loss: 90), outlet("Low", minimum: 30)]
+  expect rows(junctions, farm_and_mill()).map(row => (row.0, row.1)) == [(3, none), (0, 30)]
+}
+
+test "a right gives way to the older of two ditches that could stand in for each other" {
+  junctions = [reach("Top", "Low", 600, loss: 90), outlet("Low", minimum: 30)]
+  rights = farm_and_mill() + [needing(150, right("Flume", 1885, "Top", 200, (100, "Low")))]
+  expect rows(junctions, rights).map(row => (row.0, row.1)) == [(450, none), (150, none), (0, none)]
+}
+
+test "a shut right's figure counts on the ditches that are kept open today" {
+  junctions = [reach("Top", "Low", 600, loss: 90), outlet("Low", minimum: 30)]
+  rights = farm_and_mill() + [needing(500, right("Orchard", 1900, "Low", 500))]
+  expect rows(junctions, rights)[2] == (0, 170, left_at("Low"))
+}
+
+test "a right gives way to the very unit at the largest amounts" {
+  unit = 1_000_000_000_000_000
+  junctions = [reach("Top", "Low", 600 * unit, loss: 90), outlet("Low", minimum: 30 * unit)]
+  rights = farm_and_mill(each(1880, 1890)).map(held => {
+    Right { ..held, amount: held.amount * unit, minimum_draw: held.minimum_draw * unit }
+  })
+
+  expect rows(junctions, rights, :shared)
+    == [(400 * unit, none, left_at("Low")), (200 * unit, none, none)]
 }

@@ -1,5 +1,5 @@
 // Holds `allocate` to the rules in NOTES.md, by a slow river that shares none of its code.
-import ./allocation { Allocation, Senior, allocate }
+import ./allocation { Allocation, Permit, Senior, allocate }
 import ./basin { Basin, Junction, Release }
 import ./helpers { bypassed_basin, on_shared_dates, random_basin, with_minimum_draws }
 import ./units { Percent }
@@ -34,6 +34,19 @@ pub fn run(basin: Basin, gates: Amounts) -> Amounts {
   }
 
   got
+}
+
+// The same, once each ditch that's left a trickle has been shut, but for the one that's `asking`.
+fn run_shutting(basin: Basin, take gates: Amounts, asking: Senior) -> Amounts {
+  loop {
+    got = run(basin, gates)
+    trickles = basin.rights.filter(right => {
+      asking != :right(right.name) and 0 < got[:right(right.name)] < right.minimum_draw
+    })
+
+    if trickles.is_empty() { return got }
+    for right in trickles { gates[:right(right.name)] = 0 }
+  }
 }
 
 // `got` is what the slow river gives each holder under the allocation's permits.
@@ -73,10 +86,36 @@ fn Day.harms_a_senior(self, holder: Senior, other: Amounts) -> Bool {
   @got.keys()[..@rank(holder)].any(senior => other[senior] < @got[senior])
 }
 
-// Whether the holder would get more, at no senior's expense.
+// Whether the holder would get more at no senior's expense, and still would once the ditches that
+// it left a trickle were shut.
 fn Day.is_better(self, holder: Senior, changes: [(Senior, Int)]) -> Bool {
   other = @what_if(changes)
-  other[holder] > @got[holder] and not @harms_a_senior(holder, other)
+  if other[holder] <= @got[holder] or @harms_a_senior(holder, other) { return false }
+  after = run_shutting(@basin, other, holder)
+  after[holder] > @got[holder] and not @harms_a_senior(holder, after)
+}
+
+// Whether one more unit for the right would shut a ditch that's at its minimum, or within rounding
+// of it, and the holder that its row names would then go short.
+pub fn Day.gives_way(self, permit: Permit) -> Bool {
+  named = match permit.cut else return false {
+    :left_for(holder) | :shared_with(holder) => holder
+    else => return false
+  }
+
+  ditches = @basin.rights.filter(ditch => {
+    ditch.name != permit.right
+      and ditch.date >= permit.date
+      and ditch.returns is not none
+      and 0 < ditch.minimum_draw <= @got[:right(ditch.name)] < ditch.minimum_draw + 10
+  })
+
+  (ditches.map(ditch => List.filled(1, ditch)) + [ditches]).any(shut => {
+    var gates = copy @got
+    gates[:right(permit.right)] += 1
+    for ditch in shut { gates[:right(ditch.name)] = 0 }
+    not shut.is_empty() and run_shutting(@basin, gates, :right(permit.right))[named] < @got[named]
+  })
 }
 
 // The junctions that water passes from this one on, starting with itself.
@@ -172,7 +211,7 @@ test "the reason for each cut is true" (batch: u32) {
     batch,
     day => for permit in day.allocation.permits {
       holder = Senior.right(permit.right)
-      if day.is_shut(holder) { continue }
+      if day.is_shut(holder) or day.gives_way(permit) { continue }
       more = (holder, permit.permitted + 1)
       asked = day.what_if([more])
       others = day.got.keys().filter(other => other != holder)

@@ -37,7 +37,7 @@ pub fn explain(district: District, asked: Flow, rank: Size, short: Size) -> Ruli
 }
 
 // Whether a right's junction hasn't enough for it, after its peers there.
-fn is_dry(district: District, flow: Flow, rank: Size) -> Bool {
+pub fn is_dry(district: District, flow: Flow, rank: Size) -> Bool {
   claim if is_true(district, flow) { result == runs_dry(district, flow.permits, rank) }
 
   peers = district.peers[rank]

@@ -17,12 +17,14 @@ data Gauge {
 // `room`, the water there changes by at most `rounding - raise * cost`.
 data Detour { place: Size, room: Int, cost: F64, rounding: F64 }
 
-// The `flow` has to meet all of its permits. The gauges are by place, and none below `farthest` is
-// waiting for a return.
+// The `flow` has to meet all of its permits, and nobody up to `last` may go short. The gauges are
+// by place, and none below `farthest` is waiting for a return.
 type Ripples {
   district: read District,
   flow: read Flow,
   rank: Size,
+  last: Size,
+  lifelines: [Size],
   detour: Detour?,
   gauges: List<Gauge>,
   farthest: Size = 0,
@@ -31,23 +33,39 @@ type Ripples {
 // Floating-point error is kept on the safe side by this much.
 const margin = 1e-10
 
-// The largest permit from `low` to `high` that a demand can have at no senior's or peer's expense.
-pub fn largest_harmless(district: District, flow: Flow, rank: Size, low: Int, high: Int) -> Int? {
+// The largest permit from `low` to `high` that a demand can have at no senior's or peer's expense,
+// and with each lifeline left its minimum.
+pub fn largest_harmless(
+  district: District,
+  flow: Flow,
+  rank: Size,
+  low: Int,
+  high: Int,
+  lifelines: [Size] = [],
+  spares_juniors: Bool = false,
+) -> Int? {
   claim if result is some(permit) { low <= permit <= high }
 
   if low > high { return none }
-  var ripples = Ripples(district, flow, rank)
+  last = if spares_juniors { district.demands.size - 1 } else { district.peers[rank].last }
+  var ripples = Ripples(district, flow, rank, last, lifelines)
   ripples.search(low, high)
 }
 
-fn Ripples.new(district: District, flow: Flow, rank: Size) -> Ripples {
+fn Ripples.new(
+  district: District,
+  flow: Flow,
+  rank: Size,
+  last: Size,
+  lifelines: [Size],
+) -> Ripples {
   var gauges = List.filled(flow.accounts.size, Gauge {})
   for other, demand in district.demands[..rank + 1] {
     if demand.diverts() { break }
     gauges[demand.place].reserved = flow.permits[other]
   }
 
-  Ripples { district, flow, rank, detour: detour_of(district, flow, rank), gauges }
+  Ripples { district, flow, rank, last, lifelines, detour: detour_of(district, flow, rank), gauges }
 }
 
 fn detour_of(district: District, flow: Flow, rank: Size) -> Detour? {
@@ -90,8 +108,7 @@ fn Ripples.is_beyond_rounding(self, low: Int, high: Int) -> Bool {
   had <= low and high - had <= detour.room and best <= F64(@gauges[detour.place].harmful)
 }
 
-// Whether the right could divert this much with no senior or peer short, if it also returned
-// `extra`.
+// Whether the right could divert this much and do no harm, if it also returned `extra`.
 fn Ripples.is_harmless(edit self, permit: Int, extra: Int = 0) -> Bool {
   demand = @district.demands[@rank]
   if not demand.diverts() { return permit <= @flow.supply[@rank] }
@@ -132,13 +149,13 @@ fn Ripples.follow(edit self, permit: Int, edit merged: (Size, Int)?) -> Bool {
   false
 }
 
-// What's left once the headgates at a place have drawn. It's none if a senior or a peer goes short.
+// What's left once the headgates at a place have drawn. It's none if that does harm.
 fn Ripples.draw(edit self, place: Size, change: Int, permit: Int) -> Int? {
   var left = @flow.accounts[place].diverted + @flow.accounts[place].leaving + change
   for other in @district.headgates[place] {
     had = @flow.permits[other]
     wanted = if other == @rank { permit } else { had }
-    if wanted > left and other <= @district.peers[@rank].last { return none }
+    if wanted > left and not @can_do_with(other, left) { return none }
     taken = min(wanted, left)
     left -= taken
     if taken != had and @district.demands[other].returns is some(back) {
@@ -147,6 +164,10 @@ fn Ripples.draw(edit self, place: Size, change: Int, permit: Int) -> Int? {
   }
 
   left
+}
+
+fn Ripples.can_do_with(self, other: Size, less: Int) -> Bool {
+  other > @last and not (@lifelines.has(other) and less < @district.demands[other].minimum_draw())
 }
 
 fn Ripples.add_return(edit self, place: Size, change: Int) {

@@ -96,8 +96,13 @@ pub fn hear(district: District, flow: Flow, rank: Size) -> Ruling {
   short = first_short(asked, last) else panic("the search finds any raise that harms nobody")
   if call_on_juniors(district, asked, rank, short) is some(trial) { return :granted(trial) }
 
+  find_reason(district, asked, rank, short)
+}
+
+// In `asked`, the demand has asked for one more unit, and `short` is the oldest who goes short.
+pub fn find_reason(district: District, asked: Flow, rank: Size, short: Size) -> Ruling {
   // The oldest who is short in the what-if is the oldest who really would be.
-  prove every other in 0..=last {
+  prove every other in 0..=district.peers[rank].last {
     asked.is_short(other) == goes_short(district, asked.permits, other)
   }
 

@@ -2,11 +2,12 @@
 import ./chains { cut_in_chain }
 import ./district { District, is_within_rights }
 import ./flow { Flow, balances, is_true, route }
+import ./lifelines { drawing_enough, give_way }
 import ./rulings { Refusal, Ruling, hear, is_justified }
 import ./shares { is_owed_first, seniors_only }
 import ./supplies { can_be_met, same_supply, supply_under }
 import ./trades { Trades }
-import ./trials { first_short, with_one_more, with_permit }
+import ./trials { first_short, keeps_open, with_one_more, with_permit }
 import ./turns { has_only_scraps, hear_passed_over, take_turn }
 
 // The last three are only for rights that share.
@@ -20,8 +21,9 @@ pub type Standing =
   | put_off  // There are only scraps for it, or the round is about another, so it can wait.
   | recalled  // It was passed over or put off, and there may be more water now.
 
-// The standings are by rank.
-pub data Settlement { flow: Flow, standings: List<Standing> }
+// The standings are by rank. If a demand did without a lifeline, `parting` has the permits just
+// after it first did.
+pub data Settlement { flow: Flow, standings: List<Standing>, parting: List<Int>? = none }
 
 // Whether the books balance with each headgate taking just its permit, and that water is there.
 pub spec fn is_deliverable(district: District, flow: Flow) -> Bool {
@@ -66,8 +68,36 @@ spec fn shuts_the_same(before: [Standing], after: [Standing]) -> Bool {
     and every rank, standing in after { (standing is :shut) == (before[rank] is :shut) }
 }
 
-// By rank, what came of each full hearing since the last grant. Another would come to the same.
-type Verdicts = List<Refusal?>
+// What lasts from one round to the next. The `verdicts` are, by rank, what came of each full
+// hearing since the last grant, as another would come to the same.
+data Docket {
+  trades: Trades,
+  verdicts: List<Refusal?>,
+  lifelines: List<Size>,
+  parting: List<Int>? = none,
+}
+
+fn Docket.new(district: District, lifelines: [Size]) -> Docket {
+  Docket { trades: Trades(district), verdicts: List.filled(district.demands.size, none), lifelines }
+}
+
+// The `lifelines` are those that had their minimums before it.
+fn Docket.record_grant(
+  edit self,
+  district: District,
+  rank: Size,
+  granted: Flow,
+  lifelines: [Size],
+) {
+  @verdicts.fill(none)
+  for ditch in lifelines {
+    if keeps_open(district, granted, [ditch]) { continue }
+    if @parting is none { @parting = granted.permits }
+
+    // Otherwise two peers could take the same units from each other forever.
+    if district.peers[rank].has(ditch) { @lifelines.retain(other => other != ditch) }
+  }
+}
 
 // A round that's `about` one right gives the others only what's quick to find.
 type Round = first | later | about(Size)
@@ -78,16 +108,32 @@ pub fn settle(district: District, is_shut: [Bool]) -> Settlement {
   claim is_settled(district, result)
   claim every rank, standing in result.standings { (standing is :shut) == is_shut[rank] }
 
+  resettle(district, List.filled(is_shut.size, 0), is_shut, [])
+}
+
+// Goes on from these permits, and keeps the lifelines open.
+pub fn resettle(
+  district: District,
+  permits: [Int],
+  is_shut: [Bool],
+  lifelines: [Size],
+) -> Settlement {
+  proved require is_within_rights(district, permits), is_shut.size == permits.size
+  claim is_settled(district, result)
+  claim every rank, standing in result.standings { (standing is :shut) == is_shut[rank] }
+
   unheard = is_shut.map(shut => if shut { Standing.shut } else { Standing.unheard })
-  var flow = trimmed(district, List.filled(is_shut.size, 0), unheard)
-  var trades = Trades(district), round = Round.first
-  var verdicts = Verdicts.filled(is_shut.size, none)
+  var flow = trimmed(district, permits, unheard)
+  var docket = Docket(district, lifelines), round = Round.first
   loop {
     var standings = copy unheard
-    has_granted = hear_round(district, edit flow, edit standings, edit trades, edit verdicts, round)
+    has_granted = hear_round(district, edit flow, edit standings, edit docket, round)
 
     // A grant can leave an earlier refusal out of date, so only a round with none is final.
-    if not has_granted { return Settlement { flow, standings } }
+    if not has_granted {
+      return Settlement { flow, standings, parting: docket.parting }
+    }
+
     round = :later
   }
 }
@@ -108,8 +154,7 @@ pub fn revise(
   claim is_under_way(district, result.flow, result.standings)
   claim is_shut or is_decided(district, result.flow.permits, rank, result.standings[rank])
 
-  var standings = copy earlier.standings, trades = Trades(district)
-  var verdicts = Verdicts.filled(permits.size, none)
+  var standings = copy earlier.standings, docket = Docket(district, [])
   if (standings[rank] is :shut) != is_shut {
     for peer in district.peers[rank].first..=district.peers[rank].last {
       if standings[peer] is not :shut { standings[peer] = :unheard }
@@ -122,8 +167,7 @@ pub fn revise(
   reopen(edit standings, district, earlier.flow, flow)
   loop {
     if not is_shut { summon(edit standings, district, flow, rank) }
-    has_granted =
-      hear_round(district, edit flow, edit standings, edit trades, edit verdicts, :about(rank))
+    has_granted = hear_round(district, edit flow, edit standings, edit docket, :about(rank))
     if not has_granted { return Settlement { flow, standings } }
   }
 }
@@ -167,8 +211,7 @@ fn hear_round(
   district: District,
   edit flow: Flow,
   edit standings: List<Standing>,
-  edit trades: Trades,
-  edit verdicts: Verdicts,
+  edit docket: Docket,
   round: Round,
 ) -> Bool {
   proved require is_under_way(district, flow, standings)
@@ -207,14 +250,15 @@ fn hear_round(
       continue
     }
 
-    ruling: Ruling = if verdicts[rank] is some(refusal)
+    lifelines = drawing_enough(district, flow, docket.lifelines)
+    var ruling: Ruling = if docket.verdicts[rank] is some(refusal)
         and (not takes_turns or standings[rank] is :passed_over) {
       :refused(refusal)
     } else if not takes_turns {
       hear(district, flow, rank)
     } else if standings[rank] is :passed_over {
       hear_passed_over(district, flow, rank)
-    } else if take_turn(district, flow, rank, waiting_peers(district, standings, rank))
+    } else if take_turn(district, flow, rank, waiting_peers(district, standings, rank), lifelines)
         is some(trial) {
       :granted(trial)
     } else {
@@ -222,21 +266,27 @@ fn hear_round(
       continue
     }
 
+    if ruling is :granted(trial) and not keeps_open(district, trial, lifelines) {
+      called = trimmed(district, trial.permits, standings)
+      ruling = give_way(district, flow, rank, called, lifelines, takes_turns)
+    }
+
     match ruling {
       :refused(refusal) => {
         standings[rank] = :refused(refusal)
-        verdicts[rank] = refusal
+        docket.verdicts[rank] = refusal
       }
       :granted(trial) => {
         var granted = trimmed(district, trial.permits, standings)
-        if trades.leap(district, rank, granted.permits, takes_turns) is some(later) {
+        if docket.trades.leap(district, rank, granted.permits, takes_turns, lifelines)
+            is some(later) {
           granted = trimmed(district, later, standings)
         }
 
+        docket.record_grant(district, rank, granted, lifelines)
         reopen(edit standings, district, flow, granted)
         flow = granted
         has_granted = true
-        verdicts.fill(none)
       }
     }
   }

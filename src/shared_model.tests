@@ -83,6 +83,18 @@ fn Asking.is_freed_by(self, changes: [(Text, Int)]) -> Bool {
   @what_if(changes) == Outcome { arrives: true, oldest_short: none }
 }
 
+// A right gives way if the unit is only freed by leaving a ditch a trickle, and not once it's shut.
+fn Asking.gains_by(self, changes: [(Text, Int)]) -> Bool {
+  if not @is_freed_by(changes) { return false }
+  var gates = copy @day.got
+  gates[:right(@permit.right)] += 1
+  for (name, amount) in changes { gates[:right(name)] = amount }
+  got = run(@basin, gates)
+  ditches = @basin.rights.filter(right => 0 < got[:right(right.name)] < right.minimum_draw)
+  shut = ditches.filter(ditch => ditch.name != @permit.right).map(ditch => ("{ditch.name}", 0))
+  @is_freed_by(changes + shut) and shut.all(one => @is_freed_by(changes + [one]))
+}
+
 fn Asking.is_older(self, holder: Senior) -> Bool {
   :right(name) = holder else return true
   @day.allocation.permits.any(other => other.right == name and other.date < @permit.date)
@@ -103,11 +115,11 @@ fn Asking.owed_first(self, other: Permit) -> Int {
 test "no right goes short for units that are owed after its own" (batch: u32) {
   each_cut(batch, asking => {
     shut = asking.others().map(other => (other.right, asking.owed_first(other)))
-    expect not asking.is_freed_by(shut)
+    expect not asking.gains_by(shut)
     for index, other in asking.others() {
-      expect not asking.is_freed_by([shut[index]])
+      expect not asking.gains_by([shut[index]])
       if other.date == asking.permit.date and shut[index].1 < other.permitted {
-        expect not asking.is_freed_by([(other.right, other.permitted - 1)])
+        expect not asking.gains_by([(other.right, other.permitted - 1)])
       }
     }
   })
@@ -119,7 +131,7 @@ test "no right that shares could draw any larger amount at no senior's or peer's
   each_cut(
     batch,
     asking => for amount in asking.permit.permitted + 1..=asking.permit.wanted {
-      expect not asking.is_freed_by([(asking.permit.right, amount)])
+      expect not asking.gains_by([(asking.permit.right, amount)])
     },
   )
 }
@@ -152,6 +164,7 @@ fn Asking.shutdowns(self, permits: [Permit]) -> List<(Text, Outcome)> {
 test "the reason for each shared cut is true, and names an older right if it can" (batch: u32) {
   each_cut(batch, asking => {
     cut = asking.permit.cut else panic("the right is cut")
+    if asking.day.gives_way(asking.permit) { return }
     if asking.older_reason() is some(reason) {
       expect cut == reason
       return

@@ -5,17 +5,23 @@ import ./chains { cut_toward }
 import ./district { District, is_within_rights }
 import ./flow { Flow, route }
 import ./shares { seniors_only, units_ahead }
-import ./trials { first_short, with_one_more }
+import ./trials { is_harmless, with_one_more }
 
 // A stride is kept to a part of the right's amount. A ditch that went farther could take water that
 // a senior would have claimed on the way, and keep it once others had come to live on its return.
 pub const strides_per_right = 64
 
 // It's the turn of `rank`, and `waiting` has the peers that haven't been passed over.
-data Queue { district: read District, rank: Size, waiting: [Size] }
+data Queue { district: read District, rank: Size, waiting: [Size], lifelines: [Size] }
 
 // Returns a flow in which the right has more, and so has each waiting peer whose turn comes first.
-pub fn stride(district: District, flow: Flow, rank: Size, waiting: [Size]) -> Flow? {
+pub fn stride(
+  district: District,
+  flow: Flow,
+  rank: Size,
+  waiting: [Size],
+  lifelines: [Size] = [],
+) -> Flow? {
   proved require is_within_rights(district, flow.permits)
   claim if result is some(trial) { is_within_rights(district, trial.permits) }
 
@@ -23,16 +29,14 @@ pub fn stride(district: District, flow: Flow, rank: Size, waiting: [Size]) -> Fl
   longest = min(amount / strides_per_right, amount - flow.permits[rank])
   if longest == 0 { return none }
 
-  queue = Queue { district, rank, waiting }
+  queue = Queue { district, rank, waiting, lifelines }
   if queue.from_spare(flow, longest) is some(trial) { return trial }
   if farthest(flow, longest, (from, step) => queue.from_spare(from, step)) is some(trial) {
     return trial
   }
 
   // Chains are slow, so they wait for the turn of a right that needs one.
-  if first_short(with_one_more(district, flow, rank), district.peers[rank].last) is none {
-    return none
-  }
+  if is_harmless(district, with_one_more(district, flow, rank), rank, lifelines) { return none }
 
   farthest(flow, longest, (from, step) => queue.from_juniors(from, step))
 }
@@ -70,7 +74,7 @@ fn Queue.from_spare(self, flow: Flow, raise: Int) -> Flow? {
   owed = @owed(flow, raise)
   trial =
     route(@district, List.filled_by(owed.size, other => max(owed[other], flow.permits[other])))
-  if first_short(trial, @district.peers[@rank].last) is none { trial } else { none }
+  if is_harmless(@district, trial, @rank, @lifelines) { trial } else { none }
 }
 
 fn Queue.from_juniors(self, flow: Flow, raise: Int) -> Flow? {
@@ -79,7 +83,9 @@ fn Queue.from_juniors(self, flow: Flow, raise: Int) -> Flow? {
   owed = @owed(flow, raise)
   var trial = copy flow
   for peer in @waiting {
-    while trial.permits[peer] < owed[peer] { trial = try cut_toward(@district, trial, peer, owed) }
+    while trial.permits[peer] < owed[peer] {
+      trial = try cut_toward(@district, trial, peer, owed, @lifelines)
+    }
   }
 
   trial

@@ -6,7 +6,7 @@ import ./district { District, is_within_rights }
 import ./flow { route }
 import ./shares { is_fairer }
 import ./strides { strides_per_right }
-import ./trials { first_short }
+import ./trials { is_harmless }
 
 // A demand isn't taken to be trading until it has had this many grants.
 const ordinary_grants = 20
@@ -34,6 +34,7 @@ pub fn Trades.leap(
   rank: Size,
   permits: List<Int>,
   takes_turns: Bool,
+  lifelines: [Size],
 ) -> List<Int>? {
   claim if result is some(later) { is_within_rights(district, later) }
 
@@ -50,7 +51,7 @@ pub fn Trades.leap(
   edit turns = @turns[rank]
   var later: List<Int>? = none
   for before in turns {
-    later = as_much_again(district, before, permits)
+    later = as_much_again(district, before, permits, lifelines)
     if later is not none { break }
   }
 
@@ -59,16 +60,21 @@ pub fn Trades.leap(
   later
 }
 
-// Repeats a change in the permits, unless that would exceed a right, leave anyone short or cost a
-// smaller share for the sake of a larger.
-fn as_much_again(district: District, before: [Int], now: [Int]) -> List<Int>? {
+// Repeats a change in the permits, unless that would exceed a right, leave anyone short, starve a
+// lifeline or cost a smaller share for the sake of a larger.
+fn as_much_again(
+  district: District,
+  before: [Int],
+  now: [Int],
+  lifelines: [Size] = [],
+) -> List<Int>? {
   claim if result is some(later) { is_within_rights(district, later) }
 
   later = List.filled_by(district.demands.size, rank => now[rank] + (now[rank] - before[rank]))
   is_allowed = every rank, permit in later { 0 <= permit <= district.demands[rank].amount }
   if is_allowed
       and is_fairer(district, later, now)
-      and first_short(route(district, later), later.size - 1) is none {
+      and is_harmless(district, route(district, later), later.size - 1, lifelines) {
     later
   } else {
     none

@@ -44,6 +44,16 @@ pub fn first_short(flow: Flow, rank: Size) -> Size? {
   none
 }
 
+// Whether each lifeline gets its minimum draw.
+pub fn keeps_open(district: District, flow: Flow, lifelines: [Size]) -> Bool {
+  lifelines.all(ditch => flow.received(ditch) >= district.demands[ditch].minimum_draw())
+}
+
+// Whether a demand, its seniors and its peers get their permits, and each lifeline its minimum.
+pub fn is_harmless(district: District, flow: Flow, rank: Size, lifelines: [Size]) -> Bool {
+  first_short(flow, district.peers[rank].last) is none and keeps_open(district, flow, lifelines)
+}
+
 // The other rights that divert at a demand's junction or upstream of it, youngest first.
 pub fn drawing_above(district: District, flow: Flow, rank: Size) -> List<Size> {
   claim every other in result { draws_above(district, flow.permits, other, rank) }
@@ -70,9 +80,9 @@ pub fn drawing_above(district: District, flow: Flow, rank: Size) -> List<Size> {
 }
 
 // The largest permit above its present one that a demand can have at no senior's or peer's expense.
-pub fn largest_raise(district: District, flow: Flow, rank: Size) -> Int? {
+pub fn largest_raise(district: District, flow: Flow, rank: Size, lifelines: [Size] = []) -> Int? {
   most = min(district.demands[rank].amount, flow.supply[rank])
-  largest_harmless(district, flow, rank, flow.permits[rank] + 1, most)
+  largest_harmless(district, flow, rank, flow.permits[rank] + 1, most, lifelines)
 }
 
 // Given that `low` works, finds an amount that works and is `high`, or just below one that doesn't.

@@ -1,15 +1,15 @@
 // Shuts the rights that would only get a trickle, which is less than their minimum draw.
-import parallel
 import ./district { District, is_within_rights }
+import ./lifelines { with_minimum }
 import ./rulings { Refusal, is_justified }
-import ./settlement { Settlement, is_settled, is_under_way, revise, settle }
+import ./settlement { Settlement, is_settled, is_under_way, resettle, revise, settle }
 import ./supplies { can_be_met }
 
 // Everyone's permits with a shut right open, and why it couldn't have had more.
 pub data Trickle { permits: List<Int>, refusal: Refusal }
 
 // The trickles are by rank, and there's one for each right that's shut.
-pub data Day { settlement: Settlement, trickles: List<Frozen<Trickle>?> }
+pub data Day { settlement: Settlement, trickles: List<Frozen<Trickle>?>, lifelines: List<Size> }
 
 pub spec fn is_final(district: District, day: Day) -> Bool {
   is_recorded(district, day) and every rank, permit in day.settlement.flow.permits {
@@ -42,49 +42,163 @@ pub spec fn is_true_trickle(district: District, rank: Int, trickle: Trickle) -> 
     and is_justified(district, trickle.permits, rank, trickle.refusal)
 }
 
-// Rights can shut and open one another in a circle. One that has been opened this often stays shut.
-const patience = 3
+// Rights can shut and open one another in a circle, so each is only opened this often.
+pub const patience = 3
 
-// Settling afresh after every shutdown is slow, so after this many the rest are guessed.
+// Settling afresh after every shutdown is slow, so after this many the rest may be guessed.
 const careful_shutdowns = 3
 
-pub fn settle_day(district: District) -> Day {
+// The day of a basin that leaves out the rights on record, and any more that have to be shut.
+pub fn settle_without(
+  district: District,
+  trickles: [Frozen<Trickle>?],
+  may_guess: Bool = false,
+) -> Day {
+  proved require has_true_trickles(district, trickles)
   claim is_final(district, result)
 
-  count = district.demands.size
-  var day = Day(district, List.filled(count, none))
-  day.shut_trickles(district, may_guess: true)
-  var openings = List.filled(count, 0)
-  while day.rehear(district, edit openings) {}
+  var day = Day(district, trickles)
+  var shut = day.shut()
+  day.shut_trickles(district, may_guess)
+
+  // Which ditches are lifelines mustn't depend on rights that were shut along the way.
+  while day.shut() != shut and not day.lifelines.is_empty() {
+    invariant is_final(district, day)
+
+    shut = day.shut()
+    day = Day(district, day.trickles)
+    day.shut_trickles(district)
+  }
+
   day
 }
 
 // With return flows, several answers can meet the rules, and which is reached depends on the way
-// there. So a day starts afresh, as if its shut rights weren't in the basin.
-fn Day.new(district: District, take trickles: List<Frozen<Trickle>?>) -> Day {
+// there. So a day starts afresh, as if its shut rights weren't in the basin. A lifeline only gets
+// its minimum from what the others leave while it's shut.
+pub fn Day.new(
+  district: District,
+  take trickles: List<Frozen<Trickle>?>,
+  take lifelines: List<Size> = [],
+) -> Day {
   proved require has_true_trickles(district, trickles)
   claim is_recorded(district, result)
 
-  Day { settlement: settle(district, trickles.map(trickle => trickle is not none)), trickles }
+  is_shut = trickles.map(trickle => trickle is not none)
+  waiting = lifelines.filter(ditch => not is_shut[ditch])
+  if waiting.is_empty() {
+    return Day { settlement: settle(district, is_shut), trickles, lifelines }
+  }
+
+  var flow =
+    settle(district, List.filled_by(is_shut.size, rank => is_shut[rank] or waiting.has(rank))).flow
+  for ditch in waiting {
+    if with_minimum(district, flow, ditch, lifelines) is some(opened) { flow = opened }
+  }
+
+  Day { settlement: resettle(district, flow.permits, is_shut, lifelines), trickles, lifelines }
 }
 
-// Shuts them one at a time, since the water of one may be enough for another.
+// Shuts them one at a time, since the water of one may be enough for another. One that could then
+// have its minimum after all was shut for nothing, and becomes a lifeline.
 fn Day.shut_trickles(edit self, district: District, may_guess: Bool = false) {
   proved require is_recorded(district, self)
   claim is_final(district, self)
 
-  var count = 0
-  while next_to_shut(district, @permits()) is some(rank) {
+  var shut = List<Size>(), rescues = List.filled(@trickles.size, 0)
+  loop {
     invariant is_recorded(district, self)
 
-    if may_guess and count == careful_shutdowns {
-      @guess_shutdowns(district)
-    } else {
-      @trickles[rank] = @trickle_of(rank)
+    next = next_to_shut(district, @permits())
+    if next is some(rank) {
+      if may_guess and shut.size == careful_shutdowns {
+        @guess_shutdowns(district)
+      } else {
+        @trickles[rank] = @trickle_of(rank)
+      }
+
+      self = Day(district, @trickles, @lifelines)
+      shut.push(rank)
     }
 
-    self = Day(district, @trickles)
-    count += 1
+    // A ditch is tried at once, before a right that lived on it is shut too. It's tried again at
+    // the end, since another trickle may have stood in for it.
+    found = shut.find_where(rank => {
+      rescues[rank] < patience
+        and if next is none {
+          @is_shut_in_vain(district, rank)
+        } else {
+          next == rank and @has_room(district, rank)
+        }
+    })
+
+    if found is some(index) {
+      rescues[shut[index]] += 1
+      @rescue(district, shut.split_off(index))
+    } else if next is none {
+      return
+    }
+  }
+}
+
+// Whether a right is shut, and could have its minimum at the cost of nothing but junior units.
+pub fn Day.has_room(self, district: District, rank: Size) -> Bool {
+  @trickles[rank] is not none
+    and with_minimum(district, @settlement.flow, rank, @lifelines) is not none
+}
+
+// Whether a shut ditch has room for its minimum, and yet would be cut to a trickle again.
+fn Day.is_shut_in_vain(self, district: District, rank: Size) -> Bool {
+  proved require has_true_trickles(district, @trickles)
+
+  demand = district.demands[rank]
+  demand.returns is not none
+    and @has_room(district, rank)
+    and demand.is_trickle(Day(district, @all_but(rank), @lifelines).permits()[rank])
+}
+
+// The record, with one right opened.
+pub fn Day.all_but(self, rank: Size) -> List<Frozen<Trickle>?> {
+  var trickles = copy @trickles
+  trickles[rank] = none
+  trickles
+}
+
+// Makes the first of these rights a lifeline. The others were shut after it, and are heard again.
+fn Day.rescue(edit self, district: District, ranks: [Size]) {
+  proved require is_recorded(district, self)
+  claim is_recorded(district, self)
+
+  opened = with_minimum(district, @settlement.flow, ranks[0], @lifelines) else panic("it has room")
+  for rank in ranks { @trickles[rank] = none }
+  @lifelines.push_unique(ranks[0])
+  @settlement = resettle(district, opened.permits, @shut(), @lifelines)
+}
+
+// Gives a shut right a permit that costs nobody anything, and keeps every open ditch open if it
+// can. This goes on from the permits so far, so it's only for when starting afresh shuts the right
+// again.
+pub fn Day.force_open(edit self, district: District, rank: Size, permit: Int) {
+  proved require is_recorded(district, self), rank < district.demands.size
+  require 0 <= permit <= district.demands[rank].amount
+  claim is_final(district, self)
+
+  var start = copy @permits()
+  start[rank] = permit
+  @trickles[rank] = none
+  for other, drawn in start {
+    if drawn > 0 and district.demands[other].minimum_draw() > 0 { @lifelines.push_unique(other) }
+  }
+
+  loop {
+    invariant has_true_trickles(district, @trickles)
+
+    @settlement = resettle(district, start, @shut(), @lifelines)
+    next = next_to_shut(district, @permits()) else return
+    @trickles[next] = @trickle_of(next)
+
+    // Whatever was gained by living on that trickle is given up, and nothing else.
+    if @settlement.parting is some(permits) { start = permits }
   }
 }
 
@@ -105,77 +219,11 @@ fn Day.guess_shutdowns(edit self, district: District) {
   }
 }
 
-// A later shutdown can change what a right would have had, so this asks again, and opens one that
-// would no longer get a trickle. Returns whether it opened any.
-fn Day.rehear(edit self, district: District, edit openings: List<Int>) -> Bool {
-  proved require is_final(district, self)
-  claim is_final(district, self)
+pub fn Day.shut(self) -> List<Bool> { @trickles.map(trickle => trickle is not none) }
 
-  var has_opened = false
-  for rank in @update_trickles(district) {
-    invariant is_final(district, self)
+pub fn Day.permits(self) -> [Int] { @settlement.flow.permits }
 
-    // An earlier opening may have taken its water.
-    var trial = @with_open(district, rank)
-    if district.demands[rank].is_trickle(trial.permits()[rank]) { continue }
-
-    // It may leave another right a trickle, and not have enough once that one is shut.
-    trial.shut_trickles(district)
-    if trial.trickles[rank] is not none {
-      @trickles[rank] = trial.trickles[rank]
-    } else if openings[rank] < patience {
-      self = trial
-      openings[rank] += 1
-      has_opened = true
-    }
-  }
-
-  has_opened
-}
-
-// Returns the shut rights that would no longer get a trickle. Each takes a whole settlement, so
-// they're heard side by side.
-fn Day.update_trickles(edit self, district: District) -> List<Size> {
-  proved require is_final(district, self)
-  claim is_final(district, self)
-
-  ranks = rehearing_order(district, @trickles)
-  trickles = parallel.map(ranks, rank => @trickle_if_open(district, rank))
-  var others = List<Size>()
-  for index, rank in ranks {
-    invariant is_final(district, self)
-
-    if trickles[index] is some(trickle) { @trickles[rank] = trickle } else { others.push(rank) }
-  }
-
-  others
-}
-
-fn Day.trickle_if_open(self, district: District, rank: Size) -> Frozen<Trickle>? {
-  proved require has_true_trickles(district, @trickles)
-  claim if result is some(trickle) { is_true_trickle(district, rank, trickle) }
-
-  trial = @with_open(district, rank)
-  if district.demands[rank].is_trickle(trial.permits()[rank]) {
-    trial.trickle_of(rank)
-  } else {
-    none
-  }
-}
-
-// The day as it would be if one shut right were open.
-fn Day.with_open(self, district: District, rank: Size) -> Day {
-  proved require has_true_trickles(district, @trickles)
-  claim is_recorded(district, result)
-
-  var trickles = copy @trickles
-  trickles[rank] = none
-  Day(district, trickles)
-}
-
-fn Day.permits(self) -> [Int] { @settlement.flow.permits }
-
-fn Day.trickle_of(self, rank: Size) -> Frozen<Trickle> {
+pub fn Day.trickle_of(self, rank: Size) -> Frozen<Trickle> {
   :refused(refusal) = @settlement.standings[rank] else panic("a trickle is less than the right")
   Frozen.of(Trickle { permits: @permits(), refusal })
 }
@@ -203,24 +251,8 @@ fn next_to_shut(district: District, permits: [Int]) -> Size? {
   next
 }
 
-// The shut rights, oldest first, and among peers the one that was nearest to having enough.
-fn rehearing_order(district: District, trickles: [Frozen<Trickle>?]) -> List<Size> {
-  var shut = List<(Size, Int)>()
-  for rank, trickle in trickles {
-    if trickle is some(had) { shut.push((rank, had.permits[rank])) }
-  }
-
-  shut.sort_with((one, other) => if district.peers[one.0].has(other.0) {
-    is_nearer_enough(district, one, other)
-  } else {
-    one.0 < other.0
-  })
-
-  shut.map(((rank, _)) => rank)
-}
-
 // Whether one right has a larger part of its minimum draw. Each is a rank and a permit.
-fn is_nearer_enough(district: District, one: (Size, Int), other: (Size, Int)) -> Bool {
+pub fn is_nearer_enough(district: District, one: (Size, Int), other: (Size, Int)) -> Bool {
   i128(one.1) * district.demands[other.0].minimum_draw()
     > i128(other.1) * district.demands[one.0].minimum_draw()
 }

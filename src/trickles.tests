@@ -122,9 +122,8 @@ test "a senior that lived on a trickle's return is shut too, or has an ordinary 
   expect rows(junctions, rights) == [town, (0, 8, :no_water)]
 }
 
-// Rounding makes the ditch a trickle whenever the town draws, and the town needs the ditch's
-// return.
-test "a senior isn't opened if rounding would then shut the ditch that it lives on" {
+// Rounding would make the ditch a trickle whenever the town draws, and the town needs its return.
+test "a senior has enough, although rounding would shut the ditch that it lives on" {
   var junctions = List<Junction>(), rights = List<Right>()
   count = each(1, 20)
   for river in 0..count {
@@ -140,8 +139,8 @@ test "a senior isn't opened if rounding would then shut the ditch that it lives 
     ])
   }
 
-  for river in rows(junctions, rights, :shared).chunks(3) {
-    expect river == [(0, 1, :no_water), (3, none, none), (6, none, none)]
+  for index, river in rows(junctions, rights, :shared).chunks(3).list() {
+    expect river == [(3, none, none), (3, none, none), (3, none, left_for("town {index}"))]
   }
 }
 

@@ -1,6 +1,6 @@
 // Holds `allocate` to the rules of minimum draws in NOTES.md. What a right would get is worked out
 // afresh each time, from a basin that has no minimum draws.
-import ./allocation { Cut, Permit, allocate }
+import ./allocation { Allocation, Cut, Permit, allocate }
 import ./basin { Basin, Right }
 import ./helpers { bypassed_basin, on_shared_dates, random_basin, with_minimum_draws }
 import ./model { Day, each_day_shared_or_not, run }
@@ -65,7 +65,7 @@ fn each_basin(batch: u32, check: fn(Basin)) {
 }
 
 // Here many rights live on one another's return flows.
-fn each_tangled_basin(batch: u32, check: fn(Basin)) {
+pub fn each_tangled_basin(batch: u32, check: fn(Basin)) {
   each_basin(batch, check)
   for offset in 0..4 {
     seed = u64(batch) * 4 + u64(offset)
@@ -113,7 +113,14 @@ test "minimum draws that would be met anyway change nothing" (batch: u32) {
   })
 }
 
-test "if only one right has a minimum draw, its row has the permit and reason that it had without" (
+// What the minimum flows and the rights of earlier dates get, in order of priority.
+fn older_amounts(allocation: Allocation, than: Permit) -> List<Int> {
+  older = allocation.permits.filter(permit => permit.date < than.date)
+  allocation.minimum_flows.map(minimum => min(minimum.required, minimum.flowing))
+    + older.map(permit => permit.permitted)
+}
+
+test "if only one right has a minimum draw, its row is the one it had without, or it's a lifeline" (
   batch: u32,
 ) {
   each_basin(
@@ -124,8 +131,17 @@ test "if only one right has a minimum draw, its row has the permit and reason th
         Right { ..right, minimum_draw: if right.name == before.right { right.amount } else { 0 } }
       })
 
-      expect allocate(Basin { ..basin, rights }).permits[index]
-        == Permit { ..before, permitted: 0, returned: 0, too_little: before.permitted }
+      today = allocate(Basin { ..basin, rights })
+      if today.permits[index].too_little is not none {
+        expect today.permits[index]
+          == Permit { ..before, permitted: 0, returned: 0, too_little: before.permitted }
+        continue
+      }
+
+      // Nobody gives way who would have had more with it shut, unless for an older holder's sake.
+      shut = allocate(Basin { ..basin, rights: rights.filter(right => right.name != before.right) })
+      expect today.permits[index].permitted == before.wanted
+      expect older_amounts(today, before) >= older_amounts(shut, before)
     },
   )
 }
@@ -144,21 +160,15 @@ test "no permit is a trickle, and no cut names a right that's shut" (batch: u32)
   })
 }
 
-test "leaving the shut rights out of the basin changes nobody else's permit" (batch: u32) {
-  each_tangled_basin(batch, basin => {
-    open = allocate(basin).permits.filter(permit => permit.too_little is none)
-    rights = basin.rights.filter(right => open.any(permit => permit.right == right.name))
-    expect allocate(Basin { ..basin, rights }).permits == open
-  })
-}
-
 test "a shut right's row is what it would get if it alone were opened" (batch: u32) {
   each_tangled_basin(batch, basin => {
-    shut = allocate(basin).permits.filter(permit => permit.too_little is not none)
-    for permit in shut {
-      alone = if_opened(basin, shut.map(other => other.right), permit.right)
-
-      // Only a right that's caught in a circle is shut although it would have enough.
+    permits = allocate(basin).permits
+    shut = permits.filter(permit => permit.too_little is not none).map(permit => permit.right)
+    has_lifelines = without(basin, shut).map(permit => permit.permitted)
+      != permits.map(permit => permit.permitted)
+    for index, permit in permits {
+      if permit.too_little is none or has_lifelines { continue }
+      alone = without(basin, shut.filter(other => other != permit.right))[index]
       if is_too_little(basin, alone) {
         expect permit == Permit { ..alone, permitted: 0, returned: 0, too_little: alone.permitted }
       }

@@ -9,7 +9,7 @@ import ./ripples { largest_harmless }
 import ./rulings { Ruling, is_justified }
 import ./shares { seniors_only }
 import ./strides { stride }
-import ./trials { drawing_above, first_short, with_one_more, with_permit }
+import ./trials { drawing_above, first_short, is_harmless, with_one_more, with_permit }
 
 // A raise is a scrap if it's under this many units, and under one part in this many of the right.
 const scrap = 1_000
@@ -22,16 +22,22 @@ pub fn has_only_scraps(district: District, flow: Flow, rank: Size) -> Bool {
 
 // Gives a right its next unit, unless only a full hearing could find it. If it can, it gives it
 // many, in step with the peers that are `waiting`.
-pub fn take_turn(district: District, flow: Flow, rank: Size, waiting: [Size]) -> Flow? {
+pub fn take_turn(
+  district: District,
+  flow: Flow,
+  rank: Size,
+  waiting: [Size],
+  lifelines: [Size],
+) -> Flow? {
   proved require is_within_rights(district, flow.permits),
     rank < flow.permits.size,
     flow.permits[rank] < district.demands[rank].amount
   claim if result is some(trial) { is_within_rights(district, trial.permits) }
 
-  if stride(district, flow, rank, waiting) is some(trial) { return trial }
+  if stride(district, flow, rank, waiting, lifelines) is some(trial) { return trial }
   asked = with_one_more(district, flow, rank)
-  if first_short(asked, district.peers[rank].last) is none { return asked }
-  by_chain(district, flow, rank, asked.permits[rank])
+  if is_harmless(district, asked, rank, lifelines) { return asked }
+  by_chain(district, flow, rank, asked.permits[rank], lifelines)
 }
 
 // Either finds a right more, or says why there's none. It's for when no peer can take a turn.
@@ -66,21 +72,21 @@ fn from_one_peer(district: District, asked: Flow, rank: Size, short: Size) -> Fl
 
 // Rounding can make one unit cost a senior where several cost nothing. This looks for a few before
 // it looks for more, so that the right doesn't get far ahead of its peers.
-fn small_raise(district: District, flow: Flow, rank: Size) -> Flow? {
+pub fn small_raise(district: District, flow: Flow, rank: Size, lifelines: [Size] = []) -> Flow? {
   proved require is_within_rights(district, flow.permits)
   claim if result is some(trial) { is_within_rights(district, trial.permits) }
 
   (had, amount) = (flow.permits[rank], district.demands[rank].amount)
-  has_chain = cut_in_chain(district, flow, rank) is not none
+  has_chain = cut_in_chain(district, flow, rank, lifelines) is not none
   var tried = had
   while tried < amount {
     most = min(tried + (tried - had) + 1, amount)
-    if largest_harmless(district, flow, rank, tried + 1, min(most, flow.supply[rank]))
+    if largest_harmless(district, flow, rank, tried + 1, min(most, flow.supply[rank]), lifelines)
         is some(permit) {
       return with_permit(district, flow, rank, permit)
     }
 
-    if has_chain and by_chain(district, flow, rank, most) is some(trial) { return trial }
+    if has_chain and by_chain(district, flow, rank, most, lifelines) is some(trial) { return trial }
     tried = most
   }
 
@@ -88,6 +94,6 @@ fn small_raise(district: District, flow: Flow, rank: Size) -> Flow? {
 }
 
 // Raises a permit to `most` or less, by cutting units that are junior to all of that.
-fn by_chain(district: District, flow: Flow, rank: Size, most: Int) -> Flow? {
-  cut_toward(district, flow, rank, seniors_only(district, flow.permits, rank, most))
+fn by_chain(district: District, flow: Flow, rank: Size, most: Int, lifelines: [Size]) -> Flow? {
+  cut_toward(district, flow, rank, seniors_only(district, flow.permits, rank, most), lifelines)
 }

@@ -1,0 +1,175 @@
+// A lifeline is a ditch that's kept at its minimum draw, because a right that could cut it further
+// lives on its return flow, and would end up with less if it were shut.
+import ./calls { call_on_juniors }
+import ./chains { cut_in_chain, cut_toward }
+import ./district { District, is_within_rights }
+import ./flow { Flow, route }
+import ./objections { is_dry }
+import ./ripples { largest_harmless }
+import ./rulings { Ruling, find_reason, is_justified }
+import ./shares { seniors_only }
+import ./trials {
+  first_short, is_harmless, keeps_open, largest_raise, with_one_more, with_permit, without_juniors,
+}
+import ./turns { small_raise }
+
+// Gives a shut right its minimum draw, if that costs nothing but junior units. Whoever left it a
+// trickle has then gained nothing by that.
+pub fn with_minimum(district: District, flow: Flow, rank: Size, ditches: [Size]) -> Flow? {
+  proved require is_within_rights(district, flow.permits)
+  claim if result is some(trial) { is_within_rights(district, trial.permits) }
+
+  lifelines = drawing_enough(district, flow, ditches)
+  least = district.demands[rank].minimum_draw()
+  most = min(district.demands[rank].amount, flow.supply[rank])
+  if largest_harmless(district, flow, rank, least, most, lifelines) is some(permit) {
+    return as_received(district, with_permit(district, flow, rank, permit))
+  }
+
+  owed = seniors_only(district, flow.permits, rank, least)
+  var trial = copy flow
+  while cut_toward(district, trial, rank, owed, lifelines) is some(raised) {
+    if raised.permits[rank] == least { return raised }
+    trial = raised
+  }
+
+  peers = lifelines.filter(ditch => district.peers[rank].has(ditch))
+  all_shut = route(district, List.filled_by(owed.size, other => {
+    if peers.has(other) and district.demands[other].minimum_draw() > owed[other] {
+      flow.permits[other]
+    } else {
+      owed[other]
+    }
+  }))
+
+  if is_harmless(district, all_shut, rank, peers) { all_shut } else { none }
+}
+
+fn as_received(district: District, flow: Flow) -> Flow {
+  route(district, List.filled_by(flow.permits.size, rank => flow.received(rank)))
+}
+
+// Only these can be kept from falling below their minimums.
+pub fn drawing_enough(district: District, flow: Flow, ditches: [Size]) -> List<Size> {
+  ditches.filter(ditch => flow.permits[ditch] >= district.demands[ditch].minimum_draw())
+}
+
+// Hears a demand that could have more, as in `called`, by leaving a lifeline too little.
+pub fn give_way(
+  district: District,
+  flow: Flow,
+  rank: Size,
+  called: Flow,
+  lifelines: [Size],
+  takes_turns: Bool,
+) -> Ruling {
+  proved require is_within_rights(district, flow.permits),
+    rank < flow.permits.size,
+    flow.permits[rank] < district.demands[rank].amount
+  claim if result is :granted(trial) { is_within_rights(district, trial.permits) }
+  claim if result is :refused(refusal) { is_justified(district, flow.permits, rank, refusal) }
+
+  asked = with_one_more(district, flow, rank)
+  found = raise_around(district, flow, rank, lifelines, takes_turns)
+    else cut_around(district, asked, rank, lifelines)
+    else shut_outright(district, asked, rank, lifelines)
+  if found is some(trial) { return :granted(trial) }
+
+  // It needn't give way if it can have the unit with the starved ditches shut.
+  last = district.peers[rank].last
+  var shut =
+    without(district, asked, lifelines.filter(ditch => not keeps_open(district, called, [ditch])))
+  loop {
+    var trial = copy shut
+    if first_short(shut, last) is some(short) {
+      trial = call_on_juniors(district, shut, rank, short)
+        else return explain_giving_way(district, asked, shut, rank, short)
+    }
+
+    // One shutdown may leave the next ditch a trickle.
+    more = trickles_in(district, trial, rank, lifelines)
+    if more.is_empty() { return :granted(trial) }
+    shut = without(district, shut, more)
+  }
+}
+
+// Names whoever would go short with the ditches `shut`. Today's reason stands if it already says
+// whose water a ditch carries past, or if the shutdown would leave the demand itself dry.
+fn explain_giving_way(
+  district: District,
+  asked: Flow,
+  shut: Flow,
+  rank: Size,
+  short: Size,
+) -> Ruling {
+  if first_short(asked, district.peers[rank].last) is some(oldest)
+      and find_reason(district, asked, rank, oldest) is :refused(refusal)
+      and (refusal is :carried_past_for(_) or is_dry(district, shut, rank)) {
+    return :refused(refusal)
+  }
+
+  find_reason(district, shut, rank, short)
+}
+
+// Frees the unit by shutting one junior lifeline, or else every junior.
+fn shut_outright(district: District, asked: Flow, rank: Size, lifelines: [Size]) -> Flow? {
+  last = district.peers[rank].last
+  for ditch in lifelines {
+    if ditch <= last { continue }
+    trial = with_permit(district, asked, ditch, 0)
+    if first_short(trial, last) is none
+        and trickles_in(district, trial, rank, lifelines).is_empty() {
+      return trial
+    }
+  }
+
+  younger_shut = without_juniors(district, asked, last)
+  if first_short(younger_shut, last) is none { younger_shut } else { none }
+}
+
+// The lifelines and the juniors that would be shut.
+fn trickles_in(district: District, flow: Flow, rank: Size, lifelines: [Size]) -> List<Size> {
+  var ranks = List<Size>()
+  for other, demand in district.demands {
+    may_shut = other > district.peers[rank].last or lifelines.has(other)
+    if may_shut and demand.is_trickle(flow.received(other)) { ranks.push(other) }
+  }
+
+  ranks
+}
+
+fn without(district: District, flow: Flow, ditches: [Size]) -> Flow {
+  route(district, List.filled_by(flow.permits.size, rank => if ditches.has(rank) {
+    0
+  } else {
+    flow.permits[rank]
+  }))
+}
+
+// Finds a raise that leaves every lifeline its minimum.
+fn raise_around(
+  district: District,
+  flow: Flow,
+  rank: Size,
+  lifelines: [Size],
+  takes_turns: Bool,
+) -> Flow? {
+  if takes_turns { return small_raise(district, flow, rank, lifelines) }
+  permit = largest_raise(district, flow, rank, lifelines)
+    else return cut_in_chain(district, flow, rank, lifelines)
+  with_permit(district, flow, rank, permit)
+}
+
+// Frees the unit by cutting one other right, and leaves every lifeline its minimum.
+fn cut_around(district: District, asked: Flow, rank: Size, lifelines: [Size]) -> Flow? {
+  kept = seniors_only(district, asked.permits, rank, asked.permits[rank])
+  for other, permit in asked.permits {
+    if permit <= kept[other] { continue }
+    for lower in [permit - 1, kept[other]] {
+      trial = with_permit(district, asked, other, lower)
+      if is_harmless(district, trial, rank, lifelines) { return trial }
+    }
+  }
+
+  none
+}

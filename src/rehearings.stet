@@ -1,0 +1,172 @@
+// Hears the shut rights again, since a later shutdown can change what one would have had.
+import parallel
+import ./district { District }
+import ./flow { is_true }
+import ./ripples { largest_harmless }
+import ./supplies { has_room_for_minimum }
+import ./trials { first_short, with_permit }
+import ./trickles {
+  Day, Trickle, has_true_trickles, is_final, is_nearer_enough, is_true_trickle, patience,
+  settle_without,
+}
+
+// A district of more demands than this has its first shutdowns guessed.
+const few_demands = 30
+
+pub spec fn is_frugal(district: District, day: Day) -> Bool {
+  every rank, trickle in day.trickles {
+    trickle is none or not has_room_for_minimum(district, day.settlement.flow.permits, rank)
+  }
+}
+
+pub fn settle_day(district: District) -> Day {
+  claim is_final(district, result) and is_frugal(district, result)
+
+  var day = settle_and_rehear(district, List.filled(district.demands.size, none))
+  if not open_free(district, edit day) { return day }
+
+  // The basin without the shut rights usually comes to just such a day, and then that's the one.
+  var without = settle_and_rehear(district, day.trickles)
+  _ = open_free(district, edit without)
+  if without.shut() == day.shut() { day = without }
+  _ = update_trickles(district, edit day, rehearing_order(district, day.trickles))
+  day
+}
+
+// The rights that are on record to begin with are left out, and aren't heard again.
+fn settle_and_rehear(district: District, left_out: [Frozen<Trickle>?]) -> Day {
+  proved require has_true_trickles(district, left_out)
+  claim is_final(district, result)
+
+  var day = settle_without(district, left_out, may_guess: left_out.size > few_demands)
+  var openings = List.filled(left_out.size, 0)
+  loop {
+    invariant is_final(district, day)
+
+    // Each opening puts every figure out of date, so those that are quick to spot go first.
+    shut = rehearing_order(district, day.trickles).filter(rank => left_out[rank] is none)
+    likely = shut.filter(rank => day.has_room(district, rank))
+    if reopen(district, edit day, likely, edit openings) { continue }
+    hopeful = update_trickles(district, edit day, shut)
+    if not reopen(district, edit day, hopeful, edit openings) { return day }
+  }
+}
+
+// Opens those of these shut rights that would now have enough. Returns whether it opened any.
+fn reopen(district: District, edit day: Day, ranks: [Size], edit openings: List<Int>) -> Bool {
+  proved require is_final(district, day)
+  claim is_final(district, day)
+
+  var has_opened = false
+  for rank in ranks {
+    invariant is_final(district, day)
+
+    // An earlier opening may have taken its water.
+    if has_opened
+        and not day.has_room(district, rank)
+        and trickle_if_open(district, day, rank) is not none {
+      continue
+    }
+
+    // It may leave another right a trickle, and not have enough once that one is shut.
+    trial = settle_without(district, day.all_but(rank))
+    if trial.trickles[rank] is not none {
+      day.trickles[rank] = trial.trickles[rank]
+    } else if openings[rank] < patience {
+      day = trial
+      openings[rank] += 1
+      has_opened = true
+    }
+  }
+
+  has_opened
+}
+
+// Records what each of these shut rights would get, and returns those for which it's no trickle.
+// Each takes a whole settlement, so they're heard side by side.
+fn update_trickles(district: District, edit day: Day, ranks: [Size]) -> List<Size> {
+  proved require is_final(district, day)
+  claim is_final(district, day)
+
+  trickles = parallel.map(ranks, rank => trickle_if_open(district, day, rank))
+  var others = List<Size>()
+  for index, rank in ranks {
+    invariant is_final(district, day)
+
+    if trickles[index] is some(trickle) { day.trickles[rank] = trickle } else { others.push(rank) }
+  }
+
+  others
+}
+
+// What a shut right would get if it alone were opened. Today's lifelines stay open if they can.
+fn trickle_if_open(district: District, day: Day, rank: Size) -> Frozen<Trickle>? {
+  proved require has_true_trickles(district, day.trickles)
+  claim if result is some(trickle) { is_true_trickle(district, rank, trickle) }
+
+  var trial = Day(district, day.all_but(rank))
+  if day.lifelines.any(ditch => district.demands[ditch].is_trickle(trial.permits()[ditch])) {
+    trial = Day(district, trial.trickles, day.lifelines)
+  }
+
+  if district.demands[rank].is_trickle(trial.permits()[rank]) {
+    trial.trickle_of(rank)
+  } else {
+    none
+  }
+}
+
+// Opens any right that's still shut although its minimum would cost nobody anything. Returns
+// whether there was one.
+fn open_free(district: District, edit day: Day) -> Bool {
+  proved require is_final(district, day)
+  claim is_final(district, day) and is_frugal(district, day)
+
+  var has_opened = false
+  while first_free(district, day) is some((rank, permit)) {
+    invariant is_final(district, day)
+
+    day.force_open(district, rank, permit)
+    has_opened = true
+  }
+
+  has_opened
+}
+
+// The oldest shut right that could have enough with every other permit unchanged, and how much.
+fn first_free(district: District, day: Day) -> (Size, Int)? {
+  claim result is not none or is_frugal(district, day)
+
+  flow = day.settlement.flow
+  for rank, demand in district.demands {
+    if day.trickles[rank] is none { continue }
+    least = demand.minimum_draw()
+    if first_short(with_permit(district, flow, rank, least), district.demands.size - 1) is none {
+      return (rank, least)
+    }
+
+    // By rounding, more than the minimum can be harmless where the minimum isn't.
+    most = min(demand.amount, flow.supply[rank])
+    if largest_harmless(district, flow, rank, least, most, spares_juniors: true) is some(permit) {
+      return (rank, permit)
+    }
+  }
+
+  none
+}
+
+// The shut rights, oldest first, and among peers the one that was nearest to having enough.
+fn rehearing_order(district: District, trickles: [Frozen<Trickle>?]) -> List<Size> {
+  var shut = List<(Size, Int)>()
+  for rank, trickle in trickles {
+    if trickle is some(had) { shut.push((rank, had.permits[rank])) }
+  }
+
+  shut.sort_with((one, other) => if district.peers[one.0].has(other.0) {
+    is_nearer_enough(district, one, other)
+  } else {
+    one.0 < other.0
+  })
+
+  shut.map(((rank, _)) => rank)
+}
