@@ -32,10 +32,14 @@ pub fn call_on_juniors(district: District, asked: Flow, rank: Size, short: Size)
 // It can take several shutdowns to deliver one unit past a heavy loss. This shuts the juniors above
 // the shortage, youngest first, except those who are easing it or whose return a senior lives on.
 fn shut_in_turn(district: District, asked: Flow, kept: [Int], last: Size, first: Size) -> Flow? {
+  require every permit in asked.permits { permit >= 0 }, every permit in kept { permit >= 0 }
   claim stays_within_rights(district, asked, result)
 
   var flow = copy asked, short = first
   for junior in reverse 0..district.demands.size {
+    invariant flow.permits.size == asked.permits.size
+    invariant every other, permit in flow.permits { 0 <= permit <= asked.permits[other] }
+
     is_above = district.river.leads(district.demands[junior].place, district.demands[short].place)
     if flow.permits[junior] <= kept[junior] or not is_above { continue }
 

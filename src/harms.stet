@@ -62,7 +62,9 @@ pub proof fn short_minimum_has_all_there_is(
   claim supply_under(district, permits, rank) == permits[rank]
 
   same_supply(district, permits, one_more(permits, rank), rank)
-  if refusal is :left_for(senior) { left_water_reaches_senior(district, permits, rank, senior) }
+  if refusal is :left_for(senior) and is_left_for(district, one_more(permits, rank), rank, senior) {
+    left_water_reaches_senior(district, permits, rank, senior)
+  }
 }
 
 // Nobody is held back for a peer that couldn't receive the water. If the unit is at the headgate,

@@ -1,13 +1,15 @@
 // A lifeline is a ditch that's kept at its minimum draw, because a right that could cut it further
 // lives on its return flow, and would end up with less if it were shut.
-import ./calls { call_on_juniors }
+import ./calls { call_on_juniors, stays_within_rights }
 import ./chains { cut_in_chain, cut_toward }
 import ./district { District, is_within_rights }
-import ./flow { Flow, route }
+import ./flow { Flow, is_true, route }
 import ./objections { is_dry }
+import ./reasons { could_starve, is_not_for_juniors, shuts_only_ditches }
 import ./ripples { largest_harmless }
-import ./rulings { Ruling, find_reason, is_justified }
+import ./rulings { Ruling, find_reason, is_justified, is_true_refusal }
 import ./shares { seniors_only }
+import ./supplies { can_be_met }
 import ./trials {
   first_short, is_harmless, keeps_open, largest_raise, with_one_more, with_permit, without_juniors,
 }
@@ -27,6 +29,7 @@ pub fn with_minimum(district: District, flow: Flow, rank: Size, ditches: [Size])
   }
 
   owed = seniors_only(district, flow.permits, rank, least)
+  prove is_within_rights(district, owed)
   var trial = copy flow
   while cut_toward(district, trial, rank, owed, lifelines) is some(raised) {
     if raised.permits[rank] == least { return raised }
@@ -65,7 +68,12 @@ pub fn give_way(
 ) -> Ruling {
   proved require is_within_rights(district, flow.permits),
     rank < flow.permits.size,
-    flow.permits[rank] < district.demands[rank].amount
+    flow.permits[rank] < district.demands[rank].amount,
+    is_true(district, flow),
+    is_within_rights(district, called.permits),
+    can_be_met(district, called.permits)
+  require starves_a_ditch(district, flow.permits, rank, called.permits),
+    district.demands[rank].diverts() or flow.supply[rank] == flow.permits[rank]
   claim if result is :granted(trial) { is_within_rights(district, trial.permits) }
   claim if result is :refused(refusal) { is_justified(district, flow.permits, rank, refusal) }
 
@@ -77,9 +85,18 @@ pub fn give_way(
 
   // It needn't give way if it can have the unit with the starved ditches shut.
   last = district.peers[rank].last
-  var shut =
-    without(district, asked, lifelines.filter(ditch => not keeps_open(district, called, [ditch])))
+  var shut = without(
+    district,
+    asked,
+    rank,
+    lifelines.filter(ditch => not keeps_open(district, called, [ditch])),
+  )
+  prove could_starve(district, flow.permits, rank)
   loop {
+    invariant is_true(district, shut) and every water in shut.supply { water >= 0 }
+    invariant is_within_rights(district, shut.permits)
+    invariant shuts_only_ditches(district, asked.permits, rank, shut.permits)
+
     var trial = copy shut
     if first_short(shut, last) is some(short) {
       trial = call_on_juniors(district, shut, rank, short)
@@ -89,8 +106,27 @@ pub fn give_way(
     // One shutdown may leave the next ditch a trickle.
     more = trickles_in(district, trial, rank, lifelines)
     if more.is_empty() { return :granted(trial) }
-    shut = without(district, shut, more)
+    shut = without(district, shut, rank, more)
   }
+}
+
+// Whether the demand has more in `called`, nobody older has less, and an open ditch has too little.
+pub fn starves_a_ditch(district: District, permits: [Int], rank: Int, called: [Int]) -> Bool {
+  count = district.demands.size
+  if not (0 <= rank < count and permits.size == count and called.size == count) { return false }
+  called[rank] > permits[rank]
+    and (every older in 0..district.peers[rank].first { called[older] >= permits[older] })
+    and any ditch, demand in district.demands {
+      called[ditch] < demand.minimum_draw() <= permits[ditch]
+    }
+}
+
+// Whether `other` is a junior or a peer with a minimum draw.
+pub fn may_be_shut_for(district: District, other: Int, rank: Int) -> Bool {
+  0 <= rank < district.demands.size
+    and district.peers[rank].first <= other < district.demands.size
+    and other != rank
+    and district.demands[other].minimum_draw() > 0
 }
 
 // Names whoever would go short with the ditches `shut`. Today's reason stands if it already says
@@ -102,6 +138,20 @@ fn explain_giving_way(
   rank: Size,
   short: Size,
 ) -> Ruling {
+  proved require rank < district.demands.size,
+    is_within_rights(district, asked.permits) and is_within_rights(district, shut.permits),
+    is_true(district, asked) and is_true(district, shut),
+    every water in asked.supply { water >= 0 },
+    every water in shut.supply { water >= 0 },
+    short <= district.peers[rank].last,
+    shut.is_short(short),
+    every older in 0..short { not shut.is_short(older) }
+  claim if result is :granted(trial) { is_within_rights(district, trial.permits) }
+  claim if result is :refused(refusal) {
+    is_true_refusal(district, asked.permits, rank, refusal)
+      or is_true_refusal(district, shut.permits, rank, refusal)
+  }
+
   if first_short(asked, district.peers[rank].last) is some(oldest)
       and find_reason(district, asked, rank, oldest) is :refused(refusal)
       and (refusal is :carried_past_for(_) or is_dry(district, shut, rank)) {
@@ -113,6 +163,9 @@ fn explain_giving_way(
 
 // Frees the unit by shutting one junior lifeline, or else every junior.
 fn shut_outright(district: District, asked: Flow, rank: Size, lifelines: [Size]) -> Flow? {
+  claim stays_within_rights(district, asked, result)
+  claim if result is none { is_not_for_juniors(district, asked.permits, rank) }
+
   last = district.peers[rank].last
   for ditch in lifelines {
     if ditch <= last { continue }
@@ -138,11 +191,15 @@ fn trickles_in(district: District, flow: Flow, rank: Size, lifelines: [Size]) ->
   ranks
 }
 
-fn without(district: District, flow: Flow, ditches: [Size]) -> Flow {
-  route(district, List.filled_by(flow.permits.size, rank => if ditches.has(rank) {
+fn without(district: District, flow: Flow, rank: Size, ditches: [Size]) -> Flow {
+  require every ditch in ditches { may_be_shut_for(district, ditch, rank) }
+  claim is_true(district, result) and every water in result.supply { water >= 0 }
+  claim shuts_only_ditches(district, flow.permits, rank, result.permits)
+
+  route(district, List.filled_by(flow.permits.size, other => if ditches.has(other) {
     0
   } else {
-    flow.permits[rank]
+    flow.permits[other]
   }))
 }
 
@@ -154,6 +211,9 @@ fn raise_around(
   lifelines: [Size],
   takes_turns: Bool,
 ) -> Flow? {
+  proved require is_within_rights(district, flow.permits)
+  claim if result is some(trial) { is_within_rights(district, trial.permits) }
+
   if takes_turns { return small_raise(district, flow, rank, lifelines) }
   permit = largest_raise(district, flow, rank, lifelines)
     else return cut_in_chain(district, flow, rank, lifelines)
@@ -162,6 +222,8 @@ fn raise_around(
 
 // Frees the unit by cutting one other right, and leaves every lifeline its minimum.
 fn cut_around(district: District, asked: Flow, rank: Size, lifelines: [Size]) -> Flow? {
+  claim stays_within_rights(district, asked, result)
+
   kept = seniors_only(district, asked.permits, rank, asked.permits[rank])
   for other, permit in asked.permits {
     if permit <= kept[other] { continue }

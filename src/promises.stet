@@ -6,12 +6,13 @@ import ./district {
 }
 import ./flow { balances }
 import ./reasons {
-  has_no_more, is_carried_past_for, is_left_for, is_not_for_juniors, is_taken_by, one_more,
+  gives_way, has_no_more, is_carried_past_for, is_left_for, is_not_for_juniors, is_taken_by,
+  one_more, shuts_only_ditches,
 }
 import ./river { River, is_named }
 import ./shared_reasons {
-  has_none_to_share, is_carried_past_for_older, is_left_for_older, is_not_for_larger_shares,
-  is_shared_with, is_taken_by_older,
+  has_its_share, has_none_to_share, is_carried_past_for_older, is_left_for_older, is_shared_with,
+  is_taken_by_older,
 }
 import ./storage
 import ./supplies { can_be_met, has_room_for_minimum, supply_under }
@@ -171,12 +172,19 @@ pub spec fn is_justified_cut(district: District, permits: [Int], rank: Int, cut:
   if not 0 <= rank < district.demands.size { return false }
   asked = one_more(permits, rank)
   is_not_for_juniors(district, asked, rank)
-    and if district.shares(rank) {
-      is_not_for_larger_shares(district, asked, rank)
-        and is_true_shared_cut(district, asked, rank, cut)
-    } else {
-      is_true_cut(district, asked, rank, cut)
-    }
+    and (not district.shares(rank) or has_its_share(district, permits, rank))
+    and (is_true_of(district, asked, rank, cut) or any shut: List<Int> {
+      gives_way(district, permits, rank, shut) and is_true_of(district, shut, rank, cut)
+    })
+}
+
+pub spec fn is_true_of(district: District, asked: [Int], rank: Int, cut: Cut) -> Bool {
+  if not 0 <= rank < district.demands.size { return false }
+  if district.shares(rank) {
+    is_true_shared_cut(district, asked, rank, cut)
+  } else {
+    is_true_cut(district, asked, rank, cut)
+  }
 }
 
 pub spec fn is_permit_for(right: Right, permit: Permit) -> Bool {

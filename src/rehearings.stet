@@ -70,8 +70,8 @@ fn reopen(district: District, edit day: Day, ranks: [Size], edit openings: List<
 
     // It may leave another right a trickle, and not have enough once that one is shut.
     trial = settle_without(district, day.all_but(rank))
-    if trial.trickles[rank] is not none {
-      day.trickles[rank] = trial.trickles[rank]
+    if trial.trickles[rank] is some(trickle) {
+      day.record(rank, trickle)
     } else if openings[rank] < patience {
       day = trial
       openings[rank] += 1
@@ -93,7 +93,7 @@ fn update_trickles(district: District, edit day: Day, ranks: [Size]) -> List<Siz
   for index, rank in ranks {
     invariant is_final(district, day)
 
-    if trickles[index] is some(trickle) { day.trickles[rank] = trickle } else { others.push(rank) }
+    if trickles[index] is some(trickle) { day.record(rank, trickle) } else { others.push(rank) }
   }
 
   others

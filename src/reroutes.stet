@@ -51,7 +51,9 @@ pub fn reroute(district: District, edit flow: Flow, rank: Size, permit: Int, las
 // is a rank and its lower permit.
 pub fn first_that_frees(district: District, asked: Flow, cuts: [(Size, Int)], last: Size) -> Flow? {
   claim if result is some(trial) {
-    any cut in cuts { trial.permits == asked.permits.with_item_at(cut.0, cut.1) }
+    any cut in cuts {
+      cut.0 < asked.permits.size and trial.permits == asked.permits.with_item_at(cut.0, cut.1)
+    }
   }
 
   if cuts.is_empty() { return none }

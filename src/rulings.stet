@@ -5,12 +5,12 @@ import ./district { District, is_within_rights }
 import ./flow { Flow, is_true }
 import ./objections { explain }
 import ./reasons {
-  all_shut_but, brings_alone, has_no_more, is_carried_past_for, is_left_for, is_not_for_juniors,
-  is_taken_by, none_brings_alone, one_more, shut_as_far_as,
+  all_shut_but, brings_alone, gives_way, has_no_more, is_carried_past_for, is_left_for,
+  is_not_for_juniors, is_taken_by, none_brings_alone, one_more, shut_as_far_as,
 }
 import ./shared_reasons {
-  has_none_to_share, is_carried_past_for_older, is_left_for_older, is_not_for_larger_shares,
-  is_shared_with, is_taken_by_older,
+  has_its_share, has_none_to_share, is_carried_past_for_older, is_left_for_older, is_shared_with,
+  is_taken_by_older,
 }
 import ./supplies { goes_short, same_supply }
 import ./trials { drawing_above, first_short, largest_raise, with_one_more, with_permit }
@@ -35,6 +35,7 @@ pub fn Refusal.senior(self) -> Size? {
 
 // What's proved of every refusal: the demand does want more, shutting all of its juniors wouldn't
 // free another unit, nor would cutting back the larger shares of its date, and the reason is true.
+// For one that gives way, the last two may be about a day on which some ditches are shut.
 pub spec fn is_justified(district: District, permits: [Int], rank: Int, refusal: Refusal) -> Bool {
   opaque
 
@@ -43,12 +44,19 @@ pub spec fn is_justified(district: District, permits: [Int], rank: Int, refusal:
     and permits.size == district.demands.size
     and permits[rank] < district.demands[rank].amount
     and is_not_for_juniors(district, asked, rank)
-    and if district.shares(rank) {
-      is_not_for_larger_shares(district, asked, rank)
-        and is_true_objection(district, asked, rank, refusal)
-    } else {
-      is_true_reason(district, asked, rank, refusal)
-    }
+    and (not district.shares(rank) or has_its_share(district, permits, rank))
+    and (is_true_refusal(district, asked, rank, refusal) or any shut: List<Int> {
+      gives_way(district, permits, rank, shut) and is_true_refusal(district, shut, rank, refusal)
+    })
+}
+
+pub spec fn is_true_refusal(district: District, asked: [Int], rank: Int, refusal: Refusal) -> Bool {
+  if not 0 <= rank < district.demands.size { return false }
+  if district.shares(rank) {
+    is_true_objection(district, asked, rank, refusal)
+  } else {
+    is_true_reason(district, asked, rank, refusal)
+  }
 }
 
 pub spec fn is_true_reason(district: District, asked: [Int], rank: Int, refusal: Refusal) -> Bool {
@@ -101,6 +109,16 @@ pub fn hear(district: District, flow: Flow, rank: Size) -> Ruling {
 
 // In `asked`, the demand has asked for one more unit, and `short` is the oldest who goes short.
 pub fn find_reason(district: District, asked: Flow, rank: Size, short: Size) -> Ruling {
+  proved require is_within_rights(district, asked.permits),
+    is_true(district, asked),
+    every water in asked.supply { water >= 0 },
+    rank < district.demands.size,
+    short <= district.peers[rank].last,
+    asked.is_short(short),
+    every older in 0..short { not asked.is_short(older) }
+  claim if result is :granted(trial) { is_within_rights(district, trial.permits) }
+  claim if result is :refused(refusal) { is_true_refusal(district, asked.permits, rank, refusal) }
+
   // The oldest who is short in the what-if is the oldest who really would be.
   prove every other in 0..=district.peers[rank].last {
     asked.is_short(other) == goes_short(district, asked.permits, other)

@@ -77,6 +77,13 @@ data Docket {
   parting: List<Int>? = none,
 }
 
+spec fn is_up_to_date(district: District, flow: Flow, docket: Docket) -> Bool {
+  (if docket.parting is some(permits) { is_within_rights(district, permits) })
+    and every rank, verdict in docket.verdicts {
+      if verdict is some(refusal) { is_justified(district, flow.permits, rank, refusal) }
+    }
+}
+
 fn Docket.new(district: District, lifelines: [Size]) -> Docket {
   Docket { trades: Trades(district), verdicts: List.filled(district.demands.size, none), lifelines }
 }
@@ -89,6 +96,9 @@ fn Docket.record_grant(
   granted: Flow,
   lifelines: [Size],
 ) {
+  claim every verdict in @verdicts { verdict is none }
+  claim @parting == old @parting or @parting == granted.permits
+
   @verdicts.fill(none)
   for ditch in lifelines {
     if keeps_open(district, granted, [ditch]) { continue }
@@ -121,6 +131,7 @@ pub fn resettle(
   proved require is_within_rights(district, permits), is_shut.size == permits.size
   claim is_settled(district, result)
   claim every rank, standing in result.standings { (standing is :shut) == is_shut[rank] }
+  claim if result.parting is some(parting) { is_within_rights(district, parting) }
 
   unheard = is_shut.map(shut => if shut { Standing.shut } else { Standing.unheard })
   var flow = trimmed(district, permits, unheard)
@@ -214,8 +225,9 @@ fn hear_round(
   edit docket: Docket,
   round: Round,
 ) -> Bool {
-  proved require is_under_way(district, flow, standings)
+  proved require is_under_way(district, flow, standings), is_up_to_date(district, flow, docket)
   claim is_under_way(district, flow, standings) and shuts_the_same(old standings, standings)
+  claim is_up_to_date(district, flow, docket)
   claim result or every rank, standing in standings {
     if (old standings)[rank] is :unheard and round.hears_in_full(rank) {
       is_decided(district, flow.permits, rank, standing)
@@ -225,6 +237,7 @@ fn hear_round(
   var has_granted = false
   while next_to_hear(district, flow, standings) is some(rank) {
     invariant is_under_way(district, flow, standings) and shuts_the_same(old standings, standings)
+    invariant is_up_to_date(district, flow, docket)
     invariant has_granted or every heard, standing in standings {
       if (old standings)[heard] is :unheard and round.hears_in_full(heard) {
         standing is :unheard | :passed_over or is_decided(district, flow.permits, heard, standing)

@@ -1,7 +1,7 @@
 // What a cut means for a right that shares. As in `reasons`, `asked` is the permits with one more
 // unit for the right of this `rank`. Here its peers are served first. None of this is run.
 import ./district { District }
-import ./reasons { draws_above, is_left_for }
+import ./reasons { draws_above, gives_way, is_left_for, one_more }
 import ./supplies { goes_short }
 
 // Whether two demands are on one shared date, or are the same.
@@ -66,6 +66,13 @@ pub spec fn units_kept(district: District, asked: [Int], other: Int, rank: Int) 
 // lost.
 pub spec fn is_not_for_larger_shares(district: District, asked: [Int], rank: Int) -> Bool {
   not serves_whole_date(district, later_units_shut(district, asked, rank), rank)
+}
+
+// The same of a right's next unit, today or once the ditches that it gives way to are shut.
+pub spec fn has_its_share(district: District, permits: [Int], rank: Int) -> Bool {
+  is_not_for_larger_shares(district, one_more(permits, rank), rank) or any shut: List<Int> {
+    gives_way(district, permits, rank, shut) and is_not_for_larger_shares(district, shut, rank)
+  }
 }
 
 // The unit is at the headgate, but this is the oldest who would go without it.

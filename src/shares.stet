@@ -43,10 +43,7 @@ pub fn seniors_only(district: District, permits: [Int], rank: Size, most: Int) -
   var kept = copy permits[..peers.last + 1]
   kept.grow_to(permits.size, 0)
   for peer in peers.first..peers.last + 1 {
-    // Comparing shares is much quicker than dividing, and most peers keep all that they have.
-    if permits[peer] > 0 and not is_owed_first(district, peer, permits[peer] - 1, rank, most - 1) {
-      kept[peer] = min(permits[peer], units_ahead(district, peer, rank, most - 1))
-    }
+    kept[peer] = min(permits[peer], units_ahead(district, peer, rank, most - 1))
   }
 
   kept[rank] = most

@@ -143,18 +143,27 @@ fn Day.shut_trickles(edit self, district: District, may_guess: Bool = false) {
 
 // Whether a right is shut, and could have its minimum at the cost of nothing but junior units.
 pub fn Day.has_room(self, district: District, rank: Size) -> Bool {
+  proved require is_recorded(district, self)
+
   @trickles[rank] is not none
     and with_minimum(district, @settlement.flow, rank, @lifelines) is not none
 }
 
 // Whether a shut ditch has room for its minimum, and yet would be cut to a trickle again.
 fn Day.is_shut_in_vain(self, district: District, rank: Size) -> Bool {
-  proved require has_true_trickles(district, @trickles)
+  proved require is_recorded(district, self)
 
   demand = district.demands[rank]
   demand.returns is not none
     and @has_room(district, rank)
     and demand.is_trickle(Day(district, @all_but(rank), @lifelines).permits()[rank])
+}
+
+// Replaces what a shut right would have had.
+pub fn Day.record(edit self, rank: Size, take trickle: Frozen<Trickle>) {
+  require @trickles[rank] is not none
+
+  @trickles[rank] = trickle
 }
 
 // The record, with one right opened.
@@ -191,7 +200,7 @@ pub fn Day.force_open(edit self, district: District, rank: Size, permit: Int) {
   }
 
   loop {
-    invariant has_true_trickles(district, @trickles)
+    invariant has_true_trickles(district, @trickles) and is_within_rights(district, start)
 
     @settlement = resettle(district, start, @shut(), @lifelines)
     next = next_to_shut(district, @permits()) else return

@@ -84,4 +84,30 @@ proof fn cut_is_about_drawer(district: District, permits: [Int], rank: Int, cut:
   require is_within_rights(district, permits), is_justified_cut(district, permits, rank, cut)
 
   claim is_about_drawer(district, permits, cut)
+
+  asked = one_more(permits, rank)
+  if is_true_of(district, asked, rank, cut) {
+    names_one_that_draws(district, permits, asked, rank, cut)
+  }
+
+  prove every shut: List<Int> {
+    if gives_way(district, permits, rank, shut) and is_true_of(district, shut, rank, cut) {
+      is_about_drawer(district, permits, cut)
+    }
+  } by {
+    names_one_that_draws(district, permits, shut, rank, cut)
+  }
+}
+
+proof fn names_one_that_draws(
+  district: District,
+  permits: [Int],
+  asked: [Int],
+  rank: Int,
+  cut: Cut,
+) {
+  require is_within_rights(district, permits), is_true_of(district, asked, rank, cut)
+  require shuts_only_ditches(district, one_more(permits, rank), rank, asked)
+
+  claim is_about_drawer(district, permits, cut)
 }
