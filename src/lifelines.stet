@@ -21,8 +21,21 @@ pub fn with_minimum(district: District, flow: Flow, rank: Size, ditches: [Size])
   proved require is_within_rights(district, flow.permits)
   claim if result is some(trial) { is_within_rights(district, trial.permits) }
 
+  with_at_least(district, flow, rank, district.demands[rank].minimum_draw(), ditches)
+}
+
+// The same, for any amount.
+pub fn with_at_least(
+  district: District,
+  flow: Flow,
+  rank: Size,
+  least: Int,
+  ditches: [Size],
+) -> Flow? {
+  proved require is_within_rights(district, flow.permits)
+  claim if result is some(trial) { is_within_rights(district, trial.permits) }
+
   lifelines = drawing_enough(district, flow, ditches)
-  least = district.demands[rank].minimum_draw()
   most = min(district.demands[rank].amount, flow.supply[rank])
   if largest_harmless(district, flow, rank, least, most, lifelines) is some(permit) {
     return as_received(district, with_permit(district, flow, rank, permit))

@@ -2,6 +2,7 @@
 import parallel
 import ./district { District }
 import ./flow { is_true }
+import ./lifelines { with_at_least }
 import ./ripples { largest_harmless }
 import ./supplies { has_room_for_minimum }
 import ./trials { first_short, with_permit }
@@ -47,6 +48,7 @@ fn settle_and_rehear(district: District, left_out: [Frozen<Trickle>?]) -> Day {
     shut = rehearing_order(district, day.trickles).filter(rank => left_out[rank] is none)
     likely = shut.filter(rank => day.has_room(district, rank))
     if reopen(district, edit day, likely, edit openings) { continue }
+    if reopen_dry(district, edit day, shut, edit openings) { continue }
     hopeful = update_trickles(district, edit day, shut)
     if not reopen(district, edit day, hopeful, edit openings) { return day }
   }
@@ -82,6 +84,29 @@ fn reopen(district: District, edit day: Day, ranks: [Size], edit openings: List<
   has_opened
 }
 
+// A right that would get nothing isn't shut. There can be many, so this tries them all at once.
+fn reopen_dry(district: District, edit day: Day, ranks: [Size], edit openings: List<Int>) -> Bool {
+  proved require is_final(district, day)
+  claim is_final(district, day)
+
+  dry = ranks.filter(rank => {
+    openings[rank] == 0
+      and with_at_least(district, day.settlement.flow, rank, 1, day.lifelines) is none
+  })
+
+  if dry.size < 2 { return false }
+  var trickles = copy day.trickles
+  for rank in dry {
+    invariant has_true_trickles(district, trickles)
+
+    trickles[rank] = none
+    openings[rank] += 1
+  }
+
+  day = settle_without(district, trickles)
+  true
+}
+
 // Records what each of these shut rights would get, and returns those for which it's no trickle.
 // Each takes a whole settlement, so they're heard side by side.
 fn update_trickles(district: District, edit day: Day, ranks: [Size]) -> List<Size> {
@@ -104,11 +129,7 @@ fn trickle_if_open(district: District, day: Day, rank: Size) -> Frozen<Trickle>?
   proved require has_true_trickles(district, day.trickles)
   claim if result is some(trickle) { is_true_trickle(district, rank, trickle) }
 
-  var trial = Day(district, day.all_but(rank))
-  if day.lifelines.any(ditch => district.demands[ditch].is_trickle(trial.permits()[ditch])) {
-    trial = Day(district, trial.trickles, day.lifelines)
-  }
-
+  trial = Day(district, day.all_but(rank), day.lifelines)
   if district.demands[rank].is_trickle(trial.permits()[rank]) {
     trial.trickle_of(rank)
   } else {
