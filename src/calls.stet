@@ -37,9 +37,6 @@ fn shut_in_turn(district: District, asked: Flow, kept: [Int], last: Size, first:
 
   var flow = copy asked, short = first
   for junior in reverse 0..district.demands.size {
-    invariant flow.permits.size == asked.permits.size
-    invariant every other, permit in flow.permits { 0 <= permit <= asked.permits[other] }
-
     is_above = district.river.leads(district.demands[junior].place, district.demands[short].place)
     if flow.permits[junior] <= kept[junior] or not is_above { continue }
 

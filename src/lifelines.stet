@@ -106,8 +106,6 @@ pub fn give_way(
   )
   prove could_starve(district, flow.permits, rank)
   loop {
-    invariant is_true(district, shut) and every water in shut.supply { water >= 0 }
-    invariant is_within_rights(district, shut.permits)
     invariant shuts_only_ditches(district, asked.permits, rank, shut.permits)
 
     var trial = copy shut

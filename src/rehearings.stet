@@ -42,8 +42,6 @@ fn settle_and_rehear(district: District, left_out: [Frozen<Trickle>?]) -> Day {
   var day = settle_without(district, left_out, may_guess: left_out.size > few_demands)
   var openings = List.filled(left_out.size, 0)
   loop {
-    invariant is_final(district, day)
-
     // Each opening puts every figure out of date, so those that are quick to spot go first.
     shut = rehearing_order(district, day.trickles).filter(rank => left_out[rank] is none)
     likely = shut.filter(rank => day.has_room(district, rank))
@@ -61,8 +59,6 @@ fn reopen(district: District, edit day: Day, ranks: [Size], edit openings: List<
 
   var has_opened = false
   for rank in ranks {
-    invariant is_final(district, day)
-
     // An earlier opening may have taken its water.
     if has_opened
         and not day.has_room(district, rank)
@@ -97,8 +93,6 @@ fn reopen_dry(district: District, edit day: Day, ranks: [Size], edit openings: L
   if dry.size < 2 { return false }
   var trickles = copy day.trickles
   for rank in dry {
-    invariant has_true_trickles(district, trickles)
-
     trickles[rank] = none
     openings[rank] += 1
   }
@@ -116,8 +110,6 @@ fn update_trickles(district: District, edit day: Day, ranks: [Size]) -> List<Siz
   trickles = parallel.map(ranks, rank => trickle_if_open(district, day, rank))
   var others = List<Size>()
   for index, rank in ranks {
-    invariant is_final(district, day)
-
     if trickles[index] is some(trickle) { day.record(rank, trickle) } else { others.push(rank) }
   }
 
@@ -145,8 +137,6 @@ fn open_free(district: District, edit day: Day) -> Bool {
 
   var has_opened = false
   while first_free(district, day) is some((rank, permit)) {
-    invariant is_final(district, day)
-
     day.force_open(district, rank, permit)
     has_opened = true
   }

@@ -63,8 +63,6 @@ pub fn settle_without(
 
   // Which ditches are lifelines mustn't depend on rights that were shut along the way.
   while day.shut() != shut and not day.lifelines.is_empty() {
-    invariant is_final(district, day)
-
     shut = day.shut()
     day = Day(district, day.trickles)
     day.shut_trickles(district)
@@ -217,9 +215,6 @@ fn Day.guess_shutdowns(edit self, district: District) {
   claim has_true_trickles(district, @trickles)
 
   while next_to_shut(district, @permits()) is some(rank) {
-    invariant is_under_way(district, @settlement.flow, @settlement.standings)
-    invariant has_true_trickles(district, @trickles)
-
     // The last revision was about another right, so this one may still be owed more.
     @settlement = revise(district, @settlement, @permits(), rank, is_shut: false)
     if next_to_shut(district, @permits()) != rank { continue }

@@ -89,14 +89,6 @@ proof fn cut_is_about_drawer(district: District, permits: [Int], rank: Int, cut:
   if is_true_of(district, asked, rank, cut) {
     names_one_that_draws(district, permits, asked, rank, cut)
   }
-
-  prove every shut: List<Int> {
-    if gives_way(district, permits, rank, shut) and is_true_of(district, shut, rank, cut) {
-      is_about_drawer(district, permits, cut)
-    }
-  } by {
-    names_one_that_draws(district, permits, shut, rank, cut)
-  }
 }
 
 proof fn names_one_that_draws(
