@@ -135,13 +135,16 @@ fn open_free(district: District, edit day: Day) -> Bool {
   proved require is_final(district, day)
   claim is_final(district, day) and is_frugal(district, day)
 
-  var has_opened = false
+  var seen = List<(List<Int>, List<Bool>, List<Size>)>()
   while first_free(district, day) is some((rank, permit)) {
+    // An opening keeps what the older rights gained, so no basin is known to come back to a day.
+    today = (copy day.permits(), day.shut(), copy day.lifelines)
+    if seen.has(today) { panic("rights are shutting and opening one another forever") }
+    seen.push(today)
     day.force_open(district, rank, permit)
-    has_opened = true
   }
 
-  has_opened
+  not seen.is_empty()
 }
 
 // The oldest shut right that could have enough with every other permit unchanged, and how much.

@@ -52,5 +52,27 @@ test "a ditch that's forced open and then done without isn't forced open forever
     right("flume", 1883, "weir", 2, (100, "gap")),
   ]
   expect is_circle(Basin { junctions, rights })
-  expect rows(junctions, rights).map(row => row.0) == [23, 0, 0, 1]
+  expect rows(junctions, rights).map(row => row.0) == [15, 0, 0, 2]
+}
+
+test "a ditch that's forced open isn't shut again because another lifeline was done without" {
+  junctions = [
+    Junction { ..reach("top", "ford", 30, loss: 50), minimum_flow: 8 },
+    reach("ford", "weir", loss: 90),
+    reach("weir", "gap", loss: 50),
+    Junction { ..reach("gap", "mouth", loss: 75), minimum_flow: 9 },
+    outlet("mouth"),
+  ]
+  rights = [
+    needing(2, right("farm", 1870, "ford", 30)),
+    right("flume", 1881, "top", 28, (100, "weir")),
+    needing(22, right("canal", 1882, "ford", 29, (60, "gap"))),
+    right("lateral", 1883, "ford", 12, (60, "weir")),
+    needing(5, right("ditch", 1884, "top", 5, (100, "ford"))),
+    needing(2, right("mill", 1885, "gap", 9, (100, "mouth"))),
+    needing(24, right("race", 1886, "weir", 27, (100, "mouth"))),
+    right("drain", 1887, "ford", 9, (100, "gap")),
+  ]
+  expect is_circle(Basin { junctions, rights })
+  expect rows(junctions, rights).map(row => row.0) == [6, 18, 0, 0, 0, 0, 0, 0]
 }

@@ -21,9 +21,11 @@ pub type Standing =
   | put_off  // There are only scraps for it, or the round is about another, so it can wait.
   | recalled  // It was passed over or put off, and there may be more water now.
 
-// The standings are by rank. If a demand did without a lifeline, `parting` has the permits just
-// after it first did.
-pub data Settlement { flow: Flow, standings: List<Standing>, parting: List<Int>? = none }
+// The permits just after a demand has done without a lifeline.
+pub data Parting { ditch: Size, permits: List<Int> }
+
+// The standings are by rank, and there's a parting for the first time that each lifeline was shut.
+pub data Settlement { flow: Flow, standings: List<Standing>, partings: List<Parting> = [] }
 
 // Whether the books balance with each headgate taking just its permit, and that water is there.
 pub spec fn is_deliverable(district: District, flow: Flow) -> Bool {
@@ -74,11 +76,11 @@ data Docket {
   trades: Trades,
   verdicts: List<Refusal?>,
   lifelines: List<Size>,
-  parting: List<Int>? = none,
+  partings: List<Parting> = [],
 }
 
 spec fn is_up_to_date(district: District, flow: Flow, docket: Docket) -> Bool {
-  (if docket.parting is some(permits) { is_within_rights(district, permits) })
+  (every parting in docket.partings { is_within_rights(district, parting.permits) })
     and every rank, verdict in docket.verdicts {
       if verdict is some(refusal) { is_justified(district, flow.permits, rank, refusal) }
     }
@@ -97,12 +99,16 @@ fn Docket.record_grant(
   lifelines: [Size],
 ) {
   claim every verdict in @verdicts { verdict is none }
-  claim @parting == old @parting or @parting == granted.permits
+  claim every parting in @partings {
+    (old @partings).has(parting) or parting.permits == granted.permits
+  }
 
   @verdicts.fill(none)
   for ditch in lifelines {
     if keeps_open(district, granted, [ditch]) { continue }
-    if @parting is none { @parting = granted.permits }
+    if not @partings.any(parting => parting.ditch == ditch) {
+      @partings.push(Parting { ditch, permits: granted.permits })
+    }
 
     // Otherwise two peers could take the same units from each other forever.
     if district.peers[rank].has(ditch) { @lifelines.retain(other => other != ditch) }
@@ -131,7 +137,7 @@ pub fn resettle(
   proved require is_within_rights(district, permits), is_shut.size == permits.size
   claim is_settled(district, result)
   claim every rank, standing in result.standings { (standing is :shut) == is_shut[rank] }
-  claim if result.parting is some(parting) { is_within_rights(district, parting) }
+  claim every parting in result.partings { is_within_rights(district, parting.permits) }
 
   unheard = is_shut.map(shut => if shut { Standing.shut } else { Standing.unheard })
   var flow = trimmed(district, permits, unheard)
@@ -142,7 +148,7 @@ pub fn resettle(
 
     // A grant can leave an earlier refusal out of date, so only a round with none is final.
     if not has_granted {
-      return Settlement { flow, standings, parting: docket.parting }
+      return Settlement { flow, standings, partings: docket.partings }
     }
 
     round = :later

@@ -205,7 +205,9 @@ pub fn Day.force_open(edit self, district: District, rank: Size, permit: Int) {
     @trickles[next] = @trickle_of(next)
 
     // Whatever was gained by living on that trickle is given up, and nothing else.
-    if @settlement.parting is some(permits) { start = permits }
+    if @settlement.partings.first_where(parting => parting.ditch == next) is some(parting) {
+      start = parting.permits
+    }
   }
 }
 
