@@ -1,6 +1,6 @@
 # River Rights in Drought
 
-A library, with a small command, that tells a water commissioner who may draw from a branching river today. It serves minimum flows and then rights, oldest first, and can share a shortage among rights of one date. It counts returned water, cuts a junior only if a senior would get the water, shuts a ditch that would get too little to use, and names who is behind every cut.
+A library, with a small command, that tells a water commissioner who may draw from a branching river today. It serves minimum flows and then rights, oldest first, and can share a shortage among rights of one date. It counts returned water, cuts a junior only if a senior would get the water, shuts a ditch that would get too little to use unless a senior does better by keeping it open, and names who is behind every cut.
 
 ## The command
 
@@ -69,7 +69,15 @@ A right may state `minimum_draw`, the least that its ditch can use. It's a whole
 
 A shut right's row says what it would have had, and why it couldn't have had more. In JSON and in the library, that permit alone has `too_little`, here 1200, just before its `cut`. Its water goes to the oldest who can use it, which is Sage Farm. Newcomer would get nothing anyway, so it has an ordinary cut.
 
-Rights are shut one at a time, oldest first, and the water is handed out again after each. Among rights that share a date, the one that would get the smallest part of its minimum draw goes first, and the last listed on a tie. Then each is heard again, with the others still shut, and is opened if it would now have enough. So its row says what it would get if it alone were opened. If that would be enough, but only until the trickles that it left others were shut, the row says what it would have then.
+Rights are shut one at a time, oldest first, and the water is handed out again after each. Among rights that share a date, the one that would get the smallest part of its minimum draw goes first, and the last listed on a tie. Then each is heard again, with the others still shut, and is opened if it would now have enough. So its row says what it would get if it alone were opened, and may name a right that draws only on that day. If that would be enough, but only until the trickles that it left others were shut, the row says what it would have then. Everyone else gets just what they would in a basin without the shut rights.
+
+A right gives way to keep open a ditch that it lives on. Say Top has 600, and loses 90% on the way to Low, where the minimum flow is 30. Mill needs all of its 200, and returns them at Low:
+
+    Right  Date        At   Wanted  May draw  Returns  Why no more
+    Farm   1880-01-01  Top     500       400        0  left for the minimum flow at Low
+    Mill   1890-01-01  Top     200       200      200
+
+One more unit for Farm would shut Mill, and Farm could then have only 304. So it stops at the last unit that leaves Mill its minimum, and its row names whoever would go short with Mill shut. A right that would lose nothing by the shutdown needn't give way, and a ditch whose minimum isn't there is still shut. A ditch that's kept open today is also kept open, if it can be, on the day that a shut right's row tells of.
 
 ## The library
 
@@ -92,7 +100,7 @@ test "the README's library example" {
 }
 ```
 
-Inside, `river` and `district` check the basin and put it in order, and `flow` and `storage` move the water. `settlement` hears each demand in turn, and `rulings` decides its case, with what-ifs from `trials`, `chains` and `calls`. `trades` skips ahead when the same grants keep repeating. For a date that's shared, `shares` puts the units in order, `turns` hears the rights, `strides` gives them many turns at once and `objections` explains their cuts. `trickles` shuts the rights that would get too little, and hears them again. Five modules are only for the claims: `supplies` defines the water that any permits leave at each headgate, `reasons` and `shared_reasons` what each reason means, `harms` what follows from that, and `promises` what `allocate`'s answer has to say.
+Inside, `river` and `district` check the basin and put it in order, and `flow` and `storage` move the water. `settlement` hears each demand in turn, and `rulings` decides its case, with what-ifs from `trials`, `reroutes`, `ripples`, `chains` and `calls`. `trades` skips ahead when the same grants keep repeating. For a date that's shared, `shares` puts the units in order, `turns` hears the rights, `strides` gives them many turns at once and `objections` explains their cuts. `trickles` shuts the rights that would get too little, `lifelines` keeps open a ditch that another right lives on, and `rehearings` hears the shut rights again, on all cores. Five modules are only for the claims: `supplies` defines the water that any permits leave at each headgate, `reasons` and `shared_reasons` what each reason means, `harms` what follows from that, and `promises` what `allocate`'s answer has to say.
 
 ## What's proved
 
@@ -112,6 +120,8 @@ These hold of `allocate`'s answer, for every basin that it accepts, whenever the
 - Minimum flows come first, and then older rights. One that's short couldn't have one more unit even with all of its juniors shut: the unit wouldn't arrive, or a senior or a peer would go short. A right's peers are the other rights of its date, in a basin that shares.
 - Peers share pro rata. A short right couldn't have one more unit even if its peers also gave up every unit that's [owed later](#sharing): it wouldn't arrive, or one that's owed earlier would be lost.
 
+A right that could have more by leaving an open ditch less than its minimum draw may be giving way. For such a right, the second rule is proved either of today, or of a day on which some juniors or peers with minimum draws are shut.
+
 Only that much of those two rules is proved. It's about exactly one more unit, and it says little where someone lives on the return flow of those who would give way. The rest is only tested.
 
 **Why a right is cut**
@@ -124,12 +134,15 @@ A right has a reason exactly when it's cut. The reason is true of one more unit,
 - **Shared with X:** the unit can't be had as things are, and X is a peer that stands in the way. Shutting X would free the unit or help to bring it, or X would go short for it.
 - **The river has no more:** the unit doesn't arrive, and wouldn't with any one other headgate shut, or with all of them.
 
-A right that a reason names is drawing water. Anyone who would go short if the unit were taken is at that junction or downstream, and would really have less.
+For a right that may be giving way, the reason too is proved either of today or of such a day. Which ditches are shut on it, and that the right does better by giving way, are only tested.
+
+A right that a reason names is drawing water. Anyone who would go short today if the unit were taken is at that junction or downstream, and would really have less.
 
 **Rights that are shut for too little**
 
 - A shut right draws and returns nothing. What it "would have had" is more than 0 and less than its minimum draw, so a right with no minimum draw is never shut.
-- For a shut right, "Who comes first" and "Why a right is cut" are proved only of some set of permits that the river could meet, which needn't be today's. So it isn't proved that the right had to be shut, that its figure is what it would get today, or that the right it names is drawing today. Those are tested where no water is returned. With return flows they don't always hold, as [Limits](#limits) and [REVIEWS.md](REVIEWS.md) show.
+- No right is shut that could draw exactly its minimum with every other permit unchanged, and no minimum flow made shorter. This is checked on every call, and a right that could is opened.
+- For a shut right, "Who comes first" and "Why a right is cut" are proved only of some set of permits that the river could meet, which needn't be today's. So it's only tested that its figure is what it would get today, and that leaving it out changes no other permit. In rare tangles those two don't hold, as [Limits](#limits) says.
 
 When several juniors are cut in part to bring a senior water, the program checks on every call that all stay within their rights and that no senior is left short.
 
@@ -139,7 +152,9 @@ When several juniors are cut in part to bring a senior water, the program checks
 - Against a slow model, on random basins: that no larger permit of any size would be harmless, that no single junior's shutdown would free one more unit at no senior's expense, that the ditch behind "carried past for" returns its water below the headgate, and that stored water's losses are booked to the right reaches.
 - Against a linear program, on random basins with amounts up to a million: that no mix of partial cuts among the juniors would give a senior more. It allows for rounding: 20 units, plus what one unit at each junction is worth to that senior, and a mix may not use the last 20 units of a permit or of a junction's spare water.
 - With sharing, against the slow model: that where nothing is returned, the permits are exactly those of handing out one unit at a time. With returns, that no larger permit would be harmless, and that no one peer or junior could free a unit by giving up its later ones. Also which of several true reasons is given: an older right before a peer, the youngest of those, and the peer with the largest share. The linear program is run on shared basins too, with the larger shares among the juniors.
-- With minimum draws, against basins that leave the shut rights out: that where nothing is returned, just the right ones are shut, in the stated order, and every row is exactly what that right would have had. With returns, that minimums which are met change nothing, that a right which alone has a minimum reports the permit that it had without, and that a shut right's row names no other shut right.
+- With minimum draws, against basins that leave the shut rights out: that where nothing is returned, just the right ones are shut, in the stated order, and every row is exactly what that right would have had. With returns, that leaving the shut rights out changes no other row, except in a circle, and that a shut right's row is that of a fresh day on which it's a trickle, if no ditch is being kept open. Also that no shut right could draw any larger amount than its minimum at nobody's cost, that minimums which are met change nothing, and that a shut right's row names no other shut right. A right that alone has a minimum either reports the permit that it had without, or is kept open, and then the oldest senior whom that affects has more than with it shut.
+- In the tests of larger permits and of cuts, a change counts as harmless only if it still is once the ditches that it leaves a trickle are shut.
+- That the quick what-ifs agree with routing the whole river.
 - That it finishes, on long rivers of 200 to 400 rights and with amounts up to 10^15, and that some rivers of 200 rights that share or have minimum draws are quick. Not all are, as [Limits](#limits) says. Indexes and overflow are checked at run time.
 
 ## Limits
@@ -150,16 +165,24 @@ It searches for chains of partial cuts among the juniors, but not for every way 
 
 Nor does it try every set of shutdowns to find who is behind a cut. Where no one shutdown would bring a whole unit, and some ditch brings more water than the river would, it can say "the river has no more" although shutting several others and leaving that ditch open would bring one.
 
-A bushy river takes about 0.2 s with 1,000 rights, 2 s with 3,000 and 35 s with 10,000. One losing stem with ditches around its reaches takes about 1 s with 200 rights, 5 s with 400 and one or two minutes with 1,000.
+A bushy river takes about 1.5 s with 3,000 rights and 20 s with 10,000. One losing stem with ditches around its reaches takes under a second with 200 rights, 2 s with 400 and a minute and a half with 1,000.
 
-A ditch that returns very slightly less than the river would deliver is slow to settle, if amounts are large. With a billion units, returning 99.8% around two losses of 0.1% takes about 10 s, and 99.98% around two of 0.01% takes more than three minutes. The junior's largest harmless permit comes before speed. A larger unit avoids the wait.
+A ditch that returns very slightly less than the river would deliver leaves rounding to decide its permit, and the junior's largest harmless permit comes before speed. On 40 reaches with 200 rights, whole percentages such as 98% around two reaches of 1% take about a second at most, in millions or in billions. Closer ties leave a wait, which a larger unit avoids:
+
+| Return | Around | Rights | Wait |
+|-|-|-|-|
+| 99% | two losses of 0.5% | 200, of millions or billions | up to 2 s |
+| 99.8% | two of 0.1% | 200, of up to a million | up to 4 s |
+| 99.8% | two of 0.1% | 200, of up to a billion | up to 11 s |
+| 99.98% | two of 0.01% | two, of a billion or more | 7 s, for each time that such a ditch is heard |
+| 98.01%, an exact tie | two of 1% | 200 that share, of up to a billion | 27 s |
 
 With sharing, those limits apply between units. A right may skip a unit that rounding makes costly, and so end up with a larger share than its peers. Units go out in strides of up to a 64th of a right. Where ditches go around losses, that can lead to another of the answers that meet the rules than going one unit at a time would. On random rivers with heavy losses, six in a hundred differed by more than two units, and one or two in a hundred by over 2% of the largest right. On such rivers a right that's passed over by rounding can also stay behind its peers, once a senior has come to live on their return flow.
 
 200 rights that share on five dates, along 40 reaches that lose up to 3% each, take under half a second in hundreds or in billions, if returns are at most 60%. With returns of up to 100%, half a second is typical, and the slowest of 300 such rivers in billions took 9 s. Larger basins are slower than if they didn't share: on five dates, a losing stem with 400 rights takes about 40 s, and a bushy river with 3,000 about a minute.
 
-After a right is shut or opened, the work goes on from the permits so far. With return flows, that can lead to another of the answers that meet the rules than starting afresh would. On small random rivers with a shut right, what it would have had differed in about 1 in 500 with mild losses and returns, and 1 in 100 with heavy ones.
+Rarely, rights shut and open one another in a circle. A right that has been opened three times then stays shut, and its row is from an earlier hearing. If that, or a fresh start, leaves a right shut whose minimum would cost nobody anything, it's opened from the permits as they stand. Leaving the shut rights out may then change other permits. It doesn't try every set of shutdowns for an answer that keeps both rules. It isn't proved that these openings come to an end, though they did in over two million such basins, and the program stops with a message if they ever repeat. Of small random basins, half of them built so that seniors live on ditches, that happened in about 1 in 20,000, and a row was out of date or told of later shutdowns in about 1 in 4,000.
 
-Nobody is cut back to keep another's ditch at its minimum. So a ditch is shut if a senior would cut it to a trickle, even where the senior then loses its return flow and ends up with less. Very rarely, rights shut and open one another in a circle, and no answer meets every rule. A right that has been opened three times then stays shut, and its row is from an earlier hearing.
+Whether a ditch is kept open is decided one ditch at a time. Where several could stand in for each other, a senior can have less than another choice would give it, as in about 1 in 15,000 of those basins.
 
-200 rights with minimum draws, along the same 40 reaches, take about half a second if returns are at most 60%, shared on five dates or not, and the slowest of 400 took 3.5 s. With returns of up to 100%, about 2 s is typical, and the slowest of 160 took 19 s. If all 200 share one date and half of them are shut, it often takes 4 to 12 s, or about 20 s with such returns, but some such rivers take a minute and a half ([REVIEWS.md](REVIEWS.md)). With many rights shut, a losing stem with 400 rights takes about a minute, and a bushy river with 3,000 a minute and a half.
+Each shut right's figure takes a whole day's work. Those are done side by side, so these times, from four cores, are up to three times as long on one. 200 rights with minimum draws, along the same 40 reaches, take about half a second if returns are at most 60%, shared on five dates or not. With returns of up to 100%, 2 s is typical, and the slowest of 20 took 15 s. With returns of 98% around two reaches of 1% they take 3 to 7 s, and if all 200 share one date and about half are shut, 2 to 6 s. Larger basins with many rights shut are slow: 1,000 peers at one junction take about a minute, and a bushy river with 3,000 rights about three minutes. The worst is a stem with heavy losses, where dozens of ditches depend on one another and each opening upsets the rest. With 200 rights that takes from 2 s to about a minute, and one with 400 took more than a quarter of an hour.
