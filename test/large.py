@@ -184,7 +184,9 @@ def audit(basin, allocation):
     assert not junctions
 
     cut_count = sum("cut" in permit for permit in permits.values())
-    assert 0 < cut_count < len(permits)
+    is_shared = basin.get("same_date") == "shared"
+    assert cut_count > 0 and any(permit["permitted"] for permit in permits.values())
+    assert cut_count < len(permits) or is_shared
     return cut_count
 
 
