@@ -185,4 +185,4 @@ Rarely, rights shut and open one another in a circle. A right that has been open
 
 Whether a ditch is kept open is decided one ditch at a time. Where several could stand in for each other, a senior can have less than another choice would give it, as in about 1 in 15,000 of those basins.
 
-Each shut right's figure takes a whole day's work. Those are done side by side, so these times, from four cores, are up to three times as long on one. 200 rights with minimum draws, along the same 40 reaches, take about half a second if returns are at most 60%, shared on five dates or not. With returns of up to 100%, 2 s is typical, and the slowest of 20 took 15 s. With returns of 98% around two reaches of 1% they take 3 to 7 s, and if all 200 share one date and about half are shut, 2 to 6 s. Larger basins with many rights shut are slow: 1,000 peers at one junction take about a minute, and a bushy river with 3,000 rights about three minutes. The worst is a stem with heavy losses, where dozens of ditches depend on one another and each opening upsets the rest. With 200 rights that takes from 2 s to about a minute, and one with 400 took more than a quarter of an hour.
+Each shut right's figure takes a whole day's work. Those are done side by side, so these times, from four cores, are up to three times as long on one. 200 rights with minimum draws, along the same 40 reaches, take about half a second if returns are at most 60%, shared on five dates or not. With returns of up to 100%, 2 s is typical, and the slowest of 20 took 15 s. With returns of 98% around two reaches of 1% they take 3 to 7 s, and if all 200 share one date and about half are shut, 2 to 6 s. Larger basins with many rights shut are slow: 1,000 peers at one junction take about a minute, and a bushy river with 3,000 rights about three minutes. The worst is a stem with heavy losses, where dozens of ditches depend on one another and each opening upsets the rest. With 200 rights that takes from 2 s to about a minute, and one with 400 had not finished after a quarter of an hour.
