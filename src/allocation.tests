@@ -1,5 +1,5 @@
 import ./basin { Junction }
-import ./helpers { outlet, reach, right }
+import ./helpers { outlet, reach, right, rows, taken_by }
 import ./units { max_units }
 
 test "each cut is named for what's behind it" {
@@ -30,6 +30,16 @@ test "each cut is named for what's behind it" {
       ("idle", 0, 0, none),
     ]
   expect allocation.minimum_flows == [MinimumFlow { at: "mouth", required: 30, flowing: 30 }]
+}
+
+test "no junior's ditch is opened for a senior's sake" {
+  rights = [
+    right("Town", 1880, "Low", 80),
+    right("Farm", 1890, "Top", 100),
+    right("Ditch", 1900, "Top", 100, (80, "Low")),
+  ]
+  expect rows([reach("Top", "Low", 100, loss: 100), outlet("Low")], rights)
+    == [(0, none, :no_water), (100, none, none), (0, none, taken_by("Farm"))]
 }
 
 test "stored water passes a dry senior, and doesn't count toward a minimum flow" {

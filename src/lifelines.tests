@@ -91,6 +91,17 @@ test "a right that loses nothing needn't give way, though a senior lives on the 
   expect rows(junctions, farm_and_mill()) == [(500, none, none), (0, 100, taken_by("Farm"))]
 }
 
+test "a right that stands between a senior and its ditch needn't give way" {
+  junctions = [reach("Top", "Low", 300, loss: 100), outlet("Low", 40)]
+  rights = [
+    right("Farm", 1880, "Low", 200),
+    right("Orchard", 1890, "Top", 200),
+    needing(200, right("Mill", 1900, "Top", 200, (100, "Low"))),
+  ]
+  expect rows(junctions, rights)
+    == [(40, none, :no_water), (200, none, none), (0, 100, taken_by("Orchard"))]
+}
+
 test "a ditch whose minimum isn't there is still shut" {
   junctions = [reach("Top", "Low", 199, loss: 90), outlet("Low", minimum: 30)]
   expect rows(junctions, farm_and_mill()).map(row => (row.0, row.1)) == [(3, none), (0, 30)]
@@ -106,6 +117,14 @@ test "a shut right's figure counts on the ditches that are kept open today" {
   junctions = [reach("Top", "Low", 600, loss: 90), outlet("Low", minimum: 30)]
   rights = farm_and_mill() + [needing(500, right("Orchard", 1900, "Low", 500))]
   expect rows(junctions, rights)[2] == (0, 170, left_at("Low"))
+}
+
+test "in its figure, a shut right doesn't give way to a ditch that needs no keeping open today" {
+  junctions = [reach("Top", "Low", 400, loss: 25), outlet("Low", minimum: 240)]
+  farm = right("Farm", 1880, "Top", 340)
+  mill = needing(280, right("Mill", 1890, "Top", 900, (100, "Low")))
+  expect rows(junctions, [needing(260, farm), mill])[0] == (0, 160, left_at("Low"))
+  expect rows(junctions, [farm, mill])[0] == (120, none, left_at("Low"))
 }
 
 test "a right gives way to the very unit at the largest amounts" {

@@ -1,4 +1,4 @@
-import server/scenarios { CommandResult, run_command }
+import server/scenarios { CommandResult, run_command, write_file }
 
 const example: Str = embed "../examples/willow-river.json"
 const example_report: Str = embed "../examples/willow-river.txt"
@@ -59,6 +59,80 @@ test "--json names the right that a cut is shared with" with scenarios {
     permit = printed.at("permits").item(index)
     expect permit.at("permitted").int() == permitted
     expect permit.at("cut").at("shared_with").at("right").text() == peer
+  })
+}
+
+test "--json names the senior that water is carried past for" with scenarios {
+  basin = `{"junctions":[{"name":"Top","inflow":100,"flows_to":"Ford"},`
+    + `{"name":"Ford","flows_to":"Low","loss_percent":50},{"name":"Low"}],"rights":[`
+    + `{"name":"Town","date":"1880-01-01","at":"Low","amount":40},`
+    + `{"name":"Farm","date":"1890-01-01","at":"Ford","amount":100},`
+    + `{"name":"Ditch","date":"1900-01-01","at":"Top","amount":100,`
+    + `"returns":{"percent":100,"at":"Low"}}]}`
+  nothing_stored = `"stored":{"released":0,"arriving":0,"delivered":0,"leaving":0,"lost":0}`
+  expected = `{"permits":[`
+    + `{"right":"Town","date":"1880-01-01","at":"Low","wanted":40,"permitted":40,"returned":0},`
+    + `{"right":"Farm","date":"1890-01-01","at":"Ford","wanted":100,"permitted":60,"returned":0,`
+    + `"cut":{"carried_past_for":{"right":"Town"}}},`
+    + `{"right":"Ditch","date":"1900-01-01","at":"Top","wanted":100,"permitted":40,"returned":40,`
+    + `"cut":{"left_for":{"right":"Farm"}}}],"minimum_flows":[],"deliveries":[],"balances":[`
+    + `{"junction":"Top","natural":`
+    + `{"inflow":100,"arriving":0,"returned":0,"diverted":40,"leaving":60,"lost":0},`
+    + nothing_stored
+    + `},{"junction":"Ford","natural":`
+    + `{"inflow":0,"arriving":60,"returned":0,"diverted":60,"leaving":0,"lost":0},`
+    + nothing_stored
+    + `},{"junction":"Low","natural":`
+    + `{"inflow":0,"arriving":0,"returned":40,"diverted":40,"leaving":0,"lost":0},`
+    + nothing_stored
+    + "}]}"
+  with_tool(() => {
+    expect run_command("--json", input: basin)
+      == CommandResult { stdout: json.pretty(expected) + "\n" }
+  })
+}
+
+test "a release is reported reach by reach, past a dry right and a short minimum flow"
+    with scenarios {
+  basin = `{"junctions":[{"name":"Dam","flows_to":"Ford","loss_percent":10},`
+    + `{"name":"Ford","flows_to":"Town","loss_percent":25,"minimum_flow":5},{"name":"Town"}],`
+    + `"rights":[{"name":"Ranch","date":"1880-01-01","at":"Ford","amount":50}],`
+    + `"releases":[{"owner":"Waterworks","from":"Dam","to":"Town","amount":205}]}`
+  stdout = """
+    Right  Date        At    Wanted  May draw  Returns  Why no more
+    Ranch  1880-01-01  Ford      50         0        0  the river has no more
+
+    Minimum flow at  Required  Flowing  Short
+    Ford                    5        0      5
+
+    Natural water at  Inflow  Arriving  Returned  Diverted  Leaving  Lost below
+    Dam                    0         0         0         0        0           0
+    Ford                   0         0         0         0        0           0
+    Town                   0         0         0         0        0           0
+
+    Release for  From  To    Released  Lost  Delivered
+    Waterworks   Dam   Town       205    67        138
+
+    Stored water at  Released  Arriving  Delivered  Leaving  Lost below
+    Dam                   205         0          0      205          21
+    Ford                    0       184          0      184          46
+    Town                    0       138        138        0           0
+
+    """
+  with_tool(() => {
+    write_file("basin.json", basin)
+    expect run_command("basin.json") == CommandResult { stdout }
+  })
+}
+
+test "a river that runs in a circle is a mistake" with scenarios {
+  basin = `{"junctions":[{"name":"Top","inflow":10,"flows_to":"Ford"},`
+    + `{"name":"Ford","flows_to":"Top"}]}`
+  with_tool(() => {
+    expect run_command("", input: basin) == CommandResult {
+      exit_code: 1,
+      stderr: "river-rights: the river runs in a circle below \"Top\"\n",
+    }
   })
 }
 

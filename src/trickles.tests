@@ -249,3 +249,13 @@ test "a shut right's figure is with today's open rights drawing" {
   expect rows([reach("Top", "Low", 600), outlet("Low")], rights, :shared)
     == [(500, none, none), (167, none, left_for("Town")), (0, 111, left_for("Town"))]
 }
+
+test "a shut right's row may name a right that draws only on the day that it's opened" {
+  rights = [
+    right("Town", 1880, "Low", 50),
+    right("Farm", 1890, "Top", 30),
+    needing(120, right("Mill", 1900, "Top", 150, (100, "Low"))),
+  ]
+  expect rows([reach("Top", "Low", 100, loss: 50), outlet("Low")], rights)
+    == [(50, none, none), (0, none, left_for("Town")), (0, 70, taken_by("Farm"))]
+}
