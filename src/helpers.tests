@@ -51,6 +51,12 @@ pub fn left_at(junction: Str) -> Cut { :left_for(:minimum_flow(junction)) }
 pub fn taken_by(name: Str) -> Cut { :taken_by(:right(name)) }
 pub fn shared_with(name: Str) -> Cut { :shared_with(:right(name)) }
 
+// A river of 100 units at "top", whose only loss is between "ford" and "mouth".
+pub fn ford_district(loss: Percent, rights: List<Right>, same_date: SameDate) -> District {
+  junctions = [reach("top", "ford", 100), reach("ford", "mouth", loss: loss), outlet("mouth")]
+  District(Basin { junctions, rights, same_date })
+}
+
 pub fn settle_all(district: District) -> Settlement {
   settle(district, List.filled(district.demands.size, false))
 }

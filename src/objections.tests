@@ -1,14 +1,13 @@
-import ./basin { Basin, Right }
+import ./basin { Right }
 import ./flow { route }
-import ./helpers { outlet, reach, right }
+import ./helpers { ford_district, right }
 import ./rulings { Refusal }
 import ./trials { with_one_more }
 import ./units { Percent }
 
-// Explains one cut on a river of 100 units, whose only loss is between "ford" and "mouth".
+// Explains the cut of one right that shares, where everyone has these permits.
 fn reason(loss: Percent, rights: List<Right>, permits: List<Int>, rank: Size) -> Refusal {
-  junctions = [reach("top", "ford", 100), reach("ford", "mouth", loss: loss), outlet("mouth")]
-  district = District(Basin { junctions, rights, same_date: :shared })
+  district = ford_district(loss, rights, :shared)
   asked = with_one_more(district, route(district, permits), rank)
   short = first_short(asked, district.peers[rank].last) else panic("the unit isn't free")
   :refused(refusal) = explain(district, asked, rank, short) else panic("no junior has it")

@@ -1,12 +1,11 @@
-import ./basin { Basin, Right }
+import ./basin { Right }
 import ./flow { route }
-import ./helpers { outlet, reach, right }
+import ./helpers { ford_district, right }
 import ./units { Percent }
 
-// Hears one right on a river of 100 units, whose only loss is between "ford" and "mouth".
+// Hears one right, where everyone has these permits so far.
 fn ruling(loss: Percent, rights: List<Right>, permits: List<Int>, rank: Size) -> Ruling {
-  junctions = [reach("top", "ford", 100), reach("ford", "mouth", loss: loss), outlet("mouth")]
-  district = District(Basin { junctions, rights })
+  district = ford_district(loss, rights, :as_listed)
   hear(district, route(district, permits), rank)
 }
 

@@ -1,22 +1,19 @@
-import ./allocation { allocate }
-import ./basin { Basin, Junction, Right }
-import ./helpers { outlet, reach, right }
+import ./basin { Basin }
+import ./helpers { outlet, reach, right, rows }
 import ./units { max_units }
 
 const million = 1_000_000
 
-fn permits(junctions: List<Junction>, rights: List<Right>) -> List<Int> {
-  allocate(Basin { junctions, rights, same_date: :shared }).permits.map(permit => permit.permitted)
-}
-
 test "the largest amounts are shared exactly" {
   rights = [right("Alder", 1889, "Ford", max_units - 1), right("Birch", 1889, "Ford", max_units)]
-  expect permits([outlet("Ford", max_units - 1)], rights) == [max_units / 2 - 1, max_units / 2]
+  expect rows([outlet("Ford", max_units - 1)], rights, :shared).map(row => row.0)
+    == [max_units / 2 - 1, max_units / 2]
 }
 
 test "a tiny right keeps its place beside a huge one" {
   rights = [right("canal", 1889, "ford", max_units), right("garden", 1889, "ford", 4)]
-  expect permits([outlet("ford", max_units / 2 + 4)], rights) == [max_units / 2 + 1, 3]
+  expect rows([outlet("ford", max_units / 2 + 4)], rights, :shared).map(row => row.0)
+    == [max_units / 2 + 1, 3]
 }
 
 test "a stride doesn't open a ditch for a smaller share's sake" {
@@ -26,7 +23,8 @@ test "a stride doesn't open a ditch for a smaller share's sake" {
     right("ditch", 1890, "top", 1_300 * million, (80, "mouth")),
     right("farm", 1890, "top", 1_300 * million),
   ]
-  expect permits(junctions, rights) == [400 * million, 500 * million, 500 * million]
+  expect rows(junctions, rights, :shared).map(row => row.0)
+    == [400 * million, 500 * million, 500 * million]
 }
 
 test "water that a younger ditch saves is shared by the older date" {
@@ -36,7 +34,8 @@ test "water that a younger ditch saves is shared by the older date" {
     right("large", 1880, "mouth", 2_000 * million),
     right("ditch", 1890, "top", 1_000 * million, (100, "mouth")),
   ]
-  expect permits(junctions, rights) == [300 * million, 600 * million, 900 * million]
+  expect rows(junctions, rights, :shared).map(row => row.0)
+    == [300 * million, 600 * million, 900 * million]
 }
 
 test "peers take a junior's water in step" {
@@ -60,5 +59,6 @@ test "ditches that return just what the river would deliver share without costin
     right("a", 1890, "top", 1_000 * million, (50, "mouth")),
     right("b", 1890, "top", 3_000 * million, (50, "mouth")),
   ]
-  expect permits(junctions, rights) == [500 * million, 250 * million, 750 * million]
+  expect rows(junctions, rights, :shared).map(row => row.0)
+    == [500 * million, 250 * million, 750 * million]
 }

@@ -1,14 +1,6 @@
 import ./allocation { Cut, allocate }
-import ./basin { Basin, Junction, Release, Right }
-import ./helpers { outlet, reach, right }
-
-// Each right's permit and reason, in the order of the rows.
-fn shared_out(junctions: List<Junction>, rights: List<Right>) -> List<(Int, Cut?)> {
-  allocate(Basin { junctions, rights, same_date: :shared }).permits
-    .map(permit => (permit.permitted, permit.cut))
-}
-
-fn sharing(name: Str) -> Cut { :shared_with(:right(name)) }
+import ./basin { Basin, Release }
+import ./helpers { outlet, reach, right, rows, shared_with, taken_by }
 
 test "rights of one date share pro rata, and leave nothing for a younger one" {
   rights = [
@@ -17,11 +9,11 @@ test "rights of one date share pro rata, and leave nothing for a younger one" {
     right("Cedar", 1889, "Ford", 8),
     right("Newcomer", 1950, "Ford", 5),
   ]
-  expect shared_out([outlet("Ford", 20)], rights) == [
-    (10, sharing("Birch")),
-    (6, sharing("Alder")),
-    (4, sharing("Alder")),
-    (0, :taken_by(:right("Cedar"))),
+  expect rows([outlet("Ford", 20)], rights, :shared) == [
+    (10, none, shared_with("Birch")),
+    (6, none, shared_with("Alder")),
+    (4, none, shared_with("Alder")),
+    (0, none, taken_by("Cedar")),
   ]
 }
 
@@ -33,15 +25,16 @@ test "an older right comes first, a tie goes to the first listed, and 0 takes no
     right("Alder", 1889, "Ford", 30),
     right("Pioneer", 1871, "Ford", 4),
   ]
-  taken = Cut.taken_by(:right("Pioneer"))
-  expect shared_out([outlet("Ford", 14)], rights)
-    == [(4, none), (2, taken), (0, none), (2, taken), (6, taken)]
+  taken = taken_by("Pioneer")
+  expect rows([outlet("Ford", 14)], rights, :shared)
+    == [(4, none, none), (2, none, taken), (0, none, none), (2, none, taken), (6, none, taken)]
 }
 
 test "shares allow for losses and returned water" {
   junctions = [reach("Upper", "Lower", 90, loss: 20), outlet("Lower")]
   rights = [right("Birch", 1889, "Lower", 100), right("Alder", 1889, "Upper", 80, (25, "Lower"))]
-  expect shared_out(junctions, rights) == [(50, sharing("Alder")), (40, sharing("Birch"))]
+  expect rows(junctions, rights, :shared)
+    == [(50, none, shared_with("Alder")), (40, none, shared_with("Birch"))]
 }
 
 test "a right on a dry creek holds nobody back" {
@@ -58,12 +51,12 @@ test "a right on a dry creek holds nobody back" {
     right("Birch", 1889, "Forks", 10),
     right("Sage", 1950, "Wash", 5),
   ]
-  expect shared_out(junctions, rights) == [
-    (2, :no_water),
-    (6, none),
-    (12, sharing("Birch")),
-    (6, sharing("Alder")),
-    (3, :taken_by(:right("Mesa"))),
+  expect rows(junctions, rights, :shared) == [
+    (2, none, :no_water),
+    (6, none, none),
+    (12, none, shared_with("Birch")),
+    (6, none, shared_with("Alder")),
+    (3, none, taken_by("Mesa")),
   ]
 }
 
@@ -94,7 +87,7 @@ test "a right that was passed over gets the water that a peer's ditch brings lat
   ]
 
   // The ditch isn't opened any wider for the town's sake.
-  expect shared_out(junctions, rights).map(row => row.0) == [40, 50, 50]
+  expect rows(junctions, rights, :shared).map(row => row.0) == [40, 50, 50]
 }
 
 test "a larger share gives up a unit if rounding keeps up the return that a senior needs" {
@@ -107,5 +100,5 @@ test "a larger share gives up a unit if rounding keeps up the return that a seni
   ]
 
   // The ditch returns 58 units, whether it draws 72 or 73.
-  expect shared_out(junctions, rights).map(row => row.0) == [58, 17, 70, 72]
+  expect rows(junctions, rights, :shared).map(row => row.0) == [58, 17, 70, 72]
 }
