@@ -1,7 +1,8 @@
 // Holds `allocate` to the rules in NOTES.md, by a slow river that shares none of its code.
 import ./allocation { Allocation, Permit, Senior, allocate }
 import ./basin { Basin, Junction, Release }
-import ./helpers { bypassed_basin, on_shared_dates, random_basin, with_minimum_draws }
+import ./batches { each_day, each_day_shared_or_not }
+import ./helpers { on_shared_dates, random_basin }
 import ./units { Percent }
 
 // An amount for each right and minimum flow.
@@ -50,25 +51,27 @@ fn run_shutting(basin: Basin, take gates: Amounts, asking: Senior) -> Amounts {
 }
 
 // `got` is what the slow river gives each holder under the allocation's permits.
-pub data Day { basin: Basin, allocation: Allocation, got: Amounts }
+pub data ModelDay { basin: Basin, allocation: Allocation, got: Amounts }
 
-pub fn Day.new(take basin: Basin) -> Day {
+pub fn ModelDay.new(take basin: Basin) -> ModelDay {
   allocation = allocate(Basin { ..basin, junctions: basin.junctions.reversed() })
   gates = Map.of(allocation.permits, permit => (Senior.right(permit.right), permit.permitted))
   got = run(basin, gates)
-  Day { basin, allocation, got }
+  ModelDay { basin, allocation, got }
 }
 
 // What everyone would get if these headgates were set otherwise.
-fn Day.what_if(self, changes: [(Senior, Int)]) -> Amounts {
+fn ModelDay.what_if(self, changes: [(Senior, Int)]) -> Amounts {
   var gates = copy @got
   for (holder, amount) in changes { gates[holder] = amount }
   run(@basin, gates)
 }
 
-fn Day.rank(self, holder: Senior) -> Int { @got.keys().find(holder) else panic("no such holder") }
+fn ModelDay.rank(self, holder: Senior) -> Int {
+  @got.keys().find(holder) else panic("no such holder")
+}
 
-fn Day.wanted(self, holder: Senior) -> Int {
+fn ModelDay.wanted(self, holder: Senior) -> Int {
   match holder {
     :right(name) => @basin.rights.filter(each => each.name == name)[0].amount
     :minimum_flow(name) => @basin.junctions.filter(each => each.name == name)[0].minimum_flow
@@ -76,19 +79,19 @@ fn Day.wanted(self, holder: Senior) -> Int {
 }
 
 // A shut right has no call on the water, and its reason is about a day on which it's open.
-fn Day.is_shut(self, holder: Senior) -> Bool {
+fn ModelDay.is_shut(self, holder: Senior) -> Bool {
   @allocation.permits.any(
     permit => holder == :right(permit.right) and permit.too_little is not none
   )
 }
 
-fn Day.harms_a_senior(self, holder: Senior, other: Amounts) -> Bool {
+fn ModelDay.harms_a_senior(self, holder: Senior, other: Amounts) -> Bool {
   @got.keys()[..@rank(holder)].any(senior => other[senior] < @got[senior])
 }
 
 // Whether the holder would get more at no senior's expense, and still would once the ditches that
 // it left a trickle were shut.
-fn Day.is_better(self, holder: Senior, changes: [(Senior, Int)]) -> Bool {
+fn ModelDay.is_better(self, holder: Senior, changes: [(Senior, Int)]) -> Bool {
   other = @what_if(changes)
   if other[holder] <= @got[holder] or @harms_a_senior(holder, other) { return false }
   after = run_shutting(@basin, other, holder)
@@ -97,7 +100,7 @@ fn Day.is_better(self, holder: Senior, changes: [(Senior, Int)]) -> Bool {
 
 // Whether one more unit for the right would shut a ditch that's at its minimum, or within rounding
 // of it, and the holder that its row names would then go short.
-pub fn Day.gives_way(self, permit: Permit) -> Bool {
+pub fn ModelDay.gives_way(self, permit: Permit) -> Bool {
   named = match permit.cut else return false {
     :left_for(holder) | :shared_with(holder) => holder
     else => return false
@@ -119,7 +122,7 @@ pub fn Day.gives_way(self, permit: Permit) -> Bool {
 }
 
 // The junctions that water passes from this one on, starting with itself.
-fn Day.course(self, from: Str) -> List<Text> {
+fn ModelDay.course(self, from: Str) -> List<Text> {
   var names: List<Text> = [from]
   for junction in @basin.junctions {
     if names.has(junction.name) and junction.flows_to is some(below) { names.push(below) }
@@ -128,7 +131,7 @@ fn Day.course(self, from: Str) -> List<Text> {
   names
 }
 
-fn Day.junction_of(self, holder: Senior) -> Text {
+fn ModelDay.junction_of(self, holder: Senior) -> Text {
   match holder {
     :right(name) => @basin.rights.filter(each => each.name == name)[0].at
     :minimum_flow(name) => name
@@ -136,7 +139,7 @@ fn Day.junction_of(self, holder: Senior) -> Text {
 }
 
 // Whether a junior's ditch takes water around the holder's headgate, and returns it above a senior.
-fn Day.is_bypassed(self, holder: Senior, senior: Senior) -> Bool {
+fn ModelDay.is_bypassed(self, holder: Senior, senior: Senior) -> Bool {
   @basin.rights.any(ditch => {
     back = ditch.returns else return false
     junior = Senior.right(ditch.name)
@@ -146,37 +149,6 @@ fn Day.is_bypassed(self, holder: Senior, senior: Senior) -> Bool {
       and not @course(back.at).has(@junction_of(holder))
       and @course(back.at).has(@junction_of(senior))
   })
-}
-
-// The rare cases need more basins than a test is given inputs.
-fn each_day(batch: u32, check: fn(Day)) {
-  for offset in 0..20 { check(Day(random_basin(u64(batch) * 20 + u64(offset), 40))) }
-  check(Day(random_basin(batch, 200, junctions: 15, rights: 20)))
-  check(Day(bypassed_basin(batch, 100)))
-  for basin in basins_with_minimum_draws(batch) { check(Day(basin)) }
-}
-
-pub fn each_shared_day(batch: u32, check: fn(Day)) {
-  for offset in 0..10 {
-    seed = u64(batch) * 10 + u64(offset)
-    check(Day(on_shared_dates(random_basin(seed, 40), seed)))
-  }
-
-  check(Day(on_shared_dates(random_basin(batch, 600, junctions: 10, rights: 12), batch)))
-  check(Day(on_shared_dates(bypassed_basin(batch, 300), batch)))
-  for basin in basins_with_minimum_draws(batch) { check(Day(on_shared_dates(basin, batch))) }
-}
-
-fn basins_with_minimum_draws(batch: u32) -> List<Basin> {
-  small = List.filled_by(5, offset => random_basin(u64(batch) * 5 + u64(offset), 40))
-  (small + [random_basin(batch, 200, junctions: 10, rights: 12), bypassed_basin(batch, 100)]).map(
-    basin => with_minimum_draws(basin, batch)
-  )
-}
-
-pub fn each_day_shared_or_not(batch: u32, check: fn(Day)) {
-  each_day(batch, check)
-  each_shared_day(batch, check)
 }
 
 test "every right gets what it's permitted, and has a reason if that's less than it wants" (

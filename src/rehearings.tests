@@ -1,7 +1,7 @@
 import ./allocation { allocate }
 import ./basin { Basin, Junction }
+import ./batches { each_tangled_basin }
 import ./helpers { needing, outlet, reach, right, rows }
-import ./trickles_model { each_tangled_basin }
 
 // Whether starting afresh leaves a right shut for nothing, so that it has to be forced open.
 fn is_circle(basin: Basin) -> Bool {

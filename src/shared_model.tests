@@ -2,8 +2,9 @@
 import time
 import ./allocation { Cut, Permit, Senior, allocate }
 import ./basin { Basin, Right }
+import ./batches { each_shared_day }
 import ./helpers { on_shared_dates, random_basin }
-import ./model { Amounts, Day, each_shared_day, run }
+import ./model { Amounts, ModelDay, run }
 
 // Where a right's unit stands in line, once it has had this many. Floats are exact enough to
 // compare the shares of small amounts.
@@ -36,7 +37,7 @@ fn one_at_a_time(basin: Basin) -> Amounts {
 test "with no return flows, the permits are those of handing out one unit at a time" (seed: u32) {
   basin = on_shared_dates(random_basin(seed, each(40, 1_000)), seed)
   plain = Basin { ..basin, rights: basin.rights.map(right => Right { ..right, returns: none }) }
-  expect Day(plain).got == one_at_a_time(plain)
+  expect ModelDay(plain).got == one_at_a_time(plain)
 }
 
 test "sharing changes nothing where the dates differ, and a right of 0 takes no part" (seed: u32) {
@@ -50,7 +51,7 @@ test "sharing changes nothing where the dates differ, and a right of 0 takes no 
 
 // A right that's cut, asking for one more unit. The `basin` lists it last, so that its peers are
 // served first.
-data Asking { day: read Day, permit: read Permit, basin: Basin }
+data Asking { day: read ModelDay, permit: read Permit, basin: Basin }
 
 fn each_cut(batch: u32, check: fn(Asking)) {
   each_shared_day(

@@ -2,8 +2,8 @@
 // afresh each time, from a basin that has no minimum draws.
 import ./allocation { Allocation, Cut, Permit, allocate }
 import ./basin { Basin, Right }
-import ./helpers { bypassed_basin, on_shared_dates, random_basin, with_minimum_draws }
-import ./model { Day, each_day_shared_or_not, run }
+import ./batches { each_basin, each_day_shared_or_not, each_tangled_basin }
+import ./model { ModelDay, run }
 
 fn minimum_of(basin: Basin, name: Str) -> Int {
   basin.rights.filter(right => right.name == name)[0].minimum_draw
@@ -53,26 +53,6 @@ fn shut_one_at_a_time(basin: Basin) -> List<Text> {
   var shut = List<Text>()
   while first_to_shut(basin, without(basin, shut)) is some(permit) { shut.push(permit.right) }
   shut
-}
-
-fn each_basin(batch: u32, check: fn(Basin)) {
-  for offset in 0..10 {
-    seed = u64(batch) * 10 + u64(offset)
-    basin = with_minimum_draws(random_basin(seed, if offset < 8 { 40 } else { 1_000 }), seed)
-    check(basin)
-    check(on_shared_dates(basin, seed))
-  }
-}
-
-// Here many rights live on one another's return flows.
-pub fn each_tangled_basin(batch: u32, check: fn(Basin)) {
-  each_basin(batch, check)
-  for offset in 0..4 {
-    seed = u64(batch) * 4 + u64(offset)
-    basin = with_minimum_draws(bypassed_basin(seed, 300), seed)
-    check(basin)
-    check(on_shared_dates(basin, seed))
-  }
 }
 
 // Return flows are left out, since with them several answers can meet the rules.
@@ -180,7 +160,7 @@ test "no right is shut that could draw enough with everyone else getting what th
   batch: u32,
 ) {
   each_tangled_basin(batch, basin => {
-    day = Day(basin)
+    day = ModelDay(basin)
     for permit in day.allocation.permits {
       if permit.too_little is none { continue }
       for amount in minimum_of(basin, permit.right)..=permit.wanted {
