@@ -3,7 +3,7 @@ import time
 import ./allocation { Cut, Permit, Senior, allocate }
 import ./basin { Basin, Right }
 import ./batches { each_shared_day }
-import ./helpers { on_shared_dates, random_basin }
+import ./helpers { on_shared_dates, outlet, random_basin, reach, right }
 import ./model { Amounts, ModelDay, run }
 
 // Where a right's unit stands in line, once it has had this many. Floats are exact enough to
@@ -53,13 +53,16 @@ test "sharing changes nothing where the dates differ, and a right of 0 takes no 
 // served first.
 data Asking { day: read ModelDay, permit: read Permit, basin: Basin }
 
+fn Asking.new(day: ModelDay, permit: Permit) -> Asking {
+  rights = day.basin.rights.sorted_by(right => right.name == permit.right)
+  Asking { day, permit, basin: Basin { ..day.basin, rights } }
+}
+
 fn each_cut(batch: u32, check: fn(Asking)) {
   each_shared_day(
     batch,
     day => for permit in day.allocation.permits {
-      if permit.cut is none or permit.too_little is not none { continue }
-      rights = day.basin.rights.sorted_by(right => right.name == permit.right)
-      check(Asking { day, permit, basin: Basin { ..day.basin, rights } })
+      if permit.cut is not none and permit.too_little is none { check(Asking(day, permit)) }
     },
   )
 }
@@ -162,40 +165,62 @@ fn Asking.shutdowns(self, permits: [Permit]) -> List<(Text, Outcome)> {
     + List.filled_by(shut.size, index => (shut[index].0, @what_if(shut[index..])))
 }
 
-test "the reason for each shared cut is true, and names an older right if it can" (batch: u32) {
-  each_cut(batch, asking => {
-    cut = asking.permit.cut else panic("the right is cut")
-    if asking.day.gives_way(asking.permit) { return }
-    if asking.older_reason() is some(reason) {
-      expect cut == reason
-      return
-    }
+fn expect_true_reason(asking: Asking) {
+  cut = asking.permit.cut else panic("the right is cut")
+  if asking.day.gives_way(asking.permit) { return }
+  if asking.older_reason() is some(reason) {
+    expect cut == reason
+    return
+  }
 
-    peers = asking.others().filter(other => other.date == asking.permit.date)
-    outsiders = asking.others().filter(other => other.date != asking.permit.date)
-    brought = (asking.shutdowns(outsiders) + asking.shutdowns(asking.others())).filter(
-      tried => tried.1.arrives
-    )
-    match cut {
-      :shared_with(holder) => {
-        :right(name) = holder else panic("a minimum flow shares with nobody")
-        expect peers.any(peer => peer.right == name)
-        largest = peers
-          .filter(peer => asking.is_freed_by([(peer.right, 0)]))
-          .min_by(peer => -F64(peer.permitted) / F64(peer.wanted))
-        if largest is some(peer) {
-          expect name == peer.right
-        } else {
-          expect asking.what_if([]).oldest_short == holder
-            or brought.any(tried => tried.0 == name or tried.1.oldest_short == holder)
-        }
+  peers = asking.others().filter(other => other.date == asking.permit.date)
+  outsiders = asking.others().filter(other => other.date != asking.permit.date)
+  brought = (asking.shutdowns(outsiders) + asking.shutdowns(asking.others())).filter(
+    tried => tried.1.arrives
+  )
+  match cut {
+    :shared_with(holder) => {
+      :right(name) = holder else panic("a minimum flow shares with nobody")
+      expect peers.any(peer => peer.right == name)
+      largest = peers
+        .filter(peer => asking.is_freed_by([(peer.right, 0)]))
+        .min_by(peer => -F64(peer.permitted) / F64(peer.wanted))
+      if largest is some(peer) {
+        expect name == peer.right
+      } else {
+        expect asking.what_if([]).oldest_short == holder
+          or brought.any(tried => tried.0 == name or tried.1.oldest_short == holder)
       }
-      :taken_by(senior) =>
-        expect asking.is_older(senior) and brought.any(tried => senior == :right(tried.0))
-      :carried_past_for(senior) =>
-        expect asking.is_older(senior) and brought.any(tried => tried.1.oldest_short == senior)
-      :left_for(_) => panic("the unit shows no older right that would go without")
-      :no_water => expect not asking.what_if([]).arrives and brought.is_empty()
     }
+    :taken_by(senior) =>
+      expect asking.is_older(senior) and brought.any(tried => senior == :right(tried.0))
+    :carried_past_for(senior) =>
+      expect asking.is_older(senior) and brought.any(tried => tried.1.oldest_short == senior)
+    :left_for(_) => panic("the unit shows no older right that would go without")
+    :no_water => expect not asking.what_if([]).arrives and brought.is_empty()
+  }
+}
+
+test "the reason for each shared cut is true, and names an older right if it can" (batch: u32) {
+  each_cut(batch, expect_true_reason)
+}
+
+// Random basins hardly ever come to this. Neither ditch's 50 units would bring one to "ford".
+test "water is carried past for an older right by ditches that only matter together" {
+  day = ModelDay(Basin {
+    junctions: [reach("top", "ford", 100, loss: 99.25), reach("ford", "mouth"), outlet("mouth")],
+    rights: [
+      right("town", 1880, "mouth", 100),
+      right("Alder", 1890, "ford", 10),
+      right("Birch", 1890, "ford", 10),
+      right("canal", 1900, "top", 50, (100, "mouth")),
+      right("flume", 1910, "top", 50, (100, "mouth")),
+    ],
+    same_date: :shared,
   })
+
+  asking = Asking(day, day.allocation.permits[each(1, 2)])
+  expect asking.permit.cut == :carried_past_for(:right("town"))
+  expect asking.older_reason() is none
+  expect_true_reason(asking)
 }
