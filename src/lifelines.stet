@@ -6,12 +6,12 @@ import ./district { District, is_within_rights }
 import ./flow { Flow, is_true, route }
 import ./objections { is_dry }
 import ./reasons { could_starve, is_not_for_juniors, shuts_only_ditches }
-import ./ripples { largest_harmless }
+import ./ripples { highest_permit, largest_harmless }
 import ./rulings { Ruling, find_reason, is_justified, is_true_refusal }
 import ./shares { seniors_only }
 import ./supplies { can_be_met }
 import ./trials {
-  first_short, is_harmless, keeps_open, largest_raise, with_one_more, with_permit, without_juniors,
+  first_short, is_harmless, keeps_open, with_one_more, with_permit, without_juniors,
 }
 import ./turns { small_raise }
 
@@ -226,7 +226,7 @@ fn raise_around(
   claim if result is some(trial) { is_within_rights(district, trial.permits) }
 
   if takes_turns { return small_raise(district, flow, rank, lifelines) }
-  permit = largest_raise(district, flow, rank, lifelines)
+  permit = highest_permit(district, flow, rank, lifelines)
     else return cut_in_chain(district, flow, rank, lifelines)
   with_permit(district, flow, rank, permit)
 }

@@ -33,6 +33,12 @@ type Ripples {
 // Floating-point error is kept on the safe side by this much.
 const margin = 1e-10
 
+// The largest permit above its present one that a demand can have at no senior's or peer's expense.
+pub fn highest_permit(district: District, flow: Flow, rank: Size, lifelines: [Size] = []) -> Int? {
+  most = min(district.demands[rank].amount, flow.supply[rank])
+  largest_harmless(district, flow, rank, flow.permits[rank] + 1, most, lifelines)
+}
+
 // The largest permit from `low` to `high` that a demand can have at no senior's or peer's expense,
 // and with each lifeline left its minimum.
 pub fn largest_harmless(

@@ -1,8 +1,36 @@
 import random
 import ./basin { Basin, Junction, Return, Right }
 import ./flow { route }
-import ./helpers { on_shared_dates, random_basin }
+import ./helpers { on_shared_dates, outlet, random_basin, reach, right }
 import ./trials { first_short, with_permit }
+
+test "a large permit is found when a smaller one would do harm by rounding" {
+  district = District(Basin {
+    junctions: [reach("top", "mouth", 101, loss: 50), outlet("mouth")],
+    rights: [right("senior", 1880, "mouth", 51), right("junior", 1900, "top", 100, (50, "mouth"))],
+  })
+
+  flow = route(district, [51, 1])
+  expect first_short(flow, 1) is none
+  expect first_short(with_permit(district, flow, 1, each(2, 50, 100)), 1) == 0
+  expect highest_permit(district, flow, 1) == 99
+}
+
+test "the search finds what trying every permit would" {
+  for seed in 0..2_000 {
+    district = District(random_basin(u64(seed), 60))
+    var flow = route(district, List.filled(district.demands.size, 0))
+    for rank, demand in district.demands {
+      var best: Int? = none
+      for permit in 1..=demand.amount {
+        if first_short(with_permit(district, flow, rank, permit), rank) is none { best = permit }
+      }
+
+      expect highest_permit(district, flow, rank) == best
+      if best is some(permit) { flow = with_permit(district, flow, rank, permit) }
+    }
+  }
+}
 
 // Starts from permits that the river can meet, with juniors drawing too.
 fn expect_as_if_all_were_tried(basin: Basin, seed: u64) {

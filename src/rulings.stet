@@ -8,12 +8,13 @@ import ./reasons {
   all_shut_but, brings_alone, gives_way, has_no_more, is_carried_past_for, is_left_for,
   is_not_for_juniors, is_taken_by, none_brings_alone, one_more, shut_as_far_as,
 }
+import ./ripples { highest_permit }
 import ./shared_reasons {
   has_its_share, has_none_to_share, is_carried_past_for_older, is_left_for_older, is_shared_with,
   is_taken_by_older,
 }
 import ./supplies { goes_short, same_supply }
-import ./trials { drawing_above, first_short, largest_raise, with_one_more, with_permit }
+import ./trials { drawing_above, first_short, with_one_more, with_permit }
 
 // Why a demand can't have one more unit. Each number is a senior's rank, or a peer's.
 pub type Refusal =
@@ -93,7 +94,7 @@ pub fn hear(district: District, flow: Flow, rank: Size) -> Ruling {
   claim if result is :granted(trial) { is_within_rights(district, trial.permits) }
   claim if result is :refused(refusal) { is_justified(district, flow.permits, rank, refusal) }
 
-  if largest_raise(district, flow, rank) is some(permit) {
+  if highest_permit(district, flow, rank) is some(permit) {
     return :granted(with_permit(district, flow, rank, permit))
   }
 

@@ -2,7 +2,6 @@
 import ./district { District }
 import ./flow { Flow, is_true, route }
 import ./reasons { draws_above, juniors_shut }
-import ./ripples { largest_harmless }
 
 pub fn with_permit(district: District, flow: Flow, rank: Size, permit: Int) -> Flow {
   claim result.permits == flow.permits.with_item_at(rank, permit)
@@ -77,12 +76,6 @@ pub fn drawing_above(district: District, flow: Flow, rank: Size) -> List<Size> {
   }
 
   ranks
-}
-
-// The largest permit above its present one that a demand can have at no senior's or peer's expense.
-pub fn largest_raise(district: District, flow: Flow, rank: Size, lifelines: [Size] = []) -> Int? {
-  most = min(district.demands[rank].amount, flow.supply[rank])
-  largest_harmless(district, flow, rank, flow.permits[rank] + 1, most, lifelines)
 }
 
 // Given that `low` works, finds an amount that works and is `high`, or just below one that doesn't.
