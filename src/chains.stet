@@ -19,8 +19,9 @@ type Move =
 // there with less missing than it set out with.
 data Chain { moves: List<Move>, circuit: List<Move> = [] }
 
-// One demand's call for more. `spare` is, by place, the water leaving that no minimum flow needs.
-data Call {
+// A search on behalf of one demand. `spare` is, by place, the water leaving that no minimum flow
+// needs.
+data ChainSearch {
   district: read District,
   flow: read Flow,
   rank: Size,
@@ -46,13 +47,13 @@ pub fn cut_in_chain(district: District, flow: Flow, rank: Size, lifelines: [Size
   if flow.permits[rank] == district.demands[rank].amount { return none }
   var owed = seniors_only(district, flow.permits, rank, flow.permits[rank] + 1)
   owed[rank] = district.demands[rank].amount
-  Call(district, flow, rank, owed, lifelines).by_roomiest_chain()
+  ChainSearch(district, flow, rank, owed, lifelines).by_roomiest_chain()
 }
 
 // Whether some chain has room for this raise, as if nothing were rounded.
-pub fn has_room(district: District, flow: Flow, rank: Size, raise: Units) -> Bool {
+pub fn has_chain_for(district: District, flow: Flow, rank: Size, raise: Units) -> Bool {
   owed = seniors_only(district, flow.permits, rank, flow.permits[rank] + 1)
-  Call(district, flow, rank, owed, []).find_chain(raise) is not none
+  ChainSearch(district, flow, rank, owed, []).find_chain(raise) is not none
 }
 
 // The same, where the demand gets no more than it's `owed`, and nobody is cut below that.
@@ -66,17 +67,17 @@ pub fn cut_toward(
   claim if result is some(trial) { is_within_rights(district, trial.permits) }
 
   // These raises are many and small, and one chain usually has room for all of one.
-  call = Call(district, flow, rank, owed, lifelines)
-  raise = call.lacking()
-  if call.find_chain(raise) is some(chain) and call.is_made_up(chain, raise) {
-    return call.flow_after(chain, raise)
+  search = ChainSearch(district, flow, rank, owed, lifelines)
+  raise = search.lacking()
+  if search.find_chain(raise) is some(chain) and search.is_made_up(chain, raise) {
+    return search.flow_after(chain, raise)
   }
 
-  call.by_roomiest_chain()
+  search.by_roomiest_chain()
 }
 
 // The chain with the most room goes first, or a senior might get its water a scrap at a time.
-fn Call.by_roomiest_chain(self) -> Flow? {
+fn ChainSearch.by_roomiest_chain(self) -> Flow? {
   claim if result is some(trial) { is_within_rights(@district, trial.permits) }
 
   var chains = List<Chain>(), room = 1
@@ -92,7 +93,7 @@ fn Call.by_roomiest_chain(self) -> Flow? {
   none
 }
 
-fn Call.flow_after(self, chain: Chain, raise: Units) -> Flow {
+fn ChainSearch.flow_after(self, chain: Chain, raise: Units) -> Flow {
   claim is_within_rights(@district, result.permits)
 
   permits = @permits_after(chain, raise)
@@ -107,19 +108,25 @@ fn Call.flow_after(self, chain: Chain, raise: Units) -> Flow {
   trial
 }
 
-fn Call.new(district: District, flow: Flow, rank: Size, owed: [Int], lifelines: [Size]) -> Call {
+fn ChainSearch.new(
+  district: District,
+  flow: Flow,
+  rank: Size,
+  owed: [Int],
+  lifelines: [Size],
+) -> ChainSearch {
   var spare = flow.accounts.map(account => account.leaving)
   for other, demand in district.demands[..rank + 1] {
     if demand.diverts() { break }
     spare[demand.place] -= flow.permits[other]
   }
 
-  Call { district, flow, rank, owed, lifelines, spare }
+  ChainSearch { district, flow, rank, owed, lifelines, spare }
 }
 
 // Looks for a chain with room for this raise, as if nothing were rounded. This is the Bellman-Ford
 // search, with a product of ratios in place of a sum of lengths.
-fn Call.find_chain(self, raise: Units) -> Chain? {
+fn ChainSearch.find_chain(self, raise: Units) -> Chain? {
   demand = @district.demands[@rank]
   var reached = List.filled(@spare.size, Reached { shortfall: F64.infinity() })
   reached[demand.place].shortfall = F64(raise)
@@ -155,7 +162,7 @@ fn Call.find_chain(self, raise: Units) -> Chain? {
 }
 
 // Fills `moves` with those that have room for a shortfall at this place.
-fn Call.list_moves(self, place: Size, shortfall: F64, edit moves: List<Move>) {
+fn ChainSearch.list_moves(self, place: Size, shortfall: F64, edit moves: List<Move>) {
   moves.clear()
   if F64(@spare[place]) >= shortfall { moves.push(:send_less(place)) }
   for junior in reverse @district.headgates[place] {
@@ -170,7 +177,7 @@ fn Call.list_moves(self, place: Size, shortfall: F64, edit moves: List<Move>) {
 
 // Where a move leaves a shortfall, and how large it is for each unit made up. It's none if nobody
 // will miss the water.
-fn Call.effect(self, move: Move) -> (Size, F64)? {
+fn ChainSearch.effect(self, move: Move) -> (Size, F64)? {
   (to, ratio) = match move {
     :cut(junior) => {
       back = try @district.demands[junior].returns
@@ -205,7 +212,7 @@ fn is_on_the_way(reached: [Reached], wanted: Size, end: Size) -> Bool {
 }
 
 // The largest raise that a chain makes up for in whole units.
-fn Call.largest_raise(self, chain: Chain) -> Units? {
+fn ChainSearch.largest_raise(self, chain: Chain) -> Units? {
   most = bisect(0, @lacking(), raise => @left_missing(chain, raise) is not none)
   for raise in reverse max(most - tries, 0) + 1..=most {
     if @is_made_up(chain, raise) { return raise }
@@ -214,12 +221,12 @@ fn Call.largest_raise(self, chain: Chain) -> Units? {
   none
 }
 
-fn Call.is_made_up(self, chain: Chain, raise: Units) -> Bool {
+fn ChainSearch.is_made_up(self, chain: Chain, raise: Units) -> Bool {
   @left_missing(chain, raise) is some(missing) and missing <= 0
 }
 
 // How much is still missing at the end of a chain. It's none if there's no room for the raise.
-fn Call.left_missing(self, chain: Chain, raise: Units) -> Int? {
+fn ChainSearch.left_missing(self, chain: Chain, raise: Units) -> Int? {
   missing = try @after_moves(chain.moves, raise)
   if chain.circuit.is_empty() {
     demand = @district.demands[@rank]
@@ -232,7 +239,7 @@ fn Call.left_missing(self, chain: Chain, raise: Units) -> Int? {
 }
 
 // The shortfall that comes back from a circuit smaller by as much as is missing, if there's room.
-fn Call.sent_around(self, circuit: [Move], missing: Units) -> Units {
+fn ChainSearch.sent_around(self, circuit: [Move], missing: Units) -> Units {
   most = @first_room(circuit)
   too_little = bisect(0, max_units - 1, sent => {
     sent <= most and @after_moves(circuit, sent) is some(left) and sent - left < missing
@@ -242,7 +249,7 @@ fn Call.sent_around(self, circuit: [Move], missing: Units) -> Units {
 }
 
 // No more than this can be sent around, since a shortfall only grows on its way upstream.
-fn Call.first_room(self, circuit: [Move]) -> Int {
+fn ChainSearch.first_room(self, circuit: [Move]) -> Int {
   for move in circuit {
     match move {
       :cut(junior) => return @cuttable(junior)
@@ -254,7 +261,7 @@ fn Call.first_room(self, circuit: [Move]) -> Int {
   panic("a circuit comes back downstream")
 }
 
-fn Call.permits_after(self, chain: Chain, raise: Units) -> List<Int> {
+fn ChainSearch.permits_after(self, chain: Chain, raise: Units) -> List<Int> {
   var permits = copy @flow.permits, missing = raise
   permits[@rank] += raise
   for index, move in chain.moves + chain.circuit {
@@ -266,14 +273,14 @@ fn Call.permits_after(self, chain: Chain, raise: Units) -> List<Int> {
   permits
 }
 
-fn Call.after_moves(self, moves: [Move], shortfall: Units) -> Units? {
+fn ChainSearch.after_moves(self, moves: [Move], shortfall: Units) -> Units? {
   var missing = shortfall
   for move in moves { missing = try @after_move(move, missing) }
   missing
 }
 
 // The shortfall that a move leaves, in whole units. It's none if the move has no room for this one.
-fn Call.after_move(self, move: Move, missing: Units) -> Units? {
+fn ChainSearch.after_move(self, move: Move, missing: Units) -> Units? {
   match move {
     :cut(junior) => {
       ditch = @district.demands[junior]
@@ -295,11 +302,13 @@ fn Call.after_move(self, move: Move, missing: Units) -> Units? {
   }
 }
 
-fn Call.lacking(self) -> Int { @owed[@rank] - @flow.permits[@rank] }
+fn ChainSearch.lacking(self) -> Int { @owed[@rank] - @flow.permits[@rank] }
 
-fn Call.cuttable(self, junior: Size) -> Int {
+fn ChainSearch.cuttable(self, junior: Size) -> Int {
   least = if @lifelines.has(junior) { @district.demands[junior].minimum_draw() } else { 0 }
   @flow.permits[junior] - max(@owed[junior], least)
 }
 
-fn Call.loss_below(self, place: Size) -> Percent { @district.river.junctions[place].loss_percent }
+fn ChainSearch.loss_below(self, place: Size) -> Percent {
+  @district.river.junctions[place].loss_percent
+}

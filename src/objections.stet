@@ -1,7 +1,7 @@
 // Says why a right that shares can't have one more unit, once its peers have had their permits.
 import ./district { District, Peers, is_within_rights }
 import ./flow { Flow, is_true }
-import ./rulings { Ruling, is_true_objection }
+import ./rulings { Ruling, is_true_shared_refusal }
 import ./shared_reasons { is_peer, is_suspect, runs_dry, serves_whole_date, shut_from, stays_dry }
 import ./shares { largest_share_first }
 import ./supplies { goes_short }
@@ -19,7 +19,9 @@ pub fn explain(district: District, asked: Flow, rank: Size, short: Size) -> Ruli
     asked.permits[short] > 0,
     every older in 0..short { not goes_short(district, asked.permits, older) }
   claim if result is :granted(trial) { is_within_rights(district, trial.permits) }
-  claim if result is :refused(refusal) { is_true_objection(district, asked.permits, rank, refusal) }
+  claim if result is :refused(refusal) {
+    is_true_shared_refusal(district, asked.permits, rank, refusal)
+  }
 
   peers = district.peers[rank]
   if not is_dry(district, asked, rank) {
@@ -77,7 +79,7 @@ fn shut_off(district: District, asked: Flow, rank: Size, spares_peers: Bool) -> 
     if refusal is :no_water {
       stays_dry(district, asked.permits, rank, spares_peers)
     } else {
-      is_true_objection(district, asked.permits, rank, refusal)
+      is_true_shared_refusal(district, asked.permits, rank, refusal)
     }
   }
 
@@ -87,7 +89,7 @@ fn shut_off(district: District, asked: Flow, rank: Size, spares_peers: Bool) -> 
   var in_the_way: Size? = none
   for index, other in suspects {
     invariant if in_the_way is some(peer) {
-      is_true_objection(district, asked.permits, rank, :shared_with(peer))
+      is_true_shared_refusal(district, asked.permits, rank, :shared_with(peer))
     } else {
       every tried in suspects[..index] {
         runs_dry(district, asked.permits.with_item_at(tried, 0), rank)

@@ -173,35 +173,23 @@ pub spec fn is_justified_cut(district: District, permits: [Int], rank: Int, cut:
   asked = one_more(permits, rank)
   is_not_for_juniors(district, asked, rank)
     and (not district.shares(rank) or has_its_share(district, permits, rank))
-    and (is_true_of(district, asked, rank, cut) or any shut: List<Int> {
-      gives_way(district, permits, rank, shut) and is_true_of(district, shut, rank, cut)
+    and (is_true_cut(district, asked, rank, cut) or any shut: List<Int> {
+      gives_way(district, permits, rank, shut) and is_true_cut(district, shut, rank, cut)
     })
 }
 
-pub spec fn is_true_of(district: District, asked: [Int], rank: Int, cut: Cut) -> Bool {
+// A cut is a refusal as the answer gives it, with a name in place of a rank. So this and its two
+// cases say of a cut what `is_true_refusal` and its two say of a refusal.
+pub spec fn is_true_cut(district: District, asked: [Int], rank: Int, cut: Cut) -> Bool {
   if not 0 <= rank < district.demands.size { return false }
   if district.shares(rank) {
     is_true_shared_cut(district, asked, rank, cut)
   } else {
-    is_true_cut(district, asked, rank, cut)
+    is_true_unshared_cut(district, asked, rank, cut)
   }
 }
 
-pub spec fn is_permit_for(right: Right, permit: Permit) -> Bool {
-  permit.right == right.name
-    and permit.date == right.date
-    and permit.at == right.at
-    and permit.wanted == right.amount
-    and 0 <= permit.permitted <= right.amount
-    and (permit.permitted == 0 or permit.permitted >= right.minimum_draw)
-    and (if permit.too_little is some(had) {
-      permit.permitted == 0 and 0 < had < right.minimum_draw
-    })
-    and permit.returned
-      == if right.returns is some(back) { rounded_share(permit.permitted, back.percent) } else { 0 }
-}
-
-pub spec fn is_true_cut(district: District, asked: [Int], rank: Int, cut: Cut) -> Bool {
+pub spec fn is_true_unshared_cut(district: District, asked: [Int], rank: Int, cut: Cut) -> Bool {
   match cut {
     :left_for(name) => any senior in 0..rank {
       goes_by(district, senior, name) and is_left_for(district, asked, rank, senior)
@@ -233,6 +221,20 @@ pub spec fn is_true_shared_cut(district: District, asked: [Int], rank: Int, cut:
     }
     :no_water => has_none_to_share(district, asked, rank)
   }
+}
+
+pub spec fn is_permit_for(right: Right, permit: Permit) -> Bool {
+  permit.right == right.name
+    and permit.date == right.date
+    and permit.at == right.at
+    and permit.wanted == right.amount
+    and 0 <= permit.permitted <= right.amount
+    and (permit.permitted == 0 or permit.permitted >= right.minimum_draw)
+    and (if permit.too_little is some(had) {
+      permit.permitted == 0 and 0 < had < right.minimum_draw
+    })
+    and permit.returned
+      == if right.returns is some(back) { rounded_share(permit.permitted, back.percent) } else { 0 }
 }
 
 pub spec fn goes_by(district: District, rank: Int, senior: Senior) -> Bool {

@@ -44,7 +44,7 @@ fn settle_and_rehear(district: District, left_out: [Frozen<Trickle>?]) -> Day {
   loop {
     // Each opening puts every figure out of date, so those that are quick to spot go first.
     shut = rehearing_order(district, day.trickles).filter(rank => left_out[rank] is none)
-    likely = shut.filter(rank => day.has_room(district, rank))
+    likely = shut.filter(rank => day.could_have_minimum(district, rank))
     if reopen(district, edit day, likely, edit openings) { continue }
     if reopen_dry(district, edit day, shut, edit openings) { continue }
     hopeful = update_trickles(district, edit day, shut)
@@ -61,7 +61,7 @@ fn reopen(district: District, edit day: Day, ranks: [Size], edit openings: List<
   for rank in ranks {
     // An earlier opening may have taken its water.
     if has_opened
-        and not day.has_room(district, rank)
+        and not day.could_have_minimum(district, rank)
         and trickle_if_open(district, day, rank) is not none {
       continue
     }

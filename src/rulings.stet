@@ -51,16 +51,24 @@ pub spec fn is_justified(district: District, permits: [Int], rank: Int, refusal:
     })
 }
 
+// Whether a reason is true of the unit that's `asked` for. What each reason means depends on
+// whether the demand shares its date.
 pub spec fn is_true_refusal(district: District, asked: [Int], rank: Int, refusal: Refusal) -> Bool {
   if not 0 <= rank < district.demands.size { return false }
   if district.shares(rank) {
-    is_true_objection(district, asked, rank, refusal)
+    is_true_shared_refusal(district, asked, rank, refusal)
   } else {
-    is_true_reason(district, asked, rank, refusal)
+    is_true_unshared_refusal(district, asked, rank, refusal)
   }
 }
 
-pub spec fn is_true_reason(district: District, asked: [Int], rank: Int, refusal: Refusal) -> Bool {
+// For a demand that doesn't share.
+pub spec fn is_true_unshared_refusal(
+  district: District,
+  asked: [Int],
+  rank: Int,
+  refusal: Refusal,
+) -> Bool {
   match refusal {
     :left_for(senior) => is_left_for(district, asked, rank, senior)
     :carried_past_for(senior) => is_carried_past_for(district, asked, rank, senior)
@@ -70,8 +78,8 @@ pub spec fn is_true_reason(district: District, asked: [Int], rank: Int, refusal:
   }
 }
 
-// The same, for a right that shares.
-pub spec fn is_true_objection(
+// For a right that shares.
+pub spec fn is_true_shared_refusal(
   district: District,
   asked: [Int],
   rank: Int,
@@ -136,7 +144,9 @@ fn trace_shortage(district: District, asked: Flow, rank: Size) -> Ruling {
     goes_short(district, asked.permits, rank),
     every senior in 0..rank { not goes_short(district, asked.permits, senior) }
   claim if result is :granted(trial) { is_within_rights(district, trial.permits) }
-  claim if result is :refused(refusal) { is_true_reason(district, asked.permits, rank, refusal) }
+  claim if result is :refused(refusal) {
+    is_true_unshared_refusal(district, asked.permits, rank, refusal)
+  }
 
   suspects = drawing_above(district, asked, rank)
   for index, other in suspects {

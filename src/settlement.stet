@@ -181,7 +181,7 @@ pub fn revise(
   }
 
   var flow = trimmed(district, permits, standings)
-  reopen(edit standings, district, earlier.flow, flow)
+  reopen_cases(edit standings, district, earlier.flow, flow)
   loop {
     if not is_shut { summon(edit standings, district, flow, rank) }
     has_granted = hear_round(district, edit flow, edit standings, edit docket, :about(rank))
@@ -303,7 +303,7 @@ fn hear_round(
         }
 
         docket.record_grant(district, rank, granted, lifelines)
-        reopen(edit standings, district, flow, granted)
+        reopen_cases(edit standings, district, flow, granted)
         flow = granted
         has_granted = true
       }
@@ -379,7 +379,7 @@ fn trimmed(district: District, granted: [Int], standings: [Standing]) -> Flow {
 
 // Marks the demands that a grant may matter to, so that they're heard before any junior takes the
 // water. They include seniors, because a ditch that goes around a losing reach adds to the river.
-fn reopen(edit standings: List<Standing>, district: District, before: Flow, after: Flow) {
+fn reopen_cases(edit standings: List<Standing>, district: District, before: Flow, after: Flow) {
   claim shuts_the_same(old standings, standings)
 
   rises = List.filled_by(

@@ -126,7 +126,7 @@ fn Day.shut_trickles(edit self, district: District, may_guess: Bool = false) {
         and if next is none {
           @is_shut_in_vain(district, rank)
         } else {
-          next == rank and @has_room(district, rank)
+          next == rank and @could_have_minimum(district, rank)
         }
     })
 
@@ -140,7 +140,7 @@ fn Day.shut_trickles(edit self, district: District, may_guess: Bool = false) {
 }
 
 // Whether a right is shut, and could have its minimum at the cost of nothing but junior units.
-pub fn Day.has_room(self, district: District, rank: Size) -> Bool {
+pub fn Day.could_have_minimum(self, district: District, rank: Size) -> Bool {
   proved require is_recorded(district, self)
 
   @trickles[rank] is not none
@@ -153,7 +153,7 @@ fn Day.is_shut_in_vain(self, district: District, rank: Size) -> Bool {
 
   demand = district.demands[rank]
   demand.returns is not none
-    and @has_room(district, rank)
+    and @could_have_minimum(district, rank)
     and demand.is_trickle(Day(district, @all_but(rank), @lifelines).permits()[rank])
 }
 

@@ -1,6 +1,6 @@
 // Hears the rights of a date that's shared, which take turns.
 import ./calls { call_on_juniors }
-import ./chains { cut_in_chain, cut_toward, has_room }
+import ./chains { cut_in_chain, cut_toward, has_chain_for }
 import ./district { District, is_within_rights }
 import ./flow { Flow }
 import ./objections { explain }
@@ -17,7 +17,7 @@ const scrap = 1_000
 // A stride leaves a few units over, which are slow to hand out after every one.
 pub fn has_only_scraps(district: District, flow: Flow, rank: Size) -> Bool {
   least = min(district.demands[rank].amount / scrap, scrap)
-  least > 1 and not has_room(district, flow, rank, least)
+  least > 1 and not has_chain_for(district, flow, rank, least)
 }
 
 // Gives a right its next unit, unless only a full hearing could find it. If it can, it gives it

@@ -86,7 +86,7 @@ proof fn cut_is_about_drawer(district: District, permits: [Int], rank: Int, cut:
   claim is_about_drawer(district, permits, cut)
 
   asked = one_more(permits, rank)
-  if is_true_of(district, asked, rank, cut) {
+  if is_true_cut(district, asked, rank, cut) {
     names_one_that_draws(district, permits, asked, rank, cut)
   }
 }
@@ -98,7 +98,7 @@ proof fn names_one_that_draws(
   rank: Int,
   cut: Cut,
 ) {
-  require is_within_rights(district, permits), is_true_of(district, asked, rank, cut)
+  require is_within_rights(district, permits), is_true_cut(district, asked, rank, cut)
   require shuts_only_ditches(district, one_more(permits, rank), rank, asked)
 
   claim is_about_drawer(district, permits, cut)
