@@ -4,8 +4,9 @@ import ./calls { call_on_juniors, stays_within_rights }
 import ./chains { cut_in_chain, cut_toward }
 import ./district { District, is_within_rights }
 import ./flow { Flow, is_true, route }
+import ./giving_way { could_starve, may_be_shut_for, shuts_only_ditches, starves_a_ditch }
 import ./objections { is_dry }
-import ./reasons { could_starve, is_not_for_juniors, shuts_only_ditches }
+import ./reasons { is_not_for_juniors }
 import ./ripples { highest_permit, largest_harmless }
 import ./rulings { Ruling, find_reason, is_justified, is_true_refusal }
 import ./shares { seniors_only }
@@ -119,25 +120,6 @@ pub fn give_way(
     if more.is_empty() { return :granted(trial) }
     shut = without(district, shut, rank, more)
   }
-}
-
-// Whether the demand has more in `called`, nobody older has less, and an open ditch has too little.
-pub fn starves_a_ditch(district: District, permits: [Int], rank: Int, called: [Int]) -> Bool {
-  count = district.demands.size
-  if not (0 <= rank < count and permits.size == count and called.size == count) { return false }
-  called[rank] > permits[rank]
-    and (every older in 0..district.peers[rank].first { called[older] >= permits[older] })
-    and any ditch, demand in district.demands {
-      called[ditch] < demand.minimum_draw() <= permits[ditch]
-    }
-}
-
-// Whether `other` is a junior or a peer with a minimum draw.
-pub fn may_be_shut_for(district: District, other: Int, rank: Int) -> Bool {
-  0 <= rank < district.demands.size
-    and district.peers[rank].first <= other < district.demands.size
-    and other != rank
-    and district.demands[other].minimum_draw() > 0
 }
 
 // Names whoever would go short with the ditches `shut`. Today's reason stands if it already says

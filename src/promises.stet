@@ -5,9 +5,9 @@ import ./district {
   District, has_distinct_rights, is_district_of, is_oldest_first, is_within_rights, lists_peers,
 }
 import ./flow { balances }
+import ./giving_way { gives_way, shuts_only_ditches }
 import ./reasons {
-  gives_way, has_no_more, is_carried_past_for, is_left_for, is_not_for_juniors, is_taken_by,
-  one_more, shuts_only_ditches,
+  has_no_more, is_carried_past_for, is_left_for, is_not_for_juniors, is_taken_by, one_more,
 }
 import ./river { River, is_named }
 import ./shared_reasons {

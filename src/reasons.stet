@@ -1,8 +1,7 @@
 // What each reason for a cut means. `asked` is the permits with one more unit for the demand of
 // this `rank`, and each reason says what the river would do with that unit. None of this is run.
-import ./district { District, is_within_rights }
-import ./lifelines { may_be_shut_for, starves_a_ditch }
-import ./supplies { can_be_met, diverts_above, goes_short, supply_under }
+import ./district { District }
+import ./supplies { diverts_above, goes_short }
 
 // The unit is at the headgate, but this senior is the oldest who would go without it.
 pub spec fn is_left_for(district: District, asked: [Int], rank: Int, senior: Int) -> Bool {
@@ -40,32 +39,6 @@ pub spec fn is_not_for_juniors(district: District, asked: [Int], rank: Int) -> B
   if not 0 <= rank < district.peers.size { return false }
   last = district.peers[rank].last
   any short in 0..=last { goes_short(district, juniors_shut(asked, last), short) }
-}
-
-// A demand gives way if it could only have more by leaving an open ditch less than its minimum
-// draw. What's said of its next unit is then about a day on which such ditches are `shut`.
-pub spec fn gives_way(district: District, permits: [Int], rank: Int, shut: [Int]) -> Bool {
-  shuts_only_ditches(district, one_more(permits, rank), rank, shut)
-    and could_starve(district, permits, rank)
-}
-
-// Whether all that differs is that some juniors or peers with minimum draws are shut.
-pub spec fn shuts_only_ditches(district: District, asked: [Int], rank: Int, shut: [Int]) -> Bool {
-  shut.size == asked.size and every other, permit in shut {
-    permit == asked[other] or (permit == 0 and may_be_shut_for(district, other, rank))
-  }
-}
-
-pub spec fn could_starve(district: District, permits: [Int], rank: Int) -> Bool {
-  opaque
-
-  0 <= rank < min(permits.size, district.demands.size)
-    and (district.demands[rank].diverts() or supply_under(district, permits, rank) == permits[rank])
-    and any called: List<Int> {
-      is_within_rights(district, called)
-        and can_be_met(district, called)
-        and starves_a_ditch(district, permits, rank, called)
-    }
 }
 
 // Whether `other` is the youngest whose shutdown alone would bring a demand all that it asks for.

@@ -3,10 +3,11 @@ import ./calls { call_on_juniors }
 import ./chains { cut_in_chain }
 import ./district { District, is_within_rights }
 import ./flow { Flow, is_true }
+import ./giving_way { gives_way }
 import ./objections { explain }
 import ./reasons {
-  all_shut_but, brings_alone, gives_way, has_no_more, is_carried_past_for, is_left_for,
-  is_not_for_juniors, is_taken_by, none_brings_alone, one_more, shut_as_far_as,
+  all_shut_but, brings_alone, has_no_more, is_carried_past_for, is_left_for, is_not_for_juniors,
+  is_taken_by, none_brings_alone, one_more, shut_as_far_as,
 }
 import ./ripples { highest_permit }
 import ./shared_reasons {

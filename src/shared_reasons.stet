@@ -1,7 +1,8 @@
 // What a cut means for a right that shares. As in `reasons`, `asked` is the permits with one more
 // unit for the right of this `rank`. Here its peers are served first. None of this is run.
 import ./district { District }
-import ./reasons { draws_above, gives_way, is_left_for, one_more }
+import ./giving_way { gives_way }
+import ./reasons { draws_above, is_left_for, one_more }
 import ./supplies { goes_short }
 
 // Whether two demands are on one shared date, or are the same.
