@@ -22,6 +22,7 @@ test "a peer is shut only as far as the units that it's owed first" {
 
 test "a chain cuts a peer only as far as the units that it's owed first" {
   district = two_ditches()
-  expect cut_toward(district, route(district, [30, 70]), 0, [45, 44])?.permits is some([45, 55])
-  expect cut_in_chain(district, route(district, [50, 50]), each(0, 1)) is none
+  expect cut_toward(district, route(district, [30, 70]), 0, [45, 44], lifelines: [])?.permits
+    is some([45, 55])
+  expect cut_in_chain(district, route(district, [50, 50]), each(0, 1), lifelines: []) is none
 }

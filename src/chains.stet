@@ -41,7 +41,7 @@ const tries = 10_000
 
 // Returns a flow in which the demand has more, no senior is short and each lifeline has its
 // minimum.
-pub fn cut_in_chain(district: District, flow: Flow, rank: Size, lifelines: [Size] = []) -> Flow? {
+pub fn cut_in_chain(district: District, flow: Flow, rank: Size, lifelines: [Size]) -> Flow? {
   claim if result is some(trial) { is_within_rights(district, trial.permits) }
 
   if flow.permits[rank] == district.demands[rank].amount { return none }
@@ -50,10 +50,11 @@ pub fn cut_in_chain(district: District, flow: Flow, rank: Size, lifelines: [Size
   ChainSearch(district, flow, rank, owed, lifelines).by_roomiest_chain()
 }
 
-// Whether some chain has room for this raise, as if nothing were rounded.
+// Whether some chain has room for this raise, as if nothing were rounded and no ditch were a
+// lifeline.
 pub fn has_chain_for(district: District, flow: Flow, rank: Size, raise: Units) -> Bool {
   owed = seniors_only(district, flow.permits, rank, flow.permits[rank] + 1)
-  ChainSearch(district, flow, rank, owed, []).find_chain(raise) is not none
+  ChainSearch(district, flow, rank, owed, lifelines: []).find_chain(raise) is not none
 }
 
 // The same, where the demand gets no more than it's `owed`, and nobody is cut below that.
@@ -62,7 +63,7 @@ pub fn cut_toward(
   flow: Flow,
   rank: Size,
   owed: [Int],
-  lifelines: [Size] = [],
+  lifelines: [Size],
 ) -> Flow? {
   claim if result is some(trial) { is_within_rights(district, trial.permits) }
 

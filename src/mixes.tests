@@ -175,7 +175,7 @@ fn expect_chains_found(basin: Basin, seed: u64) {
   asked = route(district, district.demands.map(demand => rng.below(demand.amount + 1)))
   flow = route(district, List.filled_by(asked.permits.size, rank => asked.received(rank)))
   for rank in 0..district.demands.size {
-    if cut_in_chain(district, flow, rank) is some(trial) {
+    if cut_in_chain(district, flow, rank, lifelines: []) is some(trial) {
       expect trial.received(rank) > flow.permits[rank]
       for senior in 0..rank { expect trial.received(senior) == flow.permits[senior] }
     } else {

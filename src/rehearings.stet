@@ -159,9 +159,11 @@ fn first_free(district: District, day: Day) -> (Size, Int)? {
       return (rank, least)
     }
 
-    // By rounding, more than the minimum can be harmless where the minimum isn't.
+    // By rounding, more than the minimum can be harmless where the minimum isn't. With every
+    // junior spared, the lifelines are too.
     most = min(demand.amount, flow.supply[rank])
-    if largest_harmless(district, flow, rank, least, most, spares_juniors: true) is some(permit) {
+    if largest_harmless(district, flow, rank, least, most, lifelines: [], spares_juniors: true)
+        is some(permit) {
       return (rank, permit)
     }
   }

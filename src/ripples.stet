@@ -34,7 +34,7 @@ type Ripples {
 const margin = 1e-10
 
 // The largest permit above its present one that a demand can have at no senior's or peer's expense.
-pub fn highest_permit(district: District, flow: Flow, rank: Size, lifelines: [Size] = []) -> Int? {
+pub fn highest_permit(district: District, flow: Flow, rank: Size, lifelines: [Size]) -> Int? {
   most = min(district.demands[rank].amount, flow.supply[rank])
   largest_harmless(district, flow, rank, flow.permits[rank] + 1, most, lifelines)
 }
@@ -47,7 +47,7 @@ pub fn largest_harmless(
   rank: Size,
   low: Int,
   high: Int,
-  lifelines: [Size] = [],
+  lifelines: [Size],
   spares_juniors: Bool = false,
 ) -> Int? {
   claim if result is some(permit) { low <= permit <= high }

@@ -13,7 +13,7 @@ test "a large permit is found when a smaller one would do harm by rounding" {
   flow = route(district, [51, 1])
   expect first_short(flow, 1) is none
   expect first_short(with_permit(district, flow, 1, each(2, 50, 100)), 1) == 0
-  expect highest_permit(district, flow, 1) == 99
+  expect highest_permit(district, flow, 1, lifelines: []) == 99
 }
 
 test "the search finds what trying every permit would" {
@@ -26,7 +26,7 @@ test "the search finds what trying every permit would" {
         if first_short(with_permit(district, flow, rank, permit), rank) is none { best = permit }
       }
 
-      expect highest_permit(district, flow, rank) == best
+      expect highest_permit(district, flow, rank, lifelines: []) == best
       if best is some(permit) { flow = with_permit(district, flow, rank, permit) }
     }
   }
@@ -45,7 +45,14 @@ fn expect_as_if_all_were_tried(basin: Basin, seed: u64) {
       if first_short(trial, district.peers[rank].last) is none { best = permit }
     }
 
-    expect largest_harmless(district, flow, rank, flow.permits[rank] + 1, demand.amount) == best
+    expect largest_harmless(
+      district,
+      flow,
+      rank,
+      flow.permits[rank] + 1,
+      demand.amount,
+      lifelines: [],
+    ) == best
   }
 }
 

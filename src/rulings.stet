@@ -95,7 +95,8 @@ pub spec fn is_true_shared_refusal(
   }
 }
 
-// For a demand that has nobody to take turns with.
+// For a demand that has nobody to take turns with. It leaves the lifelines out, since a demand is
+// only asked to give way once it has a grant that would starve one.
 pub fn hear(district: District, flow: Flow, rank: Size) -> Ruling {
   proved require is_within_rights(district, flow.permits),
     rank < flow.permits.size,
@@ -103,11 +104,11 @@ pub fn hear(district: District, flow: Flow, rank: Size) -> Ruling {
   claim if result is :granted(trial) { is_within_rights(district, trial.permits) }
   claim if result is :refused(refusal) { is_justified(district, flow.permits, rank, refusal) }
 
-  if highest_permit(district, flow, rank) is some(permit) {
+  if highest_permit(district, flow, rank, lifelines: []) is some(permit) {
     return :granted(with_permit(district, flow, rank, permit))
   }
 
-  if cut_in_chain(district, flow, rank) is some(trial) { return :granted(trial) }
+  if cut_in_chain(district, flow, rank, lifelines: []) is some(trial) { return :granted(trial) }
 
   asked = with_one_more(district, flow, rank)
   last = district.peers[rank].last

@@ -124,7 +124,7 @@ pub fn settle(district: District, is_shut: [Bool]) -> Settlement {
   claim is_settled(district, result)
   claim every rank, standing in result.standings { (standing is :shut) == is_shut[rank] }
 
-  resettle(district, List.filled(is_shut.size, 0), is_shut, [])
+  resettle(district, List.filled(is_shut.size, 0), is_shut, lifelines: [])
 }
 
 // Goes on from these permits, and keeps the lifelines open.
@@ -171,7 +171,7 @@ pub fn revise(
   claim is_under_way(district, result.flow, result.standings)
   claim is_shut or is_decided(district, result.flow.permits, rank, result.standings[rank])
 
-  var standings = copy earlier.standings, docket = Docket(district, [])
+  var standings = copy earlier.standings, docket = Docket(district, lifelines: [])
   if (standings[rank] is :shut) != is_shut {
     for peer in district.peers[rank].first..=district.peers[rank].last {
       if standings[peer] is not :shut { standings[peer] = :unheard }
@@ -263,8 +263,9 @@ fn hear_round(
     }
 
     // Most reopened cases come to nothing, and a hearing is slow. What only rounding would
-    // allow can wait for the next round.
-    if standings[rank] is :reopened(refusal) and cut_in_chain(district, flow, rank) is none {
+    // allow can wait for the next round. A chain that would starve a lifeline earns a hearing too.
+    if standings[rank] is :reopened(refusal)
+        and cut_in_chain(district, flow, rank, lifelines: []) is none {
       standings[rank] = :refused(refusal)
       continue
     }

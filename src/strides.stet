@@ -20,7 +20,7 @@ pub fn stride(
   flow: Flow,
   rank: Size,
   waiting: [Size],
-  lifelines: [Size] = [],
+  lifelines: [Size],
 ) -> Flow? {
   proved require is_within_rights(district, flow.permits)
   claim if result is some(trial) { is_within_rights(district, trial.permits) }

@@ -49,7 +49,8 @@ test "peers take a junior's water in step" {
     same_date: :shared,
   })
 
-  expect stride(district, route(district, [0, 0, 90]), 1, [0, 1])?.permits is some([30, 60, 0])
+  expect stride(district, route(district, [0, 0, 90]), 1, [0, 1], lifelines: [])?.permits
+    is some([30, 60, 0])
 }
 
 test "ditches that return just what the river would deliver share without costing a senior" {

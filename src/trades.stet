@@ -62,12 +62,7 @@ pub fn Trades.leap(
 
 // Repeats a change in the permits, unless that would exceed a right, leave anyone short, starve a
 // lifeline or cost a smaller share for the sake of a larger.
-fn as_much_again(
-  district: District,
-  before: [Int],
-  now: [Int],
-  lifelines: [Size] = [],
-) -> List<Int>? {
+fn as_much_again(district: District, before: [Int], now: [Int], lifelines: [Size]) -> List<Int>? {
   claim if result is some(later) { is_within_rights(district, later) }
 
   later = List.filled_by(district.demands.size, rank => now[rank] + (now[rank] - before[rank]))

@@ -7,10 +7,10 @@ test "a change is repeated only within everyone's rights, and the water that's t
     rights: [right("senior", 1880, "ford", 50), right("junior", 1900, "ford", 90)],
   })
 
-  expect as_much_again(district, [10, 70], [30, 60]) is some([50, 50])
-  expect as_much_again(district, [9, 70], [30, 60]) is none
-  expect as_much_again(district, [10, 21], [30, 10]) is none
-  expect as_much_again(district, [10, 69], [30, 60]) is none
+  expect as_much_again(district, [10, 70], [30, 60], lifelines: []) is some([50, 50])
+  expect as_much_again(district, [9, 70], [30, 60], lifelines: []) is none
+  expect as_much_again(district, [10, 21], [30, 10], lifelines: []) is none
+  expect as_much_again(district, [10, 69], [30, 60], lifelines: []) is none
 }
 
 test "a change isn't repeated once it would leave shares less fair" {
@@ -20,6 +20,6 @@ test "a change isn't repeated once it would leave shares less fair" {
     same_date: :shared,
   })
 
-  expect as_much_again(district, [10, 90], [30, 70]) is some([50, 50])
-  expect as_much_again(district, [25, 75], [45, 55]) is none
+  expect as_much_again(district, [10, 90], [30, 70], lifelines: []) is some([50, 50])
+  expect as_much_again(district, [25, 75], [45, 55], lifelines: []) is none
 }

@@ -57,14 +57,14 @@ pub fn settle_without(
   proved require has_true_trickles(district, trickles)
   claim is_final(district, result)
 
-  var day = Day(district, trickles)
+  var day = Day(district, trickles, lifelines: [])
   var shut = day.shut()
   day.shut_trickles(district, may_guess)
 
   // Which ditches are lifelines mustn't depend on rights that were shut along the way.
   while day.shut() != shut and not day.lifelines.is_empty() {
     shut = day.shut()
-    day = Day(district, day.trickles)
+    day = Day(district, day.trickles, lifelines: [])
     day.shut_trickles(district)
   }
 
@@ -77,7 +77,7 @@ pub fn settle_without(
 pub fn Day.new(
   district: District,
   take trickles: List<Frozen<Trickle>?>,
-  take lifelines: List<Size> = [],
+  take lifelines: List<Size>,
 ) -> Day {
   proved require has_true_trickles(district, trickles)
   claim is_recorded(district, result)

@@ -41,6 +41,7 @@ pub fn take_turn(
 }
 
 // Either finds a right more, or says why there's none. It's for when no peer can take a turn.
+// Like `hear`, it leaves the lifelines to `give_way`.
 pub fn hear_passed_over(district: District, flow: Flow, rank: Size) -> Ruling {
   proved require is_within_rights(district, flow.permits),
     rank < flow.permits.size,
@@ -53,7 +54,7 @@ pub fn hear_passed_over(district: District, flow: Flow, rank: Size) -> Ruling {
   short = first_short(asked, district.peers[rank].last) else return :granted(asked)
   if from_one_peer(district, asked, rank, short) is some(trial) { return :granted(trial) }
   if call_on_juniors(district, asked, rank, short) is some(trial) { return :granted(trial) }
-  if small_raise(district, flow, rank) is some(trial) { return :granted(trial) }
+  if small_raise(district, flow, rank, lifelines: []) is some(trial) { return :granted(trial) }
   explain(district, asked, rank, short)
 }
 
@@ -72,7 +73,7 @@ fn from_one_peer(district: District, asked: Flow, rank: Size, short: Size) -> Fl
 
 // Rounding can make one unit cost a senior where several cost nothing. This looks for a few before
 // it looks for more, so that the right doesn't get far ahead of its peers.
-pub fn small_raise(district: District, flow: Flow, rank: Size, lifelines: [Size] = []) -> Flow? {
+pub fn small_raise(district: District, flow: Flow, rank: Size, lifelines: [Size]) -> Flow? {
   proved require is_within_rights(district, flow.permits)
   claim if result is some(trial) { is_within_rights(district, trial.permits) }
 
