@@ -116,12 +116,8 @@ fn ChainSearch.new(
   owed: [Int],
   lifelines: [Size],
 ) -> ChainSearch {
-  var spare = flow.accounts.map(account => account.leaving)
-  for other, demand in district.demands[..rank + 1] {
-    if demand.diverts() { break }
-    spare[demand.place] -= flow.permits[other]
-  }
-
+  var spare = flow.reserved(district, rank)
+  for place, edit water in spare { water = flow.accounts[place].leaving - water }
   ChainSearch { district, flow, rank, owed, lifelines, spare }
 }
 

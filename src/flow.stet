@@ -35,6 +35,17 @@ pub fn Flow.is_short(self, rank: Size) -> Bool {
   @supply[rank] < @permits[rank]
 }
 
+// By place, the water that's protected for the minimum flows of this rank or senior to it.
+pub fn Flow.reserved(self, district: District, rank: Size) -> List<Int> {
+  var reserved = List.filled(@accounts.size, 0)
+  for other, demand in district.demands[..rank + 1] {
+    if demand.diverts() { break }
+    reserved[demand.place] = @permits[other]
+  }
+
+  reserved
+}
+
 pub fn route(district: District, take permits: List<Int>) -> Flow {
   require permits.size == district.demands.size, every permit in permits { permit >= 0 }
   claim result.permits == old permits

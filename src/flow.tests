@@ -30,3 +30,8 @@ test "a headgate can't take more than reaches it, and the oldest at a junction g
   flow = route(valley(), [0, 60, 500, 60])
   expect [flow.received(1), flow.received(2), flow.received(3)] == [60, 38, 40]
 }
+
+test "a minimum flow reserves as much as it's been granted, at its own junction" {
+  district = valley()
+  expect route(district, [20, 60, 0, 0]).reserved(district, each(0, 3)) == [0, 0, 20]
+}

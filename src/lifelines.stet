@@ -12,7 +12,7 @@ import ./rulings { Ruling, find_reason, is_justified, is_true_refusal }
 import ./shares { seniors_only }
 import ./supplies { can_be_met }
 import ./trials {
-  first_short, is_harmless, keeps_open, with_one_more, with_permit, without_juniors,
+  as_received, first_short, is_harmless, keeps_open, with_one_more, with_permit, without_juniors,
 }
 import ./turns { small_raise }
 
@@ -60,10 +60,6 @@ pub fn with_at_least(
   }))
 
   if is_harmless(district, all_shut, rank, peers) { all_shut } else { none }
-}
-
-fn as_received(district: District, flow: Flow) -> Flow {
-  route(district, List.filled_by(flow.permits.size, rank => flow.received(rank)))
 }
 
 // Only these can be kept from falling below their minimums.

@@ -5,9 +5,8 @@ import ./district { District }
 import ./flow { Flow }
 import ./units { fraction, rounded_up_by, share }
 
-// What's known at one place. Each number but `reserved` is a change in the water that enters it.
+// What's known at one place. Each number is a change in the water that enters it.
 data Gauge {
-  reserved: Int = 0,               // For its minimum flow.
   returned: Int = 0,               // By the ditches that have been passed so far.
   harmless: Int = 0,               // The least that's known to leave nobody short, here or below.
   harmful: Int = Int.min_value(),  // The most that's known to leave somebody short.
@@ -25,6 +24,7 @@ type Ripples {
   rank: Size,
   last: Size,
   lifelines: [Size],
+  reserved: List<Int>,  // By place, for the minimum flows.
   detour: Detour?,
   gauges: List<Gauge>,
   farthest: Size = 0,
@@ -65,13 +65,16 @@ fn Ripples.new(
   last: Size,
   lifelines: [Size],
 ) -> Ripples {
-  var gauges = List.filled(flow.accounts.size, Gauge {})
-  for other, demand in district.demands[..rank + 1] {
-    if demand.diverts() { break }
-    gauges[demand.place].reserved = flow.permits[other]
+  Ripples {
+    district,
+    flow,
+    rank,
+    last,
+    lifelines,
+    reserved: flow.reserved(district, rank),
+    detour: detour_of(district, flow, rank),
+    gauges: List.filled(flow.accounts.size, Gauge {}),
   }
-
-  Ripples { district, flow, rank, last, lifelines, detour: detour_of(district, flow, rank), gauges }
 }
 
 fn detour_of(district: District, flow: Flow, rank: Size) -> Detour? {
@@ -136,7 +139,7 @@ fn Ripples.is_harmless(edit self, permit: Int, extra: Int = 0) -> Bool {
 fn Ripples.follow(edit self, permit: Int, edit merged: (Size, Int)?) -> Bool {
   var place = @district.demands[@rank].place
   var leaving = @draw(place, 0, permit) else return false
-  while leaving >= @gauges[place].reserved {
+  while leaving >= @reserved[place] {
     below = @district.river.next[place] else return true
     was = @flow.accounts[place]
     passed = leaving - share(leaving, @district.river.junctions[place].loss_percent)

@@ -5,9 +5,9 @@ import ./flow { Flow, balances, is_true, route }
 import ./lifelines { drawing_enough, give_way }
 import ./rulings { Refusal, Ruling, hear, is_justified }
 import ./shares { is_owed_first, seniors_only }
-import ./supplies { can_be_met, same_supply, supply_under }
+import ./supplies { can_be_met }
 import ./trades { Trades }
-import ./trials { first_short, keeps_open, with_one_more, with_permit }
+import ./trials { as_received, first_short, keeps_open, with_one_more, with_permit }
 import ./turns { has_only_scraps, hear_passed_over, take_turn }
 
 // The last three are only for rights that share.
@@ -367,15 +367,7 @@ fn trimmed(district: District, granted: [Int], standings: [Standing]) -> Flow {
 
   permits =
     List.filled_by(granted.size, rank => if standings[rank] is :shut { 0 } else { granted[rank] })
-  flow = route(district, permits)
-  received = List.filled_by(permits.size, rank => flow.received(rank))
-  prove every rank in 0..permits.size {
-    supply_under(district, received, rank) == flow.supply[rank]
-  } by {
-    same_supply(district, permits, received, rank)
-  }
-
-  Flow { ..flow, permits: received }
+  as_received(district, route(district, permits))
 }
 
 // Marks the demands that a grant may matter to, so that they're heard before any junior takes the

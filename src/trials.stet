@@ -2,6 +2,7 @@
 import ./district { District }
 import ./flow { Flow, is_true, route }
 import ./reasons { draws_above, juniors_shut }
+import ./supplies { can_be_met, same_supply, supply_under }
 
 pub fn with_permit(district: District, flow: Flow, rank: Size, permit: Int) -> Flow {
   claim result.permits == flow.permits.with_item_at(rank, permit)
@@ -26,6 +27,21 @@ pub fn without_juniors(district: District, flow: Flow, rank: Size) -> Flow {
   var permits = copy flow.permits[..rank + 1]
   permits.grow_to(flow.permits.size, 0)
   route(district, permits)
+}
+
+// Lowers each permit to what it receives. That moves no water, so the river isn't routed again.
+pub fn as_received(district: District, take flow: Flow) -> Flow {
+  proved require is_true(district, flow), every permit in flow.permits { permit >= 0 }
+  claim is_true(district, result) and can_be_met(district, result.permits)
+
+  received = List.filled_by(flow.permits.size, rank => flow.received(rank))
+  prove every rank in 0..received.size {
+    supply_under(district, received, rank) == flow.supply[rank]
+  } by {
+    same_supply(district, flow.permits, received, rank)
+  }
+
+  Flow { ..flow, permits: received }
 }
 
 // The oldest demand, of this rank or senior to it, that doesn't get all of its permit.
