@@ -5,11 +5,11 @@ import ./chains { cut_in_chain, cut_toward }
 import ./district { District, is_within_rights }
 import ./flow { Flow, is_true, route }
 import ./giving_way { could_starve, may_be_shut_for, shuts_only_ditches, starves_a_ditch }
-import ./objections { is_dry }
 import ./reasons { is_not_for_juniors }
 import ./ripples { highest_permit, largest_harmless }
 import ./rulings { Ruling, find_reason, is_justified, is_true_refusal }
 import ./shares { seniors_only }
+import ./shortages { is_dry }
 import ./supplies { can_be_met }
 import ./trials {
   as_received, first_short, is_harmless, keeps_open, with_one_more, with_permit, without_juniors,

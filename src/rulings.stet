@@ -6,16 +6,16 @@ import ./flow { Flow, is_true }
 import ./giving_way { gives_way }
 import ./objections { explain }
 import ./reasons {
-  all_shut_but, brings_alone, has_no_more, is_carried_past_for, is_left_for, is_not_for_juniors,
-  is_taken_by, none_brings_alone, one_more, shut_as_far_as,
+  has_no_more, is_carried_past_for, is_left_for, is_not_for_juniors, is_taken_by, one_more,
 }
 import ./ripples { highest_permit }
 import ./shared_reasons {
   has_its_share, has_none_to_share, is_carried_past_for_older, is_left_for_older, is_shared_with,
   is_taken_by_older,
 }
-import ./supplies { goes_short, same_supply }
-import ./trials { drawing_above, first_short, with_one_more, with_permit }
+import ./shortages { trace_shortage }
+import ./supplies { goes_short }
+import ./trials { first_short, with_one_more, with_permit }
 
 // Why a demand can't have one more unit. Each number is a senior's rank, or a peer's.
 pub type Refusal =
@@ -136,58 +136,6 @@ pub fn find_reason(district: District, asked: Flow, rank: Size, short: Size) -> 
   }
 
   if district.shares(rank) { return explain(district, asked, rank, short) }
-  if short < rank { :refused(:left_for(short)) } else { trace_shortage(district, asked, rank) }
-}
-
-// Finds who has the water that doesn't reach a dry headgate, by shutting those above it in turn.
-fn trace_shortage(district: District, asked: Flow, rank: Size) -> Ruling {
-  proved require is_within_rights(district, asked.permits),
-    is_true(district, asked),
-    goes_short(district, asked.permits, rank),
-    every senior in 0..rank { not goes_short(district, asked.permits, senior) }
-  claim if result is :granted(trial) { is_within_rights(district, trial.permits) }
-  claim if result is :refused(refusal) {
-    is_true_unshared_refusal(district, asked.permits, rank, refusal)
-  }
-
-  suspects = drawing_above(district, asked, rank)
-  for index, other in suspects {
-    invariant every tried in suspects[..index] {
-      goes_short(district, asked.permits.with_item_at(tried, 0), rank)
-    }
-
-    trial = with_permit(district, asked, other, 0)
-    if not trial.is_short(rank) {
-      prove brings_alone(district, asked.permits, rank, other)
-
-      return after_shutdown(trial, rank, other)
-    }
-  }
-
-  // Above a heavy loss, it can take several shutdowns to deliver one unit.
-  prove none_brings_alone(district, asked.permits, rank, 0)
-  var together = copy asked
-  for index, other in suspects {
-    invariant is_true(district, together) and together.is_short(rank)
-    invariant every at, permit in together.permits {
-      permit == if suspects[..index].has(at) { 0 } else { asked.permits[at] }
-    }
-
-    prove together.permits == shut_as_far_as(district, asked.permits, rank, other + 1)
-    together = with_permit(district, together, other, 0)
-    prove together.permits == shut_as_far_as(district, asked.permits, rank, other)
-    if not together.is_short(rank) { return after_shutdown(together, rank, other) }
-  }
-
-  // The headgates that are still open aren't upstream, so shutting them too would change nothing.
-  proof same_supply(district, together.permits, all_shut_but(asked.permits, rank), rank)
-  :refused(:no_water)
-}
-
-// Rules on a trial in which shutting `other` has brought the demand its water. A junior keeps that
-// water only if a senior lives on its return flow.
-fn after_shutdown(take trial: Flow, rank: Size, other: Size) -> Ruling {
-  if other < rank { return :refused(:taken_by(other)) }
-  senior = first_short(trial, rank) else return :granted(trial)
-  :refused(:carried_past_for(senior))
+  if short < rank { return :refused(:left_for(short)) }
+  trace_shortage(district, asked, rank, spares_peers: false)
 }
