@@ -70,6 +70,9 @@ spec fn shuts_the_same(before: [Standing], after: [Standing]) -> Bool {
     and every rank, standing in after { (standing is :shut) == (before[rank] is :shut) }
 }
 
+// A demand that's up for hearing. It `takes_turns` if it has a peer that's open.
+data Case { rank: Size, standing: Standing, takes_turns: Bool }
+
 // What lasts from one round to the next. The `verdicts` are, by rank, what came of each full
 // hearing since the last grant, as another would come to the same.
 data Docket {
@@ -90,7 +93,38 @@ fn Docket.new(district: District, lifelines: [Size]) -> Docket {
   Docket { trades: Trades(district), verdicts: List.filled(district.demands.size, none), lifelines }
 }
 
-// The `lifelines` are those that had their minimums before it.
+// What came of the last full hearing, if that's the kind that the case is due.
+fn Docket.verdict_on(self, case: Case) -> Ruling? {
+  if case.takes_turns and case.standing is not :passed_over { return none }
+  :refused(try @verdicts[case.rank])
+}
+
+// The flow after a grant of these permits, and after any leap that it allows. The `lifelines` are
+// those that had their minimums before it.
+fn Docket.grant(
+  edit self,
+  district: District,
+  standings: [Standing],
+  case: Case,
+  permits: [Int],
+  lifelines: [Size],
+) -> Flow {
+  proved require is_within_rights(district, permits),
+    standings.size == permits.size,
+    every parting in @partings { is_within_rights(district, parting.permits) }
+  claim is_under_way(district, result, standings) and is_up_to_date(district, result, self)
+
+  var granted = trimmed(district, permits, standings)
+  if @trades.leap(district, case.rank, granted.permits, case.takes_turns, lifelines)
+      is some(later) {
+    granted = trimmed(district, later, standings)
+  }
+
+  @record_grant(district, case.rank, granted, lifelines)
+  granted
+}
+
+// Forgets the verdicts, and notes each lifeline that the grant has done without.
 fn Docket.record_grant(
   edit self,
   district: District,
@@ -250,60 +284,27 @@ fn hear_round(
       }
     }
 
-    if flow.permits[rank] == district.demands[rank].amount {
-      standings[rank] = :served
-      continue
+    case = Case {
+      rank,
+      standing: standings[rank],
+      takes_turns: has_open_peer(district, standings, rank),
     }
 
-    is_rehearing = standings[rank] is :reopened(_) | :recalled
-    takes_turns = has_open_peer(district, standings, rank)
-    if round is :first and is_rehearing and takes_turns and has_only_scraps(district, flow, rank) {
-      standings[rank] = :put_off
-      continue
-    }
-
-    // Most reopened cases come to nothing, and a hearing is slow. What only rounding would
-    // allow can wait for the next round. A chain that would starve a lifeline earns a hearing too.
-    if standings[rank] is :reopened(refusal)
-        and cut_in_chain(district, flow, rank, lifelines: []) is none {
-      standings[rank] = :refused(refusal)
+    if shortcut(district, flow, case, round) is some(standing) {
+      standings[rank] = standing
       continue
     }
 
     lifelines = drawing_enough(district, flow, docket.lifelines)
-    var ruling: Ruling = if docket.verdicts[rank] is some(refusal)
-        and (not takes_turns or standings[rank] is :passed_over) {
-      :refused(refusal)
-    } else if not takes_turns {
-      hear(district, flow, rank)
-    } else if standings[rank] is :passed_over {
-      hear_passed_over(district, flow, rank)
-    } else if take_turn(district, flow, rank, waiting_peers(district, standings, rank), lifelines)
-        is some(trial) {
-      :granted(trial)
-    } else {
-      standings[rank] = if round.hears_in_full(rank) { :passed_over } else { :put_off }
-      continue
-    }
-
-    if ruling is :granted(trial) and not keeps_open(district, trial, lifelines) {
-      called = trimmed(district, trial.permits, standings)
-      ruling = give_way(district, flow, rank, called, lifelines, takes_turns)
-    }
-
+    ruling = docket.verdict_on(case) else hear_case(district, flow, standings, case, lifelines)
     match ruling {
-      :refused(refusal) => {
+      none => standings[rank] = if round.hears_in_full(rank) { :passed_over } else { :put_off }
+      some(:refused(refusal)) => {
         standings[rank] = :refused(refusal)
         docket.verdicts[rank] = refusal
       }
-      :granted(trial) => {
-        var granted = trimmed(district, trial.permits, standings)
-        if docket.trades.leap(district, rank, granted.permits, takes_turns, lifelines)
-            is some(later) {
-          granted = trimmed(district, later, standings)
-        }
-
-        docket.record_grant(district, rank, granted, lifelines)
+      some(:granted(trial)) => {
+        granted = docket.grant(district, standings, case, trial.permits, lifelines)
         reopen_cases(edit standings, district, flow, granted)
         flow = granted
         has_granted = true
@@ -312,6 +313,61 @@ fn hear_round(
   }
 
   has_granted
+}
+
+// The standing of a demand that needs no hearing just now.
+fn shortcut(district: District, flow: Flow, case: Case, round: Round) -> Standing? {
+  rank = case.rank
+  if flow.permits[rank] == district.demands[rank].amount { return :served }
+
+  is_rehearing = case.standing is :reopened(_) | :recalled
+  if round is :first
+      and is_rehearing
+      and case.takes_turns
+      and has_only_scraps(district, flow, rank) {
+    return :put_off
+  }
+
+  // Most reopened cases come to nothing, and a hearing is slow. What only rounding would allow can
+  // wait for the next round. A chain earns a hearing even if it would starve a lifeline.
+  :reopened(refusal) = case.standing else return none
+  if cut_in_chain(district, flow, rank, lifelines: []) is none { :refused(refusal) } else { none }
+}
+
+// Gives a demand the kind of hearing that it's due. It's none if a right can't take its turn.
+fn hear_case(
+  district: District,
+  flow: Flow,
+  standings: [Standing],
+  case: Case,
+  lifelines: [Size],
+) -> Ruling? {
+  proved require is_under_way(district, flow, standings),
+    case.rank < flow.permits.size,
+    flow.permits[case.rank] < district.demands[case.rank].amount,
+    not case.takes_turns or district.shares(case.rank)
+  claim if result is some(:granted(trial)) { is_within_rights(district, trial.permits) }
+  claim if result is some(:refused(refusal)) {
+    is_justified(district, flow.permits, case.rank, refusal)
+  }
+
+  rank = case.rank
+  ruling: Ruling = if not case.takes_turns {
+    hear(district, flow, rank)
+  } else if case.standing is :passed_over {
+    hear_passed_over(district, flow, rank)
+  } else {
+    :granted(
+      try take_turn(district, flow, rank, waiting_peers(district, standings, rank), lifelines)
+    )
+  }
+
+  if ruling is :granted(trial) and not keeps_open(district, trial, lifelines) {
+    called = trimmed(district, trial.permits, standings)
+    return give_way(district, flow, rank, called, lifelines, case.takes_turns)
+  }
+
+  ruling
 }
 
 fn Round.hears_in_full(self, rank: Int) -> Bool {
