@@ -21,7 +21,8 @@ pub type Standing =
   | put_off  // There are only scraps for it, or the round is about another, so it can wait.
   | recalled  // It was passed over or put off, and there may be more water now.
 
-// The permits just after a demand has done without a lifeline.
+// The permits just after a demand has done without a lifeline. Only `force_open` reads these: if it
+// has to shut that ditch, it goes back to them, to undo what was gained by living on its trickle.
 pub data Parting { ditch: Size, permits: List<Int> }
 
 // The standings are by rank, and there's a parting for the first time that each lifeline was shut.
@@ -189,35 +190,40 @@ pub fn resettle(
   }
 }
 
-// The same, but many times quicker, for when only one right has been shut or opened since an
-// `earlier` settlement. It's only final for that right, since others may be owed what rounding
-// hides.
-pub fn revise(
-  district: District,
-  earlier: Settlement,
-  permits: [Int],
-  rank: Size,
-  is_shut: Bool,
-) -> Settlement {
-  proved require is_within_rights(district, permits),
-    earlier.standings.size == permits.size,
-    rank < permits.size
+// The two revisions are many times quicker than `resettle`, and are only for guessing, since they
+// keep no lifelines and others may be owed what rounding hides. This one hears an open right again,
+// and is final for that right alone.
+pub fn revise_for(district: District, earlier: Settlement, rank: Size) -> Settlement {
+  proved require is_under_way(district, earlier.flow, earlier.standings),
+    rank < district.demands.size
   claim is_under_way(district, result.flow, result.standings)
-  claim is_shut or is_decided(district, result.flow.permits, rank, result.standings[rank])
+  claim is_decided(district, result.flow.permits, rank, result.standings[rank])
 
-  var standings = copy earlier.standings, docket = Docket(district, lifelines: [])
-  if (standings[rank] is :shut) != is_shut {
-    for peer in district.peers[rank].first..=district.peers[rank].last {
-      if standings[peer] is not :shut { standings[peer] = :unheard }
-    }
+  var flow = copy earlier.flow, standings = copy earlier.standings
+  var docket = Docket(district, lifelines: [])
+  loop {
+    summon(edit standings, district, flow, rank)
+    has_granted = hear_round(district, edit flow, edit standings, edit docket, :about(rank))
+    if not has_granted { return Settlement { flow, standings } }
+  }
+}
 
-    standings[rank] = if is_shut { :shut } else { :unheard }
+// This one shuts an open right, and hands out its water.
+pub fn revise_without(district: District, earlier: Settlement, rank: Size) -> Settlement {
+  proved require is_under_way(district, earlier.flow, earlier.standings),
+    rank < district.demands.size
+  claim is_under_way(district, result.flow, result.standings)
+
+  var standings = copy earlier.standings
+  for peer in district.peers[rank].first..=district.peers[rank].last {
+    if standings[peer] is not :shut { standings[peer] = :unheard }
   }
 
-  var flow = trimmed(district, permits, standings)
+  standings[rank] = :shut
+  var flow = trimmed(district, earlier.flow.permits, standings)
+  var docket = Docket(district, lifelines: [])
   reopen_cases(edit standings, district, earlier.flow, flow)
   loop {
-    if not is_shut { summon(edit standings, district, flow, rank) }
     has_granted = hear_round(district, edit flow, edit standings, edit docket, :about(rank))
     if not has_granted { return Settlement { flow, standings } }
   }

@@ -2,7 +2,9 @@
 import ./district { District, is_within_rights }
 import ./lifelines { with_minimum }
 import ./rulings { Refusal, is_justified }
-import ./settlement { Settlement, is_settled, is_under_way, resettle, revise, settle }
+import ./settlement {
+  Settlement, is_settled, is_under_way, resettle, revise_for, revise_without, settle,
+}
 import ./supplies { can_be_met }
 
 // Everyone's permits with a shut right open, and why it couldn't have had more.
@@ -218,10 +220,10 @@ fn Day.guess_shutdowns(edit self, district: District) {
 
   while next_to_shut(district, @permits()) is some(rank) {
     // The last revision was about another right, so this one may still be owed more.
-    @settlement = revise(district, @settlement, @permits(), rank, is_shut: false)
+    @settlement = revise_for(district, @settlement, rank)
     if next_to_shut(district, @permits()) != rank { continue }
     @trickles[rank] = @trickle_of(rank)
-    @settlement = revise(district, @settlement, @permits(), rank, is_shut: true)
+    @settlement = revise_without(district, @settlement, rank)
   }
 }
 
