@@ -95,7 +95,7 @@ pub fn give_way(
 
   // It needn't give way if it can have the unit with the starved ditches shut.
   last = district.peers[rank].last
-  var shut = without(
+  var if_shut = without(
     district,
     asked,
     rank,
@@ -103,51 +103,52 @@ pub fn give_way(
   )
   prove could_starve(district, flow.permits, rank)
   loop {
-    invariant shuts_only_ditches(district, asked.permits, rank, shut.permits)
+    invariant shuts_only_ditches(district, asked.permits, rank, if_shut.permits)
 
-    var trial = copy shut
-    if first_short(shut, last) is some(short) {
-      trial = call_on_juniors(district, shut, rank, short)
-        else return explain_giving_way(district, asked, shut, rank, short)
+    var trial = copy if_shut
+    if first_short(if_shut, last) is some(short) {
+      trial = call_on_juniors(district, if_shut, rank, short)
+        else return explain_giving_way(district, asked, if_shut, rank, short)
     }
 
     // One shutdown may leave the next ditch a trickle.
     more = trickles_in(district, trial, rank, lifelines)
     if more.is_empty() { return :granted(trial) }
-    shut = without(district, shut, rank, more)
+    if_shut = without(district, if_shut, rank, more)
   }
 }
 
-// Names whoever would go short with the ditches `shut`. Today's reason stands if it already says
-// whose water a ditch carries past, or if the shutdown would leave the demand itself dry.
+// Names whoever would go short with the ditches shut, as in `if_shut`. Today's reason stands if it
+// already says whose water a ditch carries past, or if the shutdown would leave the demand itself
+// dry.
 fn explain_giving_way(
   district: District,
   asked: Flow,
-  shut: Flow,
+  if_shut: Flow,
   rank: Size,
   short: Size,
 ) -> Ruling {
   proved require rank < district.demands.size,
-    is_within_rights(district, asked.permits) and is_within_rights(district, shut.permits),
-    is_true(district, asked) and is_true(district, shut),
+    is_within_rights(district, asked.permits) and is_within_rights(district, if_shut.permits),
+    is_true(district, asked) and is_true(district, if_shut),
     every water in asked.supply { water >= 0 },
-    every water in shut.supply { water >= 0 },
+    every water in if_shut.supply { water >= 0 },
     short <= district.peers[rank].last,
-    shut.is_short(short),
-    every older in 0..short { not shut.is_short(older) }
+    if_shut.is_short(short),
+    every older in 0..short { not if_shut.is_short(older) }
   claim if result is :granted(trial) { is_within_rights(district, trial.permits) }
   claim if result is :refused(refusal) {
     is_true_refusal(district, asked.permits, rank, refusal)
-      or is_true_refusal(district, shut.permits, rank, refusal)
+      or is_true_refusal(district, if_shut.permits, rank, refusal)
   }
 
   if first_short(asked, district.peers[rank].last) is some(oldest)
       and find_reason(district, asked, rank, oldest) is :refused(refusal)
-      and (refusal is :carried_past_for(_) or is_dry(district, shut, rank)) {
+      and (refusal is :carried_past_for(_) or is_dry(district, if_shut, rank)) {
     return :refused(refusal)
   }
 
-  find_reason(district, shut, rank, short)
+  find_reason(district, if_shut, rank, short)
 }
 
 // Frees the unit by shutting one junior lifeline, or else every junior.

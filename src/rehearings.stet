@@ -7,9 +7,11 @@ import ./ripples { largest_harmless }
 import ./supplies { has_room_for_minimum }
 import ./trials { first_short, with_permit }
 import ./trickles {
-  Day, Trickle, has_true_trickles, is_final, is_nearer_enough, is_true_trickle, patience,
-  settle_without,
+  Day, Trickle, has_true_trickles, is_final, is_nearer_enough, is_true_trickle, settle_without,
 }
+
+// Rights can shut and open one another in a circle, so rehearings only open each this often.
+const max_openings = 3
 
 // A district of more demands than this has its first shutdowns guessed.
 const few_demands = 30
@@ -24,12 +26,12 @@ pub fn settle_day(district: District) -> Day {
   claim is_final(district, result) and is_frugal(district, result)
 
   var day = settle_and_rehear(district, List.filled(district.demands.size, none))
-  if not open_free(district, edit day) { return day }
+  if not force_open_all(district, edit day) { return day }
 
   // The basin without the shut rights usually comes to just such a day, and then that's the one.
   var without = settle_and_rehear(district, day.trickles)
-  _ = open_free(district, edit without)
-  if without.shut() == day.shut() { day = without }
+  _ = force_open_all(district, edit without)
+  if without.shut_flags() == day.shut_flags() { day = without }
   _ = update_trickles(district, edit day, rehearing_order(district, day.trickles))
   day
 }
@@ -43,17 +45,22 @@ fn settle_and_rehear(district: District, left_out: [Frozen<Trickle>?]) -> Day {
   var openings = List.filled(left_out.size, 0)
   loop {
     // Each opening puts every figure out of date, so those that are quick to spot go first.
-    shut = rehearing_order(district, day.trickles).filter(rank => left_out[rank] is none)
-    likely = shut.filter(rank => day.could_have_minimum(district, rank))
-    if reopen(district, edit day, likely, edit openings) { continue }
-    if reopen_dry(district, edit day, shut, edit openings) { continue }
-    hopeful = update_trickles(district, edit day, shut)
-    if not reopen(district, edit day, hopeful, edit openings) { return day }
+    shut_ranks = rehearing_order(district, day.trickles).filter(rank => left_out[rank] is none)
+    likely = shut_ranks.filter(rank => day.could_have_minimum(district, rank))
+    if open_if_enough(district, edit day, likely, edit openings) { continue }
+    if open_if_dry(district, edit day, shut_ranks, edit openings) { continue }
+    hopeful = update_trickles(district, edit day, shut_ranks)
+    if not open_if_enough(district, edit day, hopeful, edit openings) { return day }
   }
 }
 
 // Opens those of these shut rights that would now have enough. Returns whether it opened any.
-fn reopen(district: District, edit day: Day, ranks: [Size], edit openings: List<Int>) -> Bool {
+fn open_if_enough(
+  district: District,
+  edit day: Day,
+  ranks: [Size],
+  edit openings: List<Int>,
+) -> Bool {
   proved require is_final(district, day)
   claim is_final(district, day)
 
@@ -70,7 +77,7 @@ fn reopen(district: District, edit day: Day, ranks: [Size], edit openings: List<
     trial = settle_without(district, day.all_but(rank))
     if trial.trickles[rank] is some(trickle) {
       day.record(rank, trickle)
-    } else if openings[rank] < patience {
+    } else if openings[rank] < max_openings {
       day = trial
       openings[rank] += 1
       has_opened = true
@@ -81,7 +88,7 @@ fn reopen(district: District, edit day: Day, ranks: [Size], edit openings: List<
 }
 
 // A right that would get nothing isn't shut. There can be many, so this tries them all at once.
-fn reopen_dry(district: District, edit day: Day, ranks: [Size], edit openings: List<Int>) -> Bool {
+fn open_if_dry(district: District, edit day: Day, ranks: [Size], edit openings: List<Int>) -> Bool {
   proved require is_final(district, day)
   claim is_final(district, day)
 
@@ -131,14 +138,14 @@ fn trickle_if_open(district: District, day: Day, rank: Size) -> Frozen<Trickle>?
 
 // Opens any right that's still shut although its minimum would cost nobody anything. Returns
 // whether there was one.
-fn open_free(district: District, edit day: Day) -> Bool {
+fn force_open_all(district: District, edit day: Day) -> Bool {
   proved require is_final(district, day)
   claim is_final(district, day) and is_frugal(district, day)
 
   var seen = List<(List<Int>, List<Bool>, List<Size>)>()
   while first_free(district, day) is some((rank, permit)) {
     // An opening keeps what the older rights gained, so no basin is known to come back to a day.
-    today = (copy day.permits(), day.shut(), copy day.lifelines)
+    today = (copy day.permits(), day.shut_flags(), copy day.lifelines)
     if seen.has(today) { panic("rights are shutting and opening one another forever") }
     seen.push(today)
     day.force_open(district, rank, permit)
@@ -173,16 +180,16 @@ fn first_free(district: District, day: Day) -> (Size, Int)? {
 
 // The shut rights, oldest first, and among peers the one that was nearest to having enough.
 fn rehearing_order(district: District, trickles: [Frozen<Trickle>?]) -> List<Size> {
-  var shut = List<(Size, Int)>()
+  var figures = List<(Size, Int)>()
   for rank, trickle in trickles {
-    if trickle is some(had) { shut.push((rank, had.permits[rank])) }
+    if trickle is some(had) { figures.push((rank, had.permits[rank])) }
   }
 
-  shut.sort_with((one, other) => if district.peers[one.0].has(other.0) {
+  figures.sort_with((one, other) => if district.peers[one.0].has(other.0) {
     is_nearer_enough(district, one, other)
   } else {
     one.0 < other.0
   })
 
-  shut.map(((rank, _)) => rank)
+  figures.map(((rank, _)) => rank)
 }

@@ -174,7 +174,7 @@ pub fn resettle(
   claim every rank, standing in result.standings { (standing is :shut) == is_shut[rank] }
   claim every parting in result.partings { is_within_rights(district, parting.permits) }
 
-  unheard = is_shut.map(shut => if shut { Standing.shut } else { Standing.unheard })
+  unheard = is_shut.map(flag => if flag { Standing.shut } else { Standing.unheard })
   var flow = trimmed(district, permits, unheard)
   var docket = Docket(district, lifelines), round = Round.first
   loop {

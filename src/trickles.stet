@@ -44,8 +44,9 @@ pub spec fn is_true_trickle(district: District, rank: Int, trickle: Trickle) -> 
     and is_justified(district, trickle.permits, rank, trickle.refusal)
 }
 
-// Rights can shut and open one another in a circle, so each is only opened this often.
-pub const patience = 3
+// A lifeline can be shut and rescued in a circle, so while the trickles are being shut, each ditch
+// is only rescued this often.
+const max_rescues = 3
 
 // Settling afresh after every shutdown is slow, so after this many the rest may be guessed.
 const careful_shutdowns = 3
@@ -60,12 +61,12 @@ pub fn settle_without(
   claim is_final(district, result)
 
   var day = Day(district, trickles, lifelines: [])
-  var shut = day.shut()
+  var was_shut = day.shut_flags()
   day.shut_trickles(district, may_guess)
 
   // Which ditches are lifelines mustn't depend on rights that were shut along the way.
-  while day.shut() != shut and not day.lifelines.is_empty() {
-    shut = day.shut()
+  while day.shut_flags() != was_shut and not day.lifelines.is_empty() {
+    was_shut = day.shut_flags()
     day = Day(district, day.trickles, lifelines: [])
     day.shut_trickles(district)
   }
@@ -105,26 +106,26 @@ fn Day.shut_trickles(edit self, district: District, may_guess: Bool = false) {
   proved require is_recorded(district, self)
   claim is_final(district, self)
 
-  var shut = List<Size>(), rescues = List.filled(@trickles.size, 0)
+  var shut_ranks = List<Size>(), rescues = List.filled(@trickles.size, 0)
   loop {
     invariant is_recorded(district, self)
 
     next = next_to_shut(district, @permits())
     if next is some(rank) {
-      if may_guess and shut.size == careful_shutdowns {
+      if may_guess and shut_ranks.size == careful_shutdowns {
         @guess_shutdowns(district)
       } else {
         @trickles[rank] = @trickle_of(rank)
       }
 
       self = Day(district, @trickles, @lifelines)
-      shut.push(rank)
+      shut_ranks.push(rank)
     }
 
     // A ditch is tried at once, before a right that lived on it is shut too. It's tried again at
     // the end, since another trickle may have stood in for it.
-    found = shut.find_where(rank => {
-      rescues[rank] < patience
+    found = shut_ranks.find_where(rank => {
+      rescues[rank] < max_rescues
         and if next is none {
           @is_shut_in_vain(district, rank)
         } else {
@@ -133,8 +134,8 @@ fn Day.shut_trickles(edit self, district: District, may_guess: Bool = false) {
     })
 
     if found is some(index) {
-      rescues[shut[index]] += 1
-      @rescue(district, shut.split_off(index))
+      rescues[shut_ranks[index]] += 1
+      @open_as_lifeline(district, shut_ranks.split_off(index))
     } else if next is none {
       return
     }
@@ -174,14 +175,14 @@ pub fn Day.all_but(self, rank: Size) -> List<Frozen<Trickle>?> {
 }
 
 // Makes the first of these rights a lifeline. The others were shut after it, and are heard again.
-fn Day.rescue(edit self, district: District, ranks: [Size]) {
+fn Day.open_as_lifeline(edit self, district: District, ranks: [Size]) {
   proved require is_recorded(district, self)
   claim is_recorded(district, self)
 
   opened = with_minimum(district, @settlement.flow, ranks[0], @lifelines) else panic("it has room")
   for rank in ranks { @trickles[rank] = none }
   @lifelines.push_unique(ranks[0])
-  @settlement = resettle(district, opened.permits, @shut(), @lifelines)
+  @settlement = resettle(district, opened.permits, @shut_flags(), @lifelines)
 }
 
 // Gives a shut right a permit that costs nobody anything, and keeps every open ditch open if it
@@ -202,7 +203,7 @@ pub fn Day.force_open(edit self, district: District, rank: Size, permit: Int) {
   loop {
     invariant has_true_trickles(district, @trickles) and is_within_rights(district, start)
 
-    @settlement = resettle(district, start, @shut(), @lifelines)
+    @settlement = resettle(district, start, @shut_flags(), @lifelines)
     next = next_to_shut(district, @permits()) else return
     @trickles[next] = @trickle_of(next)
 
@@ -227,7 +228,8 @@ fn Day.guess_shutdowns(edit self, district: District) {
   }
 }
 
-pub fn Day.shut(self) -> List<Bool> { @trickles.map(trickle => trickle is not none) }
+// By rank, whether each right is shut.
+pub fn Day.shut_flags(self) -> List<Bool> { @trickles.map(trickle => trickle is not none) }
 
 pub fn Day.permits(self) -> [Int] { @settlement.flow.permits }
 
