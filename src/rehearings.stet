@@ -13,9 +13,6 @@ import ./trickles {
 // Rights can shut and open one another in a circle, so rehearings only open each this often.
 const max_openings = 3
 
-// A district of more demands than this has its first shutdowns guessed.
-const few_demands = 30
-
 pub spec fn is_frugal(district: District, day: Day) -> Bool {
   every rank, trickle in day.trickles {
     trickle is none or not has_room_for_minimum(district, day.settlement.flow.permits, rank)
@@ -41,7 +38,7 @@ fn settle_and_rehear(district: District, left_out: [Frozen<Trickle>?]) -> Day {
   proved require has_true_trickles(district, left_out)
   claim is_final(district, result)
 
-  var day = settle_without(district, left_out, may_guess: left_out.size > few_demands)
+  var day = settle_without(district, left_out, :hasty)
   var openings = List.filled(left_out.size, 0)
   loop {
     // Each opening puts every figure out of date, so those that are quick to spot go first.
@@ -74,7 +71,7 @@ fn open_if_enough(
     }
 
     // It may leave another right a trickle, and not have enough once that one is shut.
-    trial = settle_without(district, day.all_but(rank))
+    trial = settle_without(district, day.all_but(rank), :careful)
     if trial.trickles[rank] is some(trickle) {
       day.record(rank, trickle)
     } else if openings[rank] < max_openings {
@@ -104,7 +101,7 @@ fn open_if_dry(district: District, edit day: Day, ranks: [Size], edit openings: 
     openings[rank] += 1
   }
 
-  day = settle_without(district, trickles)
+  day = settle_without(district, trickles, :careful)
   true
 }
 

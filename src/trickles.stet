@@ -1,10 +1,9 @@
 // Shuts the rights that would only get a trickle, which is less than their minimum draw.
 import ./district { District, is_within_rights }
+import ./guesses { Pace, guess_shutdowns, should_guess }
 import ./lifelines { with_minimum }
 import ./rulings { Refusal, is_justified }
-import ./settlement {
-  Settlement, is_settled, is_under_way, resettle, revise_for, revise_without, settle,
-}
+import ./settlement { Settlement, is_settled, resettle, settle }
 import ./supplies { can_be_met }
 
 // Everyone's permits with a shut right open, and why it couldn't have had more.
@@ -48,27 +47,20 @@ pub spec fn is_true_trickle(district: District, rank: Int, trickle: Trickle) -> 
 // is only rescued this often.
 const max_rescues = 3
 
-// Settling afresh after every shutdown is slow, so after this many the rest may be guessed.
-const careful_shutdowns = 3
-
 // The day of a basin that leaves out the rights on record, and any more that have to be shut.
-pub fn settle_without(
-  district: District,
-  trickles: [Frozen<Trickle>?],
-  may_guess: Bool = false,
-) -> Day {
+pub fn settle_without(district: District, trickles: [Frozen<Trickle>?], pace: Pace) -> Day {
   proved require has_true_trickles(district, trickles)
   claim is_final(district, result)
 
   var day = Day(district, trickles, lifelines: [])
   var was_shut = day.shut_flags()
-  day.shut_trickles(district, may_guess)
+  day.shut_trickles(district, pace)
 
   // Which ditches are lifelines mustn't depend on rights that were shut along the way.
   while day.shut_flags() != was_shut and not day.lifelines.is_empty() {
     was_shut = day.shut_flags()
     day = Day(district, day.trickles, lifelines: [])
-    day.shut_trickles(district)
+    day.shut_trickles(district, :careful)
   }
 
   day
@@ -102,7 +94,7 @@ pub fn Day.new(
 
 // Shuts them one at a time, since the water of one may be enough for another. One that could then
 // have its minimum after all was shut for nothing, and becomes a lifeline.
-fn Day.shut_trickles(edit self, district: District, may_guess: Bool = false) {
+fn Day.shut_trickles(edit self, district: District, pace: Pace) {
   proved require is_recorded(district, self)
   claim is_final(district, self)
 
@@ -112,8 +104,8 @@ fn Day.shut_trickles(edit self, district: District, may_guess: Bool = false) {
 
     next = next_to_shut(district, @permits())
     if next is some(rank) {
-      if may_guess and shut_ranks.size == careful_shutdowns {
-        @guess_shutdowns(district)
+      if should_guess(district, pace, shut_ranks.size) {
+        guess_shutdowns(district, edit self)
       } else {
         @trickles[rank] = @trickle_of(rank)
       }
@@ -214,20 +206,6 @@ pub fn Day.force_open(edit self, district: District, rank: Size, permit: Int) {
   }
 }
 
-// Goes on from the permits so far. A right that's wrongly shut is opened when it's heard again.
-fn Day.guess_shutdowns(edit self, district: District) {
-  proved require is_recorded(district, self)
-  claim has_true_trickles(district, @trickles)
-
-  while next_to_shut(district, @permits()) is some(rank) {
-    // The last revision was about another right, so this one may still be owed more.
-    @settlement = revise_for(district, @settlement, rank)
-    if next_to_shut(district, @permits()) != rank { continue }
-    @trickles[rank] = @trickle_of(rank)
-    @settlement = revise_without(district, @settlement, rank)
-  }
-}
-
 // By rank, whether each right is shut.
 pub fn Day.shut_flags(self) -> List<Bool> { @trickles.map(trickle => trickle is not none) }
 
@@ -240,7 +218,7 @@ pub fn Day.trickle_of(self, rank: Size) -> Frozen<Trickle> {
 
 // The oldest goes first. Among peers, it's the one with the smallest part of its minimum draw, and
 // the last listed on a tie.
-fn next_to_shut(district: District, permits: [Int]) -> Size? {
+pub fn next_to_shut(district: District, permits: [Int]) -> Size? {
   claim if result is some(rank) {
     rank < district.demands.size and district.demands[rank].is_trickle(permits[rank])
   } else {
