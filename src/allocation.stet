@@ -2,6 +2,7 @@
 import json { Json }
 import time
 import ./basin { Basin, Release, Right }
+import ./days { settle_day }
 import ./district { District, is_district_of, lists_peers, oldest_first }
 import ./flow
 import ./harms { short_minimum_has_all_there_is }
@@ -11,7 +12,6 @@ import ./promises {
   names_only_drawers, names_only_peers, permits_in, shares_name_one_date, shuts_nobody_for_nothing,
   taken_in,
 }
-import ./rehearings { settle_day }
 import ./river { River }
 import ./rulings { Refusal }
 import ./settlement { Settlement, is_settled }

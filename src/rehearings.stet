@@ -1,11 +1,7 @@
 // Hears the shut rights again, since a later shutdown can change what one would have had.
 import parallel
 import ./district { District }
-import ./flow { is_true }
 import ./lifelines { with_at_least }
-import ./ripples { largest_harmless }
-import ./supplies { has_room_for_minimum }
-import ./trials { first_short, with_permit }
 import ./trickles {
   Day, Trickle, has_true_trickles, is_final, is_nearer_enough, is_true_trickle, settle_without,
 }
@@ -13,32 +9,12 @@ import ./trickles {
 // Rights can shut and open one another in a circle, so rehearings only open each this often.
 const max_openings = 3
 
-pub spec fn is_frugal(district: District, day: Day) -> Bool {
-  every rank, trickle in day.trickles {
-    trickle is none or not has_room_for_minimum(district, day.settlement.flow.permits, rank)
-  }
-}
+// Opens the shut rights that would no longer get a trickle, and brings the others' figures up to
+// date. Those that are on record in `left_out` aren't heard.
+pub fn rehear(district: District, edit day: Day, left_out: [Frozen<Trickle>?]) {
+  proved require is_final(district, day)
+  claim is_final(district, day)
 
-pub fn settle_day(district: District) -> Day {
-  claim is_final(district, result) and is_frugal(district, result)
-
-  var day = settle_and_rehear(district, List.filled(district.demands.size, none))
-  if not force_open_all(district, edit day) { return day }
-
-  // The basin without the shut rights usually comes to just such a day, and then that's the one.
-  var without = settle_and_rehear(district, day.trickles)
-  _ = force_open_all(district, edit without)
-  if without.shut_flags() == day.shut_flags() { day = without }
-  _ = update_trickles(district, edit day, rehearing_order(district, day.trickles))
-  day
-}
-
-// The rights that are on record to begin with are left out, and aren't heard again.
-fn settle_and_rehear(district: District, left_out: [Frozen<Trickle>?]) -> Day {
-  proved require has_true_trickles(district, left_out)
-  claim is_final(district, result)
-
-  var day = settle_without(district, left_out, :hasty)
   var openings = List.filled(left_out.size, 0)
   loop {
     // Each opening puts every figure out of date, so those that are quick to spot go first.
@@ -47,11 +23,12 @@ fn settle_and_rehear(district: District, left_out: [Frozen<Trickle>?]) -> Day {
     if open_if_enough(district, edit day, likely, edit openings) { continue }
     if open_if_dry(district, edit day, shut_ranks, edit openings) { continue }
     hopeful = update_trickles(district, edit day, shut_ranks)
-    if not open_if_enough(district, edit day, hopeful, edit openings) { return day }
+    if not open_if_enough(district, edit day, hopeful, edit openings) { return }
   }
 }
 
-// Opens those of these shut rights that would now have enough. Returns whether it opened any.
+// Opens those of these shut rights that would now have enough, or nothing at all. Returns whether
+// it opened any.
 fn open_if_enough(
   district: District,
   edit day: Day,
@@ -107,7 +84,7 @@ fn open_if_dry(district: District, edit day: Day, ranks: [Size], edit openings: 
 
 // Records what each of these shut rights would get, and returns those for which it's no trickle.
 // Each takes a whole settlement, so they're heard side by side.
-fn update_trickles(district: District, edit day: Day, ranks: [Size]) -> List<Size> {
+pub fn update_trickles(district: District, edit day: Day, ranks: [Size]) -> List<Size> {
   proved require is_final(district, day)
   claim is_final(district, day)
 
@@ -133,50 +110,8 @@ fn trickle_if_open(district: District, day: Day, rank: Size) -> Frozen<Trickle>?
   }
 }
 
-// Opens any right that's still shut although its minimum would cost nobody anything. Returns
-// whether there was one.
-fn force_open_all(district: District, edit day: Day) -> Bool {
-  proved require is_final(district, day)
-  claim is_final(district, day) and is_frugal(district, day)
-
-  var seen = List<(List<Int>, List<Bool>, List<Size>)>()
-  while first_free(district, day) is some((rank, permit)) {
-    // An opening keeps what the older rights gained, so no basin is known to come back to a day.
-    today = (copy day.permits(), day.shut_flags(), copy day.lifelines)
-    if seen.has(today) { panic("rights are shutting and opening one another forever") }
-    seen.push(today)
-    day.force_open(district, rank, permit)
-  }
-
-  not seen.is_empty()
-}
-
-// The oldest shut right that could have enough with every other permit unchanged, and how much.
-fn first_free(district: District, day: Day) -> (Size, Int)? {
-  claim result is not none or is_frugal(district, day)
-
-  flow = day.settlement.flow
-  for rank, demand in district.demands {
-    if day.trickles[rank] is none { continue }
-    least = demand.minimum_draw()
-    if first_short(with_permit(district, flow, rank, least), district.demands.size - 1) is none {
-      return (rank, least)
-    }
-
-    // By rounding, more than the minimum can be harmless where the minimum isn't. With every
-    // junior spared, the lifelines are too.
-    most = min(demand.amount, flow.supply[rank])
-    if largest_harmless(district, flow, rank, least, most, lifelines: [], spares_juniors: true)
-        is some(permit) {
-      return (rank, permit)
-    }
-  }
-
-  none
-}
-
 // The shut rights, oldest first, and among peers the one that was nearest to having enough.
-fn rehearing_order(district: District, trickles: [Frozen<Trickle>?]) -> List<Size> {
+pub fn rehearing_order(district: District, trickles: [Frozen<Trickle>?]) -> List<Size> {
   var figures = List<(Size, Int)>()
   for rank, trickle in trickles {
     if trickle is some(had) { figures.push((rank, had.permits[rank])) }

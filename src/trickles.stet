@@ -9,7 +9,9 @@ import ./supplies { can_be_met }
 // Everyone's permits with a shut right open, and why it couldn't have had more.
 pub data Trickle { permits: List<Int>, refusal: Refusal }
 
-// The trickles are by rank, and there's one for each right that's shut.
+// A day's work so far, which `settle_day` takes through its steps. The trickles are by rank, and
+// there's one for each right that's shut. The lifelines are the ranks of the ditches being kept
+// open.
 pub data Day { settlement: Settlement, trickles: List<Frozen<Trickle>?>, lifelines: List<Size> }
 
 pub spec fn is_final(district: District, day: Day) -> Bool {
@@ -166,7 +168,8 @@ pub fn Day.all_but(self, rank: Size) -> List<Frozen<Trickle>?> {
   trickles
 }
 
-// Makes the first of these rights a lifeline. The others were shut after it, and are heard again.
+// Rescues the first of these rights, by making it a lifeline. The others were shut after it, and
+// are heard again.
 fn Day.open_as_lifeline(edit self, district: District, ranks: [Size]) {
   proved require is_recorded(district, self)
   claim is_recorded(district, self)
@@ -175,35 +178,6 @@ fn Day.open_as_lifeline(edit self, district: District, ranks: [Size]) {
   for rank in ranks { @trickles[rank] = none }
   @lifelines.push_unique(ranks[0])
   @settlement = resettle(district, opened.permits, @shut_flags(), @lifelines)
-}
-
-// Gives a shut right a permit that costs nobody anything, and keeps every open ditch open if it
-// can. This goes on from the permits so far, so it's only for when starting afresh shuts the right
-// again.
-pub fn Day.force_open(edit self, district: District, rank: Size, permit: Int) {
-  proved require is_recorded(district, self), rank < district.demands.size
-  require 0 <= permit <= district.demands[rank].amount
-  claim is_final(district, self)
-
-  var start = copy @permits()
-  start[rank] = permit
-  @trickles[rank] = none
-  for other, drawn in start {
-    if drawn > 0 and district.demands[other].minimum_draw() > 0 { @lifelines.push_unique(other) }
-  }
-
-  loop {
-    invariant has_true_trickles(district, @trickles) and is_within_rights(district, start)
-
-    @settlement = resettle(district, start, @shut_flags(), @lifelines)
-    next = next_to_shut(district, @permits()) else return
-    @trickles[next] = @trickle_of(next)
-
-    // Whatever was gained by living on that trickle is given up, and nothing else.
-    if @settlement.partings.first_where(parting => parting.ditch == next) is some(parting) {
-      start = parting.permits
-    }
-  }
 }
 
 // By rank, whether each right is shut.

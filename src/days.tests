@@ -1,6 +1,7 @@
 import ./allocation { allocate }
 import ./basin { Basin, Junction }
 import ./batches { each_tangled_basin }
+import ./circles { first_free }
 import ./helpers { needing, outlet, reach, right, rows }
 
 // Whether starting afresh leaves a right shut for nothing, so that it has to be forced open.
