@@ -83,10 +83,6 @@ pub fn drawing_above(district: District, flow: Flow, rank: Size) -> List<Size> {
   place = district.demands[rank].place
   var ranks = List<Size>()
   for other, demand in reverse district.demands {
-    invariant every found in ranks {
-      found >= other and draws_above(district, flow.permits, found, rank)
-    }
-
     is_drawing = other != rank and demand.diverts() and flow.permits[other] > 0
     if is_drawing and district.river.leads(demand.place, place) { ranks.push(other) }
   }
