@@ -13,6 +13,13 @@ import time
 from collections import Counter
 from fractions import Fraction
 
+SAME_DATES = ["as_listed", "shared"]
+
+# The percentages that ditches may return, and the seconds that a river with those may take.
+LOW_RETURNS = [0, 20, 40, 60]
+HIGH_RETURNS = [0, 0, 20, 40, 60, 80, 95, 100]
+RETURNS_AND_TIMEOUTS = [(LOW_RETURNS, 10), (HIGH_RETURNS, 30)]
+
 
 def make_basin(right_count=3000, junction_count=1000, scale=1000):
     rng = random.Random(1)
@@ -100,7 +107,7 @@ def make_hatcheries(unit, same_date, loss=1, reaches=2, percent=98):
     return {"same_date": same_date, "junctions": junctions, "rights": rights}
 
 
-def make_one_date(unit, inflow, percent=50, part=4):
+def make_one_date(unit, inflow, percent, part):
     """200 rights that share one date and need a part of their amount, along 40 lossless reaches."""
     junctions = [{"name": f"j{i}", "flows_to": f"j{i + 1}"} for i in range(40)] + [{"name": "j40"}]
     junctions[0]["inflow"] = inflow
@@ -156,7 +163,7 @@ def share(amount, percent):
     return (amount * round(percent * 100) + 5000) // 10000
 
 
-def audit(basin, allocation):
+def audit(basin, allocation, may_cut_all):
     permits = {permit["right"]: permit for permit in allocation["permits"]}
     gain = Counter()
     for right in basin["rights"]:
@@ -184,48 +191,87 @@ def audit(basin, allocation):
     assert not junctions
 
     cut_count = sum("cut" in permit for permit in permits.values())
-    is_shared = basin.get("same_date") == "shared"
     assert cut_count > 0 and any(permit["permitted"] for permit in permits.values())
-    assert cut_count < len(permits) or is_shared
+    assert cut_count < len(permits) or may_cut_all, "no right is served in full"
     return cut_count
 
 
-def run(basin, timeout=None):
+def run(name, basin, timeout, may_cut_all=False):
+    """Some right has to be served in full, unless even the oldest date shares a shortage."""
+    print(f"{name}: ", end="", flush=True)
     start = time.monotonic()
     output = subprocess.check_output(
         [os.environ["PROGRAM"], "--json"], input=json.dumps(basin).encode(), timeout=timeout
     )
     seconds = time.monotonic() - start
-    cut_count = audit(basin, json.loads(output))
+    cut_count = audit(basin, json.loads(output), may_cut_all)
     print(f"{cut_count} of {len(basin['rights'])} rights cut, in {seconds:.1f} s")
 
 
-run(make_basin(*map(int, sys.argv[1:])))
-run(make_stem(1, 400, 100, 10**6), timeout=60)
-for seed in range(6):
-    run(make_stem(seed, 200, 60, 1000 ** (1 + seed % 3)), timeout=30)
-for seed in range(3):
-    for scale in [900, 5 * 10**9]:
-        run(make_shared_stem(seed, scale, [0, 20, 40, 60]), timeout=10)
-        run(make_shared_stem(seed, scale, [0, 0, 20, 40, 60, 80, 95, 100]), timeout=30)
-for seed, scale in enumerate([900, 5 * 10**9]):
-    for same_date in ["as_listed", "shared"]:
-        basin = make_shared_stem(seed, scale, [0, 20, 40, 60])
-        run(with_minimum_draws(basin, seed, same_date), timeout=10)
-        basin = make_shared_stem(seed, scale, [0, 0, 20, 40, 60, 80, 95, 100])
-        run(with_minimum_draws(basin, seed, same_date), timeout=30)
-basin = on_one_date(make_shared_stem(3, 900, [0, 20, 40, 60]))
-run(with_minimum_draws(basin, 0, "shared"), timeout=30)
-for same_date in ["as_listed", "shared"]:
-    run(make_hatcheries(10**4, same_date), timeout=10)
-    for seed, scale in enumerate([10**6, 10**9]):
-        basin = with_whole_losses(make_shared_stem(seed, scale, [0, 0, 100]), seed)
-        run({**with_near_ties(basin, seed), "same_date": same_date}, timeout=10)
-    run(make_hatcheries(10**7, same_date, reaches=3, percent=97), timeout=10)
-    run(make_hatcheries(10**7, same_date, loss=2, percent=96), timeout=10)
-run(make_one_date(100, 50_000), timeout=10)
-run(make_one_date(10**7, 10**10), timeout=10)
-rng = random.Random(0)
-for unit in [10, 10**4, 10**7]:
-    inflow, percent, part = rng.randint(200, 800) * unit, rng.randint(20, 60), rng.randint(2, 5)
-    run(make_one_date(unit, inflow, percent, part), timeout=10)
+def run_bushy_river():
+    run("bushy river", make_basin(*map(int, sys.argv[1:])), timeout=None)
+
+
+def run_losing_stems():
+    run("long losing stem", make_stem(1, 400, 100, 10**6), timeout=60)
+    for seed in range(6):
+        scale = 1000 ** (1 + seed % 3)
+        run(f"losing stem {seed}, up to {scale:,}", make_stem(seed, 200, 60, scale), timeout=30)
+
+
+def run_shared_stems():
+    for seed in range(3):
+        for scale in [900, 5 * 10**9]:
+            for percents, timeout in RETURNS_AND_TIMEOUTS:
+                name = f"shared stem {seed}, up to {scale:,}, returns to {max(percents)}%"
+                run(name, make_shared_stem(seed, scale, percents), timeout)
+
+
+def run_minimum_draws():
+    for seed, scale in enumerate([900, 5 * 10**9]):
+        for same_date in SAME_DATES:
+            for percents, timeout in RETURNS_AND_TIMEOUTS:
+                name = f"minimum draws, {same_date}, up to {scale:,}, returns to {max(percents)}%"
+                basin = make_shared_stem(seed, scale, percents)
+                run(name, with_minimum_draws(basin, seed, same_date), timeout)
+    basin = with_minimum_draws(on_one_date(make_shared_stem(3, 900, LOW_RETURNS)), 0, "shared")
+    run("minimum draws, one date on a losing stem", basin, timeout=30)
+
+
+def run_hatcheries():
+    for same_date in SAME_DATES:
+        is_shared = same_date == "shared"
+        basin = make_hatcheries(10**4, same_date)
+        run(f"98% around two of 1%, {same_date}", basin, timeout=10, may_cut_all=is_shared)
+        basin = make_hatcheries(10**7, same_date, reaches=3, percent=97)
+        run(f"97% around three of 1%, {same_date}", basin, timeout=10)
+        basin = make_hatcheries(10**7, same_date, loss=2, percent=96)
+        run(f"96% around two of 2%, {same_date}", basin, timeout=10, may_cut_all=is_shared)
+
+
+def run_near_ties():
+    for same_date in SAME_DATES:
+        for seed, scale in enumerate([10**6, 10**9]):
+            basin = with_whole_losses(make_shared_stem(seed, scale, [0, 0, 100]), seed)
+            basin = {**with_near_ties(basin, seed), "same_date": same_date}
+            run(f"near ties, {same_date}, up to {scale:,}", basin, timeout=10)
+
+
+def run_lossless_dates():
+    rivers = [(100, 50_000, 50, 4), (10**7, 10**10, 50, 4)]
+    rng = random.Random(0)
+    for unit in [10, 10**4, 10**7]:
+        rivers.append((unit, rng.randint(200, 800) * unit, rng.randint(20, 60), rng.randint(2, 5)))
+    for unit, inflow, percent, part in rivers:
+        name = f"one date without losses, inflow {inflow:,}"
+        run(name, make_one_date(unit, inflow, percent, part), timeout=10, may_cut_all=True)
+
+
+if __name__ == "__main__":
+    run_bushy_river()
+    run_losing_stems()
+    run_shared_stems()
+    run_minimum_draws()
+    run_hatcheries()
+    run_near_ties()
+    run_lossless_dates()
