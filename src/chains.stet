@@ -116,8 +116,8 @@ fn ChainSearch.new(
   owed: [Int],
   lifelines: [Size],
 ) -> ChainSearch {
-  var spare = flow.reserved(district, rank)
-  for place, edit water in spare { water = flow.accounts[place].leaving - water }
+  var spare = flow.accounts.map(account => account.leaving)
+  flow.each_reserve(district, rank, (place, water) => { spare[place] -= water })
   ChainSearch { district, flow, rank, owed, lifelines, spare }
 }
 

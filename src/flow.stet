@@ -35,15 +35,13 @@ pub fn Flow.is_short(self, rank: Size) -> Bool {
   @supply[rank] < @permits[rank]
 }
 
-// By place, the water that's protected for the minimum flows of this rank or senior to it.
-pub fn Flow.reserved(self, district: District, rank: Size) -> List<Int> {
-  var reserved = List.filled(@accounts.size, 0)
+// Gives `visit` the place of each minimum flow of this rank or senior to it, and the water that it
+// reserves there. Every search begins with this, so it builds no list.
+pub fn Flow.each_reserve(self, district: District, rank: Size, visit: fn(Size, Int)) {
   for other, demand in district.demands[..rank + 1] {
     if demand.diverts() { break }
-    reserved[demand.place] = @permits[other]
+    visit(demand.place, @permits[other])
   }
-
-  reserved
 }
 
 pub fn route(district: District, take permits: List<Int>) -> Flow {

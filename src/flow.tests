@@ -33,5 +33,8 @@ test "a headgate can't take more than reaches it, and the oldest at a junction g
 
 test "a minimum flow reserves as much as it's been granted, at its own junction" {
   district = valley()
-  expect route(district, [20, 60, 0, 0]).reserved(district, each(0, 3)) == [0, 0, 20]
+  flow = route(district, [20, 60, 0, 0])
+  var reserved = [0, 0, 0]
+  flow.each_reserve(district, each(0, 3), (place, water) => { reserved[place] += water })
+  expect reserved == [0, 0, 20]
 }

@@ -5,8 +5,9 @@ import ./district { District }
 import ./flow { Flow }
 import ./units { fraction, rounded_up_by, share }
 
-// What's known at one place. Each number is a change in the water that enters it.
+// What's known at one place. Each number but `reserved` is a change in the water that enters it.
 data Gauge {
+  reserved: Int = 0,               // For its minimum flow.
   returned: Int = 0,               // By the ditches that have been passed so far.
   harmless: Int = 0,               // The least that's known to leave nobody short, here or below.
   harmful: Int = Int.min_value(),  // The most that's known to leave somebody short.
@@ -24,7 +25,6 @@ type Ripples {
   rank: Size,
   last: Size,
   lifelines: [Size],
-  reserved: List<Int>,  // By place, for the minimum flows.
   detour: Detour?,
   gauges: List<Gauge>,
   farthest: Size = 0,
@@ -65,16 +65,9 @@ fn Ripples.new(
   last: Size,
   lifelines: [Size],
 ) -> Ripples {
-  Ripples {
-    district,
-    flow,
-    rank,
-    last,
-    lifelines,
-    reserved: flow.reserved(district, rank),
-    detour: detour_of(district, flow, rank),
-    gauges: List.filled(flow.accounts.size, Gauge {}),
-  }
+  var gauges = List.filled(flow.accounts.size, Gauge {})
+  flow.each_reserve(district, rank, (place, water) => { gauges[place].reserved = water })
+  Ripples { district, flow, rank, last, lifelines, detour: detour_of(district, flow, rank), gauges }
 }
 
 fn detour_of(district: District, flow: Flow, rank: Size) -> Detour? {
@@ -139,7 +132,7 @@ fn Ripples.is_harmless(edit self, permit: Int, extra: Int = 0) -> Bool {
 fn Ripples.follow(edit self, permit: Int, edit merged: (Size, Int)?) -> Bool {
   var place = @district.demands[@rank].place
   var leaving = @draw(place, 0, permit) else return false
-  while leaving >= @reserved[place] {
+  while leaving >= @gauges[place].reserved {
     below = @district.river.next[place] else return true
     was = @flow.accounts[place]
     passed = leaving - share(leaving, @district.river.junctions[place].loss_percent)
