@@ -19,7 +19,6 @@
 - A minimum flow is measured below its junction's headgates, and stored water in passing doesn't count toward it. One that the river can't meet is reported as short. Where two compete, the one upstream comes first.
 - A release is on top of any right that its owner holds, and the owner needn't hold one. None of it returns to the river.
 - A return flow arrives the same day, and doesn't pay the losses of the reaches that it goes around. Water that's saved that way goes to the oldest who can use it, and counts toward that right's minimum draw.
-- No junior's ditch is opened for a senior's sake. Say 100 units lie above a dry reach, where an 1890 farm uses them up, and a 1900 ditch would carry 80% to an 1880 town below. The farm gets 100, and the town is told that the river has no more.
 - A junior may draw whatever costs no senior a whole unit, even while a senior downstream is short.
 
 ### Rights that share a date

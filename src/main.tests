@@ -11,6 +11,26 @@ fn with_tool(scene: fn()) {
   scenarios.run(main, autostart: false, files: [("willow.json", example)], scene)
 }
 
+test "the README's first basin" with scenarios {
+  basin = `{"junctions":[{"name":"Ford","inflow":100,"flows_to":"Town","loss_percent":20},`
+    + `{"name":"Town"}],"rights":[`
+    + `{"name":"Town Canal","date":"1880-05-01","at":"Town","amount":60},`
+    + `{"name":"Hill Farm","date":"1910-05-01","at":"Ford","amount":50}]}`
+  stdout = """
+    Right       Date        At    Wanted  May draw  Returns  Why no more
+    Town Canal  1880-05-01  Town      60        60        0
+    Hill Farm   1910-05-01  Ford      50        25        0  left for Town Canal
+
+    Natural water at  Inflow  Arriving  Returned  Diverted  Leaving  Lost below
+    Ford                 100         0         0        25       75          15
+    Town                   0        60         0        60        0           0
+
+    """
+  with_tool(() => {
+    expect run_command("", input: basin) == CommandResult { stdout }
+  })
+}
+
 test "the example is reported, from a file or from standard input" with scenarios {
   with_tool(() => {
     expect run_command("willow.json") == CommandResult { stdout: example_report }

@@ -1,4 +1,4 @@
-// Holds `allocate` to the rules of sharing in NOTES.md, by the slow river in model.tests.
+// Holds `allocate` to the rules of sharing in README.md, by the slow river in model.tests.
 import time
 import ./allocation { Cut, Permit, Senior, allocate }
 import ./basin { Basin, Right }

@@ -1,4 +1,4 @@
-// Holds `allocate` to the rules of minimum draws in NOTES.md. What a right would get is worked out
+// Holds `allocate` to the rules of minimum draws in README.md. What a right would get is worked out
 // afresh each time, from a basin that has no minimum draws.
 import ./allocation { Allocation, Cut, Permit, allocate }
 import ./basin { Basin, Right }
